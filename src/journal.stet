@@ -1,0 +1,103 @@
+// What the build has reported so far, in its file of starts and finishes.
+import time
+import ./plan { Plan }
+
+pub data Timing { start: Moment, took: Duration } where took >= 0s
+
+// The latest news of one task. A finish has no timing if its start wasn't seen.
+pub type Report = unreported | running(since: Moment) | done(Timing?) | failed(Timing?)
+
+pub fn Report.timing(self) -> Timing? {
+  match self {
+    :done(timing) | :failed(timing) => timing
+    :unreported | :running(_) => none
+  }
+}
+
+type Action = start | done | failed
+
+fn Report.after(self, action: Action, at: Moment) -> Report {
+  // If the clock was set back, there's no telling how long the task took.
+  timing = if self is :running(start) and start <= at {
+    some(Timing { start, took: at - start })
+  } else {
+    none
+  }
+
+  match action {
+    :start => :running(at)
+    :done => if self is :done(_) { self } else { :done(timing) }
+    :failed => if self is :failed(_) { self } else { :failed(timing) }
+  }
+}
+
+pub table Problem | message: Str {
+  not_an_event    | "expected TIME start|done|failed NAME"
+  bad_time        | "the time isn't in Unix seconds or RFC 3339"
+  unknown_task    | "that task isn't in the list"
+}
+
+pub data SkippedLine { number: Int, problem: Problem }
+
+// The times of the earliest and the latest event.
+pub data Span { first: Moment, last: Moment }
+
+pub type Journal {
+  // There's one for each task of the plan.
+  pub readonly reports: List<Report>,
+  pub readonly span: Span? = none,
+  pub readonly skipped_count: Int = 0,
+  pub readonly last_skipped: SkippedLine? = none,
+  line_count: Int = 0,
+  unfinished_line: List<u8> = [],
+}
+
+pub fn Journal.new(plan: Plan) -> Journal {
+  Journal { reports: List.filled(plan.tasks.size, Report.unreported) }
+}
+
+// Takes the next bytes of the file. A line counts only once it has ended, since half of one could
+// name a different task.
+pub fn Journal.add(edit self, plan: Plan, bytes: [u8]) {
+  var rest = bytes
+  while rest.find('\n') is some(end) {
+    @unfinished_line.extend(rest[..end])
+    rest = rest[end + 1..]
+    @line_count += 1
+    @add_line(plan, replace(edit @unfinished_line, [])) catch problem {
+      @skipped_count += 1
+      @last_skipped = SkippedLine { number: @line_count, problem }
+    }
+  }
+
+  @unfinished_line.extend(rest)
+}
+
+fn Journal.add_line(edit self, plan: Plan, line: [u8]) {
+  text = (line.utf8() else fail Problem.not_an_event).trim_prefix("\u{feff}").trim()
+  if text.is_empty() or text.starts_with("#") { return }
+
+  [time_word, action_word, name] = text.words().list() else fail Problem.not_an_event
+  action = Action.from_name(action_word) else fail Problem.not_an_event
+  at = parse_time(time_word) else fail Problem.bad_time
+  id = plan.find(name) else fail Problem.unknown_task
+
+  @reports[id] = @reports[id].after(action, at)
+  span = @span else Span { first: at, last: at }
+  @span = Span { first: min(span.first, at), last: max(span.last, at) }
+}
+
+// Reads RFC 3339, or seconds since 1970 as `date +%s.%N` prints them, to the millisecond. Both end
+// with the year 9999, which also catches a count of milliseconds in place of seconds.
+fn parse_time(word: Str) -> Moment? {
+  if time.parse(word) is some(at) { return at.round_down(1ms) }
+
+  (whole, decimals) = word.cut('.')
+  fraction = decimals else "0"
+  if fraction.is_empty() or not fraction.bytes.all(byte => byte.is_digit()) { return none }
+
+  seconds = try whole.parse_digits(10)
+  if seconds > time.max_millis / 1000 { return none }
+  ms = try "{fraction}00".first_bytes(3).parse_digits(10)
+  Moment.from_seconds(seconds) + 1ms * ms
+}

@@ -1,0 +1,72 @@
+fn two_tasks() -> Plan { Plan.parse("a:\nab: a") }
+
+fn journal_of(bytes: [u8]) -> Journal {
+  var journal = Journal.new(two_tasks())
+  journal.add(two_tasks(), bytes)
+  journal
+}
+
+fn at(seconds: Int) -> Moment { Moment.from_seconds(seconds) }
+
+test "a start and a finish give a timing" {
+  journal = journal_of("10 start a\r\n\n# a note\n12.5 done a\n13 start ab\n")
+  expect journal.reports == [:done(Timing { start: at(10), took: 2.5s }), :running(at(13))]
+  expect journal.span == Span { first: at(10), last: at(13) }
+  expect journal.skipped_count == 0
+}
+
+test "a finish has no timing without a start, or if it comes before its start" {
+  expect journal_of("5 done a\n9 start ab\n8 failed ab\n").reports == [:done(none), :failed(none)]
+}
+
+test "a finish that's repeated keeps its timing" {
+  expect journal_of("1 start a\n3 done a\n9 done a\n").reports[0]
+    == :done(Timing { start: at(1), took: 2s })
+}
+
+test "a task that's tried again is timed from its last start" {
+  retried = "1 start a\n2 failed a\n5 start a\n"
+  expect journal_of(retried).reports[0] == :running(at(5))
+  expect journal_of("{retried}9 done a\n").reports[0] == :done(Timing { start: at(5), took: 4s })
+}
+
+test "half a line isn't taken for another task" {
+  expect journal_of("1 start a").reports == [:unreported, :unreported]
+}
+
+test "a bad line is counted and skipped" {
+  (line, problem) = each(
+    ("1 start", Problem.not_an_event),
+    ("1 begin a", Problem.not_an_event),
+    ("1 start a b", Problem.not_an_event),
+    ("noon start a", Problem.bad_time),
+    ("1 start c", Problem.unknown_task),
+  )
+  journal = journal_of("?\n{line}\n2 start ab\n")
+  expect journal.reports == [:unreported, :running(at(2))]
+  expect journal.skipped_count == 2 and journal.last_skipped == SkippedLine { number: 2, problem }
+  expect journal_of([0xff, '\n']).skipped_count == 1
+}
+
+test "times are in Unix seconds or RFC 3339" {
+  expect parse_time("1799215200.123456789") == at(1_799_215_200) + 123ms
+  expect parse_time("7.05") == at(7) + 50ms
+  expect parse_time("2027-01-06T07:00:00.1239+01:00") == at(1_799_215_200) + 123ms
+  expect parse_time(each("", "-1", "1.", ".5", "1.2.3", "1.N", "1e3", "1799215200123")) is none
+}
+
+test "it doesn't matter how the writes were split" (lines: List<(u8, Action?, Bool)>, step: u8) {
+  var text = ""
+  for (seconds, action, is_first) in lines {
+    word = if action is some(known) { known.name } else { "é" }
+    text.add("{seconds} {word} {if is_first { "a" } else { "ab" }}\n")
+  }
+
+  var journal = Journal.new(two_tasks())
+  for chunk in text.bytes.chunks(Int(step) + 1) { journal.add(two_tasks(), chunk) }
+  expect journal == journal_of(text)
+}
+
+test "no bytes make the reader panic" (bytes: List<u8>, word: Text) {
+  _ = journal_of(concat([bytes, "\n{word} start a\n"]))
+}
