@@ -1,8 +1,10 @@
 // What the build has reported so far, in its file of starts and finishes.
+import json { Json }
 import time
 import ./plan { Plan }
 
-pub data Timing { start: Moment, took: Duration } where took >= 0s
+pub data Timing { start: Moment, took: time.Milliseconds } where took >= 0s
+pub Timing is Json { took as "took_ms" }
 
 // The latest news of one task. A finish has no timing if its start wasn't seen.
 pub type Report = unreported | running(since: Moment) | done(Timing?) | failed(Timing?)

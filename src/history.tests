@@ -1,0 +1,52 @@
+fn add(edit history: History, events: Str) -> Int {
+  plan = Plan.parse("a:\nb:\nc:\nd:")
+  var journal = Journal.new(plan)
+  journal.add(plan, events)
+  history.add_run(plan, journal)
+}
+
+test "only a task that ran to its end is added" {
+  var history = History.new()
+  expect add(edit history, "1 start a\n3.5 done a\n1 start b\n2 failed b\n1 start c\n1 done d\n")
+    == 1
+  expect history.to_json()
+    == `{"timings":{"a":[{"start":"1970-01-01T00:00:01.000Z","took_ms":2500}]}}` + "\n"
+}
+
+test "saving a run again adds only what has finished since" {
+  var history = History.new()
+  early = "1 start a\n1 start b\n2 done a\n"
+  expect add(edit history, early) == 1 and add(edit history, early) == 0
+  expect add(edit history, "{early}5 done b\n") == 1
+  expect history.of_task("a").size == 1 and history.of_task("b").size == 1
+}
+
+test "the last ten timings are kept, and other tasks are left alone" {
+  var history = History {
+    timings: Map.of_pairs([("gone", [Timing { start: Moment.epoch(), took: 1s }])]),
+  }
+
+  for took in 1..=12 { _ = add(edit history, "100 start a\n{100 + took} done a\n") }
+  expect history.of_task("a").map(timing => timing.took.seconds())
+    == [3, 4, 5, 6, 7, 8, 9, 10, 11, 12]
+  expect history.of_task("gone").size == 1
+}
+
+test "any time that the build can report reads back" {
+  start = each("0", "1.0009", "0000-01-01T00:00:00+01:00", "9999-12-31T23:59:58-01:00")
+  end = each("253402300799.999", "9999-12-31T23:59:59-01:00")
+  var history = History.new()
+  _ = add(edit history, "{start} start a\n{end} done a\n")
+  expect History.parse(history.to_json()) == history
+}
+
+test "a file that isn't a history is refused" {
+  expect History.parse(
+    each(
+      "",
+      `{}`,
+      `{"timings":{},"name":"package"}`,
+      `{"timings":{"a":[{"start":"1970-01-01T00:00:01Z","took_ms":-1}]}}`,
+    )
+  ) fails json.Error { .. }
+}
