@@ -1,0 +1,188 @@
+// Chains of remaining tasks, in which each has to wait for the one before it.
+import ./estimates { Length }
+import ./plan { Plan, Task, TaskId }
+import ./states { State }
+
+// What's left of one task.
+pub data Work { state: State, left: Length }
+
+pub spec fn remains(work: [Work], id: Int) -> Bool {
+  0 <= id < work.size and work[id].state is :waiting | :running
+}
+
+pub spec fn waits_for(tasks: [Task], work: [Work], id: Int, need: Size) -> Bool {
+  0 <= id < tasks.size
+    and id < work.size
+    and work[id].state is :waiting
+    and tasks[id].needs.has(need)
+    and remains(work, need)
+}
+
+pub spec fn is_chain(tasks: [Task], work: [Work], chain: [TaskId]) -> Bool {
+  (every id in chain { remains(work, id) })
+    and every at in 1..chain.size { waits_for(tasks, work, chain[at], chain[at - 1]) }
+}
+
+// In microseconds.
+pub spec fn total_left(work: [Work], ids: [TaskId]) -> Int {
+  claim result >= 0
+
+  ids.sum(id => if id < work.size { work[id].left.micros() } else { 0 })
+}
+
+// A length stops where a Duration does, at about 36,000 years.
+pub spec fn length_of(work: [Work], chain: [TaskId]) -> Int {
+  min(total_left(work, chain), 1 << 60)
+}
+
+// Whether a remaining task has time for its work, after all that it waits for. `ends` says how long
+// from now each task ends.
+pub spec fn has_time(tasks: [Task], work: [Work], ends: [Duration], id: Int) -> Bool {
+  require 0 <= id < tasks.size, work.size == tasks.size, ends.size == tasks.size
+
+  ends[id] >= work[id].left and every need in tasks[id].needs {
+    if waits_for(tasks, work, id, need) { ends[id] >= ends[need] + work[id].left }
+  }
+}
+
+pub spec fn is_feasible(tasks: [Task], work: [Work], ends: [Duration]) -> Bool {
+  work.size == tasks.size and ends.size == tasks.size and every id in 0..tasks.size {
+    if remains(work, id) { has_time(tasks, work, ends, id) }
+  }
+}
+
+pub spec fn no_chain_is_longer(tasks: [Task], work: [Work], limit: Duration) -> Bool {
+  every chain: List<TaskId> {
+    if is_chain(tasks, work, chain) { length_of(work, chain) <= limit.micros() }
+  }
+}
+
+// However the work is arranged, it can't all end before the longest chain does.
+pub proof fn chains_fit(tasks: [Task], work: [Work], ends: [Duration], limit: Duration) {
+  require is_feasible(tasks, work, ends), limit >= 0s
+  require every id in 0..tasks.size {
+    if remains(work, id) { ends[id] <= limit }
+  }
+
+  claim no_chain_is_longer(tasks, work, limit)
+
+  prove every chain: List<TaskId> {
+    if is_chain(tasks, work, chain) { length_of(work, chain) <= limit.micros() }
+  } by {
+    if chain.size > 0 {
+      chain_fits(tasks, work, ends, chain)
+      prove remains(work, chain[chain.size - 1])
+    }
+  }
+}
+
+proof fn chain_fits(tasks: [Task], work: [Work], ends: [Duration], chain: [TaskId]) {
+  require is_feasible(tasks, work, ends), is_chain(tasks, work, chain), chain.size > 0
+  decreases chain.size
+
+  claim length_of(work, chain) <= ends[chain[chain.size - 1]].micros()
+
+  if chain.size > 1 { chain_fits(tasks, work, ends, chain[..chain.size - 1]) }
+}
+
+pub data Chain { tasks: List<TaskId>, length: Duration }
+
+pub fn longest_chain(plan: Plan, work: [Work]) -> Chain {
+  require work.size == plan.tasks.size
+
+  claim is_chain(plan.tasks, work, result.tasks)
+  claim result.length.micros() == length_of(work, result.tasks)
+  claim no_chain_is_longer(plan.tasks, work, result.length)
+
+  ends = earliest_ends(plan, work)
+  all = List.filled_by(work.size, id => Size(id))
+  prove every id in 0..work.size { all[id] == id and all.has(id) }
+  latest = latest_of(all, work, ends)
+  proof chains_fit(plan.tasks, work, ends, if latest is some(id) { ends[id] } else { 0s })
+
+  last = latest else return Chain { tasks: [], length: 0s }
+  Chain { tasks: chain_to(plan, work, ends, last), length: ends[last] }
+}
+
+// Whether a task ends as soon as it can, given when the others do.
+spec fn is_prompt(tasks: [Task], work: [Work], ends: [Duration], id: Int) -> Bool {
+  require 0 <= id < tasks.size, work.size == tasks.size, ends.size == tasks.size
+
+  if any need in tasks[id].needs { waits_for(tasks, work, id, need) } {
+    any need in tasks[id].needs {
+      waits_for(tasks, work, id, need) and ends[id] == ends[need] + work[id].left
+    }
+  } else {
+    ends[id] == work[id].left
+  }
+}
+
+// How long from now each remaining task would end, if there were a worker for every one.
+fn earliest_ends(plan: Plan, work: [Work]) -> List<Duration> {
+  require work.size == plan.tasks.size
+
+  claim is_feasible(plan.tasks, work, result)
+  claim every id in 0..work.size { is_prompt(plan.tasks, work, result, id) }
+
+  var ends = List.filled(work.size, 0s)
+  for id in 0..work.size {
+    invariant every done in 0..id { has_time(plan.tasks, work, ends, done) }
+    invariant every done in 0..id { is_prompt(plan.tasks, work, ends, done) }
+
+    start = if slowest_need(plan, work, ends, id) is some(need) { ends[need] } else { 0s }
+    ends[id] = start + work[id].left
+  }
+
+  ends
+}
+
+fn chain_to(plan: Plan, work: [Work], ends: [Duration], last: TaskId) -> List<TaskId> {
+  proved require is_feasible(plan.tasks, work, ends), remains(work, last)
+  proved require every id in 0..work.size { is_prompt(plan.tasks, work, ends, id) }
+
+  claim is_chain(plan.tasks, work, result)
+  claim length_of(work, result) == ends[last].micros()
+
+  var backward: List<TaskId> = [last], first = last
+  while slowest_need(plan, work, ends, first) is some(need) {
+    invariant backward.last() == some(first)
+    invariant every id in backward { remains(work, id) }
+    invariant every at in 1..backward.size {
+      waits_for(plan.tasks, work, backward[at - 1], backward[at])
+    }
+
+    invariant ends[last].micros()
+      == min(total_left(work, backward) - work[first].left.micros() + ends[first].micros(), 1 << 60)
+
+    backward.push(need)
+    first = need
+  }
+
+  backward.reversed()
+}
+
+// Of the tasks that this one waits for, returns the one that ends last.
+fn slowest_need(plan: Plan, work: [Work], ends: [Duration], id: TaskId) -> TaskId? {
+  proved require id < plan.tasks.size, work.size == plan.tasks.size, ends.size == work.size
+
+  claim if result is some(slowest) { slowest < id and waits_for(plan.tasks, work, id, slowest) }
+  claim every need in plan.tasks[id].needs {
+    if waits_for(plan.tasks, work, id, need) {
+      result is some(slowest) and ends[need] <= ends[slowest]
+    }
+  }
+
+  if work[id].state is :waiting { latest_of(plan.tasks[id].needs, work, ends) } else { none }
+}
+
+// Of those that remain, returns the one that ends last.
+fn latest_of(ids: [TaskId], work: [Work], ends: [Duration]) -> TaskId? {
+  proved require ends.size == work.size
+
+  claim if result is some(latest) { ids.has(latest) and remains(work, latest) }
+  claim every id in ids {
+    if remains(work, id) { result is some(latest) and ends[id] <= ends[latest] }
+  }
+
+  ids.filter(id => work[id].state.is_remaining()).max_by(id => ends[id])
+}
