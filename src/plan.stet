@@ -8,7 +8,21 @@ pub data Task { name: Text, needs: List<TaskId> }
 
 // A task comes after all that it needs, so there's no cycle, and one pass from the front meets
 // prerequisites first. Apart from that, the tasks are in the order of the file.
-pub type Plan { pub readonly tasks: List<Task>, ids: Map<Text, TaskId> } where is_in_order(tasks)
+pub type Plan {
+  pub readonly tasks: List<Task>,
+  // For each task, those that need it.
+  pub readonly dependents: List<List<TaskId>>,
+  ids: Map<Text, TaskId>,
+} where is_in_order(tasks)
+  claim are_dependents(@dependents, @tasks)
+
+pub spec fn are_dependents(dependents: [List<TaskId>], tasks: [Task]) -> Bool {
+  dependents.size == tasks.size and every need in 0..tasks.size {
+    every id in 0..tasks.size {
+      dependents[need].count_of(id) == tasks[id].needs.count_of(need)
+    }
+  }
+}
 
 pub fn is_in_order(tasks: [Task]) -> Bool {
   for id, task in tasks {
@@ -42,7 +56,40 @@ pub fn Plan.of(take tasks: List<Task>) -> Plan {
 
   var ids = Map<Text, TaskId>()
   for id, task in tasks { ids[task.name] = id }
-  Plan { tasks, ids }
+  dependents = dependents_of(tasks)
+  Plan { tasks, dependents, ids }
+}
+
+fn dependents_of(tasks: [Task]) -> List<List<TaskId>> {
+  claim are_dependents(result, tasks)
+
+  var dependents = List.filled(tasks.size, List<TaskId>())
+  for id, task in tasks {
+    invariant are_dependents_so_far(dependents, tasks, id, [])
+
+    for at, next in task.needs {
+      invariant are_dependents_so_far(dependents, tasks, id, task.needs[..at])
+
+      dependents[next].push(id)
+    }
+  }
+
+  dependents
+}
+
+// Covers the tasks before `last`, and these needs of that one.
+spec fn are_dependents_so_far(
+  dependents: [List<TaskId>],
+  tasks: [Task],
+  last: Int,
+  needs: [TaskId],
+) -> Bool {
+  dependents.size == tasks.size and every need in 0..tasks.size {
+    every id in 0..tasks.size {
+      seen = if id < last { tasks[id].needs[..] } else if id == last { needs } else { [] }
+      dependents[need].count_of(id) == seen.count_of(need)
+    }
+  }
 }
 
 pub fn Plan.find(self, name: Str) -> TaskId? { @ids.get(name) }

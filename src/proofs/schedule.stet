@@ -1,0 +1,65 @@
+// Why a playback runs every task, and none before its prerequisites have ended.
+part of schedule
+
+spec fn is_released(before: Stage, after: Stage, times: Int) -> Bool {
+  :held(count) = before else return after == before
+  if 0 < count <= times { after is :ready } else { after is :held(left) and left == count - times }
+}
+
+// Whether a queue has each task in that stage once, and no others.
+spec fn holds_just(queue: [TaskId], stages: [Stage], stage: Stage) -> Bool {
+  every id: TaskId {
+    queue.count_of(id) == if id < stages.size and stages[id] == stage { 1 } else { 0 }
+  }
+}
+
+spec fn unmet(needs: [TaskId], stages: [Stage]) -> Int {
+  needs.count(need => need < stages.size and stages[need] is not :over)
+}
+
+spec fn is_sound(playback: Playback, tasks: [Task], work: [Work]) -> Bool {
+  work.size == tasks.size
+    and playback.stages.size == tasks.size
+    and playback.ends.size == tasks.size
+    and playback.now >= 0s
+    and holds_just(playback.ready.items(), playback.stages, :ready)
+    and holds_just(playback.running.items(), playback.stages, :running)
+    and every id in 0..tasks.size { is_in_step(playback, tasks, work, id) }
+}
+
+spec fn is_in_step(playback: Playback, tasks: [Task], work: [Work], id: Int) -> Bool {
+  require 0 <= id < tasks.size, work.size == tasks.size
+  require playback.stages.size == tasks.size, playback.ends.size == tasks.size
+
+  is_waiting = work[id].state is :waiting
+  count = unmet(tasks[id].needs, playback.stages)
+  is_timed = (count == 0 or not is_waiting) and has_time(tasks, work, playback.ends, id)
+  match playback.stages[id] {
+    :held(left) => is_waiting and left == count and count > 0
+    :ready => is_waiting and count == 0
+    :running => remains(work, id) and is_timed
+    :over => if remains(work, id) { is_timed and playback.ends[id] <= playback.now }
+  }
+}
+
+// The first task that isn't over has nothing to wait for, so it would be in a queue.
+proof fn all_are_over(playback: Playback, plan: Plan, work: [Work], count: Int) {
+  require is_sound(playback, plan.tasks, work), 0 <= count <= work.size
+  require playback.ready.size == 0, playback.running.size == 0
+  decreases count
+
+  claim every id in 0..count { playback.stages[id] is :over }
+
+  if count > 0 {
+    all_are_over(playback, plan, work, count - 1)
+    prove unmet(plan.tasks[count - 1].needs, playback.stages) == 0
+    prove playback.ready.items().count_of(count - 1) == 0
+    prove playback.running.items().count_of(count - 1) == 0
+  }
+}
+
+proof fn one_need_is_met(needs: [TaskId], stages: [Stage], id: TaskId) {
+  require id < stages.size, stages[id] is not :over
+
+  claim unmet(needs, stages.with_item_at(id, :over)) == unmet(needs, stages) - needs.count_of(id)
+}
