@@ -16,6 +16,12 @@ pub fn Report.timing(self) -> Timing? {
   }
 }
 
+// The build may be on a machine whose clock is ahead, so a start can be later than `now`.
+pub fn Report.time_spent(self, now: Moment) -> Duration? {
+  if self is :running(start) { return max(now - start, 0s) }
+  (try @timing()).took
+}
+
 type Action = start | done | failed
 
 fn Report.after(self, action: Action, at: Moment) -> Report {

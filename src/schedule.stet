@@ -23,6 +23,7 @@ pub fn play_out(plan: Plan, work: [Work], workers: Workers) -> List<Duration> {
   require work.size == plan.tasks.size
 
   claim is_feasible(plan.tasks, work, result)
+  claim every end in result { end >= 0s }
 
   var playback = Playback.new(plan, work)
   while playback.ready.size > 0 or playback.running.size > 0 {

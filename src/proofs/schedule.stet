@@ -22,6 +22,7 @@ spec fn is_sound(playback: Playback, tasks: [Task], work: [Work]) -> Bool {
     and playback.stages.size == tasks.size
     and playback.ends.size == tasks.size
     and playback.now >= 0s
+    and (every end in playback.ends { end >= 0s })
     and holds_just(playback.ready.items(), playback.stages, :ready)
     and holds_just(playback.running.items(), playback.stages, :running)
     and every id in 0..tasks.size { is_in_step(playback, tasks, work, id) }

@@ -1,0 +1,86 @@
+// The outlook for a build at one moment.
+import ./chains { Chain, Work, chains_fit, is_chain, length_of, longest_chain, no_chain_is_longer }
+import ./estimates { Estimate, estimates_of, has_history }
+import ./history { History }
+import ./journal { Journal, Report }
+import ./plan { Plan }
+import ./schedule { Workers, play_out }
+import ./states { Counts, State, is_right_state, states_of }
+
+// Each list has an item for each task of the plan.
+pub type Forecast {
+  pub readonly now: Moment,
+  pub readonly states: List<State>,
+  pub readonly counts: Counts,
+  pub readonly estimates: List<Estimate>,
+  pub readonly work: List<Work>,
+  // How long from now each remaining task ends.
+  pub readonly ends: List<Duration>,
+  pub readonly chain: Chain,
+  pub readonly time_left: Duration,
+}
+  // **Counted once.**
+  claim every state: State { @counts.get(state) == @states.count_of(state) }
+  claim @counts.waiting + @counts.running + @counts.done + @counts.failed + @counts.blocked
+    == @states.size
+
+  // The screen never promises a finish that's sooner than the chain that it shows beside it.
+  claim @time_left >= @chain.length
+
+pub fn Forecast.of(
+  plan: Plan,
+  history: History,
+  journal: Journal,
+  workers: Workers,
+  now: Moment,
+) -> Forecast {
+  require journal.reports.size == plan.tasks.size
+
+  claim result.now == now, result.states.size == plan.tasks.size
+  claim result.estimates.size == plan.tasks.size, result.work.size == plan.tasks.size
+  claim every id, task in plan.tasks {
+    is_right_state(result.states[id], journal.reports[id], task.needs, result.states)
+  }
+
+  // **Guesses are marked.**
+  claim every id, task in plan.tasks {
+    result.estimates[id].is_guess
+      == not has_history(history.of_task(task.name), journal.reports[id])
+  }
+
+  // What's left of a task is its estimate, less the time for which it has been running.
+  claim every id, report in journal.reports {
+    spent = if report is :running(start) and start < now { now - start } else { 0s }
+    result.work[id].state == result.states[id]
+      and if result.states[id] is :waiting | :running {
+        result.work[id].left == max(result.estimates[id].time - spent, 0s)
+      }
+  }
+
+  // **Never sooner than the longest chain,** which is the one that's highlighted.
+  claim no_chain_is_longer(plan.tasks, result.work, result.time_left)
+  claim no_chain_is_longer(plan.tasks, result.work, result.chain.length)
+  claim is_chain(plan.tasks, result.work, result.chain.tasks)
+  claim result.chain.length.micros() == length_of(result.work, result.chain.tasks)
+
+  states = states_of(plan, journal.reports)
+  estimates = estimates_of(plan, history, journal)
+  work = List.filled_by(states.size, id => {
+    work_left(states[id], estimates[id], journal.reports[id], now)
+  })
+
+  ends = play_out(plan, work, workers)
+  time_left = ends.max() else 0s
+  proof chains_fit(plan.tasks, work, ends, time_left)
+
+  chain = longest_chain(plan, work)
+  Forecast { now, counts: Counts.of(states), states, estimates, work, ends, chain, time_left }
+}
+
+pub fn Forecast.finish(self) -> Moment { @now + @time_left }
+
+// A task that's overdue is expected to end at any moment.
+fn work_left(state: State, estimate: Estimate, report: Report, now: Moment) -> Work {
+  if not state.is_remaining() { return Work { state, left: 0s } }
+  Work { state, left: max(estimate.time - (report.time_spent(now) else 0s), 0s) }
+}

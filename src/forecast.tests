@@ -1,0 +1,42 @@
+import ./journal { Timing }
+
+// a takes 10 s, b 20 s and c 15 s. Nothing is known of link, so it's guessed to take 15 s.
+fn forecast_at(seconds: Int, events: Str, workers: Workers = 2) -> Forecast {
+  plan = Plan.parse("a:\nb: a\nc:\nlink: b c")
+  var history = History.new(), journal = Journal.new(plan)
+  for (name, took) in [("a", 10s), ("b", 20s), ("c", 15s)] {
+    history.timings[name] = [Timing { start: Moment.epoch(), took }]
+  }
+
+  journal.add(plan, events)
+  Forecast.of(plan, history, journal, workers, Moment.from_seconds(seconds))
+}
+
+test "before the start, the whole build is ahead" {
+  expect forecast_at(100, "").time_left == 45s
+  expect forecast_at(100, "", workers: 1).time_left == 60s
+  expect forecast_at(100, "", workers: 1).chain == Chain { tasks: [0, 1, 3], length: 45s }
+}
+
+test "the finish holds still while the build keeps to its estimates" {
+  expect forecast_at(each(100, 104, 110), "100 start a\n100 start c\n").finish().seconds() == 145
+}
+
+test "the finish slips while a task on the chain is overdue" {
+  expect forecast_at(117, "100 start a\n100 start c\n").finish().seconds() == 152
+}
+
+test "a start in the future leaves the whole estimate" {
+  expect forecast_at(100, "253402300799 start a\n").time_left == 45s
+}
+
+test "after a failure, only what can still run is left" {
+  forecast = forecast_at(105, "100 start a\n100 start c\n103 failed a\n")
+  expect forecast.time_left == 10s and forecast.chain.tasks == [2]
+  expect forecast.counts == Counts { waiting: 0, running: 1, done: 0, failed: 1, blocked: 2 }
+}
+
+test "nothing is left at the end" {
+  forecast = forecast_at(200, "1 done a\n1 done b\n1 done c\n1 done link\n")
+  expect forecast.time_left == 0s and forecast.chain.tasks.is_empty()
+}
