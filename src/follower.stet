@@ -1,0 +1,61 @@
+// Follows a file that another program is writing.
+import io
+
+// A large file is read in pieces, so that keys are answered in between.
+const piece_bytes = 8 << 20
+
+// A file that's emptied and refilled between two polls can be as long as before, and keep its
+// inode. So each poll reads this much again, to see that it's still there.
+const overlap_bytes = 4096
+
+pub type News =
+  | missing
+  // These bytes come after those so far. There may be none.
+  | added(List<u8>)
+  // The bytes so far are gone, and the file now begins with these.
+  | replaced(List<u8>)
+
+pub type Follower {
+  pub readonly path: Path,
+  // Whether the last poll left some of the file unread.
+  pub readonly is_behind: Bool = false,
+  at: Size = 0,
+  overlap: List<u8> = [],
+}
+
+pub fn Follower.new(take path: Path) -> Follower { Follower { path } }
+
+// If this fails, nothing is lost, and the next poll carries on from the same place.
+pub fn Follower.poll(edit self, max_bytes: Size = piece_bytes) -> News {
+  @is_behind = false
+  stat = io.stat(@path) else return :missing
+
+  // Opening a pipe would wait for its writer.
+  if stat.kind is not :file { fail io.error(@path, :not_file) }
+  file = io.open(@path)
+  size = file.size()
+
+  bytes = read_part(file, size, @at - @overlap.size, @overlap.size + max_bytes)
+  if bytes.strip_prefix(@overlap) is some(added) {
+    @advance(added, size)
+    return :added(added)
+  }
+
+  beginning = read_part(file, size, 0, max_bytes)
+  (@at, @overlap) = (0, [])
+  @advance(beginning, size)
+  :replaced(beginning)
+}
+
+fn Follower.advance(edit self, bytes: [u8], file_size: Size) {
+  @at += bytes.size
+  @overlap = copy concat([@overlap, bytes.last_items(overlap_bytes)]).last_items(overlap_bytes)
+  @is_behind = @at < file_size
+}
+
+fn read_part(file: io.File, file_size: Size, at: Int, max_bytes: Int) -> List<u8> {
+  var bytes = List.filled((file_size - at).clamp(0, max_bytes), u8(0))
+  count = file.read_at(at, edit bytes)
+  bytes.truncate(count)
+  bytes
+}

@@ -1,0 +1,64 @@
+import system { FakeDisk }
+import unix
+
+with Fs, Disk, FileInfo, FileControl = FakeDisk.new()
+
+fn poll_after_writing(edit follower: Follower, contents: Str) -> News {
+  Fs.write_file("log", contents)
+  follower.poll()
+}
+
+test "a file is followed from before it exists" {
+  run_as_written()
+  var follower = Follower.new("log")
+  expect follower.poll() is :missing
+  expect poll_after_writing(edit follower, "one") == :added(copy "one".bytes)
+  expect follower.poll() == :added([])
+  expect poll_after_writing(edit follower, "one two") == :added(copy " two".bytes)
+}
+
+test "a file that's written again is noticed, whatever its new size" {
+  run_as_written()
+  var follower = Follower.new("log")
+  _ = poll_after_writing(edit follower, "one")
+  contents = each("", "1", "two", "three")
+  expect poll_after_writing(edit follower, contents) == :replaced(copy contents.bytes)
+  expect poll_after_writing(edit follower, "{contents}!") == :added(['!'])
+}
+
+test "a folder is refused" {
+  run_as_written()
+  io.make_folders("log")
+  var follower = Follower.new("log")
+  expect follower.poll() fails io.Error { reason: :not_file, .. }
+}
+
+type Change = add(u16) | rewrite(u16) | remove | poll
+
+test "what has been read is the file, whatever happened to it" (changes: List<Change>) {
+  run_as_written()
+  var follower = Follower.new("log"), contents = "", seen = List<u8>()
+  for number, change in changes.first_items(12) {
+    match change {
+      :add(count) => contents.add("{number},".repeat(count % 3000))
+      :rewrite(count) => contents = "{number};".repeat(count % 3000)
+      :remove => contents.clear()
+      :poll => read_piece(edit follower, edit seen)
+    }
+
+    if change is :remove { io.remove("log") } else { Fs.write_file("log", contents) }
+  }
+
+  Fs.write_file("log", contents)
+  read_piece(edit follower, edit seen)
+  while follower.is_behind { read_piece(edit follower, edit seen) }
+  expect seen == contents.bytes
+}
+
+fn read_piece(edit follower: Follower, edit seen: List<u8>) {
+  match follower.poll(max_bytes: 3000) {
+    :missing => {}
+    :added(bytes) => seen.extend(bytes)
+    :replaced(bytes) => seen = bytes
+  }
+}
