@@ -1,0 +1,113 @@
+// The top of the screen: when the build will finish, and what's holding it up.
+import extra/term_ui as ui
+import extra/tui { Run, Style }
+import ./app { App }
+import ./states { State }
+import ./wording
+
+pub const chain_mark = "◆"
+pub const chain_style = Style { color: :magenta, bold: true }
+
+pub table state_style(state: State) -> Style {
+  :waiting => Style {}
+  :running => Style { color: :cyan }
+  :done    => Style { color: :green }
+  :failed  => Style { color: :red, bold: true }
+  :blocked => Style { color: :yellow }
+}
+
+pub fn show(app: App) {
+  forecast = app.forecast
+  color: tui.Color = if forecast.counts.failed > 0 { :red } else { :green }
+  ui.label(headline(app) + guess_note(app), style: Style { color, bold: true })
+
+  spent = time_spent(app)
+  ui.row(gap: 1, () => {
+    (done, total) = if is_over(app) {
+      (1, 1)
+    } else {
+      (spent.ms(), (spent + forecast.time_left).ms())
+    }
+
+    ui.progress_bar(done, total, style: Style { color })
+    ui.label(wording.length(spent))
+  })
+
+  ui.row(gap: 2, () => {
+    for state in State.all {
+      count = forecast.counts.get(state)
+      style = if count == 0 { Style { dim: true } } else { state_style(state) }
+      ui.label("{count} {state.name}", style: style)
+    }
+
+    ui.spacer()
+    ui.label(app.setup.workers.with_noun("worker", "workers"))
+  })
+
+  ui.with_size(height: :fixed(1), (columns, _) => chain_line(app, columns))
+  warnings(app)
+}
+
+fn is_over(app: App) -> Bool {
+  app.forecast.counts.waiting + app.forecast.counts.running == 0
+}
+
+fn time_spent(app: App) -> Duration {
+  span = app.journal.span else return 0s
+  if is_over(app) { span.last - span.first } else { max(app.forecast.now - span.first, 0s) }
+}
+
+fn headline(app: App) -> Text {
+  forecast = app.forecast
+  wait = wording.wait(forecast.time_left)
+  span = app.journal.span else return "Not started. It should take {wait}"
+  has_failed = forecast.counts.failed > 0
+  if is_over(app) {
+    end = wording.clock(span.last, forecast.now, app.setup.zone)
+    return if has_failed { "Failed. It ended at {end}" } else { "Finished at {end}" }
+  }
+
+  finish = wording.clock(forecast.finish(), forecast.now, app.setup.zone)
+  when = if forecast.time_left == 0s { "at any moment" } else { "in {wait}, at {finish}" }
+  if has_failed { "Failed. The rest ends {when}" } else { "Finishes {when}" }
+}
+
+// Says how much of the forecast rests on guesses.
+fn guess_note(app: App) -> Text {
+  var guesses = 0
+  for id, state in app.forecast.states {
+    if state.is_remaining() and app.forecast.estimates[id].is_guess { guesses += 1 }
+  }
+
+  if guesses == 0 {
+    ""
+  } else {
+    " ({guesses.with_noun("task is a guess", "tasks are guesses")})"
+  }
+}
+
+fn chain_line(app: App, columns: Size) {
+  chain = app.forecast.chain
+  if chain.tasks.is_empty() { return }
+
+  queueing = app.forecast.time_left - chain.length
+  extra = if queueing < 1s { "" } else { " (+{wording.length(queueing)} waiting for workers)" }
+  names = chain.tasks.first_items(columns).map(id => app.plan.tasks[id].name)
+  ui.styled_text(
+    [
+      Run { text: "{chain_mark} Longest chain {wording.wait(chain.length)}", style: chain_style },
+      Run { text: "{extra}: " },
+      Run { text: names.join(" → "), style: chain_style },
+    ],
+    wraps: false,
+  )
+}
+
+fn warnings(app: App) {
+  style = Style { color: :yellow }
+  if app.trouble is some(trouble) { ui.label(trouble, style: style) }
+  if app.journal.last_skipped is some(line) {
+    count = app.journal.skipped_count.with_noun("event", "events")
+    ui.label("{count} skipped. Line {line.number}: {line.problem.message}", style: style)
+  }
+}
