@@ -5,6 +5,7 @@ import ./forecast { Forecast }
 import ./history { History }
 import ./journal { Journal }
 import ./plan { Plan }
+import ./rows { Order, Rows }
 import ./schedule { Workers }
 
 pub data Setup { workers: Workers, zone: Zone, events_file: Path }
@@ -14,6 +15,7 @@ pub type App {
   pub readonly plan: Plan,
   pub readonly journal: Journal,
   pub readonly forecast: Forecast,
+  pub readonly rows: Rows,
   // Why the events couldn't be read at the last try.
   pub readonly trouble: Text? = none,
   history: History,
@@ -24,7 +26,8 @@ pub fn App.new(take setup: Setup, take plan: Plan, take history: History, now: M
   journal = Journal.new(plan)
   forecast = Forecast.of(plan, history, journal, setup.workers, now)
   events = Follower.new(setup.events_file)
-  var app = App { setup, plan, journal, forecast, history, events }
+  rows = Rows.new(:by_state, forecast, journal)
+  var app = App { setup, plan, journal, forecast, rows, history, events }
   app.refresh(now)
   app
 }
@@ -34,8 +37,14 @@ pub fn App.is_behind(self) -> Bool { @events.is_behind }
 
 pub fn App.refresh(edit self, now: Moment) {
   @read_events()
-  @forecast = Forecast.of(@plan, @history, @journal, @setup.workers, now)
+  forecast = Forecast.of(@plan, @history, @journal, @setup.workers, now)
+  @rows.update(@forecast, forecast, @journal)
+  @forecast = forecast
 }
+
+pub fn App.sort(edit self, order: Order) { @rows = Rows.new(order, @forecast, @journal) }
+
+pub fn App.select(edit self, row: Size) { @rows.select(row) }
 
 // What has been read is kept if the file goes away, as when a build cleans up after itself.
 fn App.read_events(edit self) {

@@ -3,7 +3,7 @@ import ./chains { Chain, Work, chains_fit, is_chain, length_of, longest_chain, n
 import ./estimates { Estimate, estimates_of, has_history }
 import ./history { History }
 import ./journal { Journal, Report }
-import ./plan { Plan }
+import ./plan { Plan, TaskId }
 import ./schedule { Workers, play_out }
 import ./states { Counts, State, is_right_state, states_of }
 
@@ -78,6 +78,15 @@ pub fn Forecast.of(
 }
 
 pub fn Forecast.finish(self) -> Moment { @now + @time_left }
+
+// How long from now a waiting task should start.
+pub fn Forecast.until_start(self, id: TaskId) -> Duration { @ends[id] - @work[id].left }
+
+// How far a task has gone past its estimate, which is negative if it has time to spare. It's none
+// if the task hasn't been timed.
+pub fn Forecast.overrun(self, journal: Journal, id: TaskId) -> Duration? {
+  (try journal.reports[id].time_spent(@now)) - @estimates[id].time
+}
 
 // A task that's overdue is expected to end at any moment.
 fn work_left(state: State, estimate: Estimate, report: Report, now: Moment) -> Work {

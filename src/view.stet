@@ -2,6 +2,7 @@
 import extra/term_ui as ui
 import ./app { App }
 import ./summary
+import ./task_list
 
 const refresh_period = 250ms
 
@@ -11,7 +12,8 @@ pub fn show(edit app: App, now: Moment) {
 
   ui.column(padding: (1, 0), () => {
     summary.show(app)
-    ui.spacer()
+    ui.separator()
+    task_list.show(edit app)
     if ui.is_pressed(:char('q'), help: "quit") { ui.quit() }
     ui.key_help()
   })

@@ -105,3 +105,88 @@ test "a file that can't be read is reported, and tried again" {
   screen.wait(1s)
   expect screen.shows("1 running") and not screen.shows("Can't read")
 }
+
+const down = "\x1b[B"
+
+fn Screen.press(edit self, keys: Str) {
+  @session.send_keys(keys)
+  _ = @frame()
+}
+
+// Returns the rows of the list, with single spaces between their words.
+fn Screen.rows(edit self) -> List<Text> {
+  lines = @lines()
+  top = lines.find_where(line => line.starts_with("Task")) else panic("there's no list")
+  lines[top + 1..top + 5].map(line => line.words().list().join(" "))
+}
+
+fn Screen.selection(edit self) -> Text { ui.highlighted_text(@frame()) }
+
+test "running tasks have bars, and the chain and the guesses are marked" {
+  var screen = Screen("80 start docs\n95 start parser\n")
+  expect screen.rows() == [
+    "docs running ━━━━━━━━━━━━━━═════ 20s 15s +5s",
+    "◆ parser running ━━━━━━━━━·········· 5s 10s",
+    "◆ core waiting starts in 5s 20s",
+    "◆ link waiting starts in 25s guess 15s",
+  ]
+}
+
+test "a blocked task says what it needs" {
+  var screen = Screen("80 start docs\n80 start parser\n81 failed parser\n99 done docs\n")
+  expect screen.rows() == [
+    "parser failed 1s 10s",
+    "core blocked needs parser 20s",
+    "link blocked needs core guess 15s",
+    "docs done 19s 15s +4s",
+  ]
+}
+
+test "the selection goes with its task, until that changes state" {
+  var screen = Screen("")
+  screen.press(down)
+  expect screen.selection().contains("docs")
+  screen.after_events("100 start docs\n")
+  expect screen.selection().contains("parser")
+
+  screen.press(down)
+  expect screen.selection().contains("core")
+  screen.after_events("101 done docs\n")
+  expect screen.selection().contains("core") and screen.app.rows.selected == 1
+}
+
+fn Screen.names(self) -> List<Text> { @app.rows.tasks.map(id => @app.plan.tasks[id].name) }
+
+test "o sorts by overrun, the worst first, and then by state again" {
+  var screen = Screen("60 start parser\n73 done parser\n82 start core\n84 start docs\n")
+  expect screen.names() == ["core", "docs", "link", "parser"] and screen.shows("State ▼")
+  screen.press("o")
+  expect screen.names() == ["parser", "docs", "core", "link"] and screen.shows("Overrun ▼")
+  screen.wait(4s)
+  expect screen.names() == ["docs", "parser", "core", "link"]
+  screen.press("o")
+  expect screen.names() == ["core", "docs", "link", "parser"]
+}
+
+type Step = event(task: u8, action: u8, seconds: u32) | input(u8) | resize(u8, u8) | new_build
+
+test "no events, keys or sizes break the screen" (steps: List<Step>) {
+  var screen = Screen("")
+  for step in steps.first_items(12) {
+    match step {
+      :event(task, action, seconds) => {
+        name = screen.app.plan.tasks[task % 4].name
+        screen.after_events("{seconds} {["start", "done", "failed"][action % 3]} {name}\n")
+      }
+      :input(choice) => {
+        events = screen.session.active_events()
+        screen.session.send_event(events[choice % events.size])
+      }
+      :resize(columns, rows) => screen.session.resize((Int(columns), Int(rows)))
+      :new_build => Fs.write_file("events", "")
+    }
+
+    _ = screen.frame()
+    expect screen.app.rows.tasks.sorted() == [0, 1, 2, 3] and screen.app.rows.selected < 4
+  }
+}

@@ -1,0 +1,58 @@
+// The order of the list of tasks, and which row is selected.
+import ./forecast { Forecast }
+import ./journal { Journal }
+import ./plan { TaskId }
+
+pub type Order = by_state | by_overrun
+
+pub type Rows {
+  pub readonly order: Order,
+  pub readonly tasks: List<TaskId>,
+  pub readonly selected: Size = 0,
+}
+
+pub fn Rows.new(order: Order, forecast: Forecast, journal: Journal) -> Rows {
+  Rows { order, tasks: arrange(order, forecast, journal) }
+}
+
+pub fn Rows.select(edit self, row: Size) { @selected = row }
+
+// The selection goes with its task as the rows move. But the list scrolls to the selection, so it
+// stays where it is at the top, or if its task has just changed state and gone far away.
+pub fn Rows.update(edit self, before: Forecast, forecast: Forecast, journal: Journal) {
+  id = @tasks[@selected]
+  @tasks = arrange(@order, forecast, journal)
+  if @selected > 0 and before.states[id] == forecast.states[id] {
+    @selected = @tasks.find(id) else panic("every task has a row")
+  }
+}
+
+fn arrange(order: Order, forecast: Forecast, journal: Journal) -> List<TaskId> {
+  // Every task has one row.
+  claim is_permutation(result, range_list(0, forecast.states.size))
+
+  keys = List.filled_by(forecast.states.size, id => match order {
+    :by_state => place_by_state(forecast, journal, id)
+    :by_overrun => place_by_overrun(forecast, journal, id)
+  })
+
+  List.filled_by(keys.size, id => Size(id)).sorted_by(id => keys[id])
+}
+
+// The worst is first, and tasks that haven't been timed are last.
+fn place_by_overrun(forecast: Forecast, journal: Journal, id: TaskId) -> (Int, Duration) {
+  if forecast.overrun(journal, id) is some(overrun) { (0, -overrun) } else { (1, 0s) }
+}
+
+// Running tasks are first, so that their bars are in sight. Those that wait are in the order in
+// which they should start, and those that are done have the latest on top.
+fn place_by_state(forecast: Forecast, journal: Journal, id: TaskId) -> (Int, Duration) {
+  match journal.reports[id] {
+    :running(start) => (0, start - forecast.now)
+    :failed(_) => (1, 0s)
+    :unreported if forecast.states[id] is :waiting => (2, forecast.until_start(id))
+    :unreported => (3, 0s)
+    :done(some(timing)) => (4, forecast.now - (timing.start + timing.took))
+    :done(none) => (5, 0s)
+  }
+}

@@ -1,0 +1,104 @@
+// The list of tasks, with a bar for each one that's running.
+import extra/term_ui as ui
+import extra/tui { Run, Style }
+import ./app { App }
+import ./plan { TaskId }
+import ./rows { Order }
+import ./summary { chain_mark, chain_style, state_style }
+import ./wording
+
+type Column = task | state | progress | time | estimate | overrun
+
+fn heading(column: Column, order: Order) -> ui.TableColumn {
+  (state, overrun) = if order is :by_state {
+    ("State ▼", "Overrun")
+  } else {
+    ("State", "Overrun ▼")
+  }
+
+  match column {
+    :task => ui.TableColumn { title: "  Task" }
+    :state => ui.TableColumn { title: state, width: :fixed(7) }
+    :progress => ui.TableColumn { title: "Progress" }
+    :time => ui.TableColumn { title: "Time", width: :fixed(7), align: :right }
+    :estimate => ui.TableColumn { title: "Estimate", width: :fixed(12), align: :right }
+    :overrun => ui.TableColumn { title: overrun, width: :fixed(9), align: :right }
+  }
+}
+
+const muted = Style { dim: true }
+const late = Style { color: :red }
+
+pub fn show(edit app: App) {
+  selected = ui.table_list(
+    "tasks",
+    Column.all.map(column => heading(column, app.rows.order)),
+    app.rows.tasks.size,
+    app.rows.selected,
+    (row, column) => cell(app, app.rows.tasks[row], Column.all[column]),
+  )
+  app.select(selected)
+
+  (other, help) = match app.rows.order {
+    :by_state => (Order.by_overrun, "sort by overrun")
+    :by_overrun => (Order.by_state, "sort by state")
+  }
+
+  if ui.is_pressed(:char('o'), help: help) { app.sort(other) }
+}
+
+fn cell(app: App, id: TaskId, column: Column) {
+  forecast = app.forecast
+  state = forecast.states[id]
+  estimate = forecast.estimates[id]
+  match column {
+    :task if forecast.chain.tasks.has(id) => {
+      ui.label("{chain_mark} {app.plan.tasks[id].name}", style: chain_style)
+    }
+    :task => ui.label("  {app.plan.tasks[id].name}")
+    :state => ui.label(state.name, style: state_style(state))
+    :progress => progress(app, id)
+    :time => if app.journal.reports[id].time_spent(forecast.now) is some(spent) {
+      ui.label(wording.length(spent), align: :right)
+    }
+    :estimate if estimate.is_guess => {
+      style = Style { color: :yellow, italic: true }
+      ui.label("guess {wording.length(estimate.time)}", style: style, align: :right)
+    }
+    :estimate => ui.label(wording.length(estimate.time), align: :right)
+    :overrun => if forecast.overrun(app.journal, id) is some(overrun) and overrun >= 100ms {
+      ui.label("+{wording.length(overrun)}", style: late, align: :right)
+    }
+  }
+}
+
+fn progress(app: App, id: TaskId) {
+  forecast = app.forecast
+  match forecast.states[id] {
+    :running => ui.with_size(height: :fixed(1), (columns, _) => {
+      spent = app.journal.reports[id].time_spent(forecast.now) else panic("it's running")
+      style = if forecast.chain.tasks.has(id) { chain_style } else { state_style(:running) }
+      ui.styled_text(bar(spent, forecast.estimates[id].time, columns, style), wraps: false)
+    })
+    :waiting => ui.label("starts in {wording.wait(forecast.until_start(id))}", style: muted)
+    :blocked => {
+      cause = app.plan.tasks[id].needs.first_where(need => forecast.states[need].is_dead_end())
+        else panic("something blocks it")
+      ui.label("needs {app.plan.tasks[cause].name}", style: muted)
+    }
+    :done | :failed => {}
+  }
+}
+
+// A bar fills up as its estimate is used. After that it stands for all the time spent, and the part
+// that's past the estimate has its own mark as well as its own color.
+fn bar(spent: Duration, estimate: Duration, columns: Size, style: Style) -> List<Run> {
+  whole = max(spent, estimate).ms()
+  used = min(spent, estimate).ms()
+  filled = if whole == 0 { 0 } else { used * columns / whole }
+  (mark, rest_style) = if spent > estimate { ("═", late) } else { ("·", muted) }
+  [
+    Run { text: "━".repeat(filled), style },
+    Run { text: mark.repeat(columns - filled), style: rest_style },
+  ]
+}
