@@ -4,11 +4,12 @@ import ./follower { Follower }
 import ./forecast { Forecast }
 import ./history { History }
 import ./journal { Journal }
+import ./output { Output }
 import ./plan { Plan }
 import ./rows { Order, Rows }
 import ./schedule { Workers }
 
-pub data Setup { workers: Workers, zone: Zone, events_file: Path }
+pub data Setup { workers: Workers, zone: Zone, events_file: Path, logs_folder: Path }
 
 pub type App {
   pub readonly setup: Setup,
@@ -16,6 +17,7 @@ pub type App {
   pub readonly journal: Journal,
   pub readonly forecast: Forecast,
   pub readonly rows: Rows,
+  pub readonly output: Output? = none,
   // Why the events couldn't be read at the last try.
   pub readonly trouble: Text? = none,
   history: History,
@@ -33,9 +35,12 @@ pub fn App.new(take setup: Setup, take plan: Plan, take history: History, now: M
 }
 
 // Whether a file has more to be read right away.
-pub fn App.is_behind(self) -> Bool { @events.is_behind }
+pub fn App.is_behind(self) -> Bool {
+  @events.is_behind or (@output is some(open) and open.is_behind())
+}
 
 pub fn App.refresh(edit self, now: Moment) {
+  if edit @output is some(open) { open.refresh() }
   @read_events()
   forecast = Forecast.of(@plan, @history, @journal, @setup.workers, now)
   @rows.update(@forecast, forecast, @journal)
@@ -45,6 +50,13 @@ pub fn App.refresh(edit self, now: Moment) {
 pub fn App.sort(edit self, order: Order) { @rows = Rows.new(order, @forecast, @journal) }
 
 pub fn App.select(edit self, row: Size) { @rows.select(row) }
+
+pub fn App.open_output(edit self) {
+  id = @rows.tasks[@rows.selected]
+  @output = Output.open(@setup.logs_folder, id, @plan.tasks[id].name)
+}
+
+pub fn App.close_output(edit self) { @output = none }
 
 // What has been read is kept if the file goes away, as when a build cleans up after itself.
 fn App.read_events(edit self) {

@@ -21,11 +21,12 @@ data Options {
   tasks: cli.File,
   events: cli.File,
   workers: Workers,    // how many tasks the build runs at once
+  logs: cli.File?,     // the folder with each task's output, in NAME.log (default logs)
   history: cli.File?,  // timings of earlier runs (default forecast-history.json)
 }
 
 Options is cli.Cli {
-  tasks as "TASKS", events as "EVENTS", workers as "-j --workers"
+  tasks as "TASKS", events as "EVENTS", workers as "-j --workers", logs as "--logs DIR"
 }
 
 // How long the program has to finish after a signal such as SIGTERM.
@@ -55,6 +56,7 @@ fn load(options: Options) -> App {
     workers: options.workers,
     zone: zone.local(system.time_zone()) catch e { fail Failure { message: "{e}" } },
     events_file: options.events.path(),
+    logs_folder: options.logs?.path() else "logs",
   }
 
   App.new(setup, load_plan(options.tasks.path()), load_history(history_file), Clock.now())

@@ -38,6 +38,7 @@ pub fn show(edit app: App) {
     (row, column) => cell(app, app.rows.tasks[row], Column.all[column]),
   )
   app.select(selected)
+  if ui.is_pressed(:enter, help: "output") { app.open_output() }
 
   (other, help) = match app.rows.order {
     :by_state => (Order.by_overrun, "sort by overrun")

@@ -1,6 +1,8 @@
 // What the screen shows, and what each key does.
 import extra/term_ui as ui
+import extra/tui { Style }
 import ./app { App }
+import ./output { Output }
 import ./summary
 import ./task_list
 
@@ -12,9 +14,24 @@ pub fn show(edit app: App, now: Moment) {
 
   ui.column(padding: (1, 0), () => {
     summary.show(app)
-    ui.separator()
-    task_list.show(edit app)
+    if app.output is some(open) {
+      output_panel(app, open)
+      if ui.is_pressed(:escape, help: "back") or ui.is_pressed(:enter) { app.close_output() }
+    } else {
+      ui.separator()
+      task_list.show(edit app)
+    }
+
     if ui.is_pressed(:char('q'), help: "quit") { ui.quit() }
     ui.key_help()
+  })
+}
+
+fn output_panel(app: App, open: Output) {
+  ui.panel("{app.plan.tasks[open.task].name} ({app.forecast.states[open.task].name})", () => {
+    if open.trouble is some(trouble) { ui.text(trouble, style: Style { color: :yellow }) }
+    ui.scroll_list("output", open.transcript.line_count(), follows_end: true, index => {
+      ui.text(open.transcript.line(index))
+    })
   })
 }

@@ -22,7 +22,7 @@ fn Screen.new(events: Str, workers: Int = 2) -> Screen {
     history.timings[name] = [Timing { start: Moment.epoch(), took }]
   }
 
-  setup = Setup { workers, zone: Zone.new_utc(), events_file: "events" }
+  setup = Setup { workers, zone: Zone.new_utc(), events_file: "events", logs_folder: "logs" }
   plan = Plan.parse("parser:\ncore: parser\ndocs:\nlink: core docs")
   now = Moment.from_seconds(100)
   var screen = Screen {
@@ -166,6 +166,29 @@ test "o sorts by overrun, the worst first, and then by state again" {
   expect screen.names() == ["docs", "parser", "core", "link"]
   screen.press("o")
   expect screen.names() == ["core", "docs", "link", "parser"]
+}
+
+test "Enter opens the selected task's output, which follows its end until it's scrolled" {
+  var screen = Screen("90 start parser\n91 start docs\n")
+  screen.press("{down}\r")
+  expect screen.shows("docs (running)") and screen.shows("There's no logs/docs.log yet")
+
+  pages = "first page\n{"page\n".repeat(50)}"
+  Fs.write_file("logs/docs.log", "{pages}\x1b[31mindex")
+  screen.wait(1s)
+  expect screen.shows("│index") and not screen.shows("first page") and not screen.shows("no logs")
+
+  screen.press("\x1b[H")
+  Fs.write_file("logs/docs.log", "{pages}\x1b[31mindex\nmore")
+  screen.after_events("101 failed docs\n")
+  expect screen.shows("first page") and screen.shows("docs (failed)")
+
+  Fs.write_file("logs/docs.log", "second try")
+  screen.wait(1s)
+  expect screen.shows("second try") and not screen.shows("page")
+
+  screen.press(each("\x1b", "\r"))
+  expect screen.selection().contains("docs")
 }
 
 type Step = event(task: u8, action: u8, seconds: u32) | input(u8) | resize(u8, u8) | new_build
