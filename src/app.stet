@@ -3,13 +3,23 @@ import zone { Zone }
 import ./follower { Follower }
 import ./forecast { Forecast }
 import ./history { History }
+import ./history_file
 import ./journal { Journal }
 import ./output { Output }
 import ./plan { Plan }
 import ./rows { Order, Rows }
 import ./schedule { Workers }
 
-pub data Setup { workers: Workers, zone: Zone, events_file: Path, logs_folder: Path }
+pub data Setup {
+  workers: Workers,
+  zone: Zone,
+  events_file: Path,
+  logs_folder: Path,
+  history_file: Path,
+}
+
+// How the last save went.
+pub type Notice = info(Text) | failure(Text)
 
 pub type App {
   pub readonly setup: Setup,
@@ -18,6 +28,7 @@ pub type App {
   pub readonly forecast: Forecast,
   pub readonly rows: Rows,
   pub readonly output: Output? = none,
+  pub readonly notice: Notice? = none,
   // Why the events couldn't be read at the last try.
   pub readonly trouble: Text? = none,
   history: History,
@@ -57,6 +68,29 @@ pub fn App.open_output(edit self) {
 }
 
 pub fn App.close_output(edit self) { @output = none }
+
+pub fn App.save(edit self) {
+  if not @journal.reports.any(report => report is :done(some(_))) {
+    @notice = :info("There's nothing to save until a task has run to its end")
+    return
+  }
+
+  (history, added) = history_file.save_run(@setup.history_file, @plan, @journal) catch e {
+    @notice = :failure("Not saved: {e.message}")
+    return
+  }
+
+  @history = history
+  @notice = :info(
+    if added == 0 {
+      "These timings are already saved"
+    } else {
+      "Saved {added.with_noun("timing", "timings")} in {@setup.history_file.display()}"
+    }
+  )
+}
+
+pub fn App.clear_notice(edit self) { @notice = none }
 
 // What has been read is kept if the file goes away, as when a build cleans up after itself.
 fn App.read_events(edit self) {

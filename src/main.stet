@@ -9,7 +9,7 @@ import terminal
 import zone
 import extra/term_ui as ui
 import ./app { App, Setup }
-import ./history { History }
+import ./history_file
 import ./plan { Plan }
 import ./schedule { Workers }
 import ./view
@@ -39,27 +39,18 @@ fn load_plan(path: Path) -> Plan {
   Plan.parse(text) catch e { fail Failure { message: "{path.display()}: {e}" } }
 }
 
-fn load_history(path: Path) -> History {
-  bytes = io.read(path) catch e {
-    if e.reason is :missing { return History.new() }
-    fail Failure { message: e.unquoted() }
-  }
-
-  History.parse(bytes) catch e {
-    fail Failure { message: "{path.display()} isn't a history: {e}" }
-  }
-}
-
 fn load(options: Options) -> App {
-  history_file: Path = options.history?.path() else "forecast-history.json"
   setup = Setup {
     workers: options.workers,
     zone: zone.local(system.time_zone()) catch e { fail Failure { message: "{e}" } },
     events_file: options.events.path(),
     logs_folder: options.logs?.path() else "logs",
+    history_file: options.history?.path() else "forecast-history.json",
   }
 
-  App.new(setup, load_plan(options.tasks.path()), load_history(history_file), Clock.now())
+  plan = load_plan(options.tasks.path())
+  history = history_file.load(setup.history_file) catch e { fail Failure { message: e.message } }
+  App.new(setup, plan, history, Clock.now())
 }
 
 // `ui.run` would copy the whole build at each event, so as to survive a panic. There's nothing to

@@ -34,6 +34,20 @@ test "a build is followed from before it starts" with scenarios {
   })
 }
 
+test "the next build is forecast from the timings that were saved" with scenarios {
+  scenarios.run(main, autostart: false, () => {
+    write_file("events", "1 start a\n21 done a\n21 start b\n24 done b\n")
+    program = start_watching()
+    program.type_text("s")
+    expect soon_shows(program, "Saved 2 timings in forecast-history.json")
+    write_file("events", "")
+    for watcher in [program, start_watching()] {
+      expect soon_shows(watcher, "Not started. It should take 23s")
+      expect not screen(watcher).contains("guess")
+    }
+  })
+}
+
 test "Ctrl-C and SIGTERM aren't a success, and the screen is put back" with scenarios {
   scenarios.run(main, autostart: false, () => {
     program = start_watching()

@@ -7,6 +7,7 @@ import ./summary
 import ./task_list
 
 const refresh_period = 250ms
+const notice_time = 5s
 
 // This runs again after every key or timer, so the state changes only inside a handler.
 pub fn show(edit app: App, now: Moment) {
@@ -22,6 +23,8 @@ pub fn show(edit app: App, now: Moment) {
       task_list.show(edit app)
     }
 
+    notice_line(edit app)
+    if ui.is_pressed(:char('s'), help: "save timings") { app.save() }
     if ui.is_pressed(:char('q'), help: "quit") { ui.quit() }
     ui.key_help()
   })
@@ -34,4 +37,16 @@ fn output_panel(app: App, open: Output) {
       ui.text(open.transcript.line(index))
     })
   })
+}
+
+// A failure stays until the next try, since whoever pressed the key may have left for lunch.
+fn notice_line(edit app: App) {
+  notice = app.notice else return
+  match notice {
+    :failure(message) => ui.text(message, style: Style { color: :red, bold: true })
+    :info(message) => {
+      ui.label(message, style: Style { color: :green })
+      if ui.after(message, notice_time) { app.clear_notice() }
+    }
+  }
 }

@@ -22,7 +22,14 @@ fn Screen.new(events: Str, workers: Int = 2) -> Screen {
     history.timings[name] = [Timing { start: Moment.epoch(), took }]
   }
 
-  setup = Setup { workers, zone: Zone.new_utc(), events_file: "events", logs_folder: "logs" }
+  setup = Setup {
+    workers,
+    zone: Zone.new_utc(),
+    events_file: "events",
+    logs_folder: "logs",
+    history_file: "history",
+  }
+
   plan = Plan.parse("parser:\ncore: parser\ndocs:\nlink: core docs")
   now = Moment.from_seconds(100)
   var screen = Screen {
@@ -189,6 +196,30 @@ test "Enter opens the selected task's output, which follows its end until it's s
 
   screen.press(each("\x1b", "\r"))
   expect screen.selection().contains("docs")
+}
+
+test "s saves once, and says what it did" {
+  var screen = Screen("90 start parser\n")
+  screen.press("s")
+  expect screen.shows("nothing to save") and not Fs.files.has("history")
+  screen.after_events("99 done parser\n")
+  screen.press("s")
+  expect screen.shows("Saved 1 timing in history")
+  screen.press("s")
+  expect screen.shows("already saved")
+  screen.wait(notice_time)
+  expect not screen.shows("already saved")
+}
+
+test "a failed save stays on the screen until one succeeds" {
+  var screen = Screen("90 start parser\n99 done parser\n")
+  Fs.free_bytes = 0
+  screen.press("s")
+  screen.wait(1h)
+  expect screen.shows("Not saved: history")
+  Fs.free_bytes = 1_000_000
+  screen.press("s")
+  expect screen.shows("Saved 1 timing") and not screen.shows("Not saved")
 }
 
 type Step = event(task: u8, action: u8, seconds: u32) | input(u8) | resize(u8, u8) | new_build

@@ -1,0 +1,42 @@
+import sim
+import system { FakeDisk }
+import tasks
+import unix
+
+with Fs, Disk, FileInfo, FileControl = FakeDisk.new()
+
+// Saves a run in which one task took so many seconds.
+fn save_one(seconds: Int) -> Int {
+  plan = Plan.parse("a:")
+  var journal = Journal.new(plan)
+  journal.add(plan, "0 start a\n{seconds} done a\n")
+  save_run("history", plan, journal).1
+}
+
+fn saved_seconds() -> List<Int> {
+  load("history").of_task("a").map(timing => timing.took.seconds())
+}
+
+test "copies that save at once lose nothing, and count a run once" {
+  run_as_written()
+  added = tasks.map([1, 2, 3, 2], seconds => save_one(seconds))
+  expect added.sum() == 3 and saved_seconds().sorted() == [1, 2, 3]
+}
+
+test "a file that isn't a history is left alone" {
+  run_as_written()
+  Fs.write_file("history", "shopping list")
+  expect save_one(1) fails HistoryError { .. }
+  expect Fs.files["history"] == "shopping list"
+}
+
+test "a crash, a failing disk or a power cut leaves the old history or the new one" {
+  _ = save_one(1)
+  is_saved = simulate(() => sim.with_crashes(() => {
+    _ = save_one(2) catch _ { return false }
+    true
+  }))
+
+  Disk.restart(Sim.below(9))
+  expect saved_seconds() == [1, 2] or (not is_saved and saved_seconds() == [1])
+}
