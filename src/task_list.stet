@@ -17,9 +17,9 @@ fn heading(column: Column, order: Order) -> ui.TableColumn {
   }
 
   match column {
-    :task => ui.TableColumn { title: "  Task" }
+    :task => ui.TableColumn { title: "  Task", width: :weighted(3) }
     :state => ui.TableColumn { title: state, width: :fixed(7) }
-    :progress => ui.TableColumn { title: "Progress" }
+    :progress => ui.TableColumn { title: "Progress", width: :weighted(2) }
     :time => ui.TableColumn { title: "Time", width: :fixed(7), align: :right }
     :estimate => ui.TableColumn { title: "Estimate", width: :fixed(12), align: :right }
     :overrun => ui.TableColumn { title: overrun, width: :fixed(9), align: :right }
@@ -53,10 +53,15 @@ fn cell(app: App, id: TaskId, column: Column) {
   state = forecast.states[id]
   estimate = forecast.estimates[id]
   match column {
-    :task if forecast.chain.tasks.has(id) => {
-      ui.label("{chain_mark} {app.plan.tasks[id].name}", style: chain_style)
-    }
-    :task => ui.label("  {app.plan.tasks[id].name}")
+    :task => ui.with_size(height: :fixed(1), (columns, _) => {
+      (mark, style) = if forecast.chain.tasks.has(id) {
+        (chain_mark, chain_style)
+      } else {
+        (" ", Style {})
+      }
+
+      ui.label("{mark} {ending_of(app.plan.tasks[id].name, columns - 2)}", style: style)
+    })
     :state => ui.label(state.name, style: state_style(state))
     :progress => progress(app, id)
     :time => if app.journal.reports[id].time_spent(forecast.now) is some(spent) {
@@ -73,6 +78,24 @@ fn cell(app: App, id: TaskId, column: Column) {
   }
 }
 
+// Names are often paths, which differ at the end.
+fn ending_of(name: Str, columns: Int) -> Text {
+  if tui.display_width(name) <= columns { return name }
+
+  var ending = ""
+  for char in name.char_list().reversed() {
+    longer = "{char}{ending}"
+    if tui.display_width(longer) >= columns { break }
+    ending = longer
+  }
+
+  "…{ending}"
+}
+
+expect ending_of("src/core.o", 10) == "src/core.o"
+expect ending_of("src/core.o", 7) == "…core.o"
+expect ending_of("src/日本語.o", 6) == "…語.o"
+
 fn progress(app: App, id: TaskId) {
   forecast = app.forecast
   match forecast.states[id] {
@@ -81,6 +104,7 @@ fn progress(app: App, id: TaskId) {
       style = if forecast.chain.tasks.has(id) { chain_style } else { state_style(:running) }
       ui.styled_text(bar(spent, forecast.estimates[id].time, columns, style), wraps: false)
     })
+    :waiting if forecast.until_start(id) == 0s => ui.label("up next", style: muted)
     :waiting => ui.label("starts in {wording.wait(forecast.until_start(id))}", style: muted)
     :blocked => {
       cause = app.plan.tasks[id].needs.first_where(need => forecast.states[need].is_dead_end())

@@ -132,11 +132,16 @@ fn Screen.selection(edit self) -> Text { ui.highlighted_text(@frame()) }
 test "running tasks have bars, and the chain and the guesses are marked" {
   var screen = Screen("80 start docs\n95 start parser\n")
   expect screen.rows() == [
-    "docs running ━━━━━━━━━━━━━━═════ 20s 15s +5s",
-    "◆ parser running ━━━━━━━━━·········· 5s 10s",
+    "docs running ━━━━━━━━━━━════ 20s 15s +5s",
+    "◆ parser running ━━━━━━━········ 5s 10s",
     "◆ core waiting starts in 5s 20s",
     "◆ link waiting starts in 25s guess 15s",
   ]
+}
+
+test "a task that could start now is up next" {
+  var screen = Screen("")
+  expect screen.rows()[0] == "◆ parser waiting up next 10s"
 }
 
 test "a blocked task says what it needs" {
