@@ -76,4 +76,24 @@ def small_build():
         watcher.quit()
 
 
+def large_build():
+    """100,000 tasks in layers of 100, of which half are done, and a million lines of output."""
+    count, width = 100_000, 100
+    needs = lambda n: f"t{n - width} t{n - n % width - 1}" if n >= width else ""
+    append("large", "".join(f"t{n}: {needs(n)}\n" for n in reversed(range(count))))
+    append("large.log", "".join(f"1 start t{n}\n3 done t{n}\n" for n in range(count // 2)))
+    append("large.log", "3 start t50000\n")
+    os.mkdir("out")
+    append("out/t50000.log", "".join(f"\x1b[1mwarning\x1b[m number {n}\n" for n in range(1_000_000)))
+
+    with Watcher("large", "large.log", "-j", "16", "--logs", "out", "--history", "past") as watcher:
+        watcher.wait_for("49999 waiting 1 running 50000 done")
+        watcher.type("\r")
+        watcher.wait_for("warning number 999999")
+        watcher.type("s")
+        watcher.wait_for("Saved 50,000 timings")
+        watcher.quit()
+
+
 small_build()
+large_build()
