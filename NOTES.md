@@ -16,3 +16,34 @@ SPEC.md is a brief, so these are decisions that the owner may want to change.
 5. The forecast never uses more workers than the build has, and never leaves one idle while a task is ready.
 6. What I see depends on what the build wrote, and not on when I began to watch or how its writes were split.
 7. Saving never damages my history, and saving a run twice counts it once.
+
+## Other rules
+### Estimates
+- An estimate is the median of a task's last five saved timings, or the longer of two in the middle. This run's own timing doesn't count, even once it's saved.
+- A guess is the median of the other tasks' estimates. If none has a history, it's the median of the tasks that are done in this run, and before that 30 seconds.
+- A free worker is expected to take the ready task that's listed first, where a prerequisite counts as listed before the first task that needs it.
+- If more tasks are running than there are workers, they all go on, and nothing is expected to start until a worker is free.
+- A wait is shown rounded up. Times of day are local.
+
+### The list of tasks
+- It's read once, at the start. It's refused if it's empty, or has a cycle, a task that's listed twice or a prerequisite that isn't listed.
+- A file that can't be loaded, or the lack of a terminal, exits with 1, and a wrong option with 2.
+
+### Events
+- A line counts once its line break is written. Blank lines and comments are ignored. Any other line that can't be used is skipped, and the screen counts it.
+- A task's latest line decides its state, so a `start` after a finish is a retry, which is timed afresh. A repeated finish changes nothing.
+- A finish has no timing if its start is missing or later than it. A task whose start is in the future has used none of its estimate.
+- A task that's never reported stays waiting, and one whose build was killed stays running.
+- If the file is missing or can't be read, the screen says so, keeps what it has and tries again.
+- If the file is emptied or rewritten, that's a new build, and timings that weren't saved are gone. It's noticed by a change to the last 4 KB that were read.
+
+### The screen
+- By state, the order is running, failed, waiting, blocked and done. By overrun, it's time spent less estimate, the largest first, with untimed tasks last.
+- The selection goes with its task as rows move. It stays in its row if that's the top one, or when its task changes state.
+- Output is shown as plain text, without colors or other escape sequences, and a carriage return replaces its line. All of it is held in memory while it's open.
+- Slashes in a task's name lead to subfolders of the logs, apart from leading ones, which are dropped. A name can't lead out of that folder.
+
+### Saving
+- Only tasks that are done and timed are saved, and a build needn't have finished. The last ten timings of each task are kept, even for tasks that are no longer listed.
+- A save adds to what the file holds at that moment. A file that isn't a history is never overwritten.
+- A failed save is shown until the next try.
