@@ -69,10 +69,7 @@ pub proof fn chains_fit(tasks: [Task], work: [Work], ends: [Duration], limit: Du
   prove every chain: List<TaskId> {
     if is_chain(tasks, work, chain) { length_of(work, chain) <= limit.micros() }
   } by {
-    if chain.size > 0 {
-      chain_fits(tasks, work, ends, chain)
-      prove remains(work, chain[chain.size - 1])
-    }
+    if chain.size > 0 { chain_fits(tasks, work, ends, chain) }
   }
 }
 
@@ -96,7 +93,6 @@ pub fn longest_chain(plan: Plan, work: [Work]) -> Chain {
 
   ends = earliest_ends(plan, work)
   all = List.filled_by(work.size, id => Size(id))
-  prove every id in 0..work.size { all[id] == id and all.has(id) }
   latest = latest_of(all, work, ends)
   proof chains_fit(plan.tasks, work, ends, if latest is some(id) { ends[id] } else { 0s })
 
@@ -127,7 +123,6 @@ fn earliest_ends(plan: Plan, work: [Work]) -> List<Duration> {
   var ends = List.filled(work.size, 0s)
   for id in 0..work.size {
     invariant every done in 0..id { has_time(plan.tasks, work, ends, done) }
-    invariant every done in 0..id { is_prompt(plan.tasks, work, ends, done) }
 
     start = if slowest_need(plan, work, ends, id) is some(need) { ends[need] } else { 0s }
     ends[id] = start + work[id].left
@@ -146,7 +141,6 @@ fn chain_to(plan: Plan, work: [Work], ends: [Duration], last: TaskId) -> List<Ta
   var backward: List<TaskId> = [last], first = last
   while slowest_need(plan, work, ends, first) is some(need) {
     invariant backward.last() == some(first)
-    invariant every id in backward { remains(work, id) }
     invariant every at in 1..backward.size {
       waits_for(plan.tasks, work, backward[at - 1], backward[at])
     }

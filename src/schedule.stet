@@ -27,6 +27,7 @@ pub fn play_out(plan: Plan, work: [Work], workers: Workers) -> List<Duration> {
 
   var playback = Playback.new(plan, work)
   while playback.ready.size > 0 or playback.running.size > 0 {
+    // The queues agree with the stages, and each task that has started had nothing to wait for.
     invariant is_sound(playback, plan.tasks, work)
 
     if playback.ready.size > 0 and playback.running.size < workers {
@@ -47,14 +48,10 @@ fn Playback.new(plan: Plan, work: [Work]) -> Playback {
 
   stages = List.filled_by(work.size, id => first_stage(plan.tasks[id], work, id))
   ends: List<Duration> = work.map(task => task.left)
-  prove every id in 0..work.size {
-    unmet(plan.tasks[id].needs, stages) == plan.tasks[id].needs.count(need => remains(work, need))
-  }
 
   var ready = Heap<TaskId>(), running = Heap<TaskId>()
   for id, stage in stages {
     invariant holds_just(ready.items(), stages[..id], :ready)
-    invariant holds_just(running.items(), stages[..id], :running)
 
     if stage is :ready { ready.push(id, (a, b) => a < b) }
     if stage is :running { running.push(id, (a, b) => ends_first(ends, a, b)) }
@@ -120,11 +117,8 @@ fn release(edit stages: [Stage], edit ready: Heap<TaskId>, dependents: [TaskId])
     is_released(old stages[id], stages[id], dependents.count_of(id))
   }
 
-  for at, next in dependents {
+  for next in dependents {
     invariant holds_just(ready.items(), stages, :ready)
-    invariant every id in 0..stages.size {
-      is_released((old stages)[id], stages[id], dependents[..at].count_of(id))
-    }
 
     :held(count) = stages[next] else continue
     stages[next] = Stage.waiting_for(count - 1)

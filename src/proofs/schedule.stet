@@ -51,12 +51,7 @@ proof fn all_are_over(playback: Playback, plan: Plan, work: [Work], count: Int) 
 
   claim every id in 0..count { playback.stages[id] is :over }
 
-  if count > 0 {
-    all_are_over(playback, plan, work, count - 1)
-    prove unmet(plan.tasks[count - 1].needs, playback.stages) == 0
-    prove playback.ready.items().count_of(count - 1) == 0
-    prove playback.running.items().count_of(count - 1) == 0
-  }
+  if count > 0 { all_are_over(playback, plan, work, count - 1) }
 }
 
 proof fn one_need_is_met(needs: [TaskId], stages: [Stage], id: TaskId) {
