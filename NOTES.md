@@ -19,7 +19,7 @@ SPEC.md is a brief, so these are decisions that the owner may want to change.
 
 ## Other rules
 ### Estimates
-- An estimate is the median of a task's last five saved timings, or the longer of two in the middle. This run's own timing doesn't count, even once it's saved.
+- An estimate is the median of a task's last five saved timings, or the longer of two in the middle. This run's own timings don't count, even once they're saved, and even if the task has been tried again since.
 - A guess is the median of the other tasks' estimates. If none has a history, it's the median of the tasks that are done in this run, and before that 30 seconds.
 - A free worker is expected to take the ready task that's listed first, where a prerequisite counts as listed before the first task that needs it.
 - If more tasks are running than there are workers, they all go on, and nothing is expected to start until a worker is free.

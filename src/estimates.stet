@@ -1,6 +1,6 @@
 // How long each task is expected to take.
 import ./history { History }
-import ./journal { Journal, Report, Timing }
+import ./journal { Journal, Timing }
 import ./plan { Plan }
 
 // This stands in until something has been timed.
@@ -12,9 +12,9 @@ pub type Length = Duration where it >= 0s
 
 pub data Estimate { time: Length, is_guess: Bool }
 
-// Whether a task was timed in some run other than the one that this report is from.
-pub spec fn has_history(saved: [Timing], report: Report) -> Bool {
-  any timing in saved { report.timing() != some(timing) }
+// Whether a task was timed in some other run. `own` has its timings in this one.
+pub spec fn has_history(saved: [Timing], own: [Timing]) -> Bool {
+  any timing in saved { not own.has(timing) }
 }
 
 pub fn estimates_of(plan: Plan, history: History, journal: Journal) -> List<Estimate> {
@@ -24,11 +24,11 @@ pub fn estimates_of(plan: Plan, history: History, journal: Journal) -> List<Esti
 
   // **Guesses are marked,** and nothing else is.
   claim every id, task in plan.tasks {
-    result[id].is_guess == not has_history(history.of_task(task.name), journal.reports[id])
+    result[id].is_guess == not has_history(history.of_task(task.name), journal.timings[id])
   }
 
   known = List.filled_by(plan.tasks.size, id => {
-    usual_time(history.of_task(plan.tasks[id].name), journal.reports[id])
+    usual_time(history.of_task(plan.tasks[id].name), journal.timings[id])
   })
 
   guess = median(known.filter_map(time => time)) else median(times_so_far(journal)) else first_guess
@@ -37,10 +37,10 @@ pub fn estimates_of(plan: Plan, history: History, journal: Journal) -> List<Esti
 
 // This run may have been saved already, and it mustn't be measured against itself. A median isn't
 // thrown by one run in which the machine slept.
-fn usual_time(saved: [Timing], report: Report) -> Length? {
-  claim (result is not none) == has_history(saved, report)
+fn usual_time(saved: [Timing], own: [Timing]) -> Length? {
+  claim (result is not none) == has_history(saved, own)
 
-  earlier = saved.filter(timing => report.timing() != some(timing))
+  earlier = saved.filter(timing => not own.has(timing))
   median(earlier.last_items(recent_runs).map(timing => Length(timing.took)))
 }
 

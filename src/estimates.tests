@@ -38,3 +38,9 @@ test "a run that has been saved isn't its own history" {
     "0 start a\n4 done a\n0 start b\n7 done b\n",
   ) == "2s? 2s 2s?"
 }
+
+test "nor is an attempt that was saved before the task was tried again" {
+  retry = each("20 start a\n", "20 start a\n25 failed a\n", "20 failed a\n20 done a\n")
+  expect estimates(history_of([("a", [10])]), "0 start a\n10 done a\n{retry}") == "30s? 30s? 30s?"
+  expect estimates(history_of([("a", [3, 10])]), "0 start a\n10 done a\n{retry}") == "3s 3s? 3s?"
+}

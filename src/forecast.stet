@@ -45,7 +45,7 @@ pub fn Forecast.of(
   // **Guesses are marked.**
   claim every id, task in plan.tasks {
     result.estimates[id].is_guess
-      == not has_history(history.of_task(task.name), journal.reports[id])
+      == not has_history(history.of_task(task.name), journal.timings[id])
   }
 
   // What's left of a task is its estimate, less the time for which it has been running.

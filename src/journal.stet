@@ -1,7 +1,7 @@
 // What the build has reported so far, in its file of starts and finishes.
 import json { Json }
 import time
-import ./plan { Plan }
+import ./plan { Plan, TaskId }
 
 pub data Timing { start: Moment, took: time.Milliseconds } where took >= 0s
 pub Timing is Json { took as "took_ms" }
@@ -9,7 +9,7 @@ pub Timing is Json { took as "took_ms" }
 // The latest news of one task. A finish has no timing if its start wasn't seen.
 pub type Report = unreported | running(since: Moment) | done(Timing?) | failed(Timing?)
 
-pub fn Report.timing(self) -> Timing? {
+fn Report.timing(self) -> Timing? {
   match self {
     :done(timing) | :failed(timing) => timing
     :unreported | :running(_) => none
@@ -53,20 +53,37 @@ pub data Span { first: Moment, last: Moment }
 pub type Journal {
   // There's one for each task of the plan.
   pub readonly reports: List<Report>,
+  // For each task, the timing of every attempt that was done. Any of them may have been saved, so
+  // they're how this run is told from the others in a history.
+  pub readonly timings: List<List<Timing>>,
   pub readonly span: Span? = none,
   pub readonly skipped_count: Int = 0,
   pub readonly last_skipped: SkippedLine? = none,
   line_count: Int = 0,
   unfinished_line: List<u8> = [],
 }
+  claim @timings.size == @reports.size
+  claim every id, report in @reports {
+    if report is :done(some(timing)) { @timings[id].has(timing) }
+  }
 
 pub fn Journal.new(plan: Plan) -> Journal {
-  Journal { reports: List.filled(plan.tasks.size, Report.unreported) }
+  claim result.reports.size == plan.tasks.size
+  claim every timings in result.timings { timings.is_empty() }
+
+  Journal {
+    reports: List.filled(plan.tasks.size, Report.unreported),
+    timings: List.filled(plan.tasks.size, List<Timing>()),
+  }
 }
 
 // Takes the next bytes of the file. A line counts only once it has ended, since half of one could
 // name a different task.
 pub fn Journal.add(edit self, plan: Plan, bytes: [u8]) {
+  // **No attempt is forgotten,** whatever the build reports after it.
+  claim @timings.size == old @timings.size
+  claim every id, timings in old @timings { timings.is_prefix_of(@timings[id]) }
+
   var rest = bytes
   while rest.find('\n') is some(end) {
     @unfinished_line.extend(rest[..end])
@@ -90,9 +107,14 @@ fn Journal.add_line(edit self, plan: Plan, line: [u8]) {
   at = parse_time(time_word) else fail Problem.bad_time
   id = plan.find(name) else fail Problem.unknown_task
 
-  @reports[id] = @reports[id].after(action, at)
+  @record(id, @reports[id].after(action, at))
   span = @span else Span { first: at, last: at }
   @span = Span { first: min(span.first, at), last: max(span.last, at) }
+}
+
+fn Journal.record(edit self, id: TaskId, report: Report) {
+  if report is :done(some(timing)) and report != @reports[id] { @timings[id].push(timing) }
+  @reports[id] = report
 }
 
 // Reads RFC 3339, or seconds since 1970 as `date +%s.%N` prints them, to the millisecond. Both end

@@ -30,6 +30,13 @@ test "a task that's tried again is timed from its last start" {
   expect journal_of("{retried}9 done a\n").reports[0] == :done(Timing { start: at(5), took: 4s })
 }
 
+test "each attempt that was done is remembered once" {
+  journal =
+    journal_of("1 start a\n3 done a\n4 done a\n4 start a\n5 failed a\n5 start a\n9 done a\n")
+  expect journal.timings
+    == [[Timing { start: at(1), took: 2s }, Timing { start: at(5), took: 4s }], []]
+}
+
 test "half a line isn't taken for another task" {
   expect journal_of("1 start a").reports == [:unreported, :unreported]
 }

@@ -216,6 +216,13 @@ test "s saves once, and says what it did" {
   expect not screen.shows("already saved")
 }
 
+test "a task that's saved and then tried again is still a guess" {
+  var screen = Screen("60 start link\n70 done link\n")
+  screen.press("s")
+  screen.after_events("80 start link\n95 done link\n")
+  expect screen.rows()[3] == "link done 15s guess 15s"
+}
+
 test "a failed save stays on the screen until one succeeds" {
   var screen = Screen("90 start parser\n99 done parser\n")
   Fs.free_bytes = 0
