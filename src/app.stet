@@ -69,7 +69,12 @@ pub fn App.open_output(edit self) {
 
 pub fn App.close_output(edit self) { @output = none }
 
-pub fn App.save(edit self) {
+pub fn App.save(edit self, now: Moment) {
+  // Another copy may have saved a later attempt, which is known to be this run's only once it has
+  // been read.
+  @refresh(now)
+  while @events.is_behind { @refresh(now) }
+
   if not @journal.reports.any(report => report is :done(some(_))) {
     @notice = :info("There's nothing to save until a task has run to its end")
     return

@@ -17,7 +17,21 @@ pub fn History.parse(bytes: [u8]) -> History { json.decode_saved<History>(bytes)
 
 pub fn History.to_json(self) -> Text { json.encode(self) + "\n" }
 
-pub fn History.of_task(self, name: Str) -> [Timing] { @timings.get(name) else [] }
+pub fn History.of_task(self, name: Str) -> [Timing] {
+  claim if @timings.get(name) is some(saved) { result == saved } else { result.is_empty() }
+
+  @timings.get(name) else []
+}
+
+// A task's timings from other runs, in the order in which they were saved. `own` has its timings in
+// this run.
+pub spec fn other_runs(saved: [Timing], own: [Timing]) -> [Timing] {
+  saved.filter(timing => not own.has(timing))
+}
+
+pub spec fn last_of(timings: [Timing], count: Size) -> [Timing] {
+  timings[max(timings.size - count, 0)..]
+}
 
 // Adds the timing of each task that's done, and returns how many of them were new. A failure is
 // left out, since it says little about how long the whole task takes.
@@ -25,13 +39,31 @@ pub fn History.add_run(edit self, plan: Plan, journal: Journal) -> Int {
   var added = 0
   for id, report in journal.reports {
     :done(some(timing)) = report else continue
-    edit timings = @timings.get_or_insert(plan.tasks[id].name, [])
-    if timings.has(timing) { continue }
-
-    timings.push(timing)
-    if timings.size > kept_per_task { timings.remove_range(0, timings.size - kept_per_task) }
-    added += 1
+    edit saved = @timings.get_or_insert(plan.tasks[id].name, [])
+    if add_timing(edit saved, timing, journal.timings[id]) { added += 1 }
   }
 
   added
+}
+
+// Puts a task's latest attempt in place of any other from this run. Returns whether it was new.
+fn add_timing(edit saved: List<Timing>, latest: Timing, own: [Timing]) -> Bool {
+  proved require own.has(latest)
+
+  // **A run counts once,** however often it's saved and its tasks are tried again.
+  claim saved.filter(timing => own.has(timing)) == [latest]
+
+  // **Other runs are kept,** apart from the oldest when there's no room.
+  claim other_runs(saved, own) == other_runs(old saved, own)
+    or other_runs(saved, own) == last_of(other_runs(old saved, own), 9)
+
+  claim result == not (old saved).has(latest)
+
+  if saved.filter(timing => own.has(timing)) == [latest] { return false }
+
+  is_new = not saved.has(latest)
+  saved.retain(timing => not own.has(timing))
+  if saved.size >= kept_per_task { saved.remove_range(0, saved.size - kept_per_task + 1) }
+  saved.push(latest)
+  is_new
 }

@@ -21,6 +21,51 @@ test "saving a run again adds only what has finished since" {
   expect history.of_task("a").size == 1 and history.of_task("b").size == 1
 }
 
+test "a task that's tried again takes the place of its attempt that was saved" {
+  var history = History.new()
+  _ = add(edit history, "1 start a\n4 done a\n")
+  first = "100 start a\n110 done a\n"
+  expect add(edit history, first) == 1
+  expect add(edit history, "{first}120 start a\n") == 0
+  expect history.of_task("a").map(timing => timing.took) == [3s, 10s]
+  expect add(edit history, "{first}120 start a\n135 done a\n") == 1
+  expect history.of_task("a").map(timing => timing.took) == [3s, 15s]
+}
+
+type Name = a | b
+type Step = done(Name, seconds: u8) | failed(Name) | start(Name) | save | new_build
+
+test "a history has one timing of a task for each run that saved it" (steps: List<Step>) {
+  var history = History.new(), events = "", now = 0, run = 0
+
+  // For each task, its timing if it's done, and the one that each run saved last.
+  var latest: List<Timing?> = [none, none], saved = List.filled(2, Map<Int, Timing>())
+  for step in steps {
+    now += 1000
+    match step {
+      :done(name, seconds) => {
+        events.add("{now} start {name}\n{now + seconds} done {name}\n")
+        latest[Int(name)] = Timing { start: Moment.from_seconds(now), took: 1s * seconds }
+      }
+      :failed(name) | :start(name) => {
+        events.add("{now} {if step is :start(_) { "start" } else { "failed" }} {name}\n")
+        latest[Int(name)] = none
+      }
+      :save => {
+        _ = add(edit history, events)
+        for id, timing in latest {
+          if timing is some(done) { saved[id][run] = done }
+        }
+      }
+      :new_build => (events, latest, run) = ("", [none, none], run + 1)
+    }
+
+    for name in Name.all {
+      expect history.of_task(name.name) == saved[Int(name)].values().last_items(10)
+    }
+  }
+}
+
 test "the last ten timings are kept, and other tasks are left alone" {
   var history = History {
     timings: Map.of_pairs([("gone", [Timing { start: Moment.epoch(), took: 1s }])]),

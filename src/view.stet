@@ -24,7 +24,7 @@ pub fn show(edit app: App, now: Moment) {
     }
 
     notice_line(edit app)
-    if ui.is_pressed(:char('s'), help: "save timings") { app.save() }
+    if ui.is_pressed(:char('s'), help: "save timings") { app.save(now) }
     if ui.is_pressed(:char('q'), help: "quit") { ui.quit() }
     ui.key_help()
   })

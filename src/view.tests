@@ -6,6 +6,7 @@ import zone { Zone }
 import extra/tui
 import ./app { Setup }
 import ./history { History }
+import ./history_file
 import ./journal { Timing }
 import ./plan { Plan }
 
@@ -216,11 +217,26 @@ test "s saves once, and says what it did" {
   expect not screen.shows("already saved")
 }
 
-test "a task that's saved and then tried again is still a guess" {
+fn saved_times(name: Str) -> List<Duration> {
+  history_file.load("history").of_task(name).map(timing => timing.took)
+}
+
+test "a task that's saved and then tried again is still a guess, and is saved once" {
   var screen = Screen("60 start link\n70 done link\n")
   screen.press("s")
   screen.after_events("80 start link\n95 done link\n")
   expect screen.rows()[3] == "link done 15s guess 15s"
+  screen.press("s")
+  expect screen.shows("Saved 1 timing") and saved_times("link") == [15s]
+}
+
+test "a copy that hasn't seen the retry yet doesn't save the run a second time" {
+  var ahead = Screen("60 start link\n70 done link\n")
+  var behind = Screen("60 start link\n70 done link\n")
+  ahead.after_events("80 start link\n95 done link\n")
+  ahead.press("s")
+  behind.press("s")
+  expect behind.shows("already saved") and saved_times("link") == [15s]
 }
 
 test "a failed save stays on the screen until one succeeds" {
