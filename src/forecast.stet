@@ -1,6 +1,6 @@
 // The outlook for a build at one moment.
 import ./chains { Chain, Work, chains_fit, is_chain, length_of, longest_chain, no_chain_is_longer }
-import ./estimates { Estimate, estimates_of, has_history }
+import ./estimates { Estimate, estimates_of, has_history, is_median, is_right_guess, recent_times }
 import ./history { History }
 import ./journal { Journal, Report }
 import ./plan { Plan, TaskId }
@@ -46,6 +46,16 @@ pub fn Forecast.of(
   claim every id, task in plan.tasks {
     result.estimates[id].is_guess
       == not has_history(history.of_task(task.name), journal.timings[id])
+  }
+
+  // **An estimate is the median** of its task's last five timings in other runs, or else the guess.
+  claim every id, estimate in result.estimates {
+    saved = history.of_task(plan.tasks[id].name)
+    if estimate.is_guess {
+      is_right_guess(estimate.time, result.estimates, journal.reports)
+    } else {
+      is_median(estimate.time, recent_times(saved, journal.timings[id]))
+    }
   }
 
   // What's left of a task is its estimate, less the time for which it has been running.
