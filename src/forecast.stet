@@ -4,7 +4,7 @@ import ./estimates { Estimate, estimates_of, has_history, is_median, is_right_gu
 import ./history { History }
 import ./journal { Journal, Report }
 import ./plan { Plan, TaskId }
-import ./schedule { Workers, play_out }
+import ./schedule { Schedule, Workers, fits_the_work, keeps_to_workers, play_out }
 import ./states { Counts, State, is_right_state, states_of }
 
 // Each list has an item for each task of the plan.
@@ -14,8 +14,7 @@ pub type Forecast {
   pub readonly counts: Counts,
   pub readonly estimates: List<Estimate>,
   pub readonly work: List<Work>,
-  // How long from now each remaining task ends.
-  pub readonly ends: List<Duration>,
+  pub readonly schedule: Schedule,
   pub readonly chain: Chain,
   pub readonly time_left: Duration,
 }
@@ -73,24 +72,28 @@ pub fn Forecast.of(
   claim is_chain(plan.tasks, result.work, result.chain.tasks)
   claim result.chain.length.micros() == length_of(result.work, result.chain.tasks)
 
+  // **Never more workers than the build has.**
+  claim fits_the_work(result.schedule, result.work)
+  claim keeps_to_workers(result.schedule.starts, result.schedule.ends, result.work, workers)
+
   states = states_of(plan, journal.reports)
   estimates = estimates_of(plan, history, journal)
   work = List.filled_by(states.size, id => {
     work_left(states[id], estimates[id], journal.reports[id], now)
   })
 
-  ends = play_out(plan, work, workers)
-  time_left = ends.max() else 0s
-  proof chains_fit(plan.tasks, work, ends, time_left)
+  schedule = play_out(plan, work, workers)
+  time_left = schedule.ends.max() else 0s
+  proof chains_fit(plan.tasks, work, schedule.ends, time_left)
 
   chain = longest_chain(plan, work)
-  Forecast { now, counts: Counts.of(states), states, estimates, work, ends, chain, time_left }
+  Forecast { now, counts: Counts.of(states), states, estimates, work, schedule, chain, time_left }
 }
 
 pub fn Forecast.finish(self) -> Moment { @now + @time_left }
 
 // How long from now a waiting task should start.
-pub fn Forecast.until_start(self, id: TaskId) -> Duration { @ends[id] - @work[id].left }
+pub fn Forecast.until_start(self, id: TaskId) -> Duration { @schedule.starts[id] }
 
 // How far a task has gone past its estimate, which is negative if it has time to spare. It's none
 // if the task hasn't been timed.

@@ -1,10 +1,49 @@
 // Plays out the remaining work on a number of workers.
-part proofs/schedule
+part proofs/schedule, proofs/workers
 
 import ./chains { Work, has_time, is_feasible, remains, waits_for }
 import ./plan { Plan, Task, TaskId }
 
 pub type Workers = Int where it >= 1
+
+// How long from now each remaining task starts and ends. One that's already running starts at zero.
+pub data Schedule { starts: List<Duration>, ends: List<Duration> }
+
+// Whether each remaining task has just the time that's left of it, and the others have none.
+pub spec fn fits_the_work(schedule: Schedule, work: [Work]) -> Bool {
+  schedule.starts.size == work.size and schedule.ends.size == work.size and every id, task in work {
+    (start, end) = (schedule.starts[id], schedule.ends[id])
+    match task.state {
+      :waiting => start >= 0s and end == start + task.left
+      :running => start == 0s and end == task.left
+      :done | :failed | :blocked => start == 0s and end == 0s
+    }
+  }
+}
+
+pub spec fn is_busy(starts: [Duration], ends: [Duration], id: Int, at: Duration) -> Bool {
+  0 <= id < starts.size and id < ends.size and starts[id] <= at < ends[id]
+}
+
+pub spec fn busy_count(starts: [Duration], ends: [Duration], at: Duration) -> Int {
+  range_list(0, starts.size).count(id => is_busy(starts, ends, id, at))
+}
+
+// The build may already be running too many tasks, but then nothing else runs beside them.
+pub spec fn keeps_to_workers(
+  starts: [Duration],
+  ends: [Duration],
+  work: [Work],
+  workers: Int,
+) -> Bool {
+  every at: Duration {
+    every id in 0..work.size {
+      if work[id].state is :waiting and is_busy(starts, ends, id, at) {
+        busy_count(starts, ends, at) <= workers
+      }
+    }
+  }
+}
 
 // Where a task has got to in the playback. One that's held is waiting for that many prerequisites.
 type Stage = held(Int) | ready | running | over
@@ -12,52 +51,59 @@ type Stage = held(Int) | ready | running | over
 type Playback {
   now: Duration,
   stages: List<Stage>,
+  // A task that hasn't started has zero for both.
+  starts: List<Duration>,
   ends: List<Duration>,
   ready: Heap<TaskId>,
   running: Heap<TaskId>,
 }
 
-// Returns how long from now each remaining task ends. A free worker takes the ready task that comes
-// first in the plan, as make does.
-pub fn play_out(plan: Plan, work: [Work], workers: Workers) -> List<Duration> {
+// A free worker takes the ready task that comes first in the plan, as make does.
+pub fn play_out(plan: Plan, work: [Work], workers: Workers) -> Schedule {
   require work.size == plan.tasks.size
 
-  claim is_feasible(plan.tasks, work, result)
-  claim every end in result { end >= 0s }
+  claim fits_the_work(result, work)
+  claim is_feasible(plan.tasks, work, result.ends)
+  claim keeps_to_workers(result.starts, result.ends, work, workers)
 
   var playback = Playback.new(plan, work)
   while playback.ready.size > 0 or playback.running.size > 0 {
     // The queues agree with the stages, and each task that has started had nothing to wait for.
     invariant is_sound(playback, plan.tasks, work)
+    invariant is_placed(playback, work)
+    invariant keeps_to_workers(playback.starts, playback.ends, work, workers)
 
     if playback.ready.size > 0 and playback.running.size < workers {
-      playback.start_next(plan, work)
+      spec before = playback
+      id = playback.start_next(plan, work)
+      proof start_keeps_to_workers(before, playback, work, workers, id)
     } else {
       playback.finish_next(plan, work)
     }
   }
 
   proof all_are_over(playback, plan, work, work.size)
-  playback.ends
+  Schedule { starts: playback.starts, ends: playback.ends }
 }
 
 fn Playback.new(plan: Plan, work: [Work]) -> Playback {
   proved require work.size == plan.tasks.size
 
-  claim is_sound(result, plan.tasks, work)
+  claim is_sound(result, plan.tasks, work), is_placed(result, work), result.now == 0s
 
   stages = List.filled_by(work.size, id => first_stage(plan.tasks[id], work, id))
-  ends: List<Duration> = work.map(task => task.left)
+  ends: List<Duration> = work.map(task => if task.state is :running { task.left } else { 0s })
 
   var ready = Heap<TaskId>(), running = Heap<TaskId>()
   for id, stage in stages {
     invariant holds_just(ready.items(), stages[..id], :ready)
+    invariant running.size == stages[..id].count_of(:running)
 
     if stage is :ready { ready.push(id, (a, b) => a < b) }
     if stage is :running { running.push(id, (a, b) => ends_first(ends, a, b)) }
   }
 
-  Playback { now: 0s, stages, ends, ready, running }
+  Playback { now: 0s, stages, starts: List.filled(work.size, 0s), ends, ready, running }
 }
 
 fn first_stage(task: Task, work: [Work], id: TaskId) -> Stage {
@@ -74,21 +120,26 @@ fn Stage.waiting_for(count: Int) -> Stage {
 
 fn ends_first(ends: [Duration], a: TaskId, b: TaskId) -> Bool { (ends[a], a) < (ends[b], b) }
 
-fn Playback.start_next(edit self, plan: Plan, work: [Work]) {
-  proved require is_sound(self, plan.tasks, work), @ready.size > 0
+// Returns the task that has started.
+fn Playback.start_next(edit self, plan: Plan, work: [Work]) -> TaskId {
+  proved require is_sound(self, plan.tasks, work), is_placed(self, work), @ready.size > 0
 
-  claim is_sound(self, plan.tasks, work)
+  claim is_sound(self, plan.tasks, work), is_placed(self, work)
+  claim has_started(old self, self, work, result)
 
   id = @ready.pop((a, b) => a < b) else panic("a task is ready")
   @stages[id] = :running
+  @starts[id] = @now
   @ends[id] = @now + work[id].left
   @running.push(id, (a, b) => ends_first(@ends, a, b))
+  id
 }
 
 fn Playback.finish_next(edit self, plan: Plan, work: [Work]) {
-  proved require is_sound(self, plan.tasks, work), @running.size > 0
+  proved require is_sound(self, plan.tasks, work), is_placed(self, work), @running.size > 0
 
-  claim is_sound(self, plan.tasks, work)
+  claim is_sound(self, plan.tasks, work), is_placed(self, work)
+  claim @starts == old @starts, @ends == old @ends
 
   id = @running.pop((a, b) => ends_first(@ends, a, b)) else panic("a task is running")
   spec before = @stages
@@ -113,12 +164,14 @@ fn release(edit stages: [Stage], edit ready: Heap<TaskId>, dependents: [TaskId])
   proved require holds_just(ready.items(), stages, :ready)
 
   claim holds_just(ready.items(), stages, :ready)
+  claim stages.count_of(:running) == (old stages).count_of(:running)
   claim every id in 0..stages.size {
     is_released(old stages[id], stages[id], dependents.count_of(id))
   }
 
   for next in dependents {
     invariant holds_just(ready.items(), stages, :ready)
+    invariant stages.count_of(:running) == (old stages).count_of(:running)
 
     :held(count) = stages[next] else continue
     stages[next] = Stage.waiting_for(count - 1)

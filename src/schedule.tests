@@ -1,7 +1,7 @@
 import ./samples { Sample, build_of, ended, running, waiting }
 
 fn end_seconds(tasks: Str, work: [Work], workers: Workers) -> List<Int> {
-  play_out(Plan.parse(tasks), work, workers).map(end => end.seconds())
+  play_out(Plan.parse(tasks), work, workers).ends.map(end => end.seconds())
 }
 
 test "more workers finish sooner, until the chain is all that's left" {
@@ -35,7 +35,7 @@ test "no worker is overbooked, or idle while a task is ready" (
   workers: FewWorkers,
 ) {
   (plan, work) = build_of(samples)
-  ends = play_out(plan, work, workers)
+  ends = play_out(plan, work, workers).ends
   remaining = List.filled_by(work.size, id => id).filter(id => work[id].state.is_remaining())
   starts = List.filled_by(work.size, id => ends[id] - work[id].left)
 
