@@ -1,10 +1,12 @@
 // The outlook for a build at one moment.
-import ./chains { Chain, Work, chains_fit, is_chain, length_of, longest_chain, no_chain_is_longer }
+import ./chains {
+  Chain, Work, chains_fit, is_chain, is_feasible, length_of, longest_chain, no_chain_is_longer,
+}
 import ./estimates { Estimate, estimates_of, has_history, is_median, is_right_guess, recent_times }
 import ./history { History }
 import ./journal { Journal, Report }
 import ./plan { Plan, TaskId }
-import ./schedule { Schedule, Workers, fits_the_work, keeps_to_workers, play_out }
+import ./schedule { Schedule, Workers, fits_the_work, keeps_to_workers, leaves_none_idle, play_out }
 import ./states { Counts, State, is_right_state, states_of }
 
 // Each list has an item for each task of the plan.
@@ -75,6 +77,17 @@ pub fn Forecast.of(
   // **Never more workers than the build has.**
   claim fits_the_work(result.schedule, result.work)
   claim keeps_to_workers(result.schedule.starts, result.schedule.ends, result.work, workers)
+
+  // **None idle while a task is ready,** and no task starts before it's ready.
+  claim leaves_none_idle(
+    result.schedule.starts, result.schedule.ends, plan.tasks, result.work, workers,
+  )
+  claim is_feasible(plan.tasks, result.work, result.schedule.ends)
+
+  // The finish is when the last task ends.
+  claim every end in result.schedule.ends { end <= result.time_left }
+  claim result.schedule.ends.has(result.time_left)
+    or (plan.tasks.is_empty() and result.time_left == 0s)
 
   states = states_of(plan, journal.reports)
   estimates = estimates_of(plan, history, journal)

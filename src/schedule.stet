@@ -45,6 +45,30 @@ pub spec fn keeps_to_workers(
   }
 }
 
+// Whether all that a task waits for has ended by then.
+pub spec fn is_ready(tasks: [Task], work: [Work], ends: [Duration], id: Int, at: Duration) -> Bool {
+  0 <= id < tasks.size and every need in tasks[id].needs {
+    if remains(work, need) and need < ends.size { ends[need] <= at }
+  }
+}
+
+// A task that's ready starts later only for as long as every worker is busy.
+pub spec fn leaves_none_idle(
+  starts: [Duration],
+  ends: [Duration],
+  tasks: [Task],
+  work: [Work],
+  workers: Int,
+) -> Bool {
+  every id, start in starts {
+    every at: Duration {
+      if 0s <= at < start and is_ready(tasks, work, ends, id, at) {
+        busy_count(starts, ends, at) >= workers
+      }
+    }
+  }
+}
+
 // Where a task has got to in the playback. One that's held is waiting for that many prerequisites.
 type Stage = held(Int) | ready | running | over
 
@@ -65,6 +89,7 @@ pub fn play_out(plan: Plan, work: [Work], workers: Workers) -> Schedule {
   claim fits_the_work(result, work)
   claim is_feasible(plan.tasks, work, result.ends)
   claim keeps_to_workers(result.starts, result.ends, work, workers)
+  claim leaves_none_idle(result.starts, result.ends, plan.tasks, work, workers)
 
   var playback = Playback.new(plan, work)
   while playback.ready.size > 0 or playback.running.size > 0 {
@@ -72,13 +97,17 @@ pub fn play_out(plan: Plan, work: [Work], workers: Workers) -> Schedule {
     invariant is_sound(playback, plan.tasks, work)
     invariant is_placed(playback, work)
     invariant keeps_to_workers(playback.starts, playback.ends, work, workers)
+    invariant ends_in_order(playback)
+    invariant was_never_idle(playback, plan.tasks, work, workers)
 
+    spec before = playback
     if playback.ready.size > 0 and playback.running.size < workers {
-      spec before = playback
       id = playback.start_next(plan, work)
       proof start_keeps_to_workers(before, playback, work, workers, id)
+      proof start_leaves_none_idle(before, playback, plan.tasks, work, workers, id)
     } else {
-      playback.finish_next(plan, work)
+      id = playback.finish_next(plan, work)
+      proof finish_leaves_none_idle(before, playback, plan.tasks, work, workers, id)
     }
   }
 
@@ -90,6 +119,7 @@ fn Playback.new(plan: Plan, work: [Work]) -> Playback {
   proved require work.size == plan.tasks.size
 
   claim is_sound(result, plan.tasks, work), is_placed(result, work), result.now == 0s
+  claim ends_in_order(result)
 
   stages = List.filled_by(work.size, id => first_stage(plan.tasks[id], work, id))
   ends: List<Duration> = work.map(task => if task.state is :running { task.left } else { 0s })
@@ -98,9 +128,10 @@ fn Playback.new(plan: Plan, work: [Work]) -> Playback {
   for id, stage in stages {
     invariant holds_just(ready.items(), stages[..id], :ready)
     invariant running.size == stages[..id].count_of(:running)
+    invariant is_queued_by_end(running.items(), ends)
 
     if stage is :ready { ready.push(id, (a, b) => a < b) }
-    if stage is :running { running.push(id, (a, b) => ends_first(ends, a, b)) }
+    if stage is :running { queue_by_end(edit running, ends, id) }
   }
 
   Playback { now: 0s, stages, starts: List.filled(work.size, 0s), ends, ready, running }
@@ -120,28 +151,57 @@ fn Stage.waiting_for(count: Int) -> Stage {
 
 fn ends_first(ends: [Duration], a: TaskId, b: TaskId) -> Bool { (ends[a], a) < (ends[b], b) }
 
+fn queue_by_end(edit queue: Heap<TaskId>, ends: [Duration], id: TaskId) {
+  proved require is_queued_by_end(queue.items(), ends), id < ends.size
+
+  claim is_queued_by_end(queue.items(), ends)
+  claim is_permutation(queue.items(), old queue.items() + [id])
+
+  prove is_heap(queue.items(), (a, b) => ends_first(ends, a, b))
+  prove is_strict_weak_order(queue.items() + [id], (a, b) => ends_first(ends, a, b))
+  queue.push(id, (a, b) => ends_first(ends, a, b))
+  prove is_heap(queue.items(), (a, b) => ends_first(ends, a, b))
+}
+
+fn take_first_to_end(edit queue: Heap<TaskId>, ends: [Duration]) -> TaskId {
+  proved require is_queued_by_end(queue.items(), ends), queue.size > 0
+
+  claim is_queued_by_end(queue.items(), ends), result < ends.size
+  claim is_permutation(queue.items() + [result], old queue.items())
+  claim every id in old queue.items() { ends[id] >= ends[result] }
+
+  prove is_heap(queue.items(), (a, b) => ends_first(ends, a, b))
+  prove is_strict_weak_order(queue.items(), (a, b) => ends_first(ends, a, b))
+  id = queue.pop((a, b) => ends_first(ends, a, b)) else panic("a task is running")
+  prove is_heap(queue.items(), (a, b) => ends_first(ends, a, b))
+  id
+}
+
 // Returns the task that has started.
 fn Playback.start_next(edit self, plan: Plan, work: [Work]) -> TaskId {
   proved require is_sound(self, plan.tasks, work), is_placed(self, work), @ready.size > 0
+  proved require ends_in_order(self)
 
-  claim is_sound(self, plan.tasks, work), is_placed(self, work)
+  claim is_sound(self, plan.tasks, work), is_placed(self, work), ends_in_order(self)
   claim has_started(old self, self, work, result)
 
   id = @ready.pop((a, b) => a < b) else panic("a task is ready")
   @stages[id] = :running
   @starts[id] = @now
   @ends[id] = @now + work[id].left
-  @running.push(id, (a, b) => ends_first(@ends, a, b))
+  queue_by_end(edit @running, @ends, id)
   id
 }
 
-fn Playback.finish_next(edit self, plan: Plan, work: [Work]) {
+// Returns the task that has ended.
+fn Playback.finish_next(edit self, plan: Plan, work: [Work]) -> TaskId {
   proved require is_sound(self, plan.tasks, work), is_placed(self, work), @running.size > 0
+  proved require ends_in_order(self)
 
-  claim is_sound(self, plan.tasks, work), is_placed(self, work)
-  claim @starts == old @starts, @ends == old @ends
+  claim is_sound(self, plan.tasks, work), is_placed(self, work), ends_in_order(self)
+  claim has_finished(old self, self, result)
 
-  id = @running.pop((a, b) => ends_first(@ends, a, b)) else panic("a task is running")
+  id = take_first_to_end(edit @running, @ends)
   spec before = @stages
   @stages[id] = :over
   prove every other in 0..work.size {
@@ -157,6 +217,8 @@ fn Playback.finish_next(edit self, plan: Plan, work: [Work]) {
   prove every other in 0..work.size {
     unmet(plan.tasks[other].needs, @stages) == unmet(plan.tasks[other].needs, between)
   }
+
+  id
 }
 
 // Tells each of these tasks that one of its prerequisites is over.

@@ -1,4 +1,4 @@
-// Why a playback keeps to its number of workers.
+// Why a playback keeps to its number of workers, and leaves none idle while a task is ready.
 part of schedule
 
 // Whether each task's start and end agree with its stage.
@@ -81,6 +81,157 @@ proof fn start_keeps_to_workers(
       past_is_unchanged(before, after, work, id, at)
     } else {
       busy_ones_are_running(after, work, at)
+    }
+  }
+}
+
+spec fn comes_first(ends: [Duration], a: TaskId, b: TaskId) -> Bool {
+  (first, second) = (ends.get(a) else 0s, ends.get(b) else 0s)
+  first < second or (first == second and a < b)
+}
+
+spec fn is_queued_by_end(queue: [TaskId], ends: [Duration]) -> Bool {
+  (every id in queue { id < ends.size }) and is_heap(queue, (a, b) => comes_first(ends, a, b))
+}
+
+// Whether the next task to end is at the front of its queue, and none has been passed over.
+spec fn ends_in_order(playback: Playback) -> Bool {
+  is_queued_by_end(playback.running.items(), playback.ends) and every id, stage in playback.stages {
+    if stage is :running {
+      id < playback.ends.size and playback.ends[id] >= playback.now
+    }
+  }
+}
+
+spec fn has_finished(before: Playback, after: Playback, id: Int) -> Bool {
+  after.starts == before.starts
+    and after.ends == before.ends
+    and after.stages.size == before.stages.size
+    and before.ends.size == before.stages.size
+    and 0 <= id < before.stages.size
+    and before.stages[id] is :running
+    and after.stages[id] is :over
+    and after.now == before.ends[id]
+    and after.now >= before.now
+    and every other, stage in before.stages {
+      match stage {
+        :held(_) => after.stages[other] is :held(_) | :ready
+        :running =>
+          before.ends[other] >= after.now and (other == id or after.stages[other] is :running)
+        :ready | :over => after.stages[other] == stage
+      }
+    }
+}
+
+// Whether every worker was busy for as long as this task was ready, before `until`.
+spec fn had_to_wait(
+  playback: Playback,
+  tasks: [Task],
+  work: [Work],
+  workers: Int,
+  id: Int,
+  until: Duration,
+) -> Bool {
+  every at: Duration {
+    if 0s <= at < until and is_ready(tasks, work, playback.ends, id, at) {
+      busy_count(playback.starts, playback.ends, at) >= workers
+    }
+  }
+}
+
+// How long a task has gone without a worker. One that's held hasn't wanted one yet.
+spec fn waited_until(playback: Playback, id: Int) -> Duration {
+  match playback.stages.get(id) {
+    some(:ready) => playback.now
+    some(:running | :over) => playback.starts.get(id) else 0s
+    else => 0s
+  }
+}
+
+spec fn was_never_idle(playback: Playback, tasks: [Task], work: [Work], workers: Int) -> Bool {
+  every id in 0..work.size {
+    had_to_wait(playback, tasks, work, workers, id, waited_until(playback, id))
+  }
+}
+
+proof fn start_leaves_none_idle(
+  before: Playback,
+  after: Playback,
+  tasks: [Task],
+  work: [Work],
+  workers: Int,
+  id: Int,
+) {
+  require has_started(before, after, work, id), is_sound(before, tasks, work)
+  require was_never_idle(before, tasks, work, workers)
+
+  claim was_never_idle(after, tasks, work, workers)
+
+  prove every other in 0..work.size {
+    had_to_wait(after, tasks, work, workers, other, waited_until(after, other))
+  } by {
+    prove waited_until(after, other) == waited_until(before, other)
+    prove waited_until(before, other) <= before.now
+    prove had_to_wait(before, tasks, work, workers, other, waited_until(before, other))
+    prove every at: Duration {
+      if 0s <= at < waited_until(after, other) and is_ready(tasks, work, after.ends, other, at) {
+        busy_count(after.starts, after.ends, at) >= workers
+      }
+    } by {
+      past_is_unchanged(before, after, work, id, at)
+      prove is_ready(tasks, work, before.ends, other, at)
+    }
+  }
+}
+
+// Until the next of them ends, every task that's running is busy.
+proof fn running_ones_are_busy(
+  before: Playback,
+  after: Playback,
+  work: [Work],
+  id: Int,
+  at: Duration,
+) {
+  require has_finished(before, after, id), is_placed(before, work), before.now <= at < after.now
+
+  claim busy_count(before.starts, before.ends, at) >= before.running.size
+
+  count_by_position(before.stages, work.size)
+}
+
+proof fn finish_leaves_none_idle(
+  before: Playback,
+  after: Playback,
+  tasks: [Task],
+  work: [Work],
+  workers: Int,
+  id: Int,
+) {
+  require has_finished(before, after, id), is_placed(before, work)
+  require is_sound(before, tasks, work), is_sound(after, tasks, work)
+  require before.ready.size == 0 or before.running.size >= workers
+  require was_never_idle(before, tasks, work, workers)
+
+  claim was_never_idle(after, tasks, work, workers)
+
+  prove every other in 0..work.size {
+    had_to_wait(after, tasks, work, workers, other, waited_until(after, other))
+  } by {
+    prove had_to_wait(before, tasks, work, workers, other, waited_until(before, other))
+    if before.stages[other] is :ready {
+      prove before.ready.items().count_of(Size(other)) == 1
+      prove every at: Duration {
+        if before.now <= at < after.now { busy_count(before.starts, before.ends, at) >= workers }
+      } by {
+        running_ones_are_busy(before, after, work, id, at)
+      }
+    } else if before.stages[other] is :held(_) and after.stages[other] is :ready {
+      // It was waiting for the task that has just ended.
+      prove unmet(tasks[other].needs, before.stages) > 0
+      prove unmet(tasks[other].needs, after.stages) == 0
+      prove any need in tasks[other].needs { need == id }
+    } else {
+      prove waited_until(after, other) == waited_until(before, other)
     }
   }
 }
