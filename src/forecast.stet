@@ -6,7 +6,9 @@ import ./estimates { Estimate, estimates_of, has_history, is_median, is_right_gu
 import ./history { History }
 import ./journal { Journal, Report }
 import ./plan { Plan, TaskId }
-import ./schedule { Schedule, Workers, fits_the_work, keeps_to_workers, leaves_none_idle, play_out }
+import ./schedule {
+  Schedule, Workers, all_work, fits_the_work, keeps_to_workers, leaves_none_idle, play_out,
+}
 import ./states { Counts, State, is_right_state, states_of }
 
 // Each list has an item for each task of the plan.
@@ -88,6 +90,9 @@ pub fn Forecast.of(
   claim every end in result.schedule.ends { end <= result.time_left }
   claim result.schedule.ends.has(result.time_left)
     or (plan.tasks.is_empty() and result.time_left == 0s)
+
+  // Nobody is told to wait longer than one worker would take to do it all.
+  claim result.time_left.micros() <= all_work(result.work)
 
   states = states_of(plan, journal.reports)
   estimates = estimates_of(plan, history, journal)

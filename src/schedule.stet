@@ -1,5 +1,5 @@
 // Plays out the remaining work on a number of workers.
-part proofs/schedule, proofs/workers
+part proofs/schedule, proofs/total_work, proofs/workers
 
 import ./chains { Work, has_time, is_feasible, remains, waits_for }
 import ./plan { Plan, Task, TaskId }
@@ -69,6 +69,11 @@ pub spec fn leaves_none_idle(
   }
 }
 
+// How long one worker would take to do it all, in microseconds.
+pub spec fn all_work(work: [Work]) -> Int {
+  range_list(0, work.size).sum(id => if remains(work, id) { work[id].left.micros() } else { 0 })
+}
+
 // Where a task has got to in the playback. One that's held is waiting for that many prerequisites.
 type Stage = held(Int) | ready | running | over
 
@@ -90,8 +95,10 @@ pub fn play_out(plan: Plan, work: [Work], workers: Workers) -> Schedule {
   claim is_feasible(plan.tasks, work, result.ends)
   claim keeps_to_workers(result.starts, result.ends, work, workers)
   claim leaves_none_idle(result.starts, result.ends, plan.tasks, work, workers)
+  claim every end in result.ends { end.micros() <= all_work(work) }
 
   var playback = Playback.new(plan, work)
+  proof begins_within_started_work(playback, work)
   while playback.ready.size > 0 or playback.running.size > 0 {
     // The queues agree with the stages, and each task that has started had nothing to wait for.
     invariant is_sound(playback, plan.tasks, work)
@@ -99,19 +106,23 @@ pub fn play_out(plan: Plan, work: [Work], workers: Workers) -> Schedule {
     invariant keeps_to_workers(playback.starts, playback.ends, work, workers)
     invariant ends_in_order(playback)
     invariant was_never_idle(playback, plan.tasks, work, workers)
+    invariant is_within_started_work(playback, work)
 
     spec before = playback
     if playback.ready.size > 0 and playback.running.size < workers {
       id = playback.start_next(plan, work)
       proof start_keeps_to_workers(before, playback, work, workers, id)
       proof start_leaves_none_idle(before, playback, plan.tasks, work, workers, id)
+      proof start_adds_its_work(before, playback, plan.tasks, work, id)
     } else {
       id = playback.finish_next(plan, work)
       proof finish_leaves_none_idle(before, playback, plan.tasks, work, workers, id)
+      proof finish_adds_no_work(before, playback, work, id)
     }
   }
 
   proof all_are_over(playback, plan, work, work.size)
+  prove started_work(playback.stages, work) == all_work(work)
   Schedule { starts: playback.starts, ends: playback.ends }
 }
 
