@@ -22,6 +22,7 @@ SPEC.md is a brief, so these are decisions that the owner may want to change.
 - An estimate is the median of a task's last five saved timings, or the longer of two in the middle. This run's own timings don't count, even once they're saved, and even if the task has been tried again since.
 - A guess is the median of the other tasks' estimates. If none has a history, it's the median of the tasks that are done in this run, and before that 30 seconds.
 - A free worker is expected to take the ready task that's listed first, where a prerequisite counts as listed before the first task that needs it.
+- Tasks that are expected to end at the same moment end one at a time, in the order of the list, and each one's worker takes a task before the next ends.
 - If more tasks are running than there are workers, they all go on, and nothing is expected to start until a worker is free.
 - A wait is shown rounded up. Times of day are local.
 

@@ -1,4 +1,5 @@
 import ./journal { Timing }
+import ./model { Build, DrawnEvent, DrawnTask, FewWorkers, Outlook, Tick }
 
 // a takes 10 s, b 20 s and c 15 s. Nothing is known of link, so it's guessed to take 15 s.
 fn forecast_at(seconds: Int, events: Str, workers: Workers = 2) -> Forecast {
@@ -39,4 +40,35 @@ test "after a failure, only what can still run is left" {
 test "nothing is left at the end" {
   forecast = forecast_at(200, "1 done a\n1 done b\n1 done c\n1 done link\n")
   expect forecast.time_left == 0s and forecast.chain.tasks.is_empty()
+}
+
+test "the forecast agrees with a plain one" (
+  tasks: List<DrawnTask>,
+  events: List<DrawnEvent>,
+  workers: FewWorkers,
+  ticks: Tick,
+) {
+  // Every beginning of the file is tried, since most of a build is still ahead in the short ones.
+  for count in 0..=min(events.size, 12) {
+    build = Build.of(tasks, events[..count], workers)
+    (plan, now) = (build.plan(), model.moment(ticks))
+    var journal = Journal.new(plan)
+    journal.add(plan, model.events_text(build.lines))
+    forecast = Forecast.of(plan, build.history(), journal, workers, now)
+
+    expected = build.outlooks(now)
+    for id, outlook in expected {
+      expect outlook == Outlook {
+        state: forecast.states[id],
+        estimate: forecast.estimates[id].time,
+        is_guess: forecast.estimates[id].is_guess,
+        left: forecast.work[id].left,
+        start: forecast.until_start(id),
+      }
+    }
+
+    expect forecast.finish() == now + model.time_left(expected)
+    expect forecast.chain.length
+      == List.filled_by(expected.size, id => build.chain_to(expected, id)).max()
+  }
 }

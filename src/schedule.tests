@@ -24,6 +24,11 @@ test "failed and blocked tasks take no worker" {
   expect end_seconds("a:\nb: a\nc:", [ended(:failed), ended(:blocked), waiting(3)], 1) == [0, 0, 3]
 }
 
+test "tasks that end together free their workers one at a time" {
+  work = [running(5), running(5), waiting(1), waiting(1), waiting(9)]
+  expect end_seconds("a:\nb:\nc: b\nd: b\ne:", work, 2) == [5, 5, 6, 7, 14]
+}
+
 test "a prerequisite may be named twice" {
   expect end_seconds("a:\nb: a a", [running(2), waiting(1)], 2) == [2, 3]
 }

@@ -1,0 +1,166 @@
+// Drawn builds, and a slow, plain forecast for them. It's written from NOTES.md, and must share no
+// code with the real one.
+import ./history { History }
+import ./journal { Timing }
+import ./plan { Plan, Task }
+import ./states { State }
+
+// Each pick chooses one of the tasks above this one. The timings are drawn from the same few times
+// as the events, so that some of them are this run's.
+pub data DrawnTask { picks: List<u8>, saved: List<(Tick, Tick)>, has_history: Bool }
+
+pub type Action = start | done | failed
+
+// An attempt is a start and then a finish, which two lone lines would seldom make.
+pub type DrawnEvent = line(task: u8, Action, Tick) | attempt(task: u8, start: Tick, took: Tick)
+
+// There are few of these, so that ties are common.
+pub type Tick = Int where 0 <= it <= 12
+pub type FewWorkers = Int where 1 <= it <= 4
+
+pub data Line { task: Size, action: Action, at: Moment }
+
+pub data Build { tasks: List<Task>, saved: List<List<Timing>>, lines: List<Line>, workers: Int }
+
+// A tick isn't a whole number of seconds, so that the screen has to round.
+pub const tick = 1250ms
+
+pub fn moment(ticks: Int) -> Moment { Moment.epoch() + tick * ticks }
+
+// A build has from four to twelve tasks, since smaller ones seldom wait for a worker.
+pub fn Build.of(drawn: [DrawnTask], events: [DrawnEvent], workers: FewWorkers) -> Build {
+  var build = Build { tasks: [], saved: [], lines: [], workers }
+  for id in 0..drawn.size.clamp(4, 12) {
+    task = drawn.get(id) else DrawnTask { picks: [], saved: [], has_history: false }
+    needs = if id == 0 { [] } else { task.picks.first_items(2).map(pick => Size(pick % id)) }
+    build.tasks.push(Task { name: "t{id}", needs })
+    saved = task.saved.map(((start, took)) => Timing { start: moment(start), took: tick * took })
+    build.saved.push(if task.has_history { saved } else { [] })
+  }
+
+  for event in events { build.lines.extend(build.lines_of(event)) }
+  build
+}
+
+pub fn Build.lines_of(self, event: DrawnEvent) -> List<Line> {
+  match event {
+    :line(task, action, at) => [Line { task: task % @tasks.size, action, at: moment(at) }]
+    :attempt(task, start, took) => [
+      Line { task: task % @tasks.size, action: :start, at: moment(start) },
+      Line { task: task % @tasks.size, action: :done, at: moment(start + took) },
+    ]
+  }
+}
+
+pub fn Build.plan(self) -> Plan {
+  lines = @tasks.map(task => "{task.name}:{task.needs.map(need => " t{need}").join("")}")
+  Plan.parse(lines.join("\n")) catch e { panic("{e}") }
+}
+
+pub fn Build.history(self) -> History {
+  var history = History.new()
+  for id, task in @tasks { history.timings[task.name] = @saved[id] }
+  history
+}
+
+pub fn events_text(lines: [Line]) -> Text {
+  lines.map(line => "{F64(line.at.ms()) / 1000.0} {line.action} t{line.task}\n").join("")
+}
+
+// What the model expects of one task.
+pub data Outlook {
+  state: State,
+  estimate: Duration,
+  is_guess: Bool,
+  left: Duration,
+  start: Duration = 0s,
+}
+
+pub fn Build.outlooks(self, now: Moment) -> List<Outlook> {
+  ids = List.filled_by(@tasks.size, id => Size(id))
+  usual = ids.map(id => {
+    earlier = @saved[id].filter(timing => not @attempts(id).has(some(timing)))
+    middle(earlier.last_items(5).map(timing => timing.took))
+  })
+
+  so_far = ids.filter(id => @state(id) is :done).filter_map(id => (try @attempts(id).last())?.took)
+  guess = middle(usual.filter_map(time => time)) else middle(so_far) else 30s
+
+  var outlooks = ids.map(id => {
+    (state, estimate) = (@state(id), usual[id] else guess)
+    left = match (state, @lines_about(id).last()) {
+      (:waiting, _) => estimate
+      (:running, some(line)) => (line.at + estimate - now).clamp(0s, estimate)
+      else => 0s
+    }
+
+    Outlook { state, estimate, is_guess: usual[id] is none, left }
+  })
+
+  @set_starts(edit outlooks)
+  outlooks
+}
+
+fn middle(times: [Duration]) -> Duration? { times.sorted().get(times.size / 2) }
+
+fn Build.lines_about(self, id: Size) -> List<Line> { @lines.filter(line => line.task == id) }
+
+fn Build.state(self, id: Size) -> State {
+  match @lines_about(id).last()?.action {
+    some(:start) => :running
+    some(:done) => :done
+    some(:failed) => :failed
+    none if @tasks[id].needs.any(need => @state(need) is :failed | :blocked) => :blocked
+    none => :waiting
+  }
+}
+
+// Has an item for each time that the task became done, with its timing if there is one.
+fn Build.attempts(self, id: Size) -> List<Timing?> {
+  lines = @lines_about(id)
+  var attempts = List<Timing?>()
+  for at, line in lines {
+    if line.action is not :done { continue }
+    match lines.get(at - 1) {
+      some(Line { action: :done, .. }) => {}
+      some(Line { action: :start, at: start, .. }) if start <= line.at => {
+        attempts.push(Timing { start, took: line.at - start })
+      }
+      else => attempts.push(none)
+    }
+  }
+
+  attempts
+}
+
+fn Build.set_starts(self, edit outlooks: [Outlook]) {
+  ids = List.filled_by(@tasks.size, id => Size(id))
+  var waiting = ids.filter(id => outlooks[id].state is :waiting)
+  var running = ids.filter(id => outlooks[id].state is :running), now = 0s
+  while not waiting.is_empty() {
+    ready = waiting.filter(id => {
+      @tasks[id].needs.all(need => not waiting.has(need) and not running.has(need))
+    })
+
+    if running.size < @workers and ready.min() is some(next) {
+      outlooks[next].start = now
+      waiting.retain(id => id != next)
+      running.push(next)
+    } else {
+      ends = running.map(id => (outlooks[id].start + outlooks[id].left, id))
+      (end, first) = ends.min() else panic("something is running")
+      now = end
+      running.retain(id => id != first)
+    }
+  }
+}
+
+pub fn time_left(outlooks: [Outlook]) -> Duration {
+  outlooks.map(task => task.start + task.left).max() else 0s
+}
+
+// The length of the longest remaining chain that ends with this task.
+pub fn Build.chain_to(self, outlooks: [Outlook], id: Size) -> Duration {
+  if outlooks[id].state is not :waiting { return outlooks[id].left }
+  outlooks[id].left + (@tasks[id].needs.map(need => @chain_to(outlooks, need)).max() else 0s)
+}
