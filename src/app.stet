@@ -51,6 +51,9 @@ pub fn App.is_behind(self) -> Bool {
 }
 
 pub fn App.refresh(edit self, now: Moment) {
+  // The forecast is of all that has been read, on the workers that were asked for.
+  claim @forecast == Forecast.of(@plan, @history, @journal, @setup.workers, now)
+
   if edit @output is some(open) { open.refresh() }
   @read_events()
   forecast = Forecast.of(@plan, @history, @journal, @setup.workers, now)

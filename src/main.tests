@@ -34,6 +34,14 @@ test "a build is followed from before it starts" with scenarios {
   })
 }
 
+test "the forecast is for the number of workers that was asked for" with scenarios {
+  scenarios.run(main, autostart: false, () => {
+    (workers, wait) = each((1, "2m00s"), (2, "1m00s"), (4, "30s"))
+    write_file("wide", "a:\nb:\nc:\nd:\n")
+    expect soon_shows(start_watching("wide events -j {workers}"), "It should take {wait} ")
+  })
+}
+
 test "the next build is forecast from the timings that were saved" with scenarios {
   scenarios.run(main, autostart: false, () => {
     write_file("events", "1 start a\n21 done a\n21 start b\n24 done b\n")

@@ -164,3 +164,18 @@ pub fn Build.chain_to(self, outlooks: [Outlook], id: Size) -> Duration {
   if outlooks[id].state is not :waiting { return outlooks[id].left }
   outlooks[id].left + (@tasks[id].needs.map(need => @chain_to(outlooks, need)).max() else 0s)
 }
+
+// Reads a length as the screen shows it, such as 2.5s or 1m05s.
+pub fn read_length(word: Str) -> Duration {
+  var total = 0s, rest = word
+  for (letter, unit) in [(u8('h'), 1h), (u8('m'), 1m), (u8('s'), 1s)] {
+    (number, some(after)) = rest.cut(letter) else continue
+    (whole, tenths) = number.cut('.')
+    total += unit * (whole.to_int() else panic("{word} isn't a length"))
+    total += unit / 10 * (tenths?.to_int() else 0)
+    rest = after
+  }
+
+  expect rest.is_empty()
+  total
+}

@@ -8,7 +8,9 @@ import ./app { Setup }
 import ./history { History }
 import ./history_file
 import ./journal { Timing }
+import ./model { Build, DrawnEvent, DrawnTask, FewWorkers, Tick, read_length }
 import ./plan { Plan }
+import ./states { State }
 
 with Fs, Disk, FileInfo, FileControl = FakeDisk.new()
 
@@ -23,6 +25,17 @@ fn Screen.new(events: Str, workers: Int = 2) -> Screen {
     history.timings[name] = [Timing { start: Moment.epoch(), took }]
   }
 
+  plan = Plan.parse("parser:\ncore: parser\ndocs:\nlink: core docs")
+  Screen.watch(plan, history, workers, Moment.from_seconds(100), (80, 14))
+}
+
+fn Screen.watch(
+  plan: Plan,
+  history: History,
+  workers: Int,
+  now: Moment,
+  size: (Int, Int),
+) -> Screen {
   setup = Setup {
     workers,
     zone: Zone.new_utc(),
@@ -31,11 +44,9 @@ fn Screen.new(events: Str, workers: Int = 2) -> Screen {
     history_file: "history",
   }
 
-  plan = Plan.parse("parser:\ncore: parser\ndocs:\nlink: core docs")
-  now = Moment.from_seconds(100)
   var screen = Screen {
     app: App.new(setup, plan, history, now),
-    session: ui.Session.new((80, 14)),
+    session: ui.Session.new(size),
     now,
   }
 
@@ -270,5 +281,128 @@ test "no events, keys or sizes break the screen" (steps: List<Step>) {
 
     _ = screen.frame()
     expect screen.app.rows.tasks.sorted() == [0, 1, 2, 3] and screen.app.rows.selected < 4
+  }
+}
+
+// Whether a wait is shown as no less than it is, and as less than a second more.
+fn is_rounded_up(shown: Duration, time: Duration) -> Bool { time <= shown < time + 1s }
+
+fn is_rounded_down(shown: Duration, time: Duration) -> Bool {
+  shown <= time < shown + if time < 10s { 100ms } else { 1s }
+}
+
+fn read_clock(word: Str) -> Duration {
+  [hours, minutes, seconds] = word.split(':').list() else panic("{word} isn't a time of day")
+  read_length("{hours}h{minutes}m{seconds}s")
+}
+
+fn expect_headline(line: Str, app: App, has_started: Bool) {
+  forecast = app.forecast
+  (sentence, note) = line.cut_text(" (")
+  guesses = List.filled_by(forecast.states.size, id => id).count(id => {
+    forecast.states[id] is :waiting | :running and forecast.estimates[id].is_guess
+  })
+
+  expect note?.words().first()?.to_int() == if guesses == 0 { none } else { some(guesses) }
+  expect sentence.starts_with("Failed.") == forecast.states.has(:failed)
+
+  is_over = not forecast.states.any(state => state is :waiting | :running)
+  words = sentence.replace(",", "").replace("Failed. The rest ends", "Finishes")
+  match words.words().list() {
+    ["Not", "started.", "It", "should", "take", wait] => {
+      expect not has_started and is_rounded_up(read_length(wait), forecast.time_left)
+    }
+    ["Finishes", "in", wait, "at", clock] => {
+      expect has_started and forecast.time_left > 0s
+      expect is_rounded_up(read_length(wait), forecast.time_left)
+      expect is_rounded_up(read_clock(clock), forecast.now + forecast.time_left - Moment.epoch())
+    }
+    ["Finishes", "at", "any", "moment"] => expect not is_over and forecast.time_left == 0s
+    ["Finished", "at", _] | ["Failed.", "It", "ended", "at", _] => expect is_over
+    else => panic("unknown headline: {line}")
+  }
+}
+
+fn expect_chain(lines: [Text], app: App) {
+  chain = app.forecast.chain
+  line = lines.first_where(each => each.starts_with("◆ Longest chain")) else {
+    expect chain.tasks.is_empty()
+    return
+  }
+
+  (heading, names) = line.cut(':')
+  expect is_rounded_up(read_length(heading.words().list()[3]), chain.length)
+  expect names?.trim() == chain.tasks.map(id => app.plan.tasks[id].name).join(" → ")[..]
+}
+
+// Returns the task whose row this is.
+fn expect_row(line: Str, app: App) -> Size {
+  forecast = app.forecast
+  words = line.trim_prefix("◆").trim_chars(" ").replace("┃", "").words().map(word => copy word)
+  id = app.plan.find(words[0]) else panic("unknown row: {line}")
+  expect line.starts_with("◆") == forecast.chain.tasks.has(id)
+  expect words[1] == forecast.states[id].name
+  expect words.has("guess") == forecast.estimates[id].is_guess
+  expect words[2].chars.all(char => char is '━' | '═' | '·') == (forecast.states[id] is :running)
+
+  estimate = words.last_where(word => not word.starts_with("+")) else panic("it has a state")
+  expect is_rounded_down(read_length(estimate), forecast.estimates[id].time)
+  if forecast.states[id] is :waiting {
+    start = if words[2] == "up" { 0s } else { read_length(words[4]) }
+    expect is_rounded_up(start, forecast.schedule.starts[id])
+  }
+
+  id
+}
+
+// Reads the screen back, as a person would.
+fn Screen.expect_forecast(edit self, build: Build) {
+  lines = @lines()
+  expect @app.forecast.now == @now
+  expect @app.forecast.time_left == model.time_left(build.outlooks(@now))
+  expect_headline(lines[0], @app, has_started: not build.lines.is_empty())
+  expect_chain(lines, @app)
+
+  counts = [State.waiting, :running, :done, :failed, :blocked].map(state => {
+    "{@app.forecast.states.count(each => each == state)} {state}"
+  })
+
+  expect lines[2].starts_with(counts.join("  ")) and lines[2].contains(" {build.workers} worker")
+
+  top = lines.find_where(line => line.starts_with("Task")) else panic("there's no list")
+  rows = lines[top + 1..lines.size - 1].filter(line => not line.is_blank())
+  shown = rows.map(line => expect_row(line, @app))
+  expect Set.of(shown).size == shown.size
+  expect shown.size == min(build.tasks.size, lines.size - top - 2)
+}
+
+type Key = down | up | end | sort
+
+table key_bytes(key: Key) -> Str {
+  :down => down
+  :up   => "\x1b[A"
+  :end  => "\x1b[F"
+  :sort => "o"
+}
+
+test "the screen shows what the forecast holds" (
+  tasks: List<DrawnTask>,
+  steps: List<(DrawnEvent, Key?)>,
+  workers: FewWorkers,
+  ticks: Tick,
+  is_small: Bool,
+) {
+  run_as_written()
+  Fs.write_file("events", "")
+  var build = Build.of(tasks, [], workers)
+  size = if is_small { (100, 11) } else { (120, 20) }
+  var screen = Screen.watch(build.plan(), build.history(), workers, model.moment(ticks), size)
+  screen.expect_forecast(build)
+  for (event, key) in steps.first_items(8) {
+    lines = build.lines_of(event)
+    build.lines.extend(lines)
+    screen.after_events(model.events_text(lines))
+    if key is some(pressed) { screen.press(key_bytes(pressed)) }
+    screen.expect_forecast(build)
   }
 }
