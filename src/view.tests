@@ -406,3 +406,63 @@ test "the screen shows what the forecast holds" (
     screen.expect_forecast(build)
   }
 }
+
+// The build's lines go into a buffer, and after each step it writes some more of that.
+type Happening =
+  | report(DrawnEvent)
+  | bad_line
+  | long_comment
+  | new_build(is_new_file: Bool)
+  | save
+  | sort
+
+// It holds back up to `held_back` bytes. If `is_unseen`, the next step comes before the next poll.
+data Turn { happening: Happening, held_back: u8, is_unseen: Bool }
+
+// Someone who has just begun to watch, and has sorted the list the same way.
+fn Screen.newcomer(self, build: Build) -> Screen {
+  var screen =
+    Screen.watch(build.plan(), history_file.load("history"), build.workers, @now, (100, 22))
+  if @app.rows.order is :by_overrun { screen.press("o") }
+  screen
+}
+
+test "the screen is the same whenever you began to watch" (
+  tasks: List<DrawnTask>,
+  turns: List<Turn>,
+  workers: FewWorkers,
+) {
+  run_as_written()
+  build = Build.of(tasks, [], workers)
+  Fs.write_file("history", build.history().to_json())
+  Fs.write_file("events", "")
+  var watcher = Screen.watch(build.plan(), build.history(), workers, Moment.epoch(), (100, 22))
+  var buffer = List<u8>(), written = 0
+  for number, turn in turns.first_items(16) {
+    match turn.happening {
+      :report(event) => buffer.extend(model.events_text(build.lines_of(event)))
+      :bad_line => buffer.extend("1 start é\r\n")
+      // This is more than the follower reads again. Like a time, it differs from build to build.
+      :long_comment => buffer.extend("#{" {number}".repeat(2100)}\n")
+      :new_build(is_new_file) => {
+        (buffer, written) = ([], 0)
+        if is_new_file { io.remove("events") }
+        if is_new_file and not turn.is_unseen { watcher.wait(refresh_period) }
+      }
+      :save => {
+        watcher.press("s")
+        watcher.wait(notice_time)
+      }
+      :sort => watcher.press("o")
+    }
+
+    written = max(written, buffer.size - turn.held_back % 16)
+    Fs.write_file("events", buffer[..written])
+    if turn.is_unseen { continue }
+
+    watcher.wait(refresh_period)
+    var newcomer = watcher.newcomer(build)
+    expect watcher.lines() == newcomer.lines()
+    expect watcher.frame().runs() == newcomer.frame().runs()
+  }
+}
