@@ -48,4 +48,5 @@ SPEC.md is a brief, so these are decisions that the owner may want to change.
 - Only tasks that are done and timed are saved, and a build needn't have finished. The last ten timings of each task are kept, even for tasks that are no longer listed.
 - If a task is done again after a save, the next save puts its new timing in place of this run's earlier one.
 - A save adds to what the file holds at that moment. A file that isn't a history is never overwritten.
+- The history is read again whenever its file changes, as when another copy saves. If it can't be read then, the screen says so, keeps what it has and tries again.
 - A failed save is shown until the next try.

@@ -2,21 +2,14 @@
 import zone { Zone }
 import ./follower { Follower }
 import ./forecast { Forecast }
-import ./history { History }
-import ./history_file
+import ./history_file { HistoryFile }
 import ./journal { Journal }
 import ./output { Output }
 import ./plan { Plan }
 import ./rows { Order, Rows }
 import ./schedule { Workers }
 
-pub data Setup {
-  workers: Workers,
-  zone: Zone,
-  events_file: Path,
-  logs_folder: Path,
-  history_file: Path,
-}
+pub data Setup { workers: Workers, zone: Zone, events_file: Path, logs_folder: Path }
 
 // How the last save went.
 pub type Notice = info(Text) | failure(Text)
@@ -31,16 +24,18 @@ pub type App {
   pub readonly notice: Notice? = none,
   // Why the events couldn't be read at the last try.
   pub readonly trouble: Text? = none,
-  history: History,
+  // The same for the history.
+  pub readonly history_trouble: Text? = none,
+  saved: HistoryFile,
   events: Follower,
 }
 
-pub fn App.new(take setup: Setup, take plan: Plan, take history: History, now: Moment) -> App {
+pub fn App.new(take setup: Setup, take plan: Plan, take saved: HistoryFile, now: Moment) -> App {
   journal = Journal.new(plan)
-  forecast = Forecast.of(plan, history, journal, setup.workers, now)
+  forecast = Forecast.of(plan, saved.history, journal, setup.workers, now)
   events = Follower.new(setup.events_file)
   rows = Rows.new(:by_state, forecast, journal)
-  var app = App { setup, plan, journal, forecast, rows, history, events }
+  var app = App { setup, plan, journal, forecast, rows, saved, events }
   app.refresh(now)
   app
 }
@@ -52,11 +47,14 @@ pub fn App.is_behind(self) -> Bool {
 
 pub fn App.refresh(edit self, now: Moment) {
   // The forecast is of all that has been read, on the workers that were asked for.
-  claim @forecast == Forecast.of(@plan, @history, @journal, @setup.workers, now)
+  claim @forecast == Forecast.of(@plan, @saved.history, @journal, @setup.workers, now)
 
   if edit @output is some(open) { open.refresh() }
+
+  // In this order, each of this run's timings that's in the history has been read from the events.
+  @read_history()
   @read_events()
-  forecast = Forecast.of(@plan, @history, @journal, @setup.workers, now)
+  forecast = Forecast.of(@plan, @saved.history, @journal, @setup.workers, now)
   @rows.update(@forecast, forecast, @journal)
   @forecast = forecast
 }
@@ -83,17 +81,16 @@ pub fn App.save(edit self, now: Moment) {
     return
   }
 
-  (history, added) = history_file.save_run(@setup.history_file, @plan, @journal) catch e {
+  added = history_file.save_run(@saved.path, @plan, @journal) catch e {
     @notice = :failure("Not saved: {e.message}")
     return
   }
 
-  @history = history
   @notice = :info(
     if added == 0 {
       "These timings are already saved"
     } else {
-      "Saved {added.with_noun("timing", "timings")} in {@setup.history_file.display()}"
+      "Saved {added.with_noun("timing", "timings")} in {@saved.path.display()}"
     }
   )
 }
@@ -116,4 +113,10 @@ fn App.read_events(edit self) {
       @journal.add(@plan, bytes)
     }
   }
+}
+
+// Another copy may save at any time, and the forecast mustn't depend on when this one began.
+fn App.read_history(edit self) {
+  @history_trouble = none
+  @saved.refresh() catch e { @history_trouble = "Can't read the history: {e.message}" }
 }

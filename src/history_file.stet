@@ -9,6 +9,25 @@ const turn_wait = 2s
 
 pub data HistoryError { message: Text }
 
+// What the file held when it was last read.
+pub type HistoryFile { pub readonly path: Path, pub readonly history: History, stat: io.Stat? }
+
+pub fn HistoryFile.open(take path: Path) -> HistoryFile {
+  // This comes first, so that a save in between is taken for a change.
+  stat = stat_of(path)
+  history = load(path)
+  HistoryFile { path, history, stat }
+}
+
+// Reads the file again if it has changed. If this fails, the history stays as it was.
+pub fn HistoryFile.refresh(edit self) {
+  if stat_of(@path) != @stat { self = HistoryFile.open(@path) }
+}
+
+fn stat_of(path: Path) -> io.Stat? {
+  io.stat(path) catch e { fail HistoryError { message: e.unquoted() } }
+}
+
 pub fn load(path: Path) -> History {
   bytes = io.read(path) catch e {
     if e.reason is :missing { return History.new() }
@@ -18,18 +37,18 @@ pub fn load(path: Path) -> History {
   parse(path, bytes)
 }
 
-// Adds this run to what the file holds now. Returns all of that, and how many timings were new.
-pub fn save_run(path: Path, plan: Plan, journal: Journal) -> (History, Int) {
-  var merged = History.new(), added = 0
+// Adds this run to what the file holds now. Returns how many timings were new.
+pub fn save_run(path: Path, plan: Plan, journal: Journal) -> Int {
+  var added = 0
   io.update(path, wait: turn_wait, contents => {
-    merged = if contents is some(bytes) { parse(path, bytes) } else { History.new() }
+    var merged = if contents is some(bytes) { parse(path, bytes) } else { History.new() }
     added = merged.add_run(plan, journal)
     merged.to_json().into_bytes()
   }) catch io.Error(e) {
     fail HistoryError { message: e.unquoted() }
   }
 
-  (merged, added)
+  added
 }
 
 fn parse(path: Path, bytes: [u8]) -> History {

@@ -10,7 +10,7 @@ fn save_one(seconds: Int) -> Int {
   plan = Plan.parse("a:")
   var journal = Journal.new(plan)
   journal.add(plan, "0 start a\n{seconds} done a\n")
-  save_run("history", plan, journal).1
+  save_run("history", plan, journal)
 }
 
 fn saved_seconds() -> List<Int> {

@@ -9,7 +9,7 @@ import terminal
 import zone
 import extra/term_ui as ui
 import ./app { App, Setup }
-import ./history_file
+import ./history_file { HistoryFile }
 import ./plan { Plan }
 import ./schedule { Workers }
 import ./view
@@ -45,12 +45,14 @@ fn load(options: Options) -> App {
     zone: zone.local(system.time_zone()) catch e { fail Failure { message: "{e}" } },
     events_file: options.events.path(),
     logs_folder: options.logs?.path() else "logs",
-    history_file: options.history?.path() else "forecast-history.json",
   }
 
   plan = load_plan(options.tasks.path())
-  history = history_file.load(setup.history_file) catch e { fail Failure { message: e.message } }
-  App.new(setup, plan, history, Clock.now())
+  saved = HistoryFile.open(options.history?.path() else "forecast-history.json") catch e {
+    fail Failure { message: e.message }
+  }
+
+  App.new(setup, plan, saved, Clock.now())
 }
 
 // `ui.run` would copy the whole build at each event, so as to survive a panic. There's nothing to

@@ -106,6 +106,7 @@ fn chain_line(app: App, columns: Size) {
 fn warnings(app: App) {
   style = Style { color: :yellow }
   if app.trouble is some(trouble) { ui.label(trouble, style: style) }
+  if app.history_trouble is some(trouble) { ui.label(trouble, style: style) }
   if app.journal.last_skipped is some(line) {
     count = app.journal.skipped_count.with_noun("event", "events")
     ui.label("{count} skipped. Line {line.number}: {line.problem.message}", style: style)

@@ -6,7 +6,7 @@ import zone { Zone }
 import extra/tui
 import ./app { Setup }
 import ./history { History }
-import ./history_file
+import ./history_file { HistoryFile }
 import ./journal { Timing }
 import ./model { Build, DrawnEvent, DrawnTask, FewWorkers, Tick, read_length }
 import ./plan { Plan }
@@ -25,27 +25,15 @@ fn Screen.new(events: Str, workers: Int = 2) -> Screen {
     history.timings[name] = [Timing { start: Moment.epoch(), took }]
   }
 
+  Fs.write_file("history", history.to_json())
   plan = Plan.parse("parser:\ncore: parser\ndocs:\nlink: core docs")
-  Screen.watch(plan, history, workers, Moment.from_seconds(100), (80, 14))
+  Screen.watch(plan, workers, Moment.from_seconds(100), (80, 14))
 }
 
-fn Screen.watch(
-  plan: Plan,
-  history: History,
-  workers: Int,
-  now: Moment,
-  size: (Int, Int),
-) -> Screen {
-  setup = Setup {
-    workers,
-    zone: Zone.new_utc(),
-    events_file: "events",
-    logs_folder: "logs",
-    history_file: "history",
-  }
-
+fn Screen.watch(plan: Plan, workers: Int, now: Moment, size: (Int, Int)) -> Screen {
+  setup = Setup { workers, zone: Zone.new_utc(), events_file: "events", logs_folder: "logs" }
   var screen = Screen {
-    app: App.new(setup, plan, history, now),
+    app: App.new(setup, plan, HistoryFile.open("history"), now),
     session: ui.Session.new(size),
     now,
   }
@@ -217,6 +205,7 @@ test "Enter opens the selected task's output, which follows its end until it's s
 
 test "s saves once, and says what it did" {
   var screen = Screen("90 start parser\n")
+  io.remove("history")
   screen.press("s")
   expect screen.shows("nothing to save") and not Fs.files.has("history")
   screen.after_events("99 done parser\n")
@@ -248,6 +237,25 @@ test "a copy that hasn't seen the retry yet doesn't save the run a second time" 
   ahead.press("s")
   behind.press("s")
   expect behind.shows("already saved") and saved_times("link") == [15s]
+}
+
+test "the next build is forecast from what another copy has saved" {
+  var mine = Screen("60 start link\n70 done link\n")
+  var theirs = Screen("60 start link\n70 done link\n")
+  theirs.press("s")
+  Fs.write_file("events", "")
+  mine.wait(1s)
+  expect mine.lines()[0] == "Not started. It should take 40s"
+}
+
+test "a history that can't be read is reported, and the last one is kept" {
+  var screen = Screen("")
+  Fs.write_file("history", "shopping list")
+  screen.wait(1s)
+  expect screen.shows("Can't read the history") and screen.shows("It should take 45s")
+  io.remove("history")
+  screen.wait(1s)
+  expect not screen.shows("Can't read") and screen.shows("4 tasks are guesses")
 }
 
 test "a failed save stays on the screen until one succeeds" {
@@ -395,8 +403,9 @@ test "the screen shows what the forecast holds" (
   run_as_written()
   Fs.write_file("events", "")
   var build = Build.of(tasks, [], workers)
+  Fs.write_file("history", build.history().to_json())
   size = if is_small { (100, 11) } else { (120, 20) }
-  var screen = Screen.watch(build.plan(), build.history(), workers, model.moment(ticks), size)
+  var screen = Screen.watch(build.plan(), workers, model.moment(ticks), size)
   screen.expect_forecast(build)
   for (event, key) in steps.first_items(8) {
     lines = build.lines_of(event)
@@ -414,6 +423,7 @@ type Happening =
   | long_comment
   | new_build(is_new_file: Bool)
   | save
+  | another_copy_saves
   | sort
 
 // It holds back up to `held_back` bytes. If `is_unseen`, the next step comes before the next poll.
@@ -421,8 +431,7 @@ data Turn { happening: Happening, held_back: u8, is_unseen: Bool }
 
 // Someone who has just begun to watch, and has sorted the list the same way.
 fn Screen.newcomer(self, build: Build) -> Screen {
-  var screen =
-    Screen.watch(build.plan(), history_file.load("history"), build.workers, @now, (100, 22))
+  var screen = Screen.watch(build.plan(), build.workers, @now, (100, 22))
   if @app.rows.order is :by_overrun { screen.press("o") }
   screen
 }
@@ -436,7 +445,7 @@ test "the screen is the same whenever you began to watch" (
   build = Build.of(tasks, [], workers)
   Fs.write_file("history", build.history().to_json())
   Fs.write_file("events", "")
-  var watcher = Screen.watch(build.plan(), build.history(), workers, Moment.epoch(), (100, 22))
+  var watcher = Screen.watch(build.plan(), workers, Moment.epoch(), (100, 22))
   var buffer = List<u8>(), written = 0
   for number, turn in turns.first_items(16) {
     match turn.happening {
@@ -452,6 +461,10 @@ test "the screen is the same whenever you began to watch" (
       :save => {
         watcher.press("s")
         watcher.wait(notice_time)
+      }
+      :another_copy_saves => {
+        var other = watcher.newcomer(build)
+        other.press("s")
       }
       :sort => watcher.press("o")
     }
