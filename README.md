@@ -48,12 +48,28 @@ The command is `tmp/main TASKS EVENTS -j WORKERS [--logs DIR] [--history FILE]`.
 A task's output is read from `DIR/NAME.log`, where DIR is `logs` by default. demo/step.sh writes both the events and the output for any command. Timings are kept in FILE, which is `forecast-history.json` by default.
 
 ## What's proved
-These hold for the forecast of any plan, history and reports from the build:
-- The time left is never less than any remaining chain of estimates, each less the time that its task has already run. The arithmetic stops at 36,000 years.
+These hold for the forecast of any plan, history, number of workers and reports from the build. The arithmetic stops at 36,000 years.
+
+**The finish**
+- The time left is never less than any remaining chain of estimates, each less the time that its task has already run. It's never more than one worker would take to do all that's left.
+- It's when the last task ends, in a schedule where each task takes just what's left of its estimate, and none starts before its prerequisites end.
+- That schedule never uses more workers than the build has, unless the build is already running too many tasks, and then nothing else runs beside them. It never leaves a worker idle while a task is ready. Which of the ready tasks goes first is only tested, as is that a task with an estimate of zero waits for a worker.
 - The highlighted chain is a real chain of prerequisites, its length is right, and no remaining chain is longer.
+
+**The tasks**
 - Every task is counted once, in the state that the build reported. One that hasn't been reported is blocked if it needs a failed or blocked task, and is otherwise waiting.
-- An estimate is a guess exactly when its task has no saved timing other than this run's. Finding a task's timings by its name is only tested.
+- An estimate is a guess exactly when its task has no saved timing other than this run's, which covers every attempt that was done in this run. Working out those attempts from the lines of the events file is only tested.
+- Any other estimate is the median of its task's last five timings from other runs. A guess is the median of those estimates, or with none of them the median of the tasks that are done and timed, or else 30 seconds.
+
+**Saving**
+- Adding a task's timing to its history leaves just one timing from this run, the latest. It keeps the task's timings from other runs, or at least the last nine. That a save does this for each task that's done, and for no other, is only tested.
 
 That every task comes after its prerequisites is checked when the list is loaded.
 
-The rest is only tested. That includes the estimates' values, that the forecast keeps to the number of workers and leaves none idle while a task is ready, reading and following the files, the screen and its keys, and saving, which is tried with crashes, power cuts and several copies at once. test/run.py runs the built program on a build of 100,000 tasks.
+## What's only tested
+The proofs begin after the files have been read, and end at the forecast that's handed to the screen.
+- **Reading and following the files.** On drawn builds, the whole forecast is compared with a slow, plain one in src/model.tests, from the lines of events to each task's start.
+- **That the screen shows the forecast.** On drawn builds, the finish, the five counts, the chain, and each row's state, estimate, ◆ and guess mark are read back from a screen that's wide enough for them. A narrow one cuts them short. The bars' lengths, the keys and a task's output have examples.
+- **That it doesn't matter when you began to watch.** The screen of someone who watched all along is compared with a newcomer's, through split writes, new builds and saves by other copies. That leaves out the cases in NOTES.md where a watcher keeps what it has read: a file that's missing or can't be read, and a rewrite that leaves the last 4 KB as they were.
+- **Writing the history,** with crashes, power cuts and several copies at once.
+- **Size.** test/run.py runs the built program on a build of 100,000 tasks.
