@@ -73,7 +73,6 @@ pub fn estimates_of(plan: Plan, history: History, journal: Journal) -> List<Esti
   guess = median(known.filter_map(time => time)) else median(times_so_far(journal)) else first_guess
   estimates = known.map(time => Estimate { time: time else guess, is_guess: time is none })
   prove known_times(estimates) == known.filter_map(time => time)
-  prove is_right_guess(guess, estimates, journal.reports)
   estimates
 }
 

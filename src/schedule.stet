@@ -36,6 +36,7 @@ pub spec fn keeps_to_workers(
   work: [Work],
   workers: Int,
 ) -> Bool {
+  opaque
   every at: Duration {
     every id in 0..work.size {
       if work[id].state is :waiting and is_busy(starts, ends, id, at) {
@@ -98,6 +99,7 @@ pub fn play_out(plan: Plan, work: [Work], workers: Workers) -> Schedule {
   claim every end in result.ends { end.micros() <= all_work(work) }
 
   var playback = Playback.new(plan, work)
+  proof begins_within_workers(playback, work, workers)
   proof begins_within_started_work(playback, work)
   while playback.ready.size > 0 or playback.running.size > 0 {
     // The queues agree with the stages, and each task that has started had nothing to wait for.
@@ -116,6 +118,7 @@ pub fn play_out(plan: Plan, work: [Work], workers: Workers) -> Schedule {
       proof start_adds_its_work(before, playback, plan.tasks, work, id)
     } else {
       id = playback.finish_next(plan, work)
+      proof finish_keeps_to_workers(before, playback, work, workers, id)
       proof finish_leaves_none_idle(before, playback, plan.tasks, work, workers, id)
       proof finish_adds_no_work(before, playback, work, id)
     }

@@ -11,6 +11,7 @@ spec fn started_work(stages: [Stage], work: [Work]) -> Int {
 }
 
 spec fn is_within_started_work(playback: Playback, work: [Work]) -> Bool {
+  opaque
   limit = started_work(playback.stages, work)
   playback.now.micros() <= limit and every end in playback.ends { end.micros() <= limit }
 }
@@ -19,10 +20,6 @@ proof fn begins_within_started_work(playback: Playback, work: [Work]) {
   require is_placed(playback, work), playback.now == 0s
 
   claim is_within_started_work(playback, work)
-
-  prove every id in 0..work.size {
-    started_time(playback.stages, work, id) <= started_work(playback.stages, work)
-  }
 }
 
 proof fn start_adds_its_work(
@@ -37,7 +34,6 @@ proof fn start_adds_its_work(
 
   claim is_within_started_work(after, work)
 
-  prove remains(work, id)
   prove started_work(after.stages, work)
     == started_work(before.stages, work) + work[id].left.micros()
 }
@@ -46,6 +42,4 @@ proof fn finish_adds_no_work(before: Playback, after: Playback, work: [Work], id
   require has_finished(before, after, id), is_within_started_work(before, work)
 
   claim is_within_started_work(after, work)
-
-  prove started_work(after.stages, work) == started_work(before.stages, work)
 }

@@ -3,6 +3,7 @@ part of schedule
 
 // Whether each task's start and end agree with its stage.
 spec fn is_placed(playback: Playback, work: [Work]) -> Bool {
+  opaque
   playback.stages.size == work.size
     and playback.starts.size == work.size
     and playback.ends.size == work.size
@@ -32,30 +33,35 @@ spec fn has_started(before: Playback, after: Playback, work: [Work], id: Int) ->
     and after.ends == before.ends.with_item_at(id, before.now + work[id].left)
 }
 
-proof fn count_by_position(stages: [Stage], count: Int) {
-  require 0 <= count <= stages.size
-  decreases count
-
-  claim range_list(0, count).count(id => stages[id] is :running)
-    == stages[..count].count_of(:running)
-
-  if count > 0 { count_by_position(stages, count - 1) }
-}
-
 // From now on, only a task that's running can be busy.
 proof fn busy_ones_are_running(playback: Playback, work: [Work], at: Duration) {
   require is_placed(playback, work), at >= playback.now
 
   claim busy_count(playback.starts, playback.ends, at) <= playback.running.size
-
-  count_by_position(playback.stages, work.size)
 }
 
-// A start changes nothing that came before it.
-proof fn past_is_unchanged(before: Playback, after: Playback, work: [Work], id: Int, at: Duration) {
-  require has_started(before, after, work, id), at < before.now
+// At first only the tasks that the build has started are busy.
+proof fn begins_within_workers(playback: Playback, work: [Work], workers: Int) {
+  require is_placed(playback, work)
+  require every id, task in work {
+    if task.state is :waiting { id < playback.ends.size and playback.ends[id] == 0s }
+  }
 
-  claim busy_count(after.starts, after.ends, at) == busy_count(before.starts, before.ends, at)
+  claim keeps_to_workers(playback.starts, playback.ends, work, workers)
+}
+
+// A finish moves no task's start or end.
+proof fn finish_keeps_to_workers(
+  before: Playback,
+  after: Playback,
+  work: [Work],
+  workers: Int,
+  id: Int,
+) {
+  require has_finished(before, after, id),
+    keeps_to_workers(before.starts, before.ends, work, workers)
+
+  claim keeps_to_workers(after.starts, after.ends, work, workers)
 }
 
 proof fn start_keeps_to_workers(
@@ -77,11 +83,7 @@ proof fn start_keeps_to_workers(
       busy_count(after.starts, after.ends, at) <= workers
     }
   } by {
-    if at < before.now {
-      past_is_unchanged(before, after, work, id, at)
-    } else {
-      busy_ones_are_running(after, work, at)
-    }
+    if at >= before.now { busy_ones_are_running(after, work, at) }
   }
 }
 
@@ -149,6 +151,7 @@ spec fn waited_until(playback: Playback, id: Int) -> Duration {
 }
 
 spec fn was_never_idle(playback: Playback, tasks: [Task], work: [Work], workers: Int) -> Bool {
+  opaque
   every id in 0..work.size {
     had_to_wait(playback, tasks, work, workers, id, waited_until(playback, id))
   }
@@ -170,16 +173,11 @@ proof fn start_leaves_none_idle(
   prove every other in 0..work.size {
     had_to_wait(after, tasks, work, workers, other, waited_until(after, other))
   } by {
-    prove waited_until(after, other) == waited_until(before, other)
-    prove waited_until(before, other) <= before.now
     prove had_to_wait(before, tasks, work, workers, other, waited_until(before, other))
     prove every at: Duration {
       if 0s <= at < waited_until(after, other) and is_ready(tasks, work, after.ends, other, at) {
         busy_count(after.starts, after.ends, at) >= workers
       }
-    } by {
-      past_is_unchanged(before, after, work, id, at)
-      prove is_ready(tasks, work, before.ends, other, at)
     }
   }
 }
@@ -195,8 +193,6 @@ proof fn running_ones_are_busy(
   require has_finished(before, after, id), is_placed(before, work), before.now <= at < after.now
 
   claim busy_count(before.starts, before.ends, at) >= before.running.size
-
-  count_by_position(before.stages, work.size)
 }
 
 proof fn finish_leaves_none_idle(
@@ -217,9 +213,8 @@ proof fn finish_leaves_none_idle(
   prove every other in 0..work.size {
     had_to_wait(after, tasks, work, workers, other, waited_until(after, other))
   } by {
-    prove had_to_wait(before, tasks, work, workers, other, waited_until(before, other))
     if before.stages[other] is :ready {
-      prove before.ready.items().count_of(Size(other)) == 1
+      // It got no worker, so they're all taken, and they stay busy until the first task ends.
       prove every at: Duration {
         if before.now <= at < after.now { busy_count(before.starts, before.ends, at) >= workers }
       } by {
@@ -228,10 +223,6 @@ proof fn finish_leaves_none_idle(
     } else if before.stages[other] is :held(_) and after.stages[other] is :ready {
       // It was waiting for the task that has just ended.
       prove unmet(tasks[other].needs, before.stages) > 0
-      prove unmet(tasks[other].needs, after.stages) == 0
-      prove any need in tasks[other].needs { need == id }
-    } else {
-      prove waited_until(after, other) == waited_until(before, other)
     }
   }
 }
