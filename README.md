@@ -52,7 +52,7 @@ These hold for the forecast of any plan, history, number of workers and reports 
 
 **The finish**
 - The time left is never less than any remaining chain of estimates, each less the time that its task has already run. It's never more than one worker would take to do all that's left.
-- It's when the last task ends, in a schedule where each task takes just what's left of its estimate, and none starts before its prerequisites end.
+- It's when the last task ends, in a schedule where each task takes just what's left of its estimate, and no waiting task starts before its prerequisites end.
 - That schedule never uses more workers than the build has, unless the build is already running too many tasks, and then nothing else runs beside them. It never leaves a worker idle while a task is ready. Which of the ready tasks goes first is only tested, as is that a task with an estimate of zero waits for a worker.
 - The highlighted chain is a real chain of prerequisites, its length is right, and no remaining chain is longer.
 
