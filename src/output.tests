@@ -16,3 +16,10 @@ test "a name can't lead out of the folder" {
   output = Output.open("logs", 0, each("../secret", "a/../../secret", "/here/secret"))
   expect output.transcript.line_count() == 0 and output.trouble is not none
 }
+
+test "a name leads to the same file as it does for the build" {
+  run_as_written()
+  Fs.write_file("logs/lib/core.o.log", "hello")
+  output = Output.open("logs", 0, each("./lib/core.o", "lib//core.o", "//lib/./core.o"))
+  expect output.trouble is none and output.transcript.line(0) == "hello"
+}
