@@ -8,19 +8,15 @@ pub type Output {
   pub readonly transcript: Transcript,
   // Why the file couldn't be read at the last try.
   pub readonly trouble: Text? = none,
-  // This is none if the task's name would lead out of the folder.
+  // This is none if the task's name has a `..`, which could lead out of the folder.
   follower: Follower?,
 }
 
 pub fn Output.open(folder: Path, task: TaskId, name: Str) -> Output {
   // A name such as //lib:core is a label, and not a path from the root.
-  path = folder.inside("{name[name.skip(0, "/")..]}.log")
-  var output = Output {
-    task,
-    transcript: Transcript.new(),
-    follower: path.map(file => Follower.new(file)),
-  }
-
+  file = "{name[name.skip(0, "/")..]}.log"
+  follower = some(Follower.new(folder.resolve_inside(file))) catch _ { none }
+  var output = Output { task, transcript: Transcript.new(), follower }
   output.refresh()
   output
 }
