@@ -103,6 +103,16 @@ test "the build stays on the screen without its file, and a new file is a new bu
   expect screen.shows("3 waiting  1 running  0 done") and not screen.shows("Waiting for")
 }
 
+test "the last lines count, though the build removes its file straight after them" {
+  var screen = Screen("90 done parser\n90 done core\n90 done docs\n90 start link\n")
+  io.append_lines("events", "99 done link\n")
+  io.remove("events")
+  screen.wait(1s)
+  expect screen.lines()[0] == "Finished at 00:01:39"
+  screen.press("s")
+  expect saved_times("link") == [9s]
+}
+
 test "a file that can't be read is reported, and tried again" {
   var screen = Screen("")
   Fs.denied = ["events"]
