@@ -62,3 +62,30 @@ fn read_piece(edit follower: Follower, edit seen: List<u8>) {
     :replaced(bytes) => seen = bytes
   }
 }
+
+// The writer adds so many numbers, and then the follower may poll.
+data Burst { count: u16, is_polled: Bool }
+
+test "all that was written is read, however soon the file goes away" (
+  bursts: List<Burst>,
+  is_moved: Bool,
+) {
+  run_as_written()
+  Fs.write_file("log", "")
+  var follower = Follower.new("log"), contents = "", seen = List<u8>()
+  read_piece(edit follower, edit seen)
+  for number, burst in bursts.first_items(8) {
+    line = "{"{number},".repeat(burst.count % 3000)}\n"
+    io.append_lines("log", line)
+    contents.add(line)
+    if burst.is_polled { read_piece(edit follower, edit seen) }
+  }
+
+  if is_moved { io.rename("log", "log.old") } else { io.remove("log") }
+  read_piece(edit follower, edit seen)
+  while follower.is_behind { read_piece(edit follower, edit seen) }
+  expect seen == contents.bytes
+
+  // A removed file takes up room for as long as it's open.
+  expect follower.poll() is :missing and Fs.open_count() == 0
+}
