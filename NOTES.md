@@ -35,7 +35,7 @@ SPEC.md is a brief, so these are decisions that the owner may want to change.
 - A task's latest line decides its state, so a `start` after a finish is a retry, which is timed afresh. A repeated finish changes nothing.
 - A finish has no timing if its start is missing or later than it. A task whose start is in the future has used none of its estimate.
 - A task that's never reported stays waiting, and one whose build was killed stays running.
-- If the file is missing or can't be read, the screen says so, keeps what it has and tries again.
+- If the file is missing or can't be read, the screen says so, keeps what it has and tries again. A file that's removed or moved is first read to its end, so it's held open between reads.
 - If the file is emptied or rewritten, that's a new build, and timings that weren't saved are gone. It's noticed by a change to the last 4 KB that were read.
 
 ### The screen

@@ -21,20 +21,35 @@ pub type Follower {
   pub readonly is_behind: Bool = false,
   at: Size = 0,
   overlap: List<u8> = [],
+  // This stays open between polls, since the writer may remove it straight after its last write.
+  file: io.File? = none,
 }
 
 pub fn Follower.new(take path: Path) -> Follower { Follower { path } }
 
-// If this fails, nothing is lost, and the next poll carries on from the same place.
+// If this fails, the next poll carries on from the same place.
 pub fn Follower.poll(edit self, max_bytes: Size = piece_bytes) -> News {
   @is_behind = false
-  stat = io.stat(@path) else return :missing
+  stat = io.stat(@path) else return @read_rest(max_bytes)
 
   // Opening a pipe would wait for its writer.
   if stat.kind is not :file { fail io.error(@path, :not_file) }
   file = io.open(@path)
-  size = file.size()
+  news = @read(file, max_bytes)
+  @file = file
+  news
+}
 
+// Reads what's left of a file that has gone away, and then lets go of it.
+fn Follower.read_rest(edit self, max_bytes: Size) -> News {
+  file = @file.take() else return :missing
+  news = @read(file, max_bytes)
+  if @is_behind { @file = file }
+  if news == :added([]) { :missing } else { news }
+}
+
+fn Follower.read(edit self, file: io.File, max_bytes: Size) -> News {
+  size = file.size()
   bytes = read_part(file, size, @at - @overlap.size, @overlap.size + max_bytes)
   if bytes.strip_prefix(@overlap) is some(added) {
     @advance(added, size)
