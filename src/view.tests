@@ -213,6 +213,17 @@ test "Enter opens the selected task's output, which follows its end until it's s
   expect screen.selection().contains("docs")
 }
 
+test "output that's written again is shown, though it ends as it did before" {
+  var screen = Screen("90 start parser\n")
+  Fs.write_file("logs/parser.log", "FAIL\n{"ok\n".repeat(2000)}")
+  screen.press("\r")
+  screen.press("\x1b[H")
+  expect screen.shows("FAIL")
+  Fs.write_file("logs/parser.log", "PASS\n{"ok\n".repeat(2000)}")
+  screen.wait(1s)
+  expect screen.shows("PASS")
+}
+
 test "s saves once, and says what it did" {
   var screen = Screen("90 start parser\n")
   io.remove("history")
