@@ -89,3 +89,28 @@ test "all that was written is read, however soon the file goes away" (
   // A removed file takes up room for as long as it's open.
   expect follower.poll() is :missing and Fs.open_count() == 0
 }
+
+type Edit = add(u16) | change_byte(at: u16) | poll
+
+test "a change to any byte is noticed, within two passes over the file" (edits: List<Edit>) {
+  run_as_written()
+  var follower = Follower.new("log"), contents = List.filled(10_000, u8(0)), seen = List<u8>()
+  Fs.write_file("log", contents)
+  while seen.size < contents.size { read_piece(edit follower, edit seen) }
+  for step in edits.first_items(12) {
+    match step {
+      :add(count) => contents.grow_by(count % 3000, 0)
+      :change_byte(at) => contents[at % contents.size] += 1
+      :poll => read_piece(edit follower, edit seen)
+    }
+
+    Fs.write_file("log", contents)
+  }
+
+  // A third pass reads the file afresh.
+  for _ in 0..3 * contents.size.ceil_div(3000) { read_piece(edit follower, edit seen) }
+  expect seen == contents
+
+  // It isn't read afresh for no reason.
+  for _ in 0..contents.size.ceil_div(3000) { expect follower.poll(max_bytes: 3000) == :added([]) }
+}

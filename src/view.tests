@@ -468,12 +468,12 @@ test "the screen is the same whenever you began to watch" (
   Fs.write_file("events", "")
   var watcher = Screen.watch(build.plan(), workers, Moment.epoch(), (100, 22))
   var buffer = List<u8>(), written = 0
-  for number, turn in turns.first_items(16) {
+  for turn in turns.first_items(16) {
     match turn.happening {
       :report(event) => buffer.extend(model.events_text(build.lines_of(event)))
       :bad_line => buffer.extend("1 start é\r\n")
-      // This is more than the follower reads again. Like a time, it differs from build to build.
-      :long_comment => buffer.extend("#{" {number}".repeat(2100)}\n")
+      // This is the same in every build, so two of them can differ only a long way from the end.
+      :long_comment => buffer.extend("{"#".repeat(4200)}\n")
       :new_build(is_new_file) => {
         (buffer, written) = ([], 0)
         if is_new_file { io.remove("events") }
