@@ -36,7 +36,7 @@ SPEC.md is a brief, so these are decisions that the owner may want to change.
 - A finish has no timing if its start is missing or later than it. A task whose start is in the future has used none of its estimate.
 - A task that's never reported stays waiting, and one whose build was killed stays running.
 - If the file is missing or can't be read, the screen says so, keeps what it has and tries again. A file that's removed or moved is first read to its end, so it's held open between reads.
-- If the file is emptied or rewritten, that's a new build, and timings that weren't saved are gone. It's noticed by a change to the last 4 KB that were read.
+- If the file is emptied or rewritten, that's a new build, and timings that weren't saved are gone. That's noticed at once, except in a file of over 8 MB whose last 4 KB are as they were, where it can take half a second for each 8 MB. The same goes for a task's output.
 
 ### The screen
 - By state, the order is running, failed, waiting, blocked and done. By overrun, it's time spent less estimate, the largest first, with untimed tasks last.
