@@ -1,6 +1,7 @@
 // A Session runs the view with no terminal.
 import io
 import system { FakeDisk }
+import tasks
 import unix
 import zone { Zone }
 import extra/tui
@@ -258,6 +259,27 @@ test "a copy that hasn't seen the retry yet doesn't save the run a second time" 
   ahead.press("s")
   behind.press("s")
   expect behind.shows("already saved") and saved_times("link") == [15s]
+}
+
+test "nor does one that waits for its turn while another saves the retry" {
+  var waiting = Screen("60 start link\n70 done link\n")
+  var theirs = History.new()
+  theirs.timings["link"] = [Timing { start: Moment.from_seconds(80), took: 15s }]
+  _ = tasks.all(
+    () => {
+      _ = tasks.sleep(100ms)
+      waiting.press("s")
+    },
+    () => io.update("history", _ => {
+      _ = tasks.sleep(1s)
+      theirs.to_json().into_bytes()
+    }),
+    () => {
+      _ = tasks.sleep(500ms)
+      io.append_lines("events", "80 start link\n95 done link\n")
+    },
+  )
+  expect saved_times("link") == [15s] and waiting.shows("already saved")
 }
 
 test "the next build is forecast from what another copy has saved" {
