@@ -282,6 +282,40 @@ test "nor does one that waits for its turn while another saves the retry" {
   expect saved_times("link") == [15s] and waiting.shows("already saved")
 }
 
+// A slow save holds the others up, and changes nothing.
+type Actor = retry | copy_saves | slow_save
+
+test "a run counts once, whenever copies save and its task is tried again" (
+  cast: List<(Actor, Tick)>,
+) {
+  run_as_written()
+  earlier = Timing { start: Moment.epoch(), took: 1h }
+  Fs.write_file("history", History { timings: Map.of_pairs([("a", [earlier])]) }.to_json())
+  Fs.write_file("events", "60 start a\n70 done a\n")
+
+  // Two copies are kept waiting, with a retry between them, and the rest is drawn.
+  actors = [(Actor.slow_save, Tick(0)), (:copy_saves, 1), (:retry, 2), (:copy_saves, 3)]
+    + cast.first_items(4)
+  _ = tasks.map(List.filled_by(actors.size, number => number), number => {
+    (actor, ticks) = actors[number]
+    _ = tasks.sleep(50ms * ticks)
+    match actor {
+      :retry => io.append_lines("events", "80 start a\n{100 + number} done a\n")
+      :copy_saves => {
+        var screen = Screen.watch(Plan.parse("a:"), 1, Moment.epoch(), (80, 14))
+        screen.press("s")
+      }
+      :slow_save => io.update("history", had => {
+        _ = tasks.sleep(250ms)
+        copy (had else panic("it was written above"))
+      })
+    }
+  })
+
+  times = saved_times("a")
+  expect times.size == 2 and times[0] == earlier.took
+}
+
 test "the next build is forecast from what another copy has saved" {
   var mine = Screen("60 start link\n70 done link\n")
   var theirs = Screen("60 start link\n70 done link\n")
