@@ -47,6 +47,7 @@ SPEC.md is a brief, so these are decisions that the owner may want to change.
 ### Saving
 - Only tasks that are done and timed are saved, and a build needn't have finished. The last ten timings of each task are kept, even for tasks that are no longer listed.
 - If a task is done again after a save, the next save puts its new timing in place of this run's earlier one.
-- A save adds to what the file holds at that moment. A file that isn't a history is never overwritten.
+- A save waits up to two seconds for another copy's. It then adds what the events say at that moment to what the file holds, so a build that has begun meanwhile is the one that's saved.
+- A file that isn't a history is never overwritten.
 - The history is read again whenever its file changes, as when another copy saves. If it can't be read then, the screen says so, keeps what it has and tries again.
 - A failed save is shown until the next try.

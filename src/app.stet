@@ -2,7 +2,8 @@
 import zone { Zone }
 import ./follower { Follower }
 import ./forecast { Forecast }
-import ./history_file { HistoryFile }
+import ./history { History }
+import ./history_file { HistoryError, HistoryFile }
 import ./journal { Journal }
 import ./output { Output }
 import ./plan { Plan }
@@ -71,28 +72,40 @@ pub fn App.open_output(edit self) {
 pub fn App.close_output(edit self) { @output = none }
 
 pub fn App.save(edit self, now: Moment) {
-  // Another copy may have saved a later attempt, which is known to be this run's only once it has
-  // been read.
+  // A save reads events too, and the screen mustn't get those without their forecast.
+  claim @forecast == Forecast.of(@plan, @saved.history, @journal, @setup.workers, now)
+
+  @notice = @save_run()
   @refresh(now)
-  while @events.is_behind { @refresh(now) }
+}
 
-  if not @journal.reports.any(report => report is :done(some(_))) {
-    @notice = :info("There's nothing to save until a task has run to its end")
-    return
-  }
+type NothingToSave {}
 
-  added = history_file.save_run(@saved.path, @plan, @journal) catch e {
-    @notice = :failure("Not saved: {e.message}")
-    return
-  }
-
-  @notice = :info(
-    if added == 0 {
-      "These timings are already saved"
-    } else {
-      "Saved {added.with_noun("timing", "timings")} in {@saved.path.display()}"
+fn App.save_run(edit self) -> Notice {
+  path = copy @saved.path
+  added = history_file.update(
+    path,
+    edit self,
+    (edit app, edit past) => app.add_run(edit past),
+  ) catch e {
+    return match e {
+      NothingToSave(_) => :info("There's nothing to save until a task has run to its end")
+      HistoryError(error) => :failure("Not saved: {error.message}")
     }
-  )
+  }
+
+  if added == 0 { return :info("These timings are already saved") }
+  :info("Saved {added.with_noun("timing", "timings")} in {path.display()}")
+}
+
+// Another copy may have saved a later attempt while this one waited for its turn. That's known to
+// be this run's only once it has been read.
+fn App.add_run(edit self, edit past: History) -> Int {
+  @read_events()
+  while @events.is_behind { @read_events() }
+
+  if not @journal.reports.any(report => report is :done(some(_))) { fail NothingToSave {} }
+  past.add_run(@plan, @journal)
 }
 
 pub fn App.clear_notice(edit self) { @notice = none }

@@ -1,8 +1,6 @@
 // The file that holds the history. Several copies of this program may share it.
 import io
 import ./history { History }
-import ./journal { Journal }
-import ./plan { Plan }
 
 // The screen stands still during a save, so it doesn't wait long for another copy's.
 const turn_wait = 2s
@@ -37,13 +35,18 @@ pub fn load(path: Path) -> History {
   parse(path, bytes)
 }
 
-// Adds this run to what the file holds now. Returns how many timings were new.
-pub fn save_run(path: Path, plan: Plan, journal: Journal) -> Int {
+// Lets `change` add to what the file holds now, and returns how many timings it says were new. No
+// other copy can save meanwhile. It may only read files, and only edit `state` and the history.
+pub fn update<S, E>(
+  path: Path,
+  edit state: S,
+  change: readonly fn(edit S, edit History) -> Int fails E,
+) -> Int {
   var added = 0
   io.update(path, wait: turn_wait, contents => {
-    var merged = if contents is some(bytes) { parse(path, bytes) } else { History.new() }
-    added = merged.add_run(plan, journal)
-    merged.to_json().into_bytes()
+    var history = if contents is some(bytes) { parse(path, bytes) } else { History.new() }
+    added = change(edit state, edit history)
+    history.to_json().into_bytes()
   }) catch io.Error(e) {
     fail HistoryError { message: e.unquoted() }
   }

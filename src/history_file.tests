@@ -2,6 +2,8 @@ import sim
 import system { FakeDisk }
 import tasks
 import unix
+import ./journal { Journal }
+import ./plan { Plan }
 
 with Fs, Disk, FileInfo, FileControl = FakeDisk.new()
 
@@ -10,7 +12,7 @@ fn save_one(seconds: Int) -> Int {
   plan = Plan.parse("a:")
   var journal = Journal.new(plan)
   journal.add(plan, "0 start a\n{seconds} done a\n")
-  save_run("history", plan, journal)
+  update("history", edit journal, (edit run, edit past) => past.add_run(plan, run))
 }
 
 fn saved_seconds() -> List<Int> {
