@@ -150,6 +150,17 @@ test "running tasks have bars, and the chain and the guesses are marked" {
   ]
 }
 
+test "a narrow screen still has the counts, the names and the marks" {
+  var screen = Screen("95 start parser\n")
+  screen.session.resize((45, 16))
+  expect screen.rows().map(row => row.words().list()[..3].join(" "))
+    == ["◆ parser running", "docs waiting up", "◆ core waiting", "◆ link waiting"]
+  expect screen.rows()[3].ends_with("guess 15s")
+  expect ["3 waiting", "1 running", "0 done", "0 failed", "0 blocked"].all(count => {
+    screen.shows(count)
+  })
+}
+
 test "a task that could start now is up next" {
   var screen = Screen("")
   expect screen.rows()[0] == "◆ parser waiting up next 10s"
