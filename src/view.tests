@@ -504,6 +504,43 @@ test "the screen shows what the forecast holds" (
   }
 }
 
+type Width = Int where 40 <= it <= 100
+
+// What can't be done without: the words above the list, apart from the chain's line, and for each
+// row its ◆, name, state, bar and estimate.
+fn Screen.essentials(edit self) -> List<Text> {
+  lines = @lines()
+  top = lines.find_where(line => line.starts_with("Task")) else panic("there's no list")
+  sentences = lines[..top].filter(line => not ["█", "░", "◆", "─"].any(mark => line.contains(mark)))
+  var found: List<Text> = [sentences.join(" ").words().list().join(" ")]
+  for line in lines[top + 1..top + 1 + @app.plan.tasks.size] {
+    words = line.trim_prefix("◆").words().list()
+    has_bar = words[2].chars.all(char => char is '━' | '═' | '·')
+    estimate = words.last_where(word => not word.starts_with("+")) else panic("it has a state")
+    found.push("{(line.starts_with("◆"), words[..2], has_bar, words.has("guess"), estimate)}")
+  }
+
+  found
+}
+
+test "from 40 columns up, a screen says all that matters on a wide one" (
+  tasks: List<DrawnTask>,
+  events: List<DrawnEvent>,
+  workers: FewWorkers,
+  width: Width,
+  is_by_overrun: Bool,
+) {
+  run_as_written()
+  build = Build.of(tasks, events, workers)
+  Fs.write_file("history", build.history().to_json())
+  Fs.write_file("events", "{model.events_text(build.lines)}oops\n")
+  var screen = Screen.watch(build.plan(), workers, model.moment(6), (200, 30))
+  if is_by_overrun { screen.press("o") }
+  wide = screen.essentials()
+  screen.session.resize((width, 30))
+  expect screen.essentials() == wide
+}
+
 // The build's lines go into a buffer, and after each step it writes some more of that.
 type Happening =
   | report(DrawnEvent)
