@@ -19,7 +19,7 @@ pub table state_style(state: State) -> Style {
 pub fn show(app: App) {
   forecast = app.forecast
   color: tui.Color = if forecast.counts.failed > 0 { :red } else { :green }
-  ui.label(headline(app) + guess_note(app), style: Style { color, bold: true })
+  ui.text(headline(app) + guess_note(app), style: Style { color, bold: true })
 
   spent = time_spent(app)
   ui.row(gap: 1, () => {
@@ -33,17 +33,7 @@ pub fn show(app: App) {
     ui.label(wording.length(spent))
   })
 
-  ui.row(gap: 2, () => {
-    for state in State.all {
-      count = forecast.counts.get(state)
-      style = if count == 0 { Style { dim: true } } else { state_style(state) }
-      ui.label("{count} {state.name}", style: style)
-    }
-
-    ui.spacer()
-    ui.label(app.setup.workers.with_noun("worker", "workers"))
-  })
-
+  ui.with_size(height: :fit, (columns, _) => count_lines(app, columns))
   ui.with_size(height: :fixed(1), (columns, _) => chain_line(app, columns))
   warnings(app)
 }
@@ -86,6 +76,45 @@ fn guess_note(app: App) -> Text {
   }
 }
 
+const count_gap = 2
+
+// The counts go on to another line if they have to, and the number of workers is on the right.
+fn count_lines(app: App, columns: Size) {
+  var items = State.all.map(state => {
+    count = app.forecast.counts.get(state)
+    style = if count == 0 { Style { dim: true } } else { state_style(state) }
+    Run { text: "{count} {state.name}", style }
+  })
+
+  workers = Run { text: app.setup.workers.with_noun("worker", "workers") }
+  items.push(workers)
+  for line in fill_lines(items, columns) {
+    ui.row(
+      gap: count_gap,
+      () => for item in line {
+        width: ui.Length = if item == workers { :fill } else { :fit }
+        ui.label(item.text, style: item.style, align: :right, width: width)
+      },
+    )
+  }
+}
+
+// The items are ASCII, so each byte takes a column.
+fn fill_lines(items: [Run], columns: Size) -> List<List<Run>> {
+  var lines = List<List<Run>>(), room = 0
+  for item in items {
+    if item.text.size > room {
+      lines.push([])
+      room = columns
+    }
+
+    lines[lines.size - 1].push(item)
+    room -= item.text.size + count_gap
+  }
+
+  lines
+}
+
 fn chain_line(app: App, columns: Size) {
   chain = app.forecast.chain
   if chain.tasks.is_empty() { return }
@@ -105,10 +134,10 @@ fn chain_line(app: App, columns: Size) {
 
 fn warnings(app: App) {
   style = Style { color: :yellow }
-  if app.trouble is some(trouble) { ui.label(trouble, style: style) }
-  if app.history_trouble is some(trouble) { ui.label(trouble, style: style) }
+  if app.trouble is some(trouble) { ui.text(trouble, style: style) }
+  if app.history_trouble is some(trouble) { ui.text(trouble, style: style) }
   if app.journal.last_skipped is some(line) {
     count = app.journal.skipped_count.with_noun("event", "events")
-    ui.label("{count} skipped. Line {line.number}: {line.problem.message}", style: style)
+    ui.text("{count} skipped. Line {line.number}: {line.problem.message}", style: style)
   }
 }

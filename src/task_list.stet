@@ -26,18 +26,30 @@ fn heading(column: Column, order: Order) -> ui.TableColumn {
   }
 }
 
+// The narrowest list that has a column. Names, marks and bars need the room more than these do.
+table min_width(column: Column, order: Order) -> Int {
+  :time    | _           => 74
+  :overrun | :by_state   => 66
+  :overrun | :by_overrun => 50
+  _        | _           => 0
+}
+
 const muted = Style { dim: true }
 const late = Style { color: :red }
 
 pub fn show(edit app: App) {
-  selected = ui.table_list(
-    "tasks",
-    Column.all.map(column => heading(column, app.rows.order)),
-    app.rows.tasks.size,
-    app.rows.selected,
-    (row, column) => cell(app, app.rows.tasks[row], Column.all[column]),
-  )
-  app.select(selected)
+  ui.with_size((width, _) => {
+    columns = Column.all.filter(column => width >= min_width(column, app.rows.order))
+    selected = ui.table_list(
+      "tasks",
+      columns.map(column => heading(column, app.rows.order)),
+      app.rows.tasks.size,
+      app.rows.selected,
+      (row, column) => cell(app, app.rows.tasks[row], columns[column]),
+    )
+    app.select(selected)
+  })
+
   if ui.is_pressed(:enter, help: "output") { app.open_output() }
 
   (other, help) = match app.rows.order {
