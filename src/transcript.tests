@@ -20,6 +20,15 @@ test "colors, links and titles are dropped" {
   expect lines_of("a\x1b]never ended\nb") == ["a", "b"]
 }
 
+test "nothing is left of what a task writes for tmux" {
+  expect lines_of("\x1b[1merror\x1b[m\x0f: \x1bPtmux;\x1b\x1b]0;title\x07\x1b\\here")
+    == ["error: here"]
+}
+
+test "a carriage return replaces all of a long line" {
+  expect lines_of("get\n{".".repeat(5000)}\rdone\n") == ["get", "done"]
+}
+
 test "a long line is broken between characters, and nothing is lost" {
   text = "€".repeat(5000)
   expect lines_of(text).size == 4 and lines_of(text).join("") == text
