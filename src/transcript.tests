@@ -43,3 +43,47 @@ test "any bytes can be shown, however they were split" (first: List<u8>, second:
   expect split == whole
   expect lines_of(first + second).all(line => not line.contains("\x1b"))
 }
+
+// Each kind of sequence in ECMA-48, and the shifts between character sets.
+table Sequence    | bytes: Str {
+  control         | "\x1b[?1;31 q"
+  short           | "\x1b7"
+  character_set   | "\x1b(B"
+  shift_out       | "\x0e"
+  shift_in        | "\x0f"
+  command         | "\x1b]0;title\x1b\\"
+  command_to_bell | "\x1b]0;title\x07"
+  device_control  | "\x1bP+q544e\x1b\\"
+  string          | "\x1bXhidden\x1b\\"
+  privacy_message | "\x1b^hidden\x1b\\"
+  application     | "\x1b_Ga=T\x1b\\"
+}
+
+type Piece = word(u8) | long_word | sequence(Sequence) | carriage_return | line_break
+
+test "each line has just the text after its last carriage return" (pieces: List<Piece>) {
+  var written = "", expected = "", line = "", has_returned = false
+  for piece in pieces.first_items(16) + [Piece.line_break] {
+    match piece {
+      :word(_) | :long_word => {
+        word = if piece is :word(number) { "{number}é" } else { ".".repeat(5000) }
+        written.add(word)
+        line = if has_returned { word } else { line + word }
+        has_returned = false
+      }
+      :sequence(sequence) => written.add(sequence.bytes)
+      :carriage_return => {
+        written.add("\r")
+        has_returned = true
+      }
+      :line_break => {
+        written.add("$\n")
+        expected.add(if has_returned { "$" } else { "{line}$" })
+        (line, has_returned) = ("", false)
+      }
+    }
+  }
+
+  // A long line is in several parts, so its end is told by the $.
+  expect lines_of(written).join("") == expected
+}
