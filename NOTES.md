@@ -42,7 +42,7 @@ SPEC.md is a brief, so these are decisions that the owner may want to change.
 - By state, the order is running, failed, waiting, blocked and done. By overrun, it's time spent less estimate, the largest first, with untimed tasks last.
 - Below 76 columns the list leaves out Time, and below 68 Overrun, or below 52 if it's sorted by that. The headline, the counts and warnings wrap. Below 40 columns there's little or no room for names.
 - The selection goes with its task as rows move. It stays in its row if that's the top one, or when its task changes state.
-- Output is shown as plain text, without colors or other escape sequences, and a carriage return replaces its line. All of it is held in memory while it's open.
+- Output is shown as plain text, without colors or other escape sequences, and a carriage return replaces its line. Other control characters, such as a backspace, are shown as `?`. All of it is held in memory while it's open.
 - Slashes in a task's name lead to subfolders of the logs, apart from leading ones, which are dropped. A name can't lead out of that folder, so one with a `..` among its parts has no output.
 
 ### Saving
