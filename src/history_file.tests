@@ -42,3 +42,15 @@ test "a crash, a failing disk or a power cut leaves the old history or the new o
   Disk.restart(Sim.below(9))
   expect saved_seconds() == [1, 2] or (not is_saved and saved_seconds() == [1])
 }
+
+fn reads_so_far() -> Int { Fs.read.calls.size + Disk.open.calls.size }
+
+test "a file that isn't a history is reported for as long as it's there, but read only once" {
+  run_as_written()
+  var file = HistoryFile.open("history")
+  Fs.write_file("history", `{"timings":{`)
+  expect file.refresh() fails HistoryError { .. }
+  reads = reads_so_far()
+  expect file.refresh() fails HistoryError { .. }
+  expect reads > 0 and reads_so_far() == reads
+}
