@@ -54,3 +54,34 @@ test "a file that isn't a history is reported for as long as it's there, but rea
   expect file.refresh() fails HistoryError { .. }
   expect reads > 0 and reads_so_far() == reads
 }
+
+type Change = save(u8) | damage(u8) | remove | deny | allow
+
+test "a refresh says what's in the file, and reads it only after a change" (changes: List<Change>) {
+  run_as_written()
+  var file = HistoryFile.open("history"), kept = History.new()
+  for change in changes.first_items(8) {
+    match change {
+      :save(seconds) => _ = save_one(seconds) catch _ { 0 }
+      :damage(size) => io.save("history", "?".repeat(size)) catch _ {}
+      :remove => io.remove("history") catch _ {}
+      :deny => Fs.denied = ["history"]
+      :allow => Fs.denied = []
+    }
+
+    is_read = refreshes(edit file)
+    reads = reads_so_far()
+    expect refreshes(edit file) == is_read
+    if not Fs.denied.is_empty() { continue }
+
+    expect reads_so_far() == reads
+    contents = some(load("history")) catch _ { none }
+    kept = contents else kept
+    expect is_read == (contents is not none) and file.history == kept
+  }
+}
+
+fn refreshes(edit file: HistoryFile) -> Bool {
+  file.refresh() catch _ { return false }
+  true
+}
