@@ -50,5 +50,5 @@ SPEC.md is a brief, so these are decisions that the owner may want to change.
 - If a task is done again after a save, the next save puts its new timing in place of this run's earlier one.
 - A save waits up to two seconds for another copy's. It then adds what the events say at that moment to what the file holds, so a build that has begun meanwhile is the one that's saved.
 - A file that isn't a history is never overwritten.
-- The history is read again whenever its file changes, as when another copy saves. If it can't be read then, the screen says so, keeps what it has and tries again.
+- The history is read again whenever its file changes, as when another copy saves. If it can't be read then, the screen says so, keeps what it has and tries again. One that isn't a history is tried again when it next changes.
 - A failed save is shown until the next try.

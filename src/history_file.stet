@@ -8,7 +8,13 @@ const turn_wait = 2s
 pub data HistoryError { message: Text }
 
 // What the file held when it was last read.
-pub type HistoryFile { pub readonly path: Path, pub readonly history: History, stat: io.Stat? }
+pub type HistoryFile {
+  pub readonly path: Path,
+  pub readonly history: History,
+  stat: io.Stat?,
+  // Why that wasn't a history, in which case `history` is from an earlier read.
+  damage: HistoryError? = none,
+}
 
 pub fn HistoryFile.open(take path: Path) -> HistoryFile {
   // This comes first, so that a save in between is taken for a change.
@@ -19,20 +25,27 @@ pub fn HistoryFile.open(take path: Path) -> HistoryFile {
 
 // Reads the file again if it has changed. If this fails, the history stays as it was.
 pub fn HistoryFile.refresh(edit self) {
-  if stat_of(@path) != @stat { self = HistoryFile.open(@path) }
+  stat = stat_of(@path)
+  if stat != @stat {
+    contents = read(@path)
+    (@stat, @damage) = (stat, none)
+    { @history = parse(@path, contents) } catch e { @damage = e }
+  }
+
+  if @damage is some(error) { fail error }
 }
 
 fn stat_of(path: Path) -> io.Stat? {
   io.stat(path) catch e { fail HistoryError { message: e.unquoted() } }
 }
 
-pub fn load(path: Path) -> History {
-  bytes = io.read(path) catch e {
-    if e.reason is :missing { return History.new() }
+pub fn load(path: Path) -> History { parse(path, read(path)) }
+
+fn read(path: Path) -> List<u8>? {
+  some(io.read(path)) catch e {
+    if e.reason is :missing { return none }
     fail HistoryError { message: e.unquoted() }
   }
-
-  parse(path, bytes)
 }
 
 // Lets `change` add to what the file holds now, and returns how many timings it says were new. No
@@ -44,7 +57,7 @@ pub fn update<S, E>(
 ) -> Int {
   var added = 0
   io.update(path, wait: turn_wait, contents => {
-    var history = if contents is some(bytes) { parse(path, bytes) } else { History.new() }
+    var history = parse(path, contents)
     added = change(edit state, edit history)
     history.to_json().into_bytes()
   }) catch io.Error(e) {
@@ -54,7 +67,8 @@ pub fn update<S, E>(
   added
 }
 
-fn parse(path: Path, bytes: [u8]) -> History {
+fn parse(path: Path, contents: [u8]?) -> History {
+  bytes = contents else return History.new()
   History.parse(bytes) catch e {
     fail HistoryError { message: "{path.display()} isn't a history: {e}" }
   }
