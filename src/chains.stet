@@ -23,6 +23,16 @@ pub spec fn is_chain(tasks: [Task], work: [Work], chain: [TaskId]) -> Bool {
     and every at in 1..chain.size { waits_for(tasks, work, chain[at], chain[at - 1]) }
 }
 
+// Whether a chain goes back to a task that waits for nothing. An overdue task adds nothing to a
+// chain's length, but it's the one that the others are waiting for.
+pub spec fn has_its_head(tasks: [Task], work: [Work], chain: [TaskId]) -> Bool {
+  if chain.is_empty() {
+    every id in 0..work.size { not remains(work, id) }
+  } else {
+    every need: Size { not waits_for(tasks, work, chain[0], need) }
+  }
+}
+
 // In microseconds.
 pub spec fn total_left(work: [Work], ids: [TaskId]) -> Int {
   claim result >= 0
@@ -87,7 +97,7 @@ pub data Chain { tasks: List<TaskId>, length: Duration }
 pub fn longest_chain(plan: Plan, work: [Work]) -> Chain {
   require work.size == plan.tasks.size
 
-  claim is_chain(plan.tasks, work, result.tasks)
+  claim is_chain(plan.tasks, work, result.tasks), has_its_head(plan.tasks, work, result.tasks)
   claim result.length.micros() == length_of(work, result.tasks)
   claim no_chain_is_longer(plan.tasks, work, result.length)
 
@@ -135,7 +145,7 @@ fn chain_to(plan: Plan, work: [Work], ends: [Duration], last: TaskId) -> List<Ta
   proved require is_feasible(plan.tasks, work, ends), remains(work, last)
   proved require every id in 0..work.size { is_prompt(plan.tasks, work, ends, id) }
 
-  claim is_chain(plan.tasks, work, result)
+  claim is_chain(plan.tasks, work, result), has_its_head(plan.tasks, work, result)
   claim length_of(work, result) == ends[last].micros()
 
   var backward: List<TaskId> = [last], first = last

@@ -1,6 +1,7 @@
 // The outlook for a build at one moment.
 import ./chains {
-  Chain, Work, chains_fit, is_chain, is_feasible, length_of, longest_chain, no_chain_is_longer,
+  Chain, Work, chains_fit, has_its_head, is_chain, is_feasible, length_of, longest_chain,
+  no_chain_is_longer,
 }
 import ./estimates { Estimate, estimates_of, has_history, is_median, is_right_guess, recent_times }
 import ./history { History }
@@ -74,6 +75,7 @@ pub fn Forecast.of(
   claim no_chain_is_longer(plan.tasks, result.work, result.time_left)
   claim no_chain_is_longer(plan.tasks, result.work, result.chain.length)
   claim is_chain(plan.tasks, result.work, result.chain.tasks)
+  claim has_its_head(plan.tasks, result.work, result.chain.tasks)
   claim result.chain.length.micros() == length_of(result.work, result.chain.tasks)
 
   // **Never more workers than the build has.**

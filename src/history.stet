@@ -59,6 +59,9 @@ fn add_timing(edit saved: List<Timing>, latest: Timing, own: [Timing]) -> Bool {
 
   claim result == not (old saved).has(latest)
 
+  // A new timing counts as the most recent, and doesn't make the history longer than ten.
+  claim if result { saved.last() == some(latest) and saved.size <= 10 }
+
   if saved.filter(timing => own.has(timing)) == [latest] { return false }
 
   is_new = not saved.has(latest)
