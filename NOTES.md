@@ -3,10 +3,14 @@
 ## Open questions
 SPEC.md is a brief, so these are decisions that the owner may want to change.
 
-- **Which chain is "holding it up"?** The longest remaining chain of estimates. When there are too few workers the finish is later than that chain, and the screen says by how much.
-- **Does a build go on after a failure?** The forecast assumes so, as with `make -k`. It covers all that can still run, and says that the build has failed.
+- **Which chain is "holding it up"?** The longest remaining chain of estimates. When there are too few workers the finish is later than that chain, and the screen says by how much. Of two chains that are as long, it's the one that's listed first, so a task that's 3 seconds overdue can be marked and one that's 20 minutes overdue not. The worst overrun could decide instead.
+- **Does a build go on after a failure?** The forecast assumes so, as with `make -k`. It covers all that can still run, and says that the build has failed. If the build has stopped, as with plain `make`, the rest is forecast for ever. An option or a last event could say so.
 - **How long will an overdue task take?** Nobody knows, so it's expected to end at any moment, and the finish slips for as long as it runs.
 - **What if the build starts a task before its prerequisites are done?** The build is believed. A task that has started waits for nothing, so a chain can begin at it but can't pass through it.
+- **May one file of events hold several builds?** No, the build has to empty it. Otherwise a second build is taken for retries, its other tasks count as done, and the finish is far too soon. A line that marks a new build would allow it.
+- **Should a new build bring a new list of tasks?** The list is read once, so a task that has been dropped from it stays waiting until the program is started again. This is an exception to rule 6. The list could be read again with each new build.
+- **Should a save be refused while the events can't be read?** It saves what it has read. If another copy has saved a retry that this one couldn't read, the run counts twice. This is an exception to rule 7, and refusing would lose the timings instead.
+- **Should only the end of a huge output be kept?** All of it is held in memory while it's open, which is about 580 MB for a file of 500 MB.
 
 ## Rules that always hold
 1. The predicted finish is never sooner than the longest remaining chain of estimates.
@@ -42,7 +46,7 @@ SPEC.md is a brief, so these are decisions that the owner may want to change.
 - By state, the order is running, failed, waiting, blocked and done. By overrun, it's time spent less estimate, the largest first, with untimed tasks last.
 - Below 76 columns the list leaves out Time, and below 68 Overrun, or below 52 if it's sorted by that. The headline, the counts and warnings wrap. Below 40 columns there's little or no room for names.
 - The selection goes with its task as rows move. It stays in its row if that's the top one, or when its task changes state.
-- Output is shown as plain text, without colors or other escape sequences, and a carriage return replaces its line. Other control characters, such as a backspace, are shown as `?`. All of it is held in memory while it's open.
+- Output is shown as plain text, without colors or other escape sequences, and a carriage return replaces its line. Other control characters, such as a backspace, are shown as `?`.
 - Slashes in a task's name lead to subfolders of the logs, apart from leading ones, which are dropped. A name can't lead out of that folder, so one with a `..` among its parts has no output.
 
 ### Saving
