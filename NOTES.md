@@ -3,14 +3,9 @@
 ## Open questions
 SPEC.md is a brief, so these are decisions that the owner may want to change.
 
-- **Which chain is "holding it up"?** The longest remaining chain of estimates. When there are too few workers the finish is later than that chain, and the screen says by how much. Of two chains that are as long, it's the one that's listed first, so a task that's 3 seconds overdue can be marked and one that's 20 minutes overdue not. The worst overrun could decide instead.
-- **Does a build go on after a failure?** The forecast assumes so, as with `make -k`. It covers all that can still run, and says that the build has failed. If the build has stopped, as with plain `make`, the rest is forecast for ever. An option or a last event could say so.
-- **How long will an overdue task take?** Nobody knows, so it's expected to end at any moment, and the finish slips for as long as it runs.
-- **What if the build starts a task before its prerequisites are done?** The build is believed. A task that has started waits for nothing, so a chain can begin at it but can't pass through it.
-- **May one file of events hold several builds?** No, the build has to empty it. Otherwise a second build is taken for retries, its other tasks count as done, and the finish is far too soon. A line that marks a new build would allow it.
+- **Which of two chains that are as long is marked?** The one that's listed first, so a task that's 3 seconds overdue can be marked and one that's 20 minutes overdue not. The worst overrun could decide instead.
 - **Should a new build bring a new list of tasks?** The list is read once, so a task that has been dropped from it stays waiting until the program is started again. This is an exception to rule 6. The list could be read again with each new build.
 - **Should a save be refused while the events can't be read?** It saves what it has read. If another copy has saved a retry that this one couldn't read, the run counts twice. This is an exception to rule 7, and refusing would lose the timings instead.
-- **Should only the end of a huge output be kept?** All of it is held in memory while it's open, which is about 580 MB for a file of 500 MB.
 
 ## Rules that always hold
 1. The predicted finish is never sooner than the longest remaining chain of estimates.
@@ -25,6 +20,10 @@ SPEC.md is a brief, so these are decisions that the owner may want to change.
 ### Estimates
 - An estimate is the median of a task's last five saved timings, or the longer of two in the middle. This run's own timings don't count, even once they're saved, and even if the task has been tried again since.
 - A guess is the median of the other tasks' estimates. If none has a history, it's the median of the tasks that are done in this run, and before that 30 seconds.
+- The chain that's holding the build up is the longest remaining chain of estimates. When there are too few workers the finish is later than that chain, and the screen says by how much.
+- A build is expected to go on after a failure, as with `make -k`. The forecast covers all that can still run, and says that the build has failed.
+- An overdue task is expected to end at any moment, so the finish slips for as long as it runs.
+- A build that starts a task before its prerequisites are done is believed. A task that has started waits for nothing, so a chain can begin at it but can't pass through it.
 - A free worker is expected to take the ready task that's listed first, where a prerequisite counts as listed before the first task that needs it.
 - Tasks that are expected to end at the same moment end one at a time, in the order of the list, and each one's worker takes a task before the next ends.
 - If more tasks are running than there are workers, they all go on, and nothing is expected to start until a worker is free.
@@ -40,6 +39,7 @@ SPEC.md is a brief, so these are decisions that the owner may want to change.
 - A finish has no timing if its start is missing or later than it. A task whose start is in the future has used none of its estimate.
 - A task that's never reported stays waiting, and one whose build was killed stays running.
 - If the file is missing or can't be read, the screen says so, keeps what it has and tries again. A file that's removed or moved is first read to its end, so it's held open between reads.
+- A build has to empty the file. Otherwise its lines are taken for retries in the build before it.
 - If the file is emptied or rewritten, that's a new build, and timings that weren't saved are gone. That's noticed at once, except in a file of over 8 MB whose last 4 KB are as they were, where it can take half a second for each 8 MB. The same goes for a task's output.
 
 ### The screen
@@ -47,6 +47,7 @@ SPEC.md is a brief, so these are decisions that the owner may want to change.
 - Below 76 columns the list leaves out Time, and below 68 Overrun, or below 52 if it's sorted by that. The headline, the counts and warnings wrap. Below 40 columns there's little or no room for names.
 - The selection goes with its task as rows move. It stays in its row if that's the top one, or when its task changes state.
 - Output is shown as plain text, without colors or other escape sequences, and a carriage return replaces its line. Other control characters, such as a backspace, are shown as `?`.
+- An open output is held whole in memory, which takes about 580 MB for a file of 500 MB.
 - Slashes in a task's name lead to subfolders of the logs, apart from leading ones, which are dropped. A name can't lead out of that folder, so one with a `..` among its parts has no output.
 
 ### Saving

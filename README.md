@@ -47,6 +47,10 @@ The command is `tmp/main TASKS EVENTS -j WORKERS [--logs DIR] [--history FILE]`.
 
 A task's output is read from `DIR/NAME.log`, where DIR is `logs` by default. demo/step.sh writes both the events and the output for any command. Timings are kept in FILE, which is `forecast-history.json` by default.
 
+## Limits
+- **The forecast is wrong for a build that has stopped early.** It assumes that a build goes on after a failure, as with `make -k`. If yours stops there, or is killed, the rest is forecast for ever.
+- **It's also wrong for a build that doesn't empty its events.** The last build's tasks then count as done, and the finish is far too soon.
+
 ## What's proved
 These hold for the forecast of any plan, history, number of workers and reports from the build. The arithmetic stops at 36,000 years.
 
