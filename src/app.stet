@@ -6,7 +6,7 @@ import ./history { History }
 import ./history_file { HistoryError, HistoryFile }
 import ./journal { Journal }
 import ./output { Output }
-import ./plan { Plan }
+import ./plan_file { PlanFile }
 import ./rows { Order, Rows }
 import ./schedule { Workers }
 
@@ -17,7 +17,7 @@ pub type Notice = info(Text) | failure(Text)
 
 pub type App {
   pub readonly setup: Setup,
-  pub readonly plan: Plan,
+  pub readonly list: PlanFile,
   pub readonly journal: Journal,
   pub readonly forecast: Forecast,
   pub readonly rows: Rows,
@@ -31,12 +31,17 @@ pub type App {
   events: Follower,
 }
 
-pub fn App.new(take setup: Setup, take plan: Plan, take saved: HistoryFile, now: Moment) -> App {
-  journal = Journal.new(plan)
-  forecast = Forecast.of(plan, saved.history, journal, setup.workers, now)
+pub fn App.new(
+  take setup: Setup,
+  take list: PlanFile,
+  take saved: HistoryFile,
+  now: Moment,
+) -> App {
+  journal = Journal.new(list.plan)
+  forecast = Forecast.of(list.plan, saved.history, journal, setup.workers, now)
   events = Follower.new(setup.events_file)
   rows = Rows.new(:by_state, forecast, journal)
-  var app = App { setup, plan, journal, forecast, rows, saved, events }
+  var app = App { setup, list, journal, forecast, rows, saved, events }
   app.refresh(now)
   app
 }
@@ -48,14 +53,14 @@ pub fn App.is_behind(self) -> Bool {
 
 pub fn App.refresh(edit self, now: Moment) {
   // The forecast is of all that has been read, on the workers that were asked for.
-  claim @forecast == Forecast.of(@plan, @saved.history, @journal, @setup.workers, now)
+  claim @forecast == Forecast.of(@list.plan, @saved.history, @journal, @setup.workers, now)
 
   if edit @output is some(open) { open.refresh() }
 
   // In this order, each of this run's timings that's in the history has been read from the events.
   @read_history()
   @read_events()
-  forecast = Forecast.of(@plan, @saved.history, @journal, @setup.workers, now)
+  forecast = Forecast.of(@list.plan, @saved.history, @journal, @setup.workers, now)
   @rows.update(@forecast, forecast, @journal)
   @forecast = forecast
 }
@@ -66,14 +71,14 @@ pub fn App.select(edit self, row: Size) { @rows.select(row) }
 
 pub fn App.open_output(edit self) {
   id = @rows.tasks[@rows.selected]
-  @output = Output.open(@setup.logs_folder, id, @plan.tasks[id].name)
+  @output = Output.open(@setup.logs_folder, id, @list.plan.tasks[id].name)
 }
 
 pub fn App.close_output(edit self) { @output = none }
 
 pub fn App.save(edit self, now: Moment) {
   // A save reads events too, and the screen mustn't get those without their forecast.
-  claim @forecast == Forecast.of(@plan, @saved.history, @journal, @setup.workers, now)
+  claim @forecast == Forecast.of(@list.plan, @saved.history, @journal, @setup.workers, now)
 
   @notice = @save_run()
   @refresh(now)
@@ -105,7 +110,7 @@ fn App.add_run(edit self, edit past: History) -> Int {
   while @events.is_behind { @read_events() }
 
   if not @journal.reports.any(report => report is :done(some(_))) { fail NothingToSave {} }
-  past.add_run(@plan, @journal)
+  past.add_run(@list.plan, @journal)
 }
 
 pub fn App.clear_notice(edit self) { @notice = none }
@@ -120,10 +125,10 @@ fn App.read_events(edit self) {
 
   match news {
     :missing => @trouble = "Waiting for {@events.path.display()} to appear"
-    :added(bytes) => @journal.add(@plan, bytes)
+    :added(bytes) => @journal.add(@list.plan, bytes)
     :replaced(bytes) => {
-      @journal = Journal.new(@plan)
-      @journal.add(@plan, bytes)
+      @journal = Journal.new(@list.plan)
+      @journal.add(@list.plan, bytes)
     }
   }
 }

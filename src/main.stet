@@ -10,7 +10,7 @@ import zone
 import extra/term_ui as ui
 import ./app { App, Setup }
 import ./history_file { HistoryFile }
-import ./plan { Plan }
+import ./plan_file { PlanFile }
 import ./schedule { Workers }
 import ./view
 
@@ -34,11 +34,6 @@ const time_to_stop = 5s
 
 type Failure { message: Text }
 
-fn load_plan(path: Path) -> Plan {
-  text = io.read_text(path) catch e { fail Failure { message: e.unquoted() } }
-  Plan.parse(text) catch e { fail Failure { message: "{path.display()}: {e}" } }
-}
-
 fn load(options: Options) -> App {
   setup = Setup {
     workers: options.workers,
@@ -47,12 +42,12 @@ fn load(options: Options) -> App {
     logs_folder: options.logs?.path() else "logs",
   }
 
-  plan = load_plan(options.tasks.path())
+  list = PlanFile.open(options.tasks.path()) catch e { fail Failure { message: e.message } }
   saved = HistoryFile.open(options.history?.path() else "forecast-history.json") catch e {
     fail Failure { message: e.message }
   }
 
-  App.new(setup, plan, saved, Clock.now())
+  App.new(setup, list, saved, Clock.now())
 }
 
 // `ui.run` would copy the whole build at each event, so as to survive a panic. There's nothing to

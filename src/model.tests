@@ -52,9 +52,12 @@ pub fn Build.lines_of(self, event: DrawnEvent) -> List<Line> {
   }
 }
 
+pub fn Build.list(self) -> Text {
+  @tasks.map(task => "{task.name}:{task.needs.map(need => " t{need}").join("")}\n").join("")
+}
+
 pub fn Build.plan(self) -> Plan {
-  lines = @tasks.map(task => "{task.name}:{task.needs.map(need => " t{need}").join("")}")
-  Plan.parse(lines.join("\n")) catch e { panic("{e}") }
+  Plan.parse(@list()) catch e { panic("{e}") }
 }
 
 pub fn Build.history(self) -> History {

@@ -121,7 +121,7 @@ fn chain_line(app: App, columns: Size) {
 
   queueing = app.forecast.time_left - chain.length
   extra = if queueing < 1s { "" } else { " (+{wording.length(queueing)} waiting for workers)" }
-  names = chain.tasks.first_items(columns).map(id => app.plan.tasks[id].name)
+  names = chain.tasks.first_items(columns).map(id => app.list.plan.tasks[id].name)
   ui.styled_text(
     [
       Run { text: "{chain_mark} Longest chain {wording.wait(chain.length)}", style: chain_style },

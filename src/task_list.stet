@@ -72,7 +72,7 @@ fn cell(app: App, id: TaskId, column: Column) {
         (" ", Style {})
       }
 
-      ui.label("{mark} {ending_of(app.plan.tasks[id].name, columns - 2)}", style: style)
+      ui.label("{mark} {ending_of(app.list.plan.tasks[id].name, columns - 2)}", style: style)
     })
     :state => ui.label(state.name, style: state_style(state))
     :progress => progress(app, id)
@@ -119,9 +119,9 @@ fn progress(app: App, id: TaskId) {
     :waiting if forecast.until_start(id) == 0s => ui.label("up next", style: muted)
     :waiting => ui.label("starts in {wording.wait(forecast.until_start(id))}", style: muted)
     :blocked => {
-      cause = app.plan.tasks[id].needs.first_where(need => forecast.states[need].is_dead_end())
+      cause = app.list.plan.tasks[id].needs.first_where(need => forecast.states[need].is_dead_end())
         else panic("something blocks it")
-      ui.label("needs {app.plan.tasks[cause].name}", style: muted)
+      ui.label("needs {app.list.plan.tasks[cause].name}", style: muted)
     }
     :done | :failed => {}
   }

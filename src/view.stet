@@ -31,7 +31,7 @@ pub fn show(edit app: App, now: Moment) {
 }
 
 fn output_panel(app: App, open: Output) {
-  ui.panel("{app.plan.tasks[open.task].name} ({app.forecast.states[open.task].name})", () => {
+  ui.panel("{app.list.plan.tasks[open.task].name} ({app.forecast.states[open.task].name})", () => {
     if open.trouble is some(trouble) { ui.text(trouble, style: Style { color: :yellow }) }
     ui.scroll_list("output", open.transcript.line_count(), follows_end: true, index => {
       ui.text(open.transcript.line(index))

@@ -10,7 +10,7 @@ import ./history { History }
 import ./history_file { HistoryFile }
 import ./journal { Timing }
 import ./model { Build, DrawnEvent, DrawnTask, FewWorkers, Tick, read_length }
-import ./plan { Plan }
+import ./plan_file { PlanFile }
 import ./states { State }
 
 with Fs, Disk, FileInfo, FileControl = FakeDisk.new()
@@ -27,14 +27,14 @@ fn Screen.new(events: Str, workers: Int = 2) -> Screen {
   }
 
   Fs.write_file("history", history.to_json())
-  plan = Plan.parse("parser:\ncore: parser\ndocs:\nlink: core docs")
-  Screen.watch(plan, workers, Moment.from_seconds(100), (80, 14))
+  Fs.write_file("tasks", "parser:\ncore: parser\ndocs:\nlink: core docs")
+  Screen.watch(workers, Moment.from_seconds(100), (80, 14))
 }
 
-fn Screen.watch(plan: Plan, workers: Int, now: Moment, size: (Int, Int)) -> Screen {
+fn Screen.watch(workers: Int, now: Moment, size: (Int, Int)) -> Screen {
   setup = Setup { workers, zone: Zone.new_utc(), events_file: "events", logs_folder: "logs" }
   var screen = Screen {
-    app: App.new(setup, plan, HistoryFile.open("history"), now),
+    app: App.new(setup, PlanFile.open("tasks"), HistoryFile.open("history"), now),
     session: ui.Session.new(size),
     now,
   }
@@ -189,7 +189,7 @@ test "the selection goes with its task, until that changes state" {
   expect screen.selection().contains("core") and screen.app.rows.selected == 1
 }
 
-fn Screen.names(self) -> List<Text> { @app.rows.tasks.map(id => @app.plan.tasks[id].name) }
+fn Screen.names(self) -> List<Text> { @app.rows.tasks.map(id => @app.list.plan.tasks[id].name) }
 
 test "o sorts by overrun, the worst first, and then by state again" {
   var screen = Screen("60 start parser\n73 done parser\n82 start core\n84 start docs\n")
@@ -302,6 +302,7 @@ test "a run counts once, whenever copies save and its task is tried again" (
   run_as_written()
   earlier = Timing { start: Moment.epoch(), took: 1h }
   Fs.write_file("history", History { timings: Map.of_pairs([("a", [earlier])]) }.to_json())
+  Fs.write_file("tasks", "a:")
   Fs.write_file("events", "60 start a\n70 done a\n")
 
   // Two copies are kept waiting, with a retry between them, and the rest is drawn.
@@ -313,7 +314,7 @@ test "a run counts once, whenever copies save and its task is tried again" (
     match actor {
       :retry => io.append_lines("events", "80 start a\n{100 + number} done a\n")
       :copy_saves => {
-        var screen = Screen.watch(Plan.parse("a:"), 1, Moment.epoch(), (80, 14))
+        var screen = Screen.watch(1, Moment.epoch(), (80, 14))
         screen.press("s")
       }
       :slow_save => io.update("history", had => {
@@ -364,7 +365,7 @@ test "no events, keys or sizes break the screen" (steps: List<Step>) {
   for step in steps.first_items(12) {
     match step {
       :event(task, action, seconds) => {
-        name = screen.app.plan.tasks[task % 4].name
+        name = screen.app.list.plan.tasks[task % 4].name
         screen.after_events("{seconds} {["start", "done", "failed"][action % 3]} {name}\n")
       }
       :input(choice) => {
@@ -428,14 +429,14 @@ fn expect_chain(lines: [Text], app: App) {
 
   (heading, names) = line.cut(':')
   expect is_rounded_up(read_length(heading.words().list()[3]), chain.length)
-  expect names?.trim() == chain.tasks.map(id => app.plan.tasks[id].name).join(" → ")[..]
+  expect names?.trim() == chain.tasks.map(id => app.list.plan.tasks[id].name).join(" → ")[..]
 }
 
 // Returns the task whose row this is.
 fn expect_row(line: Str, app: App) -> Size {
   forecast = app.forecast
   words = line.trim_prefix("◆").trim_chars(" ").replace("┃", "").words().map(word => copy word)
-  id = app.plan.find(words[0]) else panic("unknown row: {line}")
+  id = app.list.plan.find(words[0]) else panic("unknown row: {line}")
   expect line.starts_with("◆") == forecast.chain.tasks.has(id)
   expect words[1] == forecast.states[id].name
   expect words.has("guess") == forecast.estimates[id].is_guess
@@ -491,9 +492,10 @@ test "the screen shows what the forecast holds" (
   run_as_written()
   Fs.write_file("events", "")
   var build = Build.of(tasks, [], workers)
+  Fs.write_file("tasks", build.list())
   Fs.write_file("history", build.history().to_json())
   size = if is_small { (100, 11) } else { (120, 20) }
-  var screen = Screen.watch(build.plan(), workers, model.moment(ticks), size)
+  var screen = Screen.watch(workers, model.moment(ticks), size)
   screen.expect_forecast(build)
   for (event, key) in steps.first_items(8) {
     lines = build.lines_of(event)
@@ -513,7 +515,7 @@ fn Screen.essentials(edit self) -> List<Text> {
   top = lines.find_where(line => line.starts_with("Task")) else panic("there's no list")
   sentences = lines[..top].filter(line => not ["█", "░", "◆", "─"].any(mark => line.contains(mark)))
   var found: List<Text> = [sentences.join(" ").words().list().join(" ")]
-  for line in lines[top + 1..top + 1 + @app.plan.tasks.size] {
+  for line in lines[top + 1..top + 1 + @app.list.plan.tasks.size] {
     words = line.trim_prefix("◆").words().list()
     has_bar = words[2].chars.all(char => char is '━' | '═' | '·')
     estimate = words.last_where(word => not word.starts_with("+")) else panic("it has a state")
@@ -532,9 +534,10 @@ test "from 40 columns up, a screen says all that matters on a wide one" (
 ) {
   run_as_written()
   build = Build.of(tasks, events, workers)
+  Fs.write_file("tasks", build.list())
   Fs.write_file("history", build.history().to_json())
   Fs.write_file("events", "{model.events_text(build.lines)}oops\n")
-  var screen = Screen.watch(build.plan(), workers, model.moment(6), (200, 30))
+  var screen = Screen.watch(workers, model.moment(6), (200, 30))
   if is_by_overrun { screen.press("o") }
   wide = screen.essentials()
   screen.session.resize((width, 30))
@@ -556,7 +559,7 @@ data Turn { happening: Happening, held_back: u8, is_unseen: Bool }
 
 // Someone who has just begun to watch, and has sorted the list the same way.
 fn Screen.newcomer(self, build: Build) -> Screen {
-  var screen = Screen.watch(build.plan(), build.workers, @now, (100, 22))
+  var screen = Screen.watch(build.workers, @now, (100, 22))
   if @app.rows.order is :by_overrun { screen.press("o") }
   screen
 }
@@ -568,9 +571,10 @@ test "the screen is the same whenever you began to watch" (
 ) {
   run_as_written()
   build = Build.of(tasks, [], workers)
+  Fs.write_file("tasks", build.list())
   Fs.write_file("history", build.history().to_json())
   Fs.write_file("events", "")
-  var watcher = Screen.watch(build.plan(), workers, Moment.epoch(), (100, 22))
+  var watcher = Screen.watch(workers, Moment.epoch(), (100, 22))
   var buffer = List<u8>(), written = 0
   for turn in turns.first_items(16) {
     match turn.happening {
