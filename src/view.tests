@@ -608,3 +608,82 @@ test "the screen is the same whenever you began to watch" (
     expect watcher.frame().runs() == newcomer.frame().runs()
   }
 }
+
+// Watches a build with two workers, one second before 00:30:00, which is second 1800.
+fn Screen.of(list: Str, usual: [(Str, Duration)], events: Str) -> Screen {
+  run_as_written()
+  var history = History.new()
+  for (name, took) in usual {
+    history.timings[name] = [Timing { start: Moment.epoch(), took }]
+  }
+
+  Fs.write_file("history", history.to_json())
+  Fs.write_file("tasks", list)
+  Fs.write_file("events", events)
+  Screen.watch(2, Moment.from_seconds(1799), (80, 14))
+}
+
+fn Screen.after_list(edit self, list: Str) {
+  Fs.write_file("tasks", list)
+  @wait(1s)
+}
+
+// The next build has `new` in place of `old`.
+fn switch_branches() -> Screen {
+  var screen = Screen.of("a:\nold:", [("a", 60s), ("old", 600s), ("new", 300s)], "")
+  expect screen.lines()[0] == "Not started. It should take 10m00s"
+  Fs.write_file("events", "1640 start a\n1700 done a\n1700 start new\n")
+  screen.after_list("a:\nnew: a")
+  screen
+}
+
+test "a new build is forecast from its new list" {
+  var screen = switch_branches()
+  expect screen.lines()[0] == "Finishes in 3m20s, at 00:33:20"
+  expect screen.shows("0 waiting  1 running  1 done")
+  expect screen.lines()[3] == "◆ Longest chain 3m20s: new"
+  expect screen.names() == ["new", "a"] and not screen.shows("skipped")
+}
+
+test "lines that were skipped count against a new list, even once their file has gone" {
+  var screen = Screen.of("a:", [], "100 start a\n110 done a\n110 start b\n130 done b\n")
+  expect screen.shows("2 events skipped")
+  io.remove("events")
+  screen.wait(1s)
+  Fs.write_file("tasks", "b: a\na:")
+
+  // A save doesn't wait for the screen to notice.
+  if each(true, false) {
+    screen.wait(1s)
+    expect screen.shows("2 done") and not screen.shows("skipped")
+  }
+
+  screen.press("s")
+  expect saved_times("a") == [10s] and saved_times("b") == [20s]
+}
+
+test "a bad list is reported, and the build is followed by the last good one" {
+  var screen = switch_branches()
+  screen.after_list("a: new\nnew: a")
+  expect screen.shows("tasks: these tasks need each other") and screen.shows("1 running")
+  screen.after_events("1801 done new\n")
+  expect screen.lines()[0] == "Finished at 00:30:01" and screen.shows("2 done")
+  expect screen.shows("need each other")
+  screen.after_list("a:\nnew: a")
+  expect screen.shows("2 done") and not screen.shows("need each other")
+}
+
+test "an open output keeps to its task, and closes if that's dropped" {
+  var screen = switch_branches()
+  Fs.write_file("logs/new.log", "one\n")
+  screen.press("\r")
+  screen.after_list("first:\na:\nnew: a")
+  Fs.write_file("logs/new.log", "one\ntwo\n")
+  screen.wait(1s)
+  expect screen.shows("1 waiting") and screen.shows("new (running)") and screen.shows("│two")
+
+  screen.after_list("first:\na:")
+  expect screen.app.output is none and screen.app.rows.selected == 0
+  expect screen.selection().contains("first")
+  expect screen.shows("1 waiting  0 running  1 done") and screen.shows("1 event skipped")
+}
