@@ -56,6 +56,20 @@ pub fn Build.list(self) -> Text {
   @tasks.map(task => "{task.name}:{task.needs.map(need => " t{need}").join("")}\n").join("")
 }
 
+// Another branch's list. It has some of a drawn build's names, in other places.
+pub data DrawnList { tasks: List<DrawnTask>, shift: u8, is_reversed: Bool }
+
+pub fn DrawnList.text(self) -> Text {
+  tasks = Build.of(@tasks, [], 1).tasks
+  names = List.filled_by(tasks.size, id => "t{id + @shift % 4}")
+  var lines = List.filled_by(tasks.size, id => {
+    "{names[id]}: {tasks[id].needs.map(need => names[need]).join(" ")}\n"
+  })
+
+  if @is_reversed { lines.reverse() }
+  lines.join("")
+}
+
 pub fn Build.plan(self) -> Plan {
   Plan.parse(@list()) catch e { panic("{e}") }
 }

@@ -9,7 +9,7 @@ import ./app { Setup }
 import ./history { History }
 import ./history_file { HistoryFile }
 import ./journal { Timing }
-import ./model { Build, DrawnEvent, DrawnTask, FewWorkers, Tick, read_length }
+import ./model { Build, DrawnEvent, DrawnList, DrawnTask, FewWorkers, Tick, read_length }
 import ./plan_file { PlanFile }
 import ./states { State }
 
@@ -31,10 +31,10 @@ fn Screen.new(events: Str, workers: Int = 2) -> Screen {
   Screen.watch(workers, Moment.from_seconds(100), (80, 14))
 }
 
-fn Screen.watch(workers: Int, now: Moment, size: (Int, Int)) -> Screen {
+fn Screen.watch(workers: Int, now: Moment, size: (Int, Int), list: Path = "tasks") -> Screen {
   setup = Setup { workers, zone: Zone.new_utc(), events_file: "events", logs_folder: "logs" }
   var screen = Screen {
-    app: App.new(setup, PlanFile.open("tasks"), HistoryFile.open("history"), now),
+    app: App.new(setup, PlanFile.open(list), HistoryFile.open("history"), now),
     session: ui.Session.new(size),
     now,
   }
@@ -550,6 +550,8 @@ type Happening =
   | bad_line
   | long_comment
   | new_build(is_new_file: Bool)
+  | new_list(DrawnList)
+  | bad_list(is_missing: Bool)
   | save
   | another_copy_saves
   | sort
@@ -557,9 +559,9 @@ type Happening =
 // It holds back up to `held_back` bytes. If `is_unseen`, the next step comes before the next poll.
 data Turn { happening: Happening, held_back: u8, is_unseen: Bool }
 
-// Someone who has just begun to watch, and has sorted the list the same way.
+// Someone who has just begun to watch with the last good list, and has sorted it the same way.
 fn Screen.newcomer(self, build: Build) -> Screen {
-  var screen = Screen.watch(build.workers, @now, (100, 22))
+  var screen = Screen.watch(build.workers, @now, (100, 22), "good")
   if @app.rows.order is :by_overrun { screen.press("o") }
   screen
 }
@@ -567,6 +569,7 @@ fn Screen.newcomer(self, build: Build) -> Screen {
 test "the screen is the same whenever you began to watch" (
   tasks: List<DrawnTask>,
   turns: List<Turn>,
+  last_list: DrawnList,
   workers: FewWorkers,
 ) {
   run_as_written()
@@ -574,9 +577,13 @@ test "the screen is the same whenever you began to watch" (
   Fs.write_file("tasks", build.list())
   Fs.write_file("history", build.history().to_json())
   Fs.write_file("events", "")
+  Fs.write_file("good", build.list())
   var watcher = Screen.watch(workers, Moment.epoch(), (100, 22))
-  var buffer = List<u8>(), written = 0
-  for turn in turns.first_items(16) {
+  var buffer = List<u8>(), written = 0, is_list_good = true
+
+  // However few turns are drawn, the list changes.
+  last_turn = Turn { happening: :new_list(last_list), held_back: 0, is_unseen: false }
+  for turn in turns.first_items(16) + [last_turn] {
     match turn.happening {
       :report(event) => buffer.extend(model.events_text(build.lines_of(event)))
       :bad_line => buffer.extend("1 start é\r\n")
@@ -586,6 +593,16 @@ test "the screen is the same whenever you began to watch" (
         (buffer, written) = ([], 0)
         if is_new_file { io.remove("events") }
         if is_new_file and not turn.is_unseen { watcher.wait(refresh_period) }
+      }
+      :new_list(list) => {
+        for file in ["tasks", "good"] { Fs.write_file(file, list.text()) }
+        is_list_good = true
+      }
+      :bad_list(is_missing) => {
+        // A good list that nobody saw can't be kept.
+        watcher.wait(refresh_period)
+        if is_missing { io.remove("tasks") } else { Fs.write_file("tasks", "t0: t0") }
+        is_list_good = false
       }
       :save => {
         watcher.press("s")
@@ -604,8 +621,63 @@ test "the screen is the same whenever you began to watch" (
 
     watcher.wait(refresh_period)
     var newcomer = watcher.newcomer(build)
-    expect watcher.lines() == newcomer.lines()
-    expect watcher.frame().runs() == newcomer.frame().runs()
+    if is_list_good {
+      expect watcher.lines() == newcomer.lines()
+      expect watcher.frame().runs() == newcomer.frame().runs()
+    } else {
+      expect watcher.shows("tasks: ") and watcher.names() == newcomer.names()
+      expect watcher.app.forecast == newcomer.app.forecast
+    }
+  }
+}
+
+fn Screen.state_of(self, name: Str) -> State? {
+  @app.forecast.states[try @app.list.plan.find(name)]
+}
+
+// The user moves down so many rows and may press Enter. Then the files change, and the screen hears
+// of that at its next refresh, or else in a save.
+data Move { rows: Tick, is_enter: Bool, list: DrawnList?, event: DrawnEvent?, is_saved: Bool }
+
+test "the selection and an open output keep to their tasks, whatever the list becomes" (
+  moves: List<Move>,
+) {
+  build = Build.of(List.filled(8, DrawnTask { picks: [], saved: [], has_history: false }), [], 2)
+  var screen = Screen.of(build.list(), [], ""), open: Text? = none
+  for number in 0..16 { Fs.write_file("logs/t{number}.log", "from t{number}.") }
+  for move in moves.first_items(6) {
+    screen.press(down.repeat(move.rows))
+    row = screen.app.rows.selected
+    name = screen.names()[row]
+    state = screen.state_of(name)
+    if move.is_enter {
+      screen.press("\r")
+      open = if open is none { name } else { none }
+    }
+
+    if move.list is some(list) { Fs.write_file("tasks", list.text()) }
+    if move.event is some(event) {
+      io.append_lines("events", model.events_text(build.lines_of(event)))
+    }
+
+    if move.is_saved { screen.press("s") } else { screen.wait(refresh_period) }
+
+    names = Screen.watch(2, screen.now, (80, 14)).names()
+    is_closed = open is some(task) and not names.has(task)
+    if is_closed { open = none }
+    expect screen.names() == names
+    if is_closed or row == 0 or not names.has(name) {
+      expect screen.app.rows.selected == 0
+    } else if screen.state_of(name) == state {
+      expect names[screen.app.rows.selected] == name
+    } else {
+      expect screen.app.rows.selected == min(row, names.size - 1)
+    }
+
+    expect screen.shows("Task") == (open is none)
+    if open is some(task) {
+      expect screen.shows("{task} (") and screen.shows("from {task}.")
+    }
   }
 }
 
