@@ -4,7 +4,6 @@
 SPEC.md is a brief, so these are decisions that the owner may want to change.
 
 - **Which of two chains that are as long is marked?** The one that's listed first, so a task that's 3 seconds overdue can be marked and one that's 20 minutes overdue not. The worst overrun could decide instead.
-- **Should a new build bring a new list of tasks?** The list is read once, so a task that has been dropped from it stays waiting until the program is started again. This is an exception to rule 6. The list could be read again with each new build.
 - **Should a save be refused while the events can't be read?** It saves what it has read. If another copy has saved a retry that this one couldn't read, the run counts twice. This is an exception to rule 7, and refusing would lose the timings instead.
 
 ## Rules that always hold
@@ -13,7 +12,7 @@ SPEC.md is a brief, so these are decisions that the owner may want to change.
 3. A task with no history is marked as a guess.
 4. The highlighted chain is a real chain of prerequisites, and no remaining chain is longer.
 5. The forecast never uses more workers than the build has, and never leaves one idle while a task is ready.
-6. What I see depends on what the build wrote, and not on when I began to watch or how its writes were split.
+6. While my files are readable and valid, what I see doesn't depend on when I began to watch, even if the list has changed, or on how the build's writes were split.
 7. Saving never damages my history, and saving a run twice counts it once.
 
 ## Other rules
@@ -30,7 +29,10 @@ SPEC.md is a brief, so these are decisions that the owner may want to change.
 - A wait is shown rounded up. Times of day are local.
 
 ### The list of tasks
-- It's read once, at the start. It's refused if it's empty, or has a cycle, a task that's listed twice or a prerequisite that isn't listed.
+- It's refused at the start if it's empty, or has a cycle, a task that's listed twice or a prerequisite that isn't listed.
+- It's read again whenever its file changes. A list that comes from a pipe is read just once.
+- A changed list isn't a new build. Every line of this build's events counts against it, on the screen and in a save, even one that was skipped before or whose file has gone. So the events are held whole in memory.
+- If it goes missing, can't be read or would be refused, the screen says why until it's good again, and follows the build by the last good list. A reason of over 240 bytes, such as a long cycle, is cut short.
 - A file that can't be loaded, or the lack of a terminal, exits with 1, and a wrong option with 2.
 
 ### Events
@@ -45,7 +47,8 @@ SPEC.md is a brief, so these are decisions that the owner may want to change.
 ### The screen
 - By state, the order is running, failed, waiting, blocked and done. By overrun, it's time spent less estimate, the largest first, with untimed tasks last.
 - Below 76 columns the list leaves out Time, and below 68 Overrun, or below 52 if it's sorted by that. The headline, the counts and warnings wrap. Below 40 columns there's little or no room for names.
-- The selection goes with its task as rows move. It stays in its row if that's the top one, or when its task changes state.
+- The selection goes with its task as rows move. It stays in its row if that's the top one, or when its task changes state. If a shorter list doesn't have that row, it goes to the last.
+- When the list changes, the selection and an open output keep to their tasks by name. If either's task is dropped, the top row is selected, and a dropped task's output closes.
 - Output is shown as plain text, without colors or other escape sequences, and a carriage return replaces its line. Other control characters, such as a backspace, are shown as `?`.
 - An open output is held whole in memory, which takes about 580 MB for a file of 500 MB.
 - Slashes in a task's name lead to subfolders of the logs, apart from leading ones, which are dropped. A name can't lead out of that folder, so one with a `..` among its parts has no output.
@@ -53,7 +56,7 @@ SPEC.md is a brief, so these are decisions that the owner may want to change.
 ### Saving
 - Only tasks that are done and timed are saved, and a build needn't have finished. The last ten timings of each task are kept, even for tasks that are no longer listed.
 - If a task is done again after a save, the next save puts its new timing in place of this run's earlier one.
-- A save waits up to two seconds for another copy's. It then adds what the events say at that moment to what the file holds, so a build that has begun meanwhile is the one that's saved.
+- A save waits up to two seconds for another copy's. It then adds what the list and the events say at that moment to what the file holds, so a build that has begun meanwhile is the one that's saved.
 - A file that isn't a history is never overwritten.
 - The history is read again whenever its file changes, as when another copy saves. If it can't be read then, the screen says so, keeps what it has and tries again. One that isn't a history is tried again when it next changes.
 - A failed save is shown until the next try.

@@ -33,7 +33,7 @@ The first time, every estimate is a guess. Press `s` when it has finished, and r
 ## Watch your own build
 The command is `tmp/main TASKS EVENTS -j WORKERS [--logs DIR] [--history FILE]`.
 
-**TASKS** has a line for each task, with its prerequisites. A name can't have spaces, and a line that begins with `#` is a comment.
+**TASKS** has a line for each task, with its prerequisites. A name can't have spaces, and a line that begins with `#` is a comment. If the file changes, as when you switch branches, the screen follows it.
 
     main.o:
     util.o:
@@ -74,6 +74,6 @@ That every task comes after its prerequisites is checked when the list is loaded
 The proofs begin after the files have been read, and end at the forecast that's handed to the screen.
 - **Reading and following the files.** On drawn builds, the whole forecast is compared with a slow, plain one in src/model.tests, from the lines of events to each task's start.
 - **That the screen shows the forecast.** On drawn builds, the finish, the five counts, the chain, and each row's state, estimate, ◆ and guess mark are read back from a wide screen. Screens of 40 columns and up are compared with a wide one, apart from the chain's line and the times that they leave out. The bars' lengths and the keys have examples. Drawn output, with each kind of escape sequence, has to leave just its text.
-- **That it doesn't matter when you began to watch.** The screen of someone who watched all along is compared with a newcomer's, through split writes, new builds and saves by other copies. That leaves out a list of tasks that changes, and a file that's missing or can't be read, where a watcher keeps what it has read. Other drawn tests change any byte of a file, or remove it straight after a write.
+- **That it doesn't matter when you began to watch.** The screen of someone who watched all along is compared with a newcomer's, through split writes, new builds, lists that change or go bad, and saves by other copies. That leaves out events or a history that are missing or can't be read, where a watcher keeps what it has read. The selection and an open output have to keep to their tasks through drawn lists. Other drawn tests change any byte of a file, or remove it straight after a write.
 - **Writing the history,** with crashes, power cuts, and several copies that save at once while a task is tried again.
 - **Size.** test/run.py runs the built program on a build of 100,000 tasks.

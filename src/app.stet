@@ -9,6 +9,7 @@ import ./output { Output }
 import ./plan_file { PlanFile }
 import ./rows { Order, Rows }
 import ./schedule { Workers }
+import ./states { State }
 
 pub data Setup { workers: Workers, zone: Zone, events_file: Path, logs_folder: Path }
 
@@ -25,8 +26,9 @@ pub type App {
   pub readonly notice: Notice? = none,
   // Why the events couldn't be read at the last try.
   pub readonly trouble: Text? = none,
-  // The same for the history.
+  // The same for the history and the list.
   pub readonly history_trouble: Text? = none,
+  pub readonly list_trouble: Text? = none,
   saved: HistoryFile,
   events: Follower,
 }
@@ -55,24 +57,37 @@ pub fn App.refresh(edit self, now: Moment) {
   // The forecast is of all that has been read, on the workers that were asked for.
   claim @forecast == Forecast.of(@list.plan, @saved.history, @journal, @setup.workers, now)
 
+  @catch_up(@selection(), now)
+}
+
+// A new list numbers the tasks afresh, so this is noted before the list is read.
+data Selection { name: Text, state: State }
+
+fn App.selection(self) -> Selection {
+  id = @rows.tasks[@rows.selected]
+  Selection { name: @list.plan.tasks[id].name, state: @forecast.states[id] }
+}
+
+fn App.catch_up(edit self, selection: Selection, now: Moment) {
   if edit @output is some(open) { open.refresh() }
 
   // In this order, each of this run's timings that's in the history has been read from the events.
   @read_history()
   @read_events()
-  forecast = Forecast.of(@list.plan, @saved.history, @journal, @setup.workers, now)
-  @rows.update(@forecast, forecast, @journal)
-  @forecast = forecast
+  @read_list()
+  @forecast = Forecast.of(@list.plan, @saved.history, @journal, @setup.workers, now)
+  @rows.update(@list.plan.find(selection.name), selection.state, @forecast, @journal)
+  if @output is some(open) and @list.plan.find(open.name) is none {
+    @close_output()
+    @select(0)
+  }
 }
 
 pub fn App.sort(edit self, order: Order) { @rows = Rows.new(order, @forecast, @journal) }
 
 pub fn App.select(edit self, row: Size) { @rows.select(row) }
 
-pub fn App.open_output(edit self) {
-  id = @rows.tasks[@rows.selected]
-  @output = Output.open(@setup.logs_folder, id, @list.plan.tasks[id].name)
-}
+pub fn App.open_output(edit self) { @output = Output.open(@setup.logs_folder, @selection().name) }
 
 pub fn App.close_output(edit self) { @output = none }
 
@@ -80,8 +95,9 @@ pub fn App.save(edit self, now: Moment) {
   // A save reads events too, and the screen mustn't get those without their forecast.
   claim @forecast == Forecast.of(@list.plan, @saved.history, @journal, @setup.workers, now)
 
+  selection = @selection()
   @notice = @save_run()
-  @refresh(now)
+  @catch_up(selection, now)
 }
 
 type NothingToSave {}
@@ -106,6 +122,7 @@ fn App.save_run(edit self) -> Notice {
 // Another copy may have saved a later attempt while this one waited for its turn. That's known to
 // be this run's only once it has been read.
 fn App.add_run(edit self, edit past: History) -> Int {
+  @read_list()
   @read_events()
   while @events.is_behind { @read_events() }
 
@@ -131,6 +148,21 @@ fn App.read_events(edit self) {
       @journal.add(@list.plan, bytes)
     }
   }
+}
+
+// A cycle can name every task, which would leave no room on the screen for the build.
+const max_reason_bytes = 240
+
+// A new list isn't a new build, so all the lines so far count against it.
+fn App.read_list(edit self) {
+  @list_trouble = none
+  is_new = @list.refresh() catch e {
+    more = if e.message.size > max_reason_bytes { "…" } else { "" }
+    @list_trouble = "Keeping the last good list. {e.message.first_bytes(max_reason_bytes)}{more}"
+    return
+  }
+
+  if is_new { @journal = @journal.against(@list.plan) }
 }
 
 // Another copy may save at any time, and the forecast mustn't depend on when this one began.

@@ -61,6 +61,8 @@ pub type Journal {
   pub readonly last_skipped: SkippedLine? = none,
   line_count: Int = 0,
   unfinished_line: List<u8> = [],
+  // All that has been added. The file may be gone by the time that there's another plan.
+  bytes: List<u8> = [],
 }
   claim @timings.size == @reports.size
   claim every id, report in @reports {
@@ -77,6 +79,13 @@ pub fn Journal.new(plan: Plan) -> Journal {
   }
 }
 
+// What the same lines say of another plan's tasks.
+pub fn Journal.against(self, plan: Plan) -> Journal {
+  var journal = Journal.new(plan)
+  journal.add(plan, @bytes)
+  journal
+}
+
 // Takes the next bytes of the file. A line counts only once it has ended, since half of one could
 // name a different task.
 pub fn Journal.add(edit self, plan: Plan, bytes: [u8]) {
@@ -84,6 +93,7 @@ pub fn Journal.add(edit self, plan: Plan, bytes: [u8]) {
   claim @timings.size == old @timings.size
   claim every id, timings in old @timings { timings.is_prefix_of(@timings[id]) }
 
+  @bytes.extend(bytes)
   var rest = bytes
   while rest.find('\n') is some(end) {
     @unfinished_line.extend(rest[..end])

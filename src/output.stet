@@ -1,10 +1,9 @@
 // The output of one task, followed for as long as it's open.
 import ./follower { Follower }
-import ./plan { TaskId }
 import ./transcript { Transcript }
 
 pub type Output {
-  pub readonly task: TaskId,
+  pub readonly name: Text,
   pub readonly transcript: Transcript,
   // Why the file couldn't be read at the last try.
   pub readonly trouble: Text? = none,
@@ -12,11 +11,11 @@ pub type Output {
   follower: Follower?,
 }
 
-pub fn Output.open(folder: Path, task: TaskId, name: Str) -> Output {
+pub fn Output.open(folder: Path, name: Str) -> Output {
   // A name such as //lib:core is a label, and not a path from the root.
   file = "{name[name.skip(0, "/")..]}.log"
   follower = some(Follower.new(folder.resolve_inside(file))) catch _ { none }
-  var output = Output { task, transcript: Transcript.new(), follower }
+  var output = Output { name, transcript: Transcript.new(), follower }
   output.refresh()
   output
 }

@@ -2,6 +2,7 @@
 import ./forecast { Forecast }
 import ./journal { Journal }
 import ./plan { TaskId }
+import ./states { State }
 
 pub type Order = by_state | by_overrun
 
@@ -19,11 +20,22 @@ pub fn Rows.select(edit self, row: Size) { @selected = row }
 
 // The selection goes with its task as the rows move. But the list scrolls to the selection, so it
 // stays where it is at the top, or if its task has just changed state and gone far away.
-pub fn Rows.update(edit self, before: Forecast, forecast: Forecast, journal: Journal) {
-  id = @tasks[@selected]
+// `task` is the selected one in this forecast, or none if it has been dropped.
+pub fn Rows.update(
+  edit self,
+  task: TaskId?,
+  state_before: State,
+  forecast: Forecast,
+  journal: Journal,
+) {
   @tasks = arrange(@order, forecast, journal)
-  if @selected > 0 and before.states[id] == forecast.states[id] {
-    @selected = @tasks.find(id) else panic("every task has a row")
+  @selected = match task {
+    none => 0
+    some(id) if @selected > 0 and forecast.states[id] == state_before => {
+      @tasks.find(id) else panic("every task has a row")
+    }
+    // A shorter list may not have that row.
+    some(_) => min(@selected, @tasks.size - 1)
   }
 }
 

@@ -135,6 +135,7 @@ fn chain_line(app: App, columns: Size) {
 fn warnings(app: App) {
   style = Style { color: :yellow }
   if app.trouble is some(trouble) { ui.text(trouble, style: style) }
+  if app.list_trouble is some(trouble) { ui.text(trouble, style: style) }
   if app.history_trouble is some(trouble) { ui.text(trouble, style: style) }
   if app.journal.last_skipped is some(line) {
     count = app.journal.skipped_count.with_noun("event", "events")

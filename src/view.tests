@@ -759,3 +759,55 @@ test "an open output keeps to its task, and closes if that's dropped" {
   expect screen.selection().contains("first")
   expect screen.shows("1 waiting  0 running  1 done") and screen.shows("1 event skipped")
 }
+
+test "a long cycle leaves room for the build" {
+  var screen = switch_branches()
+  screen.after_list(List.filled_by(500, id => "t{id}: t{(id + 1) % 500}\n").join(""))
+  expect screen.shows("need each other") and screen.shows("…")
+  expect screen.selection().contains("new")
+}
+
+test "an output that's scrolled stays where it is as the list changes" {
+  var screen = switch_branches()
+  Fs.write_file("logs/new.log", "first page\n{"page\n".repeat(50)}")
+  screen.press("\r")
+  screen.press("\x1b[H")
+  screen.after_list(each("first:\nnew:", "oops"))
+  expect screen.shows("first page")
+}
+
+test "the selection is on the last row if its task changes state and its own row is gone" {
+  var screen = Screen.of("a:\nb:\nc:\nd:", [], "")
+  screen.press(down.repeat(3))
+  io.append_lines("events", "1800 start d\n")
+  screen.after_list("a:\nd:")
+  expect screen.names() == ["d", "a"] and screen.app.rows.selected == 1
+}
+
+test "the top row is selected if an output's task is dropped, though another was selected" {
+  var screen = Screen.of("a:\nb:\nc:", [], "")
+  screen.press("{down}\r")
+  screen.after_events("1800 start b\n")
+  expect screen.shows("b (running)") and screen.names()[screen.app.rows.selected] == "a"
+  screen.after_list("c:\na:")
+  expect screen.app.output is none and screen.app.rows.selected == 0
+}
+
+test "a save goes by a list that changes while it waits for its turn" {
+  var screen = Screen.of("a:", [], "100 start a\n110 done a\n110 start b\n130 done b\n")
+  _ = tasks.all(
+    () => {
+      _ = tasks.sleep(100ms)
+      screen.press("s")
+    },
+    () => io.update("history", had => {
+      _ = tasks.sleep(1s)
+      copy (had else panic("it was written above"))
+    }),
+    () => {
+      _ = tasks.sleep(500ms)
+      io.save("tasks", "b:")
+    },
+  )
+  expect saved_times("a") == [] and saved_times("b") == [20s]
+}

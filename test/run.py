@@ -5,6 +5,7 @@ import os
 import pty
 import re
 import select
+import shutil
 import struct
 import subprocess
 import termios
@@ -45,8 +46,9 @@ class Watcher:
         output, deadline = b"", time.monotonic() + 60
         while time.monotonic() < deadline:
             output += self.read_for(0.2)
-            if text in " ".join(ESCAPE.sub(b" ", output).decode(errors="replace").split()):
-                return
+            shown = " ".join(ESCAPE.sub(b" ", output).decode(errors="replace").split())
+            if text in shown:
+                return shown
             # Only what changes is drawn, so ask for the whole screen by Ctrl-L.
             self.type("\x0c")
         raise AssertionError(f"it didn't show {text!r}, but {output[-3000:]!r}")
@@ -76,6 +78,39 @@ def small_build():
         watcher.quit()
 
 
+def changing_list():
+    append("changing.log", "1 done old\n")
+    os.mkdir("branch")
+    append("branch/tasks", "old:\n")
+    with Watcher("branch/tasks", "changing.log", "-j", "2") as watcher:
+        watcher.wait_for("0 waiting 0 running 1 done")
+
+        # The size, the inode and the time stay the same, as they can after `cp -p`.
+        watcher.read_for(2.5)
+        before = os.stat("branch/tasks")
+        with open("branch/tasks", "r+") as file:
+            file.write("new:\n")
+        os.utime("branch/tasks", ns=(before.st_atime_ns, before.st_mtime_ns))
+        watcher.wait_for("1 waiting 0 running 0 done")
+
+        shutil.rmtree("branch")
+        watcher.wait_for("Keeping the last good list. branch/tasks: no such file")
+        os.mkdir("branch")
+        append("branch/tasks", "old:\nnew:\n")
+        watcher.wait_for("1 waiting 0 running 1 done")
+        watcher.quit()
+
+
+def list_from_a_pipe():
+    os.mkfifo("pipe")
+    with Watcher("pipe", "piped.log", "-j", "2") as watcher:
+        append("pipe", "a:\n")
+        watcher.wait_for("Not started")
+        append("piped.log", "1 done a\n")
+        assert "Keeping" not in watcher.wait_for("0 waiting 0 running 1 done")
+        watcher.quit()
+
+
 def large_build():
     """100,000 tasks in layers of 100, of which half are done, and a million lines of output."""
     count, width = 100_000, 100
@@ -92,8 +127,16 @@ def large_build():
         watcher.wait_for("warning number 999999")
         watcher.type("s")
         watcher.wait_for("Saved 50,000 timings")
+        append("large", "extra: t0\n")
+        watcher.wait_for("50000 waiting 1 running 50000 done")
+        append("large", "".join(f"c{n}: c{(n + 1) % count}\n" for n in range(count)))
+        watcher.wait_for("need each other")
+        append("out/t50000.log", "still growing\n")
+        watcher.wait_for("still growing")
         watcher.quit()
 
 
 small_build()
+changing_list()
+list_from_a_pipe()
 large_build()
