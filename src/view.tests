@@ -811,3 +811,26 @@ test "a save goes by a list that changes while it waits for its turn" {
   )
   expect saved_times("a") == [] and saved_times("b") == [20s]
 }
+
+// b is 20 minutes overdue, and a has run for so many seconds.
+fn with_b_overdue(list: Str, seconds: Int) -> Screen {
+  events = "540 start b\n{1800 - seconds} start a\n"
+  var screen = Screen.of(list, [("a", 60s), ("b", 60s), ("link", 30s)], events)
+  screen.wait(1s)
+  screen
+}
+
+test "of two chains that are as long, the one that begins with the more overdue task is marked" {
+  var screen = with_b_overdue("a:\nb:\nlink: a b", 63)
+  expect screen.lines()[0] == "Finishes in 30s, at 00:30:30"
+  expect screen.lines()[3] == "◆ Longest chain 30s: b → link"
+  expect screen.rows()[0].starts_with("◆ b ") and screen.rows()[1].starts_with("a ")
+  screen = with_b_overdue("a:\nb:", 63)
+  expect screen.lines()[3] == "◆ Longest chain 0s: b"
+}
+
+test "a longer chain is marked, however overdue another is" {
+  var screen = with_b_overdue("a:\nb:\nlink: a b", 50)
+  expect screen.lines()[0] == "Finishes in 40s, at 00:30:40"
+  expect screen.lines()[3] == "◆ Longest chain 40s: a → link"
+}
