@@ -3,8 +3,9 @@ import ./estimates { Length }
 import ./plan { Plan, Task, TaskId }
 import ./states { State }
 
-// What's left of one task.
-pub data Work { state: State, left: Length }
+// What's left of one task, and how far it's running past its estimate.
+pub data Work { state: State, left: Length, overdue: Length = 0s }
+  where overdue == 0s or state is :running
 
 pub spec fn remains(work: [Work], id: Int) -> Bool {
   0 <= id < work.size and work[id].state is :waiting | :running
@@ -67,6 +68,20 @@ pub spec fn no_chain_is_longer(tasks: [Task], work: [Work], limit: Duration) -> 
   }
 }
 
+// Whether no chain that's as long as this one begins with a more overdue task. Lengths that have
+// reached their limit can't be told apart.
+pub spec fn begins_most_overdue(tasks: [Task], work: [Work], chain: [TaskId]) -> Bool {
+  require is_chain(tasks, work, chain)
+
+  chain.is_empty() or every other: List<TaskId> {
+    if other.size > 0
+      and is_chain(tasks, work, other)
+      and length_of(work, other) == length_of(work, chain) < 1 << 60 {
+      work[other[0]].overdue <= work[chain[0]].overdue
+    }
+  }
+}
+
 // However the work is arranged, it can't all end before the longest chain does.
 pub proof fn chains_fit(tasks: [Task], work: [Work], ends: [Duration], limit: Duration) {
   require is_feasible(tasks, work, ends), limit >= 0s
@@ -100,6 +115,7 @@ pub fn longest_chain(plan: Plan, work: [Work]) -> Chain {
   claim is_chain(plan.tasks, work, result.tasks), has_its_head(plan.tasks, work, result.tasks)
   claim result.length.micros() == length_of(work, result.tasks)
   claim no_chain_is_longer(plan.tasks, work, result.length)
+  claim begins_most_overdue(plan.tasks, work, result.tasks)
 
   ends = earliest_ends(plan, work)
   all = List.filled_by(work.size, id => Size(id))

@@ -1,7 +1,7 @@
 // The outlook for a build at one moment.
 import ./chains {
-  Chain, Work, chains_fit, has_its_head, is_chain, is_feasible, length_of, longest_chain,
-  no_chain_is_longer,
+  Chain, Work, begins_most_overdue, chains_fit, has_its_head, is_chain, is_feasible, length_of,
+  longest_chain, no_chain_is_longer,
 }
 import ./estimates { Estimate, estimates_of, has_history, is_median, is_right_guess, recent_times }
 import ./history { History }
@@ -62,10 +62,12 @@ pub fn Forecast.of(
     }
   }
 
-  // What's left of a task is its estimate, less the time for which it has been running.
+  // What's left of a task is its estimate, less the time for which it has been running. Any time
+  // beyond that is overdue.
   claim every id, report in journal.reports {
     spent = if report is :running(start) and start < now { now - start } else { 0s }
     result.work[id].state == result.states[id]
+      and result.work[id].overdue == max(spent - result.estimates[id].time, 0s)
       and if result.states[id] is :waiting | :running {
         result.work[id].left == max(result.estimates[id].time - spent, 0s)
       }
@@ -77,6 +79,9 @@ pub fn Forecast.of(
   claim is_chain(plan.tasks, result.work, result.chain.tasks)
   claim has_its_head(plan.tasks, result.work, result.chain.tasks)
   claim result.chain.length.micros() == length_of(result.work, result.chain.tasks)
+
+  // **No chain as long begins with a more overdue task.**
+  claim begins_most_overdue(plan.tasks, result.work, result.chain.tasks)
 
   // **Never more workers than the build has.**
   claim fits_the_work(result.schedule, result.work)
@@ -124,5 +129,6 @@ pub fn Forecast.overrun(self, journal: Journal, id: TaskId) -> Duration? {
 // A task that's overdue is expected to end at any moment.
 fn work_left(state: State, estimate: Estimate, report: Report, now: Moment) -> Work {
   if not state.is_remaining() { return Work { state, left: 0s } }
-  Work { state, left: max(estimate.time - (report.time_spent(now) else 0s), 0s) }
+  spent = report.time_spent(now) else 0s
+  Work { state, left: max(estimate.time - spent, 0s), overdue: max(spent - estimate.time, 0s) }
 }

@@ -70,5 +70,29 @@ test "the forecast agrees with a plain one" (
     expect forecast.finish() == now + model.time_left(expected)
     expect forecast.chain.length
       == List.filled_by(expected.size, id => build.chain_to(expected, id)).max()
+    expect forecast.chain.tasks == build.marked_chain(now)
   }
+}
+
+// These take so little time that running tasks are often overdue, and chains often tie.
+type Brief = Int where 0 <= it <= 2
+
+test "the marked chain agrees with a plain search, when many tasks are overdue" (
+  drawn: List<(List<u8>, Brief, Tick?)>,
+) {
+  tasks = drawn.map(((picks, took, _)) => {
+    DrawnTask { picks, saved: [(0, Tick(took))], has_history: true }
+  })
+
+  var build = Build.of(tasks, [], 2)
+  for id, (_, _, start) in drawn.first_items(build.tasks.size) {
+    if start is some(at) {
+      build.lines.extend(build.lines_of(:line(u8(id), :start, at)))
+    }
+  }
+
+  (plan, now) = (build.plan(), model.moment(12))
+  var journal = Journal.new(plan)
+  journal.add(plan, model.events_text(build.lines))
+  expect Forecast.of(plan, build.history(), journal, 2, now).chain.tasks == build.marked_chain(now)
 }

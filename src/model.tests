@@ -182,6 +182,31 @@ pub fn Build.chain_to(self, outlooks: [Outlook], id: Size) -> Duration {
   outlooks[id].left + (@tasks[id].needs.map(need => @chain_to(outlooks, need)).max() else 0s)
 }
 
+// Every remaining chain that ends with this task and begins with one that waits for nothing, in the
+// order of the prerequisites.
+fn Build.chains_to(self, outlooks: [Outlook], id: Size) -> List<List<Size>> {
+  if outlooks[id].state is not :waiting | :running { return [] }
+  needs = if outlooks[id].state is :waiting { @tasks[id].needs[..] } else { [] }
+  before = needs.flat_map(need => @chains_to(outlooks, need))
+  if before.is_empty() { [[id]] } else { before.map(chain => chain + [id]) }
+}
+
+// Of the longest chains, those whose first task is the most overdue, and of those the first.
+pub fn Build.marked_chain(self, now: Moment) -> List<Size> {
+  outlooks = @outlooks(now)
+  chains = List.filled_by(@tasks.size, id => Size(id)).flat_map(id => @chains_to(outlooks, id))
+  ranked = chains.sorted_by(chain => {
+    overdue = match @lines_about(chain[0]).last() {
+      some(start) => max(now - start.at - outlooks[chain[0]].estimate, 0s)
+      none => 0s
+    }
+
+    (-chain.sum(id => outlooks[id].left.ms()), -overdue)
+  })
+
+  ranked.first() else []
+}
+
 // Reads a length as the screen shows it, such as 2.5s or 1m05s.
 pub fn read_length(word: Str) -> Duration {
   var total = 0s, rest = word
