@@ -3,14 +3,13 @@
 ## Open questions
 SPEC.md is a brief, so these are decisions that the owner may want to change.
 
-- **Which of two chains that are as long is marked?** The one that's listed first, so a task that's 3 seconds overdue can be marked and one that's 20 minutes overdue not. The worst overrun could decide instead.
 - **Should a save be refused while the events can't be read?** It saves what it has read. If another copy has saved a retry that this one couldn't read, the run counts twice. This is an exception to rule 7, and refusing would lose the timings instead.
 
 ## Rules that always hold
 1. The predicted finish is never sooner than the longest remaining chain of estimates.
 2. Every task is counted once, as waiting, running, done, failed or blocked.
 3. A task with no history is marked as a guess.
-4. The highlighted chain is a real chain of prerequisites, and no remaining chain is longer.
+4. The highlighted chain is a real chain of prerequisites, no remaining chain is longer, and none as long begins with a more overdue task.
 5. The forecast never uses more workers than the build has, and never leaves one idle while a task is ready.
 6. While my files are readable and valid, what I see doesn't depend on when I began to watch, even if the list has changed, or on how the build's writes were split.
 7. Saving never damages my history, and saving a run twice counts it once.
@@ -20,6 +19,7 @@ SPEC.md is a brief, so these are decisions that the owner may want to change.
 - An estimate is the median of a task's last five saved timings, or the longer of two in the middle. This run's own timings don't count, even once they're saved, and even if the task has been tried again since.
 - A guess is the median of the other tasks' estimates. If none has a history, it's the median of the tasks that are done in this run, and before that 30 seconds.
 - The chain that's holding the build up is the longest remaining chain of estimates. When there are too few workers the finish is later than that chain, and the screen says by how much.
+- Of several longest chains, the marked one is that whose first task is running furthest past its estimate or guess, which is zero if it isn't overdue. If they still tie, it's the one whose last task is listed first, and then the one that goes back through the prerequisites that are named first.
 - A build is expected to go on after a failure, as with `make -k`. The forecast covers all that can still run, and says that the build has failed.
 - An overdue task is expected to end at any moment, so the finish slips for as long as it runs.
 - A build that starts a task before its prerequisites are done is believed. A task that has started waits for nothing, so a chain can begin at it but can't pass through it.

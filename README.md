@@ -58,7 +58,7 @@ These hold for the forecast of any plan, history, number of workers and reports 
 - The time left is never less than any remaining chain of estimates, each less the time that its task has already run. It's never more than one worker would take to do all that's left.
 - It's when the last task ends, in a schedule where each task takes just what's left of its estimate, and no waiting task starts before its prerequisites end.
 - That schedule never uses more workers than the build has, unless the build is already running too many tasks, and then nothing else runs beside them. It never leaves a worker idle while a task is ready. Which of the ready tasks goes first is only tested, as is that a task with an estimate of zero waits for a worker.
-- The highlighted chain is a real chain of prerequisites, its length is right, and no remaining chain is longer. It goes back to a task that waits for nothing, even an overdue one, and it's empty only if nothing is left to run.
+- The highlighted chain is a real chain of prerequisites, its length is right, and no remaining chain is longer. None that's as long begins with a task that's running further past its estimate. How other ties go is only tested. It goes back to a task that waits for nothing, even an overdue one, and it's empty only if nothing is left to run.
 
 **The tasks**
 - Every task is counted once, in the state that the build reported. One that hasn't been reported is blocked if it needs a failed or blocked task, and is otherwise waiting.

@@ -75,8 +75,8 @@ pub spec fn begins_most_overdue(tasks: [Task], work: [Work], chain: [TaskId]) ->
 
   chain.is_empty() or every other: List<TaskId> {
     if other.size > 0
-      and is_chain(tasks, work, other)
-      and length_of(work, other) == length_of(work, chain) < 1 << 60 {
+        and is_chain(tasks, work, other)
+        and length_of(work, other) == length_of(work, chain) < 1 << 60 {
       work[other[0]].overdue <= work[chain[0]].overdue
     }
   }
@@ -117,56 +117,131 @@ pub fn longest_chain(plan: Plan, work: [Work]) -> Chain {
   claim no_chain_is_longer(plan.tasks, work, result.length)
   claim begins_most_overdue(plan.tasks, work, result.tasks)
 
-  ends = earliest_ends(plan, work)
+  (ends, lags) = earliest_ends(plan, work)
   all = List.filled_by(work.size, id => Size(id))
-  latest = latest_of(all, work, ends)
+  latest = latest_of(all, work, ends, lags)
   proof chains_fit(plan.tasks, work, ends, if latest is some(id) { ends[id] } else { 0s })
 
   last = latest else return Chain { tasks: [], length: 0s }
-  Chain { tasks: chain_to(plan, work, ends, last), length: ends[last] }
+  prove every other: List<TaskId> {
+    if other.size > 0
+        and is_chain(plan.tasks, work, other)
+        and length_of(work, other) == ends[last].micros() < 1 << 60 {
+      work[other[0]].overdue <= lags[last]
+    }
+  } by {
+    chain_fits(plan.tasks, work, ends, other)
+    head_fits(plan.tasks, work, ends, lags, other)
+    spec end = other[other.size - 1]
+    prove remains(work, end) and all[end] == end
+    prove outranks(ends, lags, last, end)
+  }
+
+  Chain { tasks: chain_to(plan, work, ends, lags, last), length: ends[last] }
 }
 
-// Whether a task ends as soon as it can, given when the others do.
-spec fn is_prompt(tasks: [Task], work: [Work], ends: [Duration], id: Int) -> Bool {
+// A task's lag is how overdue the first task is, in the chain that would be marked of those that
+// end with it. This says whether one task's chain is marked in preference to another's, or they
+// tie.
+spec fn outranks(ends: [Duration], lags: [Duration], id: Size, other: Size) -> Bool {
+  require id < ends.size, other < ends.size, lags.size == ends.size
+
+  ends[id] > ends[other] or (ends[id] == ends[other] and lags[id] >= lags[other])
+}
+
+// Whether a task ends as soon as it can, given when the others do, and has the lag of the one that
+// holds it up.
+spec fn is_prompt(
+  tasks: [Task],
+  work: [Work],
+  ends: [Duration],
+  lags: [Duration],
+  id: Int,
+) -> Bool {
   require 0 <= id < tasks.size, work.size == tasks.size, ends.size == tasks.size
+  require lags.size == tasks.size
 
   if any need in tasks[id].needs { waits_for(tasks, work, id, need) } {
     any need in tasks[id].needs {
-      waits_for(tasks, work, id, need) and ends[id] == ends[need] + work[id].left
+      waits_for(tasks, work, id, need)
+        and ends[id] == ends[need] + work[id].left
+        and lags[id] == lags[need]
+        and every other in tasks[id].needs {
+          if waits_for(tasks, work, id, other) { outranks(ends, lags, need, other) }
+        }
     }
   } else {
-    ends[id] == work[id].left
+    ends[id] == work[id].left and lags[id] == work[id].overdue
   }
 }
 
-// How long from now each remaining task would end, if there were a worker for every one.
-fn earliest_ends(plan: Plan, work: [Work]) -> List<Duration> {
+spec fn all_prompt(tasks: [Task], work: [Work], ends: [Duration], lags: [Duration]) -> Bool {
+  is_feasible(tasks, work, ends)
+    and lags.size == tasks.size
+    and every id in 0..tasks.size { lags[id] >= 0s and is_prompt(tasks, work, ends, lags, id) }
+}
+
+// A chain that holds up its last task begins no more overdue than that task's lag.
+proof fn head_fits(
+  tasks: [Task],
+  work: [Work],
+  ends: [Duration],
+  lags: [Duration],
+  chain: [TaskId],
+) {
+  require all_prompt(tasks, work, ends, lags), is_chain(tasks, work, chain), chain.size > 0
+  decreases chain.size
+
+  claim if length_of(work, chain) == ends[chain[chain.size - 1]].micros() < 1 << 60 {
+    work[chain[0]].overdue <= lags[chain[chain.size - 1]]
+  }
+
+  if chain.size > 1 {
+    chain_fits(tasks, work, ends, chain[..chain.size - 1])
+    head_fits(tasks, work, ends, lags, chain[..chain.size - 1])
+  }
+}
+
+// How long from now each remaining task would end, if there were a worker for every one, and each
+// task's lag.
+fn earliest_ends(plan: Plan, work: [Work]) -> (List<Duration>, List<Duration>) {
   require work.size == plan.tasks.size
 
-  claim is_feasible(plan.tasks, work, result)
-  claim every id in 0..work.size { is_prompt(plan.tasks, work, result, id) }
+  claim all_prompt(plan.tasks, work, result.0, result.1)
 
-  var ends = List.filled(work.size, 0s)
+  var ends = List.filled(work.size, 0s), lags = List.filled(work.size, 0s)
   for id in 0..work.size {
     invariant every done in 0..id { has_time(plan.tasks, work, ends, done) }
+    invariant every done in 0..id { is_prompt(plan.tasks, work, ends, lags, done) }
 
-    start = if slowest_need(plan, work, ends, id) is some(need) { ends[need] } else { 0s }
+    (start, lag) = match slowest_need(plan, work, ends, lags, id) {
+      some(need) => (ends[need], lags[need])
+      none => (0s, work[id].overdue)
+    }
+
     ends[id] = start + work[id].left
+    lags[id] = lag
   }
 
-  ends
+  (ends, lags)
 }
 
-fn chain_to(plan: Plan, work: [Work], ends: [Duration], last: TaskId) -> List<TaskId> {
-  proved require is_feasible(plan.tasks, work, ends), remains(work, last)
-  proved require every id in 0..work.size { is_prompt(plan.tasks, work, ends, id) }
+fn chain_to(
+  plan: Plan,
+  work: [Work],
+  ends: [Duration],
+  lags: [Duration],
+  last: TaskId,
+) -> List<TaskId> {
+  proved require all_prompt(plan.tasks, work, ends, lags), remains(work, last)
 
   claim is_chain(plan.tasks, work, result), has_its_head(plan.tasks, work, result)
   claim length_of(work, result) == ends[last].micros()
+  claim result.size > 0 and work[result[0]].overdue == lags[last]
 
   var backward: List<TaskId> = [last], first = last
-  while slowest_need(plan, work, ends, first) is some(need) {
-    invariant backward.last() == some(first)
+  while slowest_need(plan, work, ends, lags, first) is some(need) {
+    invariant backward.last() == some(first), lags[first] == lags[last]
     invariant every at in 1..backward.size {
       waits_for(plan.tasks, work, backward[at - 1], backward[at])
     }
@@ -181,28 +256,35 @@ fn chain_to(plan: Plan, work: [Work], ends: [Duration], last: TaskId) -> List<Ta
   backward.reversed()
 }
 
-// Of the tasks that this one waits for, returns the one that ends last.
-fn slowest_need(plan: Plan, work: [Work], ends: [Duration], id: TaskId) -> TaskId? {
-  proved require id < plan.tasks.size, work.size == plan.tasks.size, ends.size == work.size
+// Of the tasks that this one waits for, returns the one that holds it up.
+fn slowest_need(
+  plan: Plan,
+  work: [Work],
+  ends: [Duration],
+  lags: [Duration],
+  id: TaskId,
+) -> TaskId? {
+  proved require id < plan.tasks.size, work.size == plan.tasks.size
+  proved require ends.size == work.size, lags.size == work.size
 
   claim if result is some(slowest) { slowest < id and waits_for(plan.tasks, work, id, slowest) }
   claim every need in plan.tasks[id].needs {
     if waits_for(plan.tasks, work, id, need) {
-      result is some(slowest) and ends[need] <= ends[slowest]
+      result is some(slowest) and outranks(ends, lags, slowest, need)
     }
   }
 
-  if work[id].state is :waiting { latest_of(plan.tasks[id].needs, work, ends) } else { none }
+  if work[id].state is :waiting { latest_of(plan.tasks[id].needs, work, ends, lags) } else { none }
 }
 
-// Of those that remain, returns the one that ends last.
-fn latest_of(ids: [TaskId], work: [Work], ends: [Duration]) -> TaskId? {
-  proved require ends.size == work.size
+// Of those that remain, returns the one that ends last, and of several the one with the most lag.
+fn latest_of(ids: [TaskId], work: [Work], ends: [Duration], lags: [Duration]) -> TaskId? {
+  proved require ends.size == work.size, lags.size == work.size
 
   claim if result is some(latest) { ids.has(latest) and remains(work, latest) }
   claim every id in ids {
-    if remains(work, id) { result is some(latest) and ends[id] <= ends[latest] }
+    if remains(work, id) { result is some(latest) and outranks(ends, lags, latest, id) }
   }
 
-  ids.filter(id => work[id].state.is_remaining()).max_by(id => ends[id])
+  ids.filter(id => work[id].state.is_remaining()).max_by(id => (ends[id], lags[id]))
 }
