@@ -31,8 +31,14 @@ fn Screen.new(events: Str, workers: Int = 2) -> Screen {
   Screen.watch(workers, Moment.from_seconds(100), (80, 14))
 }
 
-fn Screen.watch(workers: Int, now: Moment, size: (Int, Int), list: Path = "tasks") -> Screen {
-  setup = Setup { workers, zone: Zone.new_utc(), events_file: "events", logs_folder: "logs" }
+fn Screen.watch(
+  workers: Int,
+  now: Moment,
+  size: (Int, Int),
+  list: Path = "tasks",
+  events: Path = "events",
+) -> Screen {
+  setup = Setup { workers, zone: Zone.new_utc(), events_file: events, logs_folder: "logs" }
   var screen = Screen {
     app: App.new(setup, PlanFile.open(list), HistoryFile.open("history"), now),
     session: ui.Session.new(size),
@@ -833,4 +839,30 @@ test "a longer chain is marked, however overdue another is" {
   var screen = with_b_overdue("a:\nb:\nlink: a b", 50)
   expect screen.lines()[0] == "Finishes in 40s, at 00:30:40"
   expect screen.lines()[3] == "◆ Longest chain 40s: a → link"
+}
+
+test "without its events, a save leaves out a task that may have been tried again and saved" {
+  var mine = Screen.of("a:\nb:", [], "1700 start a\n1700 start b\n1705 done b\n1710 done a\n")
+  io.rename("events", "moved")
+  mine.wait(1s)
+  io.append_lines("moved", "1720 start a\n1740 done a\n")
+  Fs.write_file("just_a", "a:")
+  var theirs = Screen.watch(2, mine.now, (80, 14), "just_a", "moved")
+  theirs.press("s")
+
+  mine.press("s")
+  expect saved_times("a") == [20s] and saved_times("b") == [5s]
+  expect mine.shows("Saved 1 timing in history, with 1 left out")
+  saved = history_file.load("history")
+  mine.press("s")
+  expect history_file.load("history") == saved
+  expect mine.shows("Saved 0 timings in history, with 1 left out")
+}
+
+test "with its events, a save adds a timing that started before one in the history" {
+  var screen = Screen.of("a:", [], "1700 start a\n1710 done a\n")
+  later = Timing { start: Moment.from_seconds(1720), took: 20s }
+  Fs.write_file("history", History { timings: Map.of_pairs([("a", [later])]) }.to_json())
+  screen.press("s")
+  expect saved_times("a") == [20s, 10s] and not screen.shows("left out")
 }
