@@ -866,3 +866,58 @@ test "with its events, a save adds a timing that started before one in the histo
   screen.press("s")
   expect saved_times("a") == [20s, 10s] and not screen.shows("left out")
 }
+
+// A move to another disk is a copy and a removal, so a reader's open file stops growing.
+type Mishap = moved | moved_to_another_disk | denied
+
+// The task may be tried again, and then the events may be lost to all the copies so far. The task
+// is tried once more, a new copy begins, and then some of the copies poll or save.
+data Round { is_retried: Bool, mishap: Mishap?, is_noticed: Bool, acts: List<(u8, Bool)> }
+
+test "a run counts once, whichever copies have lost its events" (first: Round, rest: List<Round>) {
+  var copies: List<Screen> = [Screen.of("a:", [("a", 1h)], "60 start a\n61 done a\n")]
+  var file = "events", attempts = 1, saved = 0s
+  for number, round in [first] + rest.first_items(3) {
+    if round.is_retried { try_again(file, edit attempts) }
+    if round.mishap is some(mishap) {
+      next = "events{number}"
+      if mishap is :moved {
+        io.rename("./{file}", "./{next}")
+      } else {
+        io.copy_file("./{file}", "./{next}")
+      }
+
+      if mishap is :denied { Fs.denied.push(file) } else { io.remove("./{file}") }
+      file = next
+    }
+
+    if round.is_noticed {
+      for edit screen in copies { screen.wait(refresh_period) }
+    }
+
+    try_again(file, edit attempts)
+    copies.push(Screen.watch(1, Moment.epoch(), (80, 14), events: "./{file}"))
+
+    // Whatever else is drawn, the newest copy saves, and then the oldest.
+    acts = round.acts.first_items(3) + [(u8(copies.size - 1), true), (0, true)]
+    for (pick, is_save) in acts {
+      edit screen = copies[pick % copies.size]
+      if not is_save {
+        screen.wait(refresh_period)
+        continue
+      }
+
+      // The history has the last attempt that any copy had read when it saved.
+      screen.press("s")
+      saved = max(saved, screen.app.journal.reports[0].time_spent(screen.now) else panic("it ran"))
+      expect saved_times("a") == [1h, saved]
+    }
+  }
+}
+
+// Each attempt takes a second longer than the last, and every other one has the same start.
+fn try_again(file: Str, edit attempts: Int) {
+  attempts += 1
+  start = 60 + attempts / 2
+  io.append_lines("./{file}", "{start} start a\n{start + attempts} done a\n")
+}
