@@ -1,9 +1,7 @@
 # Notes
 
 ## Open questions
-SPEC.md is a brief, so these are decisions that the owner may want to change.
-
-- **Should a save be refused while the events can't be read?** It saves what it has read. If another copy has saved a retry that this one couldn't read, the run counts twice. This is an exception to rule 7, and refusing would lose the timings instead.
+There are none.
 
 ## Rules that always hold
 1. The predicted finish is never sooner than the longest remaining chain of estimates.
@@ -12,7 +10,7 @@ SPEC.md is a brief, so these are decisions that the owner may want to change.
 4. The highlighted chain is a real chain of prerequisites, no remaining chain is longer, and none as long begins with a more overdue task.
 5. The forecast never uses more workers than the build has, and never leaves one idle while a task is ready.
 6. While my files are readable and valid, what I see doesn't depend on when I began to watch, even if the list has changed, or on how the build's writes were split.
-7. Saving never damages my history, and saving a run twice counts it once.
+7. Saving never damages my history, and saving a run twice counts it once, even with its events gone, unless the build's clock went back.
 
 ## Other rules
 ### Estimates
@@ -57,6 +55,7 @@ SPEC.md is a brief, so these are decisions that the owner may want to change.
 - Only tasks that are done and timed are saved, and a build needn't have finished. The last ten timings of each task are kept, even for tasks that are no longer listed.
 - If a task is done again after a save, the next save puts its new timing in place of this run's earlier one.
 - A save waits up to two seconds for another copy's. It then adds what the list and the events say at that moment to what the file holds, so a build that has begun meanwhile is the one that's saved.
+- While the events are missing or can't be read, a save leaves a task's history alone if it holds a timing that started no earlier than the one being saved, and isn't an attempt that this copy has read. The other tasks are saved, and the message says how many were left out. A timing that's already in the history doesn't count as left out.
 - A file that isn't a history is never overwritten.
 - The history is read again whenever its file changes, as when another copy saves. If it can't be read then, the screen says so, keeps what it has and tries again. One that isn't a history is tried again when it next changes.
 - A failed save is shown until the next try.

@@ -50,6 +50,7 @@ A task's output is read from `DIR/NAME.log`, where DIR is `logs` by default. dem
 ## Limits
 - **The forecast is wrong for a build that has stopped early.** It assumes that a build goes on after a failure, as with `make -k`. If yours stops there, or is killed, the rest is forecast for ever.
 - **It's also wrong for a build that doesn't empty its events.** The last build's tasks then count as done, and the finish is far too soon.
+- **A save without the events trusts the build's clock.** If they're missing or can't be read, a timing in the history that started no earlier than yours may be a retry that another copy saved, so yours is left out, and the screen says so. That also leaves it out when a later run was saved first. If the clock went back, a run can still count twice.
 
 ## What's proved
 These hold for the forecast of any plan, history, number of workers and reports from the build. The arithmetic stops at 36,000 years.
@@ -66,7 +67,9 @@ These hold for the forecast of any plan, history, number of workers and reports 
 - Any other estimate is the median of its task's last five timings from other runs. A guess is the median of those estimates, or with none of them the median of the tasks that are done and timed, or else 30 seconds.
 
 **Saving**
-- Adding a task's timing to its history leaves just one timing from this run, the latest. It keeps the task's timings from other runs, or at least the last nine. A new timing goes last, and leaves at most ten. That a save does this for each task that's done, and for no other, is only tested.
+- Adding a task's timing to its history leaves just one timing from this run, the latest. It keeps the task's timings from other runs, or at least the last nine. A new timing goes last, and leaves at most ten.
+- If the events are gone, a task's history is left as it was when it holds a timing that this copy hasn't read, and that started no earlier than the one to be saved. Otherwise the timing is added.
+- That a save does this for each task that's done, and for no other, is only tested, as is telling that the events are gone.
 
 That every task comes after its prerequisites is checked when the list is loaded.
 
@@ -75,5 +78,5 @@ The proofs begin after the files have been read, and end at the forecast that's 
 - **Reading and following the files.** On drawn builds, the whole forecast is compared with a slow, plain one in src/model.tests, from the lines of events to each task's start.
 - **That the screen shows the forecast.** On drawn builds, the finish, the five counts, the chain, and each row's state, estimate, ◆ and guess mark are read back from a wide screen. Screens of 40 columns and up are compared with a wide one, apart from the chain's line and the times that they leave out. The bars' lengths and the keys have examples. Drawn output, with each kind of escape sequence, has to leave just its text.
 - **That it doesn't matter when you began to watch.** The screen of someone who watched all along is compared with a newcomer's, through split writes, new builds, lists that change or go bad, and saves by other copies. That leaves out events or a history that are missing or can't be read, where a watcher keeps what it has read. The selection and an open output have to keep to their tasks through drawn lists. Other drawn tests change any byte of a file, or remove it straight after a write.
-- **Writing the history,** with crashes, power cuts, and several copies that save at once while a task is tried again.
+- **Writing the history,** with crashes, power cuts, and several copies that save at once while a task is tried again, or that save in any order after some have lost the events.
 - **Size.** test/run.py runs the built program on a build of 100,000 tasks.

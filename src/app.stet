@@ -2,7 +2,7 @@
 import zone { Zone }
 import ./follower { Follower }
 import ./forecast { Forecast }
-import ./history { History }
+import ./history { History, Tally }
 import ./history_file { HistoryError, HistoryFile }
 import ./journal { Journal }
 import ./output { Output }
@@ -104,7 +104,7 @@ type NothingToSave {}
 
 fn App.save_run(edit self) -> Notice {
   path = copy @saved.path
-  added = history_file.update(
+  tally = history_file.update(
     path,
     edit self,
     (edit app, edit past) => app.add_run(edit past),
@@ -115,19 +115,22 @@ fn App.save_run(edit self) -> Notice {
     }
   }
 
-  if added == 0 { return :info("These timings are already saved") }
-  :info("Saved {added.with_noun("timing", "timings")} in {path.display()}")
+  if tally == Tally {} { return :info("These timings are already saved") }
+  saved = "Saved {tally.added.with_noun("timing", "timings")} in {path.display()}"
+  if tally.left_out == 0 { return :info(saved) }
+  reason = "Without the events, a later timing there may be this run's"
+  :info("{saved}, with {tally.left_out.with_commas()} left out. {reason}")
 }
 
 // Another copy may have saved a later attempt while this one waited for its turn. That's known to
 // be this run's only once it has been read.
-fn App.add_run(edit self, edit past: History) -> Int {
+fn App.add_run(edit self, edit past: History) -> Tally {
   @read_list()
   @read_events()
   while @events.is_behind { @read_events() }
 
   if not @journal.reports.any(report => report is :done(some(_))) { fail NothingToSave {} }
-  past.add_run(@list.plan, @journal)
+  past.add_run(@list.plan, @journal, is_whole: @events.is_in_reach)
 }
 
 pub fn App.clear_notice(edit self) { @notice = none }

@@ -28,6 +28,8 @@ pub type Follower {
   pub readonly path: Path,
   // Whether the last poll left some of the file unread.
   pub readonly is_behind: Bool = false,
+  // Whether the last poll read the file at `path`. What's left of one that has gone doesn't count.
+  pub readonly is_in_reach: Bool = false,
   seen: Mark = Mark {},
   // This goes over what has been seen, again and again.
   checked: Mark = Mark {},
@@ -40,7 +42,7 @@ pub fn Follower.new(take path: Path) -> Follower { Follower { path } }
 
 // If this fails, the next poll carries on from the same place.
 pub fn Follower.poll(edit self, max_bytes: Size = piece_bytes) -> News {
-  @is_behind = false
+  (@is_behind, @is_in_reach) = (false, false)
   stat = io.stat(@path) else return @read_rest(max_bytes)
 
   // Opening a pipe would wait for its writer.
@@ -48,6 +50,7 @@ pub fn Follower.poll(edit self, max_bytes: Size = piece_bytes) -> News {
   file = io.open(@path)
   news = @read(file, max_bytes)
   @file = file
+  @is_in_reach = true
   news
 }
 

@@ -33,17 +33,62 @@ pub spec fn last_of(timings: [Timing], count: Size) -> [Timing] {
   timings[max(timings.size - count, 0)..]
 }
 
-// Adds the timing of each task that's done, and returns how many of them were new. A failure is
-// left out, since it says little about how long the whole task takes.
-pub fn History.add_run(edit self, plan: Plan, journal: Journal) -> Int {
-  var added = 0
+// How many of a run's timings were new to a history, and how many were kept out of it.
+pub data Tally { added: Int = 0, left_out: Int = 0 }
+
+// Adds the timing of each task that's done. A failure isn't added, since it says little about how
+// long the whole task takes. `is_whole` says that the journal has all that the build has reported.
+pub fn History.add_run(edit self, plan: Plan, journal: Journal, is_whole: Bool) -> Tally {
+  var tally = Tally {}
   for id, report in journal.reports {
     :done(some(timing)) = report else continue
     edit saved = @timings.get_or_insert(plan.tasks[id].name, [])
-    if add_timing(edit saved, timing, journal.timings[id]) { added += 1 }
+    match offer_timing(edit saved, timing, journal.timings[id], is_whole) {
+      :added => tally.added += 1
+      :left_out => tally.left_out += 1
+      :already_saved => {}
+    }
   }
 
-  added
+  tally
+}
+
+type Outcome = added | already_saved | left_out
+
+// Without all the events, a timing that started no earlier than `latest` may be a retry in this
+// run, which another copy has read and saved.
+fn offer_timing(
+  edit saved: List<Timing>,
+  latest: Timing,
+  own: [Timing],
+  is_whole: Bool,
+) -> Outcome {
+  proved require own.has(latest)
+
+  // **A run counts once, even with its events gone.** No save puts its timing beside one that could
+  // be of the same run, by a clock that doesn't go back.
+  claim if not is_whole and saved != old saved {
+    every timing in saved {
+      timing == latest or (timing.start < latest.start and not own.has(timing))
+    }
+  }
+
+  // Nothing else keeps a timing out.
+  claim if is_whole
+      or every timing in old saved { timing.start < latest.start or own.has(timing) } {
+    saved.filter(timing => own.has(timing)) == [latest]
+  } else {
+    saved == old saved
+  }
+
+  claim (result is :already_saved) == (old saved).has(latest)
+  claim (result is :left_out) == not saved.has(latest)
+
+  if not is_whole and saved.any(timing => timing.start >= latest.start and not own.has(timing)) {
+    return if saved.has(latest) { :already_saved } else { :left_out }
+  }
+
+  if add_timing(edit saved, latest, own) { :added } else { :already_saved }
 }
 
 // Puts a task's latest attempt in place of any other from this run. Returns whether it was new.

@@ -1,8 +1,12 @@
 fn add(edit history: History, events: Str) -> Int {
+  tally_of(edit history, events, is_whole: true).added
+}
+
+fn tally_of(edit history: History, events: Str, is_whole: Bool) -> Tally {
   plan = Plan.parse("a:\nb:\nc:\nd:")
   var journal = Journal.new(plan)
   journal.add(plan, events)
-  history.add_run(plan, journal)
+  history.add_run(plan, journal, is_whole)
 }
 
 test "only a task that ran to its end is added" {
@@ -30,6 +34,31 @@ test "a task that's tried again takes the place of its attempt that was saved" {
   expect history.of_task("a").map(timing => timing.took) == [3s, 10s]
   expect add(edit history, "{first}120 start a\n135 done a\n") == 1
   expect history.of_task("a").map(timing => timing.took) == [3s, 15s]
+}
+
+test "without the events, a timing is left out only for one that's unknown and no earlier" {
+  (theirs, tally, times) = each(
+    ("99 start a\n101 done a\n", Tally { added: 1 }, "[2s, 10s]"),
+    ("100 start a\n102 done a\n", Tally { left_out: 1 }, "[2s]"),
+    ("900 start a\n902 done a\n", Tally { left_out: 1 }, "[2s]"),
+    ("200 start a\n202 done a\n", Tally { added: 1 }, "[10s]"),
+  )
+  var history = History.new()
+  _ = add(edit history, theirs)
+
+  // The clock went back between the two attempts that this copy has read.
+  mine = "200 start a\n202 done a\n100 start a\n110 done a\n"
+  expect tally_of(edit history, mine, is_whole: false) == tally
+  expect "{history.of_task("a").map(timing => timing.took)}" == times
+}
+
+test "a timing that's already saved isn't said to be left out" {
+  var history = History.new()
+  mine = "100 start a\n110 done a\n"
+  _ = add(edit history, mine)
+  _ = add(edit history, "900 start a\n902 done a\n")
+  before = copy history
+  expect tally_of(edit history, mine, is_whole: false) == Tally {} and history == before
 }
 
 type Name = a | b

@@ -1,6 +1,6 @@
 // The file that holds the history. Several copies of this program may share it.
 import io
-import ./history { History }
+import ./history { History, Tally }
 
 // The screen stands still during a save, so it doesn't wait long for another copy's.
 const turn_wait = 2s
@@ -48,23 +48,23 @@ fn read(path: Path) -> List<u8>? {
   }
 }
 
-// Lets `change` add to what the file holds now, and returns how many timings it says were new. No
-// other copy can save meanwhile. It may only read files, and only edit `state` and the history.
+// Lets `change` add to what the file holds now, and returns its tally. No other copy can save
+// meanwhile. It may only read files, and only edit `state` and the history.
 pub fn update<S, E>(
   path: Path,
   edit state: S,
-  change: readonly fn(edit S, edit History) -> Int fails E,
-) -> Int {
-  var added = 0
+  change: readonly fn(edit S, edit History) -> Tally fails E,
+) -> Tally {
+  var tally = Tally {}
   io.update(path, wait: turn_wait, contents => {
     var history = parse(path, contents)
-    added = change(edit state, edit history)
+    tally = change(edit state, edit history)
     history.to_json().into_bytes()
   }) catch io.Error(e) {
     fail HistoryError { message: e.unquoted() }
   }
 
-  added
+  tally
 }
 
 fn parse(path: Path, contents: [u8]?) -> History {

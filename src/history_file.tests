@@ -12,7 +12,11 @@ fn save_one(seconds: Int) -> Int {
   plan = Plan.parse("a:")
   var journal = Journal.new(plan)
   journal.add(plan, "0 start a\n{seconds} done a\n")
-  update("history", edit journal, (edit run, edit past) => past.add_run(plan, run))
+  update(
+    "history",
+    edit journal,
+    (edit run, edit past) => past.add_run(plan, run, is_whole: true),
+  ).added
 }
 
 fn saved_seconds() -> List<Int> {

@@ -46,7 +46,7 @@ fn notice_line(edit app: App) {
   match notice {
     :failure(message) => ui.text(message, style: Style { color: :red, bold: true })
     :info(message) => {
-      ui.label(message, style: Style { color: :green })
+      ui.text(message, style: Style { color: :green })
       if ui.after(message, notice_time) { app.clear_notice() }
     }
   }

@@ -854,9 +854,10 @@ test "without its events, a save leaves out a task that may have been tried agai
   expect saved_times("a") == [20s] and saved_times("b") == [5s]
   expect mine.shows("Saved 1 timing in history, with 1 left out")
   saved = history_file.load("history")
+  mine.session.resize((40, 20))
   mine.press("s")
   expect history_file.load("history") == saved
-  expect mine.shows("Saved 0 timings in history, with 1 left out")
+  expect mine.lines().join(" ").contains("Saved 0 timings in history, with 1 left out")
 }
 
 test "with its events, a save adds a timing that started before one in the history" {
