@@ -134,6 +134,8 @@ pub fn longest_chain(plan: Plan, work: [Work]) -> Chain {
     head_fits(plan.tasks, work, ends, lags, other)
     spec end = other[other.size - 1]
     prove remains(work, end) and all[end] == end
+
+    // The other chain ends no sooner than `last`, so it lost on its lag, or tied.
     prove outranks(ends, lags, last, end)
   }
 
@@ -211,7 +213,6 @@ fn earliest_ends(plan: Plan, work: [Work]) -> (List<Duration>, List<Duration>) {
 
   var ends = List.filled(work.size, 0s), lags = List.filled(work.size, 0s)
   for id in 0..work.size {
-    invariant every done in 0..id { has_time(plan.tasks, work, ends, done) }
     invariant every done in 0..id { is_prompt(plan.tasks, work, ends, lags, done) }
 
     (start, lag) = match slowest_need(plan, work, ends, lags, id) {

@@ -104,6 +104,8 @@ pub fn play_out(plan: Plan, work: [Work], workers: Workers) -> Schedule {
   while playback.ready.size > 0 or playback.running.size > 0 {
     // The queues agree with the stages, and each task that has started had nothing to wait for.
     invariant is_sound(playback, plan.tasks, work)
+
+    // Each claim above holds of the schedule so far, and the lemmas below carry it over one step.
     invariant is_placed(playback, work)
     invariant keeps_to_workers(playback.starts, playback.ends, work, workers)
     invariant ends_in_order(playback)
