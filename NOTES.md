@@ -28,7 +28,7 @@ There are none.
 
 ### The list of tasks
 - It's refused at the start if it's empty, or has a cycle, a task that's listed twice or a prerequisite that isn't listed.
-- It's read again whenever its file changes. A list that comes from a pipe is read just once.
+- It's read again whenever its file changes, and counts as it stands, even if it's half written. A list that comes from a pipe is read just once.
 - A changed list isn't a new build. Every line of this build's events counts against it, on the screen and in a save, even one that was skipped before or whose file has gone. So the events are held whole in memory.
 - If it goes missing, can't be read or would be refused, the screen says why until it's good again, and follows the build by the last good list. A reason of over 240 bytes, such as a long cycle, is cut short.
 - A file that can't be loaded, or the lack of a terminal, exits with 1, and a wrong option with 2.

@@ -59,7 +59,8 @@ These hold for the forecast of any plan, history, number of workers and reports 
 - The time left is never less than any remaining chain of estimates, each less the time that its task has already run. It's never more than one worker would take to do all that's left.
 - It's when the last task ends, in a schedule where each task takes just what's left of its estimate, and no waiting task starts before its prerequisites end.
 - That schedule never uses more workers than the build has, unless the build is already running too many tasks, and then nothing else runs beside them. It never leaves a worker idle while a task is ready. Which of the ready tasks goes first is only tested, as is that a task with an estimate of zero waits for a worker.
-- The highlighted chain is a real chain of prerequisites, its length is right, and no remaining chain is longer. None that's as long begins with a task that's running further past its estimate. How other ties go is only tested. It goes back to a task that waits for nothing, even an overdue one, and it's empty only if nothing is left to run.
+- The highlighted chain is a real chain of prerequisites, its length is right, and no remaining chain is longer. It goes back to a task that waits for nothing, even an overdue one, and it's empty only if nothing is left to run.
+- No chain as long begins with a task that's running further past its estimate or guess. How other ties go is only tested.
 
 **The tasks**
 - Every task is counted once, in the state that the build reported. One that hasn't been reported is blocked if it needs a failed or blocked task, and is otherwise waiting.
@@ -68,7 +69,7 @@ These hold for the forecast of any plan, history, number of workers and reports 
 
 **Saving**
 - Adding a task's timing to its history leaves just one timing from this run, the latest. It keeps the task's timings from other runs, or at least the last nine. A new timing goes last, and leaves at most ten.
-- If the events are gone, a task's history is left as it was when it holds a timing that this copy hasn't read, and that started no earlier than the one to be saved. Otherwise the timing is added.
+- If the events are gone, a task's history is left as it was when it holds a timing that isn't one of the attempts that this copy has read, and that started no earlier than the one to be saved. Otherwise the timing is added.
 - That a save does this for each task that's done, and for no other, is only tested, as is telling that the events are gone.
 
 That every task comes after its prerequisites is checked when the list is loaded.
@@ -79,4 +80,5 @@ The proofs begin after the files have been read, and end at the forecast that's 
 - **That the screen shows the forecast.** On drawn builds, the finish, the five counts, the chain, and each row's state, estimate, ◆ and guess mark are read back from a wide screen. Screens of 40 columns and up are compared with a wide one, apart from the chain's line and the times that they leave out. The bars' lengths and the keys have examples. Drawn output, with each kind of escape sequence, has to leave just its text.
 - **That it doesn't matter when you began to watch.** The screen of someone who watched all along is compared with a newcomer's, through split writes, new builds, lists that change or go bad, and saves by other copies. That leaves out events or a history that are missing or can't be read, where a watcher keeps what it has read. The selection and an open output have to keep to their tasks through drawn lists. Other drawn tests change any byte of a file, or remove it straight after a write.
 - **Writing the history,** with crashes, power cuts, and several copies that save at once while a task is tried again, or that save in any order after some have lost the events.
-- **Size.** test/run.py runs the built program on a build of 100,000 tasks.
+- **Noticing that the list has changed.** After drawn changes to its file, even ones that keep its size and time, the list has to be what a fresh copy reads, or else be reported. A file that stays the same has to stop being read.
+- **Size.** test/run.py runs the built program on a build of 100,000 tasks, and changes its list.

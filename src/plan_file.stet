@@ -22,7 +22,8 @@ pub type PlanFile {
   contents: List<u8>,
   // Why that wasn't a good list.
   damage: ListError? = none,
-  // The file holds `contents` for as long as it has this stamp.
+  // The file holds `contents` for as long as it has this stamp. A recent one isn't kept, since the
+  // next write could leave it as it is.
   stamp: Stamp? = none,
 }
 
