@@ -4,13 +4,14 @@
 There are none.
 
 ## Rules that always hold
-1. The predicted finish is never sooner than the longest remaining chain of estimates.
-2. Every task is counted once, as waiting, running, done, failed or blocked.
+1. The predicted finish is never sooner than the longest remaining chain of estimates, including chains through tasks that aren't needed.
+2. Every task is counted once, as waiting, running, done, failed or blocked. Once a run has ended, none is waiting or running.
 3. A task with no history is marked as a guess.
-4. The highlighted chain is a real chain of prerequisites, no remaining chain is longer, and none as long begins with a more overdue task.
+4. The highlighted chain is a real chain of prerequisites, less the tasks that aren't needed, no remaining chain is longer, and none as long begins with a more overdue task.
 5. The forecast never uses more workers than the build has, and never leaves one idle while a task is ready.
 6. While my files are readable and valid, what I see doesn't depend on when I began to watch, even if the list has changed, or on how the build's writes were split.
 7. Saving never damages my history, and saving a run twice counts it once, even with its events gone, unless the build's clock went back.
+8. Apart from line numbers, what I see and save of a run is the same whether or not earlier runs are in its file.
 
 ## Other rules
 ### Estimates
@@ -18,32 +19,40 @@ There are none.
 - A guess is the median of the other tasks' estimates. If none has a history, it's the median of the tasks that are done in this run, and before that 30 seconds.
 - The chain that's holding the build up is the longest remaining chain of estimates. When there are too few workers the finish is later than that chain, and the screen says by how much.
 - Of several longest chains, the marked one is that whose first task is running furthest past its estimate or guess, which is zero if it isn't overdue. If they still tie, it's the one whose last task is listed first, and then the one that goes back through the prerequisites that are named first.
-- A build is expected to go on after a failure, as with `make -k`. The forecast covers all that can still run, and says that the build has failed.
+- Until its `end`, a build is expected to go on after a failure, as with `make -k`. The forecast covers all that can still run, and says that the build has failed.
 - An overdue task is expected to end at any moment, so the finish slips for as long as it runs.
 - A build that starts a task before its prerequisites are done is believed. A task that has started waits for nothing, so a chain can begin at it but can't pass through it.
 - A free worker is expected to take the ready task that's listed first, where a prerequisite counts as listed before the first task that needs it.
 - Tasks that are expected to end at the same moment end one at a time, in the order of the list, and each one's worker takes a task before the next ends.
+- A task that isn't needed is passed as soon as its prerequisites end, before any worker takes a task. In a tie between chains, its prerequisites count as named in its place.
 - If more tasks are running than there are workers, they all go on, and nothing is expected to start until a worker is free.
 - A wait is shown rounded up. Times of day are local.
 
 ### The list of tasks
 - It's refused at the start if it's empty, or has a cycle, a task that's listed twice or a prerequisite that isn't listed.
 - It's read again whenever its file changes, and counts as it stands, even if it's half written. A list that comes from a pipe is read just once.
-- A changed list isn't a new build. Every line of this build's events counts against it, on the screen and in a save, even one that was skipped before or whose file has gone. So the events are held whole in memory.
+- A changed list isn't a new build. Every line of this run's events counts against it, on the screen and in a save, even one that was skipped before or whose file has gone. So this run's lines are held in memory, and those of earlier runs aren't.
 - If it goes missing, can't be read or would be refused, the screen says why until it's good again, and follows the build by the last good list. A reason of over 240 bytes, such as a long cycle, is cut short.
 - A file that can't be loaded, or the lack of a terminal, exits with 1, and a wrong option with 2.
 
 ### Events
 - A line counts once its line break is written. Blank lines and comments are ignored. Any other line that can't be used is skipped, and the screen counts it.
-- A task's latest line decides its state, so a `start` after a finish is a retry, which is timed afresh. A repeated finish changes nothing.
+- A task's latest line decides its state, so until the run's `end`, a `start` after a finish is a retry, which is timed afresh. A repeated finish changes nothing.
 - A finish has no timing if its start is missing or later than it. A task whose start is in the future has used none of its estimate.
-- A task that's never reported stays waiting, and one whose build was killed stays running.
+- Without an `end`, a needed task that's never reported stays waiting, and one whose build was killed stays running. Once nothing is waiting or running, the run is shown as over at its latest event, which may be its `begin`.
+- A run has started once it has a `begin`. One that names only unlisted tasks needs none of the listed ones. The screen gives the first unlisted name, cut short at 240 bytes.
+- A line with a bad time or the wrong number of words never begins or ends a run. A status is digits alone, and a second `end` with a bad one is skipped like any other.
+- A finish belongs to the run that its line is in, so a task that outlives its build into the next run is done or failed there, with no timing.
+- A `failed` line for an unlisted task is skipped, so it doesn't make the headline "Failed".
+- A file is read 8 MB at a time, so an earlier run can show for a moment on the way to the last. A save reads to the end first.
 - If the file is missing or can't be read, the screen says so, keeps what it has and tries again. A file that's removed or moved is first read to its end, so it's held open between reads.
-- A build has to empty the file. Otherwise its lines are taken for retries in the build before it.
-- If the file is emptied or rewritten, that's a new build, and timings that weren't saved are gone. That's noticed at once, except in a file of over 8 MB whose last 4 KB are as they were, where it can take half a second for each 8 MB. The same goes for a task's output.
+- A build has to empty the file, write `begin` or follow an `end`. Otherwise its lines are taken for retries in the build before it.
+- When a new run begins, timings that weren't saved are gone. A file that's emptied or rewritten begins one too. That's noticed at once, except in a file of over 8 MB whose last 4 KB are as they were, where it can take half a second for each 8 MB. The same goes for a task's output.
 
 ### The screen
-- By state, the order is running, failed, waiting, blocked and done. By overrun, it's time spent less estimate, the largest first, with untimed tasks last.
+- By state, the order is running, failed, waiting, blocked and done, with tasks that aren't needed last. By overrun, it's time spent less estimate, the largest first, with untimed tasks last.
+- "not needed", "cut off" and "not run" stand in place of the state, in its color, in a row and above a task's output. A stopped build is red, like a failed one.
+- A blocked task's row names the first failed or blocked task that it needs, looking through those that aren't needed, and never one that says "not run". A task that needs only tasks that weren't run says "not run" too.
 - Below 76 columns the list leaves out Time, and below 68 Overrun, or below 52 if it's sorted by that. The headline, the counts and warnings wrap. Below 40 columns there's little or no room for names.
 - The selection goes with its task as rows move. It stays in its row if that's the top one, or when its task changes state. If a shorter list doesn't have that row, it goes to the last.
 - When the list changes, the selection and an open output keep to their tasks by name. If either's task is dropped, the top row is selected, and a dropped task's output closes.
