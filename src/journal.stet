@@ -1,4 +1,4 @@
-// What the build has reported so far, in its file of starts and finishes.
+// What the build has reported of its latest run, in its file of events.
 import json { Json }
 import time
 import ./plan { Plan, TaskId }
@@ -50,19 +50,26 @@ pub data SkippedLine { number: Int, problem: Problem }
 // The times of the earliest and the latest event.
 pub data Span { first: Moment, last: Moment }
 
+// When a run began, and the number of the line that said so.
+pub data Begin { at: Moment, line: Int }
+
 pub type Journal {
   // There's one for each task of the plan.
   pub readonly reports: List<Report>,
   // For each task, the timing of every attempt that was done. Any of them may have been saved, so
   // they're how this run is told from the others in a history.
   pub readonly timings: List<List<Timing>>,
+  pub readonly begin: Begin? = none,
   pub readonly span: Span? = none,
   pub readonly skipped_count: Int = 0,
   pub readonly last_skipped: SkippedLine? = none,
+  // The tasks that have a report. A file may hold many small runs of a large plan, so a new run
+  // clears just these.
+  reported: List<TaskId> = [],
   line_count: Int = 0,
   unfinished_line: List<u8> = [],
-  // All that has been added. The file may be gone by the time that there's another plan.
-  bytes: List<u8> = [],
+  // This run's whole lines. The file may be gone by the time that there's another plan.
+  lines: List<u8> = [],
 }
   claim @timings.size == @reports.size
   claim every id, report in @reports {
@@ -82,27 +89,32 @@ pub fn Journal.new(plan: Plan) -> Journal {
 // What the same lines say of another plan's tasks.
 pub fn Journal.against(self, plan: Plan) -> Journal {
   var journal = Journal.new(plan)
-  journal.add(plan, @bytes)
+  if @begin is some(begin) { journal.line_count = begin.line - 1 }
+  journal.add(plan, @lines)
+  journal.add(plan, @unfinished_line)
   journal
 }
 
 // Takes the next bytes of the file. A line counts only once it has ended, since half of one could
 // name a different task.
 pub fn Journal.add(edit self, plan: Plan, bytes: [u8]) {
-  // **No attempt is forgotten,** whatever the build reports after it.
+  // **No attempt is forgotten,** whatever the build reports after it, until a new run begins.
   claim @timings.size == old @timings.size
-  claim every id, timings in old @timings { timings.is_prefix_of(@timings[id]) }
+  claim (@begin is some(begin) and begin.line > old @line_count)
+    or every id, timings in old @timings { timings.is_prefix_of(@timings[id]) }
 
-  @bytes.extend(bytes)
   var rest = bytes
   while rest.find('\n') is some(end) {
-    @unfinished_line.extend(rest[..end])
+    @unfinished_line.extend(rest[..end + 1])
+    line = replace(edit @unfinished_line, [])
     rest = rest[end + 1..]
     @line_count += 1
-    @add_line(plan, replace(edit @unfinished_line, [])) catch problem {
+    @add_line(plan, line) catch problem {
       @skipped_count += 1
       @last_skipped = SkippedLine { number: @line_count, problem }
     }
+
+    @lines.extend(line)
   }
 
   @unfinished_line.extend(rest)
@@ -112,17 +124,42 @@ fn Journal.add_line(edit self, plan: Plan, line: [u8]) {
   text = (line.utf8() else fail Problem.not_an_event).trim_prefix("\u{feff}").trim()
   if text.is_empty() or text.starts_with("#") { return }
 
-  [time_word, action_word, name] = text.words().list() else fail Problem.not_an_event
-  action = Action.from_name(action_word) else fail Problem.not_an_event
-  at = parse_time(time_word) else fail Problem.bad_time
-  id = plan.find(name) else fail Problem.unknown_task
+  match text.words().list() {
+    [time_word, "begin"] => {
+      at = parse_time(time_word) else fail Problem.bad_time
+      @begin_run(Begin { at, line: @line_count })
+    }
+    [time_word, action_word, name] => {
+      action = Action.from_name(action_word) else fail Problem.not_an_event
+      at = parse_time(time_word) else fail Problem.bad_time
+      id = plan.find(name) else fail Problem.unknown_task
+      @record(id, @reports[id].after(action, at))
+      @widen_span(at)
+    }
+    else => fail Problem.not_an_event
+  }
+}
 
-  @record(id, @reports[id].after(action, at))
+// Nothing is kept of the run before, apart from how many lines it had.
+fn Journal.begin_run(edit self, begin: Begin) {
+  for id in @reported { (@reports[id], @timings[id]) = (:unreported, []) }
+
+  self = Journal {
+    reports: replace(edit @reports, []),
+    timings: replace(edit @timings, []),
+    begin,
+    span: Span { first: begin.at, last: begin.at },
+    line_count: @line_count,
+  }
+}
+
+fn Journal.widen_span(edit self, at: Moment) {
   span = @span else Span { first: at, last: at }
   @span = Span { first: min(span.first, at), last: max(span.last, at) }
 }
 
 fn Journal.record(edit self, id: TaskId, report: Report) {
+  if @reports[id] is :unreported { @reported.push(id) }
   if report is :done(some(timing)) and report != @reports[id] { @timings[id].push(timing) }
   @reports[id] = report
 }

@@ -47,6 +47,7 @@ test "a bad line is counted and skipped" {
     ("1 begin a", Problem.not_an_event),
     ("1 start a b", Problem.not_an_event),
     ("noon start a", Problem.bad_time),
+    ("noon begin", Problem.bad_time),
     ("1 start c", Problem.unknown_task),
   )
   journal = journal_of("?\n{line}\n2 start ab\n")
@@ -76,4 +77,18 @@ test "it doesn't matter how the writes were split" (lines: List<(u8, Action?, Bo
 
 test "no bytes make the reader panic" (bytes: List<u8>, word: Text) {
   _ = journal_of(concat([bytes, "\n{word} start a\n"]))
+}
+
+test "a begin leaves nothing of the lines before it, apart from their number" {
+  run = "10 begin\n11 start ab\noops\n12 do"
+  expect journal_of("1 start a\n3 done a\n?\n{run}") == journal_of("\n\n\n{run}")
+  expect journal_of("\n\n\n{run}").last_skipped?.number == 6
+}
+
+test "another plan gets this run's lines, with their numbers and the unfinished one" {
+  events = "1 done new\n10 begin\n11 start new\n11 start a\n12 do"
+  plan = Plan.parse("new:")
+  var fresh = Journal.new(plan)
+  fresh.add(plan, events)
+  expect journal_of(events).against(plan) == fresh
 }

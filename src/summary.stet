@@ -44,7 +44,9 @@ fn is_over(app: App) -> Bool {
 
 fn time_spent(app: App) -> Duration {
   span = app.journal.span else return 0s
-  if is_over(app) { span.last - span.first } else { max(app.forecast.now - span.first, 0s) }
+  from = app.journal.begin?.at else span.first
+  to = if is_over(app) { span.last } else { app.forecast.now }
+  max(to - from, 0s)
 }
 
 fn headline(app: App) -> Text {

@@ -922,3 +922,55 @@ fn try_again(file: Str, edit attempts: Int) {
   start = 60 + attempts / 2
   io.append_lines("./{file}", "{start} start a\n{start + attempts} done a\n")
 }
+
+// Watches a build at 00:30:00, which is second 1800.
+fn Screen.of_run(
+  events: Str,
+  list: Str = "a:\nb:\nc:\nobjs: a b c\nlink: objs\ntest: link",
+) -> Screen {
+  usual = [("a", 40s), ("b", 50s), ("c", 70s), ("link", 60s), ("test", 120s)]
+  var screen = Screen.of(list, usual, events)
+  screen.wait(1s)
+  screen
+}
+
+// Reads the files again, with the clock held still.
+fn Screen.poll(edit self) {
+  @session.advance(refresh_period)
+  _ = @frame()
+}
+
+fn Screen.hear(edit self, events: Str) {
+  io.append_lines("events", events)
+  @poll()
+}
+
+fn Screen.time_spent(edit self) -> Text { @lines()[1].words().last() else panic("there's a bar") }
+
+test "a begin starts a new run, and the saved timings of the last become history" {
+  var screen = Screen.of("a:", [], "1700 begin\n1700 start a\n1720 done a\njunk\n")
+  screen.wait(1s)
+  screen.press("s")
+  expect screen.shows("guess 20s") and screen.shows("1 event skipped")
+
+  screen.hear("1795 begin\n")
+  expect screen.lines()[0] == "Finishes in 20s, at 00:30:20" and screen.shows("1 waiting")
+  expect not screen.shows("guess") and not screen.shows("skipped")
+
+  screen.hear("1795 start a\n1799 done a\n")
+  screen.press("s")
+  screen.press("s")
+  expect saved_times("a") == [20s, 4s]
+}
+
+test "the time spent runs from the begin, and is never negative" {
+  (events, spent) = each(
+    ("1785 begin\n", "15s"),
+    ("1785 begin\n1700 start a\n", "15s"),
+    ("1785 begin\n1790 start a\n1795 done a\n", "10s"),
+    ("1900 begin\n1790 start a\n", "0s"),
+    ("1900 begin\n1790 done a\n", "0s"),
+  )
+  var screen = Screen.of_run(events, "a:")
+  expect screen.time_spent() == spent
+}
