@@ -5,16 +5,17 @@ import ./chains {
 }
 import ./estimates { Estimate, estimates_of, has_history, is_median, is_right_guess, recent_times }
 import ./history { History }
-import ./journal { Journal, Report }
+import ./journal { Journal }
 import ./plan { Plan, TaskId }
 import ./schedule {
   Schedule, Workers, all_work, fits_the_work, keeps_to_workers, leaves_none_idle, play_out,
 }
-import ./states { Counts, State, is_right_state, states_of }
+import ./states { Counts, Standing, State, is_right_standing, standings_of }
 
 // Each list has an item for each task of the plan.
 pub type Forecast {
   pub readonly now: Moment,
+  pub readonly standings: List<Standing>,
   pub readonly states: List<State>,
   pub readonly counts: Counts,
   pub readonly estimates: List<Estimate>,
@@ -42,8 +43,15 @@ pub fn Forecast.of(
 
   claim result.now == now, result.states.size == plan.tasks.size
   claim result.estimates.size == plan.tasks.size, result.work.size == plan.tasks.size
+  claim result.standings.size == plan.tasks.size
   claim every id, task in plan.tasks {
-    is_right_state(result.states[id], journal.reports[id], task.needs, result.states)
+    is_right_standing(result.standings, journal, id, task.needs)
+      and result.states[id] == result.standings[id].state
+  }
+
+  // **Once a run has ended, no task is waiting or running,** and no more time is promised.
+  claim if journal.end is not none {
+    result.counts.waiting == 0 and result.counts.running == 0 and result.time_left == 0s
   }
 
   // **Guesses are marked.**
@@ -65,7 +73,8 @@ pub fn Forecast.of(
   // What's left of a task is its estimate, less the time for which it has been running. Any time
   // beyond that is overdue.
   claim every id, report in journal.reports {
-    spent = if report is :running(start) and start < now { now - start } else { 0s }
+    is_live = journal.end is none
+    spent = if is_live and report is :running(start) and start < now { now - start } else { 0s }
     result.work[id].state == result.states[id]
       and result.work[id].overdue == max(spent - result.estimates[id].time, 0s)
       and if result.states[id] is :waiting | :running {
@@ -101,10 +110,11 @@ pub fn Forecast.of(
   // Nobody is told to wait longer than one worker would take to do it all.
   claim result.time_left.micros() <= all_work(result.work)
 
-  states = states_of(plan, journal.reports)
+  standings = standings_of(plan, journal)
+  states = standings.map(standing => standing.state)
   estimates = estimates_of(plan, history, journal)
   work = List.filled_by(states.size, id => {
-    work_left(states[id], estimates[id], journal.reports[id], now)
+    work_left(states[id], estimates[id], journal.time_spent(id, now) else 0s)
   })
 
   schedule = play_out(plan, work, workers)
@@ -112,7 +122,17 @@ pub fn Forecast.of(
   proof chains_fit(plan.tasks, work, schedule.ends, time_left)
 
   chain = longest_chain(plan, work)
-  Forecast { now, counts: Counts.of(states), states, estimates, work, schedule, chain, time_left }
+  Forecast {
+    now,
+    counts: Counts.of(states),
+    standings,
+    states,
+    estimates,
+    work,
+    schedule,
+    chain,
+    time_left,
+  }
 }
 
 pub fn Forecast.finish(self) -> Moment { @now + @time_left }
@@ -123,12 +143,11 @@ pub fn Forecast.until_start(self, id: TaskId) -> Duration { @schedule.starts[id]
 // How far a task has gone past its estimate, which is negative if it has time to spare. It's none
 // if the task hasn't been timed.
 pub fn Forecast.overrun(self, journal: Journal, id: TaskId) -> Duration? {
-  (try journal.reports[id].time_spent(@now)) - @estimates[id].time
+  (try journal.time_spent(id, @now)) - @estimates[id].time
 }
 
 // A task that's overdue is expected to end at any moment.
-fn work_left(state: State, estimate: Estimate, report: Report, now: Moment) -> Work {
+fn work_left(state: State, estimate: Estimate, spent: Duration) -> Work {
   if not state.is_remaining() { return Work { state, left: 0s } }
-  spent = report.time_spent(now) else 0s
   Work { state, left: max(estimate.time - spent, 0s), overdue: max(spent - estimate.time, 0s) }
 }

@@ -6,21 +6,9 @@ import ./plan { Plan, TaskId }
 pub data Timing { start: Moment, took: time.Milliseconds } where took >= 0s
 pub Timing is Json { took as "took_ms" }
 
-// The latest news of one task. A finish has no timing if its start wasn't seen.
+// The latest news of one task. A finish has no timing if its start wasn't seen. The run's end
+// leaves a report as it is, since a task that's cut off may yet finish.
 pub type Report = unreported | running(since: Moment) | done(Timing?) | failed(Timing?)
-
-fn Report.timing(self) -> Timing? {
-  match self {
-    :done(timing) | :failed(timing) => timing
-    :unreported | :running(_) => none
-  }
-}
-
-// The build may be on a machine whose clock is ahead, so a start can be later than `now`.
-pub fn Report.time_spent(self, now: Moment) -> Duration? {
-  if self is :running(start) { return max(now - start, 0s) }
-  (try @timing()).took
-}
 
 type Action = start | done | failed
 
@@ -42,6 +30,7 @@ fn Report.after(self, action: Action, at: Moment) -> Report {
 pub table Problem | message: Str {
   not_an_event    | "expected TIME start|done|failed NAME"
   bad_time        | "the time isn't in Unix seconds or RFC 3339"
+  bad_status      | "expected TIME end STATUS, from 0 to 255"
   unknown_task    | "that task isn't in the list"
 }
 
@@ -53,6 +42,9 @@ pub data Span { first: Moment, last: Moment }
 // When a run began, and the number of the line that said so.
 pub data Begin { at: Moment, line: Int }
 
+// When a run ended, and the build's exit status.
+pub data End { at: Moment, status: u8 }
+
 pub type Journal {
   // There's one for each task of the plan.
   pub readonly reports: List<Report>,
@@ -60,6 +52,7 @@ pub type Journal {
   // they're how this run is told from the others in a history.
   pub readonly timings: List<List<Timing>>,
   pub readonly begin: Begin? = none,
+  pub readonly end: End? = none,
   pub readonly span: Span? = none,
   pub readonly skipped_count: Int = 0,
   pub readonly last_skipped: SkippedLine? = none,
@@ -86,10 +79,27 @@ pub fn Journal.new(plan: Plan) -> Journal {
   }
 }
 
+// The build may be on a machine whose clock is ahead, so a start can be later than `now`.
+pub fn Journal.time_spent(self, id: TaskId, now: Moment) -> Duration? {
+  match @reports[id] {
+    :unreported => none
+    :running(start) => {
+      end = @end else return max(now - start, 0s)
+      if start <= end.at { end.at - start } else { none }
+    }
+    :done(timing) | :failed(timing) => (try timing).took
+  }
+}
+
 // What the same lines say of another plan's tasks.
 pub fn Journal.against(self, plan: Plan) -> Journal {
   var journal = Journal.new(plan)
-  if @begin is some(begin) { journal.line_count = begin.line - 1 }
+  if @begin is some(begin) {
+    // If the first line is a `start`, it began the run only because of an `end` that wasn't kept.
+    journal.line_count = begin.line - 1
+    journal.begin_run(begin)
+  }
+
   journal.add(plan, @lines)
   journal.add(plan, @unfinished_line)
   journal
@@ -129,9 +139,19 @@ fn Journal.add_line(edit self, plan: Plan, line: [u8]) {
       at = parse_time(time_word) else fail Problem.bad_time
       @begin_run(Begin { at, line: @line_count })
     }
+    [time_word, "end", status_word] => {
+      at = parse_time(time_word) else fail Problem.bad_time
+      status = parse_status(status_word) else fail Problem.bad_status
+      if @end is not none { return }
+      @end = End { at, status }
+      @widen_span(at)
+    }
+    [_, "end", ..] => fail Problem.bad_status
     [time_word, action_word, name] => {
       action = Action.from_name(action_word) else fail Problem.not_an_event
       at = parse_time(time_word) else fail Problem.bad_time
+      if action is :start and @end is not none { @begin_run(Begin { at, line: @line_count }) }
+
       id = plan.find(name) else fail Problem.unknown_task
       @record(id, @reports[id].after(action, at))
       @widen_span(at)
@@ -163,6 +183,8 @@ fn Journal.record(edit self, id: TaskId, report: Report) {
   if report is :done(some(timing)) and report != @reports[id] { @timings[id].push(timing) }
   @reports[id] = report
 }
+
+fn parse_status(word: Str) -> u8? { u8.of(try word.parse_digits(10)) }
 
 // Reads RFC 3339, or seconds since 1970 as `date +%s.%N` prints them, to the millisecond. Both end
 // with the year 9999, which also catches a count of milliseconds in place of seconds.

@@ -48,6 +48,12 @@ test "a bad line is counted and skipped" {
     ("1 start a b", Problem.not_an_event),
     ("noon start a", Problem.bad_time),
     ("noon begin", Problem.bad_time),
+    ("noon end 0", Problem.bad_time),
+    ("1 end", Problem.bad_status),
+    ("1 end 256", Problem.bad_status),
+    ("1 end -1", Problem.bad_status),
+    ("1 end ok", Problem.bad_status),
+    ("1 end 0 0", Problem.bad_status),
     ("1 start c", Problem.unknown_task),
   )
   journal = journal_of("?\n{line}\n2 start ab\n")
@@ -91,4 +97,25 @@ test "another plan gets this run's lines, with their numbers and the unfinished 
   var fresh = Journal.new(plan)
   fresh.add(plan, events)
   expect journal_of(events).against(plan) == fresh
+}
+
+test "only the first end counts" {
+  expect journal_of("5 end 255\n").end == End { at: at(5), status: 255 }
+  journal = journal_of("5 end 2\n{each(1, 9)} end 0\n")
+  expect journal.end == End { at: at(5), status: 2 } and journal.skipped_count == 0
+  expect journal.span == Span { first: at(5), last: at(5) }
+}
+
+test "a start after the end begins a new run, even if its task isn't listed" {
+  journal = journal_of("1 done a\n5 end 0\n9 start new\n")
+  expect journal.begin == Begin { at: at(9), line: 3 } and journal.end is none
+  expect journal.reports == [:unreported, :unreported] and journal.last_skipped?.number == 3
+
+  listed = journal.against(Plan.parse("a:\nnew:"))
+  expect listed.begin == journal.begin and listed.reports == [:unreported, :running(at(9))]
+}
+
+test "a line that isn't a good start leaves the run ended" {
+  journal = journal_of("1 done a\n5 end 0\n{each("noon start a", "9 start", "9 done new")}\n")
+  expect journal.end is not none and journal.reports[0] == :done(none)
 }

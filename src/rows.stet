@@ -59,12 +59,18 @@ fn place_by_overrun(forecast: Forecast, journal: Journal, id: TaskId) -> (Int, D
 // Running tasks are first, so that their bars are in sight. Those that wait are in the order in
 // which they should start, and those that are done have the latest on top.
 fn place_by_state(forecast: Forecast, journal: Journal, id: TaskId) -> (Int, Duration) {
-  match journal.reports[id] {
-    :running(start) => (0, start - forecast.now)
-    :failed(_) => (1, 0s)
-    :unreported if forecast.states[id] is :waiting => (2, forecast.until_start(id))
-    :unreported => (3, 0s)
-    :done(some(timing)) => (4, forecast.now - (timing.start + timing.took))
-    :done(none) => (5, 0s)
+  match forecast.standings[id] {
+    :running => {
+      :running(start) = journal.reports[id] else panic("a running task has started")
+      (0, start - forecast.now)
+    }
+    :failed | :cut_off => (1, 0s)
+    :waiting => (2, forecast.until_start(id))
+    :blocked | :not_run => (3, 0s)
+    :done => {
+      :done(some(timing)) = journal.reports[id] else return (5, 0s)
+      (4, forecast.now - (timing.start + timing.took))
+    }
+    :not_needed => (6, 0s)
   }
 }

@@ -1,5 +1,5 @@
 // The state of each task, and how many tasks are in each state.
-import ./journal { Report }
+import ./journal { Journal, Report }
 import ./plan { Plan }
 
 pub type State = waiting | running | done | failed | blocked
@@ -7,39 +7,73 @@ pub type State = waiting | running | done | failed | blocked
 // Whether a task in this state is expected to take any more time.
 pub fn State.is_remaining(self) -> Bool { self is :waiting | :running }
 
-// Whether a task in this state keeps those that need it from starting.
-pub fn State.is_dead_end(self) -> Bool { self is :failed | :blocked }
+// What a task's row says, and the state that it's counted in.
+pub table Standing | label: Str   | state: State {
+  waiting          | "waiting"    | :waiting
+  running          | "running"    | :running
+  done             | "done"       | :done
+  not_needed       | "not needed" | :done
+  failed           | "failed"     | :failed
+  cut_off          | "cut off"    | :failed
+  blocked          | "blocked"    | :blocked
+  not_run          | "not run"    | :blocked
+}
 
-pub spec fn is_right_state(state: State, report: Report, needs: [Size], states: [State]) -> Bool {
-  needs_a_failure = any need in needs { need < states.size and states[need] is :failed | :blocked }
+// Whether such a task keeps those that need it from starting. One that wasn't run would still be
+// waiting but for the end, so it doesn't.
+pub fn Standing.is_dead_end(self) -> Bool { self is :failed | :cut_off | :blocked }
 
-  match state {
-    :waiting => report is :unreported and not needs_a_failure
+pub spec fn is_right_standing(
+  standings: [Standing],
+  journal: Journal,
+  id: Size,
+  needs: [Size],
+) -> Bool {
+  require id < standings.size, id < journal.reports.size
+
+  (report, status) = (journal.reports[id], journal.end?.status)
+  needs_a_failure = any need in needs {
+    need < standings.size and standings[need] is :failed | :cut_off | :blocked
+  }
+
+  would_wait = report is :unreported and not needs_a_failure
+  match standings[id] {
+    :waiting => would_wait and status is none
+    :not_needed => would_wait and status is some(0)
+    :not_run => would_wait and status is some(1..=255)
     :blocked => report is :unreported and needs_a_failure
-    :running => report is :running(_)
+    :running => report is :running(_) and status is none
+    :cut_off => report is :running(_) and status is not none
     :done => report is :done(_)
     :failed => report is :failed(_)
   }
 }
 
-pub fn states_of(plan: Plan, reports: [Report]) -> List<State> {
-  require reports.size == plan.tasks.size
+pub fn standings_of(plan: Plan, journal: Journal) -> List<Standing> {
+  require journal.reports.size == plan.tasks.size
 
   claim result.size == plan.tasks.size
-  claim every id, task in plan.tasks { is_right_state(result[id], reports[id], task.needs, result) }
+  claim every id, task in plan.tasks { is_right_standing(result, journal, id, task.needs) }
 
-  var states = List<State>()
+  var standings = List<Standing>()
   for id, task in plan.tasks {
-    states.push(match reports[id] {
-      :running(_) => :running
-      :done(_) => :done
-      :failed(_) => :failed
-      :unreported if task.needs.any(need => states[need].is_dead_end()) => :blocked
-      :unreported => :waiting
-    })
+    is_blocked = task.needs.any(need => standings[need].is_dead_end())
+    standings.push(standing_of(journal.reports[id], is_blocked, journal.end?.status))
   }
 
-  states
+  standings
+}
+
+// `status` is none until the run ends.
+table standing_of(report: Report, is_blocked: Bool, status: u8?) -> Standing {
+  :done(_)    | _     | _       => :done
+  :failed(_)  | _     | _       => :failed
+  :running(_) | _     | none    => :running
+  :running(_) | _     | some(_) => :cut_off
+  :unreported | true  | _       => :blocked
+  :unreported | false | none    => :waiting
+  :unreported | false | some(0) => :not_needed
+  :unreported | false | some(_) => :not_run
 }
 
 pub data Counts { waiting: Size, running: Size, done: Size, failed: Size, blocked: Size }

@@ -1,10 +1,8 @@
-import ./journal { Journal }
-
 fn states_after(events: Str) -> List<State> {
   plan = Plan.parse("a:\nb: a\nc: b\nd:")
   var journal = Journal.new(plan)
   journal.add(plan, events)
-  states_of(plan, journal.reports)
+  standings_of(plan, journal).map(standing => standing.state)
 }
 
 test "a failure blocks all that comes after it, and nothing else" {

@@ -18,7 +18,7 @@ pub table state_style(state: State) -> Style {
 
 pub fn show(app: App) {
   forecast = app.forecast
-  color: tui.Color = if forecast.counts.failed > 0 { :red } else { :green }
+  color: tui.Color = if outcome(app) is :success { :green } else { :red }
   ui.text(headline(app) + guess_note(app), style: Style { color, bold: true })
 
   spent = time_spent(app)
@@ -38,6 +38,26 @@ pub fn show(app: App) {
   warnings(app)
 }
 
+// How the build has gone so far. It's stopped only once it has an end.
+table Outcome | past_tense: Str {
+  success     | "Finished at"
+  stopped     | "Stopped at"
+  failure     | "Failed. It ended at"
+}
+
+fn outcome(app: App) -> Outcome {
+  // **A build that failed or was stopped never looks like a success,** and every other one does.
+  claim (result is :success)
+    == (app.journal.end?.status is none | some(0) and every report in app.journal.reports {
+      report is not :failed(_) and (app.journal.end is none or report is not :running(_))
+    })
+
+  reports = app.journal.reports
+  if reports.any(report => report is :failed(_)) { return :failure }
+  end = app.journal.end else return :success
+  if end.status != 0 or reports.any(report => report is :running(_)) { :stopped } else { :success }
+}
+
 fn is_over(app: App) -> Bool {
   app.forecast.counts.waiting + app.forecast.counts.running == 0
 }
@@ -45,7 +65,7 @@ fn is_over(app: App) -> Bool {
 fn time_spent(app: App) -> Duration {
   span = app.journal.span else return 0s
   from = app.journal.begin?.at else span.first
-  to = if is_over(app) { span.last } else { app.forecast.now }
+  to = if is_over(app) { app.journal.end?.at else span.last } else { app.forecast.now }
   max(to - from, 0s)
 }
 
@@ -53,15 +73,18 @@ fn headline(app: App) -> Text {
   forecast = app.forecast
   wait = wording.wait(forecast.time_left)
   span = app.journal.span else return "Not started. It should take {wait}"
-  has_failed = forecast.counts.failed > 0
   if is_over(app) {
-    end = wording.clock(span.last, forecast.now, app.setup.zone)
-    return if has_failed { "Failed. It ended at {end}" } else { "Finished at {end}" }
+    end = wording.clock(app.journal.end?.at else span.last, forecast.now, app.setup.zone)
+    return "{outcome(app).past_tense} {end}{status_note(app)}"
   }
 
   finish = wording.clock(forecast.finish(), forecast.now, app.setup.zone)
   when = if forecast.time_left == 0s { "at any moment" } else { "in {wait}, at {finish}" }
-  if has_failed { "Failed. The rest ends {when}" } else { "Finishes {when}" }
+  if outcome(app) is :failure { "Failed. The rest ends {when}" } else { "Finishes {when}" }
+}
+
+fn status_note(app: App) -> Text {
+  if app.journal.end is some(end) and end.status != 0 { ", with status {end.status}" } else { "" }
 }
 
 // Says how much of the forecast rests on guesses.

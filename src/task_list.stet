@@ -9,7 +9,7 @@ import ./wording
 
 type Column = task | state | progress | time | estimate | overrun
 
-fn heading(column: Column, order: Order) -> ui.TableColumn {
+fn heading(column: Column, order: Order, state_width: Size) -> ui.TableColumn {
   (state, overrun) = if order is :by_state {
     ("State ▼", "Overrun")
   } else {
@@ -18,7 +18,7 @@ fn heading(column: Column, order: Order) -> ui.TableColumn {
 
   match column {
     :task => ui.TableColumn { title: "  Task", width: :weighted(3) }
-    :state => ui.TableColumn { title: state, width: :fixed(7) }
+    :state => ui.TableColumn { title: state, width: :fixed(state_width) }
     :progress => ui.TableColumn { title: "Progress", width: :weighted(2) }
     :time => ui.TableColumn { title: "Time", width: :fixed(7), align: :right }
     :estimate => ui.TableColumn { title: "Estimate", width: :fixed(12), align: :right }
@@ -38,11 +38,13 @@ const muted = Style { dim: true }
 const late = Style { color: :red }
 
 pub fn show(edit app: App) {
+  // Names keep the room unless the longest label is in use.
+  state_width = if app.forecast.standings.has(:not_needed) { 10 } else { 7 }
   ui.with_size((width, _) => {
     columns = Column.all.filter(column => width >= min_width(column, app.rows.order))
     selected = ui.table_list(
       "tasks",
-      columns.map(column => heading(column, app.rows.order)),
+      columns.map(column => heading(column, app.rows.order, state_width)),
       app.rows.tasks.size,
       app.rows.selected,
       (row, column) => cell(app, app.rows.tasks[row], columns[column]),
@@ -62,7 +64,7 @@ pub fn show(edit app: App) {
 
 fn cell(app: App, id: TaskId, column: Column) {
   forecast = app.forecast
-  state = forecast.states[id]
+  standing = forecast.standings[id]
   estimate = forecast.estimates[id]
   match column {
     :task => ui.with_size(height: :fixed(1), (columns, _) => {
@@ -74,9 +76,9 @@ fn cell(app: App, id: TaskId, column: Column) {
 
       ui.label("{mark} {ending_of(app.list.plan.tasks[id].name, columns - 2)}", style: style)
     })
-    :state => ui.label(state.name, style: state_style(state))
+    :state => ui.label(standing.label, style: state_style(standing.state))
     :progress => progress(app, id)
-    :time => if app.journal.reports[id].time_spent(forecast.now) is some(spent) {
+    :time => if app.journal.time_spent(id, forecast.now) is some(spent) {
       ui.label(wording.length(spent), align: :right)
     }
     :estimate if estimate.is_guess => {
@@ -110,20 +112,21 @@ expect ending_of("src/日本語.o", 6) == "…語.o"
 
 fn progress(app: App, id: TaskId) {
   forecast = app.forecast
-  match forecast.states[id] {
+  match forecast.standings[id] {
     :running => ui.with_size(height: :fixed(1), (columns, _) => {
-      spent = app.journal.reports[id].time_spent(forecast.now) else panic("it's running")
+      spent = app.journal.time_spent(id, forecast.now) else panic("it's running")
       style = if forecast.chain.tasks.has(id) { chain_style } else { state_style(:running) }
       ui.styled_text(bar(spent, forecast.estimates[id].time, columns, style), wraps: false)
     })
     :waiting if forecast.until_start(id) == 0s => ui.label("up next", style: muted)
     :waiting => ui.label("starts in {wording.wait(forecast.until_start(id))}", style: muted)
     :blocked => {
-      cause = app.list.plan.tasks[id].needs.first_where(need => forecast.states[need].is_dead_end())
-        else panic("something blocks it")
+      cause = app.list.plan.tasks[id].needs.first_where(
+        need => forecast.standings[need].is_dead_end()
+      ) else panic("something blocks it")
       ui.label("needs {app.list.plan.tasks[cause].name}", style: muted)
     }
-    :done | :failed => {}
+    :done | :not_needed | :failed | :cut_off | :not_run => {}
   }
 }
 

@@ -32,7 +32,7 @@ pub fn show(edit app: App, now: Moment) {
 
 fn output_panel(app: App, open: Output) {
   id = app.list.plan.find(open.name) else panic("a dropped task's output is closed")
-  ui.panel("{open.name} ({app.forecast.states[id].name})", () => {
+  ui.panel("{open.name} ({app.forecast.standings[id].label})", () => {
     if open.trouble is some(trouble) { ui.text(trouble, style: Style { color: :yellow }) }
     ui.scroll_list("output", open.transcript.line_count(), follows_end: true, index => {
       ui.text(open.transcript.line(index))

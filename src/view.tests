@@ -910,7 +910,7 @@ test "a run counts once, whichever copies have lost its events" (first: Round, r
 
       // The history has the last attempt that any copy had read when it saved.
       screen.press("s")
-      saved = max(saved, screen.app.journal.reports[0].time_spent(screen.now) else panic("it ran"))
+      saved = max(saved, screen.app.journal.time_spent(0, screen.now) else panic("it ran"))
       expect saved_times("a") == [1h, saved]
     }
   }
@@ -973,4 +973,87 @@ test "the time spent runs from the begin, and is never negative" {
   )
   var screen = Screen.of_run(events, "a:")
   expect screen.time_spent() == spent
+}
+
+// Returns what follows a task's name in its row, with single spaces between the words.
+fn Screen.row_of(edit self, name: Str) -> Text {
+  for line in @lines() {
+    words = line.trim_prefix("◆").words().list()
+    if words.first() == name { return words[1..].join(" ") }
+  }
+
+  panic("{name} has no row")
+}
+
+const partial_run = """
+  1500 begin
+  1500 start a
+  1540 done a
+  1540 start link
+  1600 done link
+  1600 start test
+  1720 done test
+
+  """
+
+test "what's still waiting at a good end wasn't needed" {
+  var screen = Screen.of_run(partial_run)
+  expect screen.lines()[0].starts_with("Finishes in 2m10s") and screen.shows("3 waiting")
+  screen.hear("1722 end 0\n")
+  expect screen.lines()[0] == "Finished at 00:28:42" and screen.time_spent() == "3m42s"
+  expect screen.shows("0 waiting  0 running  6 done")
+  expect screen.names() == ["test", "link", "a", "b", "c", "objs"]
+  expect ["b", "c", "objs"].map(name => screen.row_of(name))
+    == ["not needed 50s", "not needed 1m10s", "not needed guess 1m00s"]
+  screen.press("s")
+  expect screen.shows("Saved 3 timings")
+}
+
+test "a start after the end is a new run of every task" {
+  var screen = Screen.of_run("{partial_run}1722 end 0\n")
+  screen.hear("1790 start b\n")
+  expect screen.lines()[0].starts_with("Finishes in 5m50s") and screen.time_spent() == "10s"
+  expect screen.shows("5 waiting  1 running")
+  expect screen.lines()[3]
+    == "◆ Longest chain 5m10s (+40s waiting for workers): c → objs → link → test"
+  screen.press("s")
+  expect screen.shows("nothing to save")
+}
+
+const stopped_run = "1700 start a\n1700 start b\n1740 done a\n1745 end 130\n"
+
+test "a stopped build cuts off what's running, and doesn't run the rest" {
+  var screen = Screen.of_run(stopped_run)
+  screen.wait(each(0s, 1h))
+  expect screen.lines()[0] == "Stopped at 00:29:05, with status 130"
+  expect screen.shows("0 waiting  0 running  1 done  1 failed  4 blocked")
+  expect screen.rows() == [
+    "b cut off 45s 50s",
+    "c not run 1m10s",
+    "objs blocked needs b guess 1m00s",
+    "link blocked needs objs 1m00s",
+  ]
+  expect screen.row_of("test") == "blocked needs link 2m00s"
+  screen.press("\r")
+  expect screen.shows("b (cut off)")
+}
+
+test "a task may outlive the build, but the end doesn't move" {
+  var screen = Screen.of_run(stopped_run)
+  screen.press("s")
+  expect screen.shows("Saved 1 timing") and saved_times("a") == [40s, 40s]
+  screen.hear("1746 done b\n1750 end 0\n")
+  expect screen.lines()[0] == "Stopped at 00:29:05, with status 130"
+  expect screen.time_spent() == "45s" and screen.shows("2 done  0 failed  4 blocked")
+  screen.press("s")
+  expect screen.shows("Saved 1 timing") and saved_times("b") == [50s, 46s]
+
+  screen = Screen.of_run("{stopped_run}1746 failed b\n1750 end 0\n")
+  expect screen.lines()[0] == "Failed. It ended at 00:29:05, with status 130"
+}
+
+test "a task that's cut off stops even a build whose status is 0" {
+  var screen = Screen.of_run("1760 start a\n1750 end 0\n", "b:\na:\nc: b a")
+  expect screen.lines()[0] == "Stopped at 00:29:10" and screen.time_spent() == "0s"
+  expect screen.rows()[..3] == ["a cut off 40s", "c blocked needs a 1m10s", "b not needed 50s"]
 }
