@@ -4,17 +4,26 @@ import ./plan { Plan, Task, TaskId }
 import ./states { State }
 
 // What's left of one task, and how far it's running past its estimate.
-pub data Work { state: State, left: Length, overdue: Length = 0s }
-  where overdue == 0s or state is :running
+//
+// A relay is a task that isn't needed, but has prerequisites that remain. It stays in the work so
+// that others wait through it. Giving them its prerequisites could square the size of the plan.
+pub data Work { state: State, left: Length, overdue: Length = 0s, is_relay: Bool = false }
+  where (overdue == 0s or state is :running) and (not is_relay or (state is :done and left == 0s))
+
+// Whether those that need this task have to wait for it.
+pub fn Work.is_pending(self) -> Bool { @state.is_remaining() or @is_relay }
+
+// Whether this task waits for those that it needs.
+pub fn Work.can_wait(self) -> Bool { @state is :waiting or @is_relay }
 
 pub spec fn remains(work: [Work], id: Int) -> Bool {
-  0 <= id < work.size and work[id].state is :waiting | :running
+  0 <= id < work.size and (work[id].state is :waiting | :running or work[id].is_relay)
 }
 
 pub spec fn waits_for(tasks: [Task], work: [Work], id: Int, need: Size) -> Bool {
   0 <= id < tasks.size
     and id < work.size
-    and work[id].state is :waiting
+    and (work[id].state is :waiting or work[id].is_relay)
     and tasks[id].needs.has(need)
     and remains(work, need)
 }
@@ -107,6 +116,7 @@ proof fn chain_fits(tasks: [Task], work: [Work], ends: [Duration], chain: [TaskI
   if chain.size > 1 { chain_fits(tasks, work, ends, chain[..chain.size - 1]) }
 }
 
+// Its tasks include any relays that it goes through.
 pub data Chain { tasks: List<TaskId>, length: Duration }
 
 pub fn longest_chain(plan: Plan, work: [Work]) -> Chain {
@@ -275,7 +285,7 @@ fn slowest_need(
     }
   }
 
-  if work[id].state is :waiting { latest_of(plan.tasks[id].needs, work, ends, lags) } else { none }
+  if work[id].can_wait() { latest_of(plan.tasks[id].needs, work, ends, lags) } else { none }
 }
 
 // Of those that remain, returns the one that ends last, and of several the one with the most lag.
@@ -287,5 +297,5 @@ fn latest_of(ids: [TaskId], work: [Work], ends: [Duration], lags: [Duration]) ->
     if remains(work, id) { result is some(latest) and outranks(ends, lags, latest, id) }
   }
 
-  ids.filter(id => work[id].state.is_remaining()).max_by(id => (ends[id], lags[id]))
+  ids.filter(id => work[id].is_pending()).max_by(id => (ends[id], lags[id]))
 }

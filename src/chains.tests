@@ -1,4 +1,4 @@
-import ./samples { ended, running, waiting }
+import ./samples { ended, relay, running, waiting }
 
 const diamond = "a:\nb: a\nc: a\nd: b c"
 
@@ -27,4 +27,9 @@ test "a task that has started waits for nothing" {
 
 test "nothing is left after a failure at the root" {
   expect longest("a:\nb: a", [ended(:failed), ended(:blocked)]) == " = 0s"
+}
+
+test "a chain goes through relays, and doesn't end with one" {
+  work = [running(1), relay(), relay(), waiting(4), relay()]
+  expect longest("a:\nb: a\nc: b\nd: c\ne: d", work) == "a b c d = 5s"
 }

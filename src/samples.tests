@@ -27,3 +27,4 @@ pub fn build_of(samples: [Sample]) -> (Plan, List<Work>) {
 pub fn waiting(seconds: Int) -> Work { Work { state: :waiting, left: 1s * seconds } }
 pub fn running(seconds: Int) -> Work { Work { state: :running, left: 1s * seconds } }
 pub fn ended(state: State) -> Work { Work { state, left: 0s } }
+pub fn relay() -> Work { Work { state: :done, left: 0s, is_relay: true } }

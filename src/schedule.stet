@@ -16,6 +16,7 @@ pub spec fn fits_the_work(schedule: Schedule, work: [Work]) -> Bool {
     match task.state {
       :waiting => start >= 0s and end == start + task.left
       :running => start == 0s and end == task.left
+      :done if task.is_relay => start >= 0s and end == start
       :done | :failed | :blocked => start == 0s and end == 0s
     }
   }
@@ -84,7 +85,9 @@ type Playback {
   // A task that hasn't started has zero for both.
   starts: List<Duration>,
   ends: List<Duration>,
+  // A task that's ready is queued for a worker, unless it's a relay, which needs none.
   ready: Heap<TaskId>,
+  relays: List<TaskId>,
   running: Heap<TaskId>,
 }
 
@@ -101,7 +104,7 @@ pub fn play_out(plan: Plan, work: [Work], workers: Workers) -> Schedule {
   var playback = Playback.new(plan, work)
   proof begins_within_workers(playback, work, workers)
   proof begins_within_started_work(playback, work)
-  while playback.ready.size > 0 or playback.running.size > 0 {
+  while playback.relays.size > 0 or playback.ready.size > 0 or playback.running.size > 0 {
     // The queues agree with the stages, and each task that has started had nothing to wait for.
     invariant is_sound(playback, plan.tasks, work)
 
@@ -113,7 +116,9 @@ pub fn play_out(plan: Plan, work: [Work], workers: Workers) -> Schedule {
     invariant is_within_started_work(playback, work)
 
     spec before = playback
-    if playback.ready.size > 0 and playback.running.size < workers {
+    if playback.relays.size > 0 {
+      _ = playback.pass_next(plan, work)
+    } else if playback.ready.size > 0 and playback.running.size < workers {
       id = playback.start_next(plan, work)
       proof start_keeps_to_workers(before, playback, work, workers, id)
       proof start_leaves_none_idle(before, playback, plan.tasks, work, workers, id)
@@ -140,29 +145,31 @@ fn Playback.new(plan: Plan, work: [Work]) -> Playback {
   stages = List.filled_by(work.size, id => first_stage(plan.tasks[id], work, id))
   ends: List<Duration> = work.map(task => if task.state is :running { task.left } else { 0s })
 
-  var ready = Heap<TaskId>(), running = Heap<TaskId>()
+  var ready = Heap<TaskId>(), relays = List<TaskId>(), running = Heap<TaskId>()
   for id, stage in stages {
     invariant holds_just(ready.items(), stages[..id], :ready)
     invariant running.size == stages[..id].count_of(:running)
     invariant is_queued_by_end(running.items(), ends)
 
-    if stage is :ready { ready.push(id, (a, b) => a < b) }
+    if stage is :ready { queue_ready(edit ready, edit relays, work, id) }
     if stage is :running { queue_by_end(edit running, ends, id) }
   }
 
-  Playback { now: 0s, stages, starts: List.filled(work.size, 0s), ends, ready, running }
+  Playback { now: 0s, stages, starts: List.filled(work.size, 0s), ends, ready, relays, running }
 }
 
 fn first_stage(task: Task, work: [Work], id: TaskId) -> Stage {
-  match work[id].state {
-    :waiting => Stage.waiting_for(task.needs.count(need => work[need].state.is_remaining()))
-    :running => :running
-    :done | :failed | :blocked => :over
-  }
+  if work[id].state is :running { return :running }
+  if not work[id].can_wait() { return :over }
+  Stage.waiting_for(task.needs.count(need => work[need].is_pending()))
 }
 
 fn Stage.waiting_for(count: Int) -> Stage {
   if count == 0 { :ready } else { :held(count) }
+}
+
+fn queue_ready(edit ready: Heap<TaskId>, edit relays: List<TaskId>, work: [Work], id: TaskId) {
+  if work[id].is_relay { relays.push(id) } else { ready.push(id, (a, b) => a < b) }
 }
 
 fn ends_first(ends: [Duration], a: TaskId, b: TaskId) -> Bool { (ends[a], a) < (ends[b], b) }
@@ -190,6 +197,16 @@ fn take_first_to_end(edit queue: Heap<TaskId>, ends: [Duration]) -> TaskId {
   prove is_strict_weak_order(queue.items(), (a, b) => ends_first(ends, a, b))
   id = queue.pop((a, b) => ends_first(ends, a, b)) else panic("a task is running")
   prove is_heap(queue.items(), (a, b) => ends_first(ends, a, b))
+  id
+}
+
+// Returns the relay that has been passed.
+fn Playback.pass_next(edit self, plan: Plan, work: [Work]) -> TaskId {
+  id = @relays.pop() else panic("a relay is ready")
+  @stages[id] = :over
+  @starts[id] = @now
+  @ends[id] = @now
+  release(edit @stages, edit @ready, edit @relays, work, plan.dependents[id])
   id
 }
 
@@ -229,7 +246,7 @@ fn Playback.finish_next(edit self, plan: Plan, work: [Work]) -> TaskId {
 
   @now = max(@now, @ends[id])
   spec between = @stages
-  release(edit @stages, edit @ready, plan.dependents[id])
+  release(edit @stages, edit @ready, edit @relays, work, plan.dependents[id])
   prove every other in 0..work.size {
     unmet(plan.tasks[other].needs, @stages) == unmet(plan.tasks[other].needs, between)
   }
@@ -238,7 +255,13 @@ fn Playback.finish_next(edit self, plan: Plan, work: [Work]) -> TaskId {
 }
 
 // Tells each of these tasks that one of its prerequisites is over.
-fn release(edit stages: [Stage], edit ready: Heap<TaskId>, dependents: [TaskId]) {
+fn release(
+  edit stages: [Stage],
+  edit ready: Heap<TaskId>,
+  edit relays: List<TaskId>,
+  work: [Work],
+  dependents: [TaskId],
+) {
   proved require holds_just(ready.items(), stages, :ready)
 
   claim holds_just(ready.items(), stages, :ready)
@@ -253,6 +276,6 @@ fn release(edit stages: [Stage], edit ready: Heap<TaskId>, dependents: [TaskId])
 
     :held(count) = stages[next] else continue
     stages[next] = Stage.waiting_for(count - 1)
-    if stages[next] is :ready { ready.push(next, (a, b) => a < b) }
+    if stages[next] is :ready { queue_ready(edit ready, edit relays, work, next) }
   }
 }

@@ -1,4 +1,4 @@
-import ./samples { Sample, build_of, ended, running, waiting }
+import ./samples { Sample, build_of, ended, relay, running, waiting }
 
 fn end_seconds(tasks: Str, work: [Work], workers: Workers) -> List<Int> {
   play_out(Plan.parse(tasks), work, workers).ends.map(end => end.seconds())
@@ -31,6 +31,16 @@ test "tasks that end together free their workers one at a time" {
 
 test "a prerequisite may be named twice" {
   expect end_seconds("a:\nb: a a", [running(2), waiting(1)], 2) == [2, 3]
+}
+
+test "a task waits through any number of relays" {
+  work = [running(5), relay(), relay(), waiting(1)]
+  expect end_seconds("a:\nb: a\nc: b\nd: c", work, 2) == [5, 5, 5, 6]
+}
+
+test "a relay is passed before a worker takes a task, even if another ends at that moment" {
+  work = [running(5), running(5), relay(), waiting(1), waiting(1), waiting(9)]
+  expect end_seconds("a:\nb:\nr: a\nc: r\nd: r\ne:", work, 2) == [5, 5, 5, 6, 6, 15]
 }
 
 type FewWorkers = Int where 1 <= it <= 4
