@@ -10,6 +10,7 @@ import ./plan_file { PlanFile }
 import ./rows { Order, Rows }
 import ./schedule { Workers }
 import ./states { State }
+import ./wording
 
 pub data Setup { workers: Workers, zone: Zone, events_file: Path, logs_folder: Path }
 
@@ -153,15 +154,11 @@ fn App.read_events(edit self) {
   }
 }
 
-// A cycle can name every task, which would leave no room on the screen for the build.
-const max_reason_bytes = 240
-
-// A new list isn't a new build, so all the lines so far count against it.
+// A new list isn't a new build, so all of this run's lines count against it.
 fn App.read_list(edit self) {
   @list_trouble = none
   is_new = @list.refresh() catch e {
-    more = if e.message.size > max_reason_bytes { "…" } else { "" }
-    @list_trouble = "Keeping the last good list. {e.message.first_bytes(max_reason_bytes)}{more}"
+    @list_trouble = "Keeping the last good list. {wording.cut_short(e.message)}"
     return
   }
 

@@ -1,7 +1,7 @@
 // The outlook for a build at one moment.
 import ./chains {
   Chain, Work, begins_most_overdue, chains_fit, has_its_head, is_chain, is_feasible, length_of,
-  longest_chain, no_chain_is_longer,
+  longest_chain, no_chain_is_longer, remains,
 }
 import ./estimates { Estimate, estimates_of, has_history, is_median, is_right_guess, recent_times }
 import ./history { History }
@@ -10,18 +10,21 @@ import ./plan { Plan, TaskId }
 import ./schedule {
   Schedule, Workers, all_work, fits_the_work, keeps_to_workers, leaves_none_idle, play_out,
 }
-import ./states { Counts, Standing, State, is_right_standing, standings_of }
+import ./states { Counts, Standing, State, are_right_standings, standings_of }
 
-// Each list has an item for each task of the plan.
+// Each list but `marked` has an item for each task of the plan.
 pub type Forecast {
   pub readonly now: Moment,
   pub readonly standings: List<Standing>,
+  pub readonly blockers: List<TaskId?>,
   pub readonly states: List<State>,
   pub readonly counts: Counts,
   pub readonly estimates: List<Estimate>,
   pub readonly work: List<Work>,
   pub readonly schedule: Schedule,
   pub readonly chain: Chain,
+  // The chain's tasks as they're shown, without those that aren't needed.
+  pub readonly marked: List<TaskId>,
   pub readonly time_left: Duration,
 }
   // **Counted once.**
@@ -43,11 +46,8 @@ pub fn Forecast.of(
 
   claim result.now == now, result.states.size == plan.tasks.size
   claim result.estimates.size == plan.tasks.size, result.work.size == plan.tasks.size
-  claim result.standings.size == plan.tasks.size
-  claim every id, task in plan.tasks {
-    is_right_standing(result.standings, journal, id, task.needs)
-      and result.states[id] == result.standings[id].state
-  }
+  claim are_right_standings(result.standings, result.blockers, plan.tasks, journal)
+  claim every id, standing in result.standings { result.states[id] == standing.state }
 
   // **Once a run has ended, no task is waiting or running,** and no more time is promised.
   claim if journal.end is not none {
@@ -82,12 +82,20 @@ pub fn Forecast.of(
       }
   }
 
+  // **A task that isn't needed passes on its prerequisites,** so the chains below go through it.
+  claim every id, task in plan.tasks {
+    result.work[id].is_relay
+      == (result.standings[id] is :not_needed
+        and any need in task.needs { remains(result.work, need) })
+  }
+
   // **Never sooner than the longest chain,** which is the one that's highlighted.
   claim no_chain_is_longer(plan.tasks, result.work, result.time_left)
   claim no_chain_is_longer(plan.tasks, result.work, result.chain.length)
   claim is_chain(plan.tasks, result.work, result.chain.tasks)
   claim has_its_head(plan.tasks, result.work, result.chain.tasks)
   claim result.chain.length.micros() == length_of(result.work, result.chain.tasks)
+  claim result.marked == result.chain.tasks.filter(id => result.standings[id] is not :not_needed)
 
   // **No chain as long begins with a more overdue task.**
   claim begins_most_overdue(plan.tasks, result.work, result.chain.tasks)
@@ -110,12 +118,10 @@ pub fn Forecast.of(
   // Nobody is told to wait longer than one worker would take to do it all.
   claim result.time_left.micros() <= all_work(result.work)
 
-  standings = standings_of(plan, journal)
+  (standings, blockers) = standings_of(plan, journal)
   states = standings.map(standing => standing.state)
   estimates = estimates_of(plan, history, journal)
-  work = List.filled_by(states.size, id => {
-    work_left(states[id], estimates[id], journal.time_spent(id, now) else 0s)
-  })
+  work = work_of(plan, journal, standings, estimates, now)
 
   schedule = play_out(plan, work, workers)
   time_left = schedule.ends.max() else 0s
@@ -126,11 +132,13 @@ pub fn Forecast.of(
     now,
     counts: Counts.of(states),
     standings,
+    blockers,
     states,
     estimates,
     work,
     schedule,
     chain,
+    marked: chain.tasks.filter(id => not work[id].is_relay),
     time_left,
   }
 }
@@ -144,6 +152,25 @@ pub fn Forecast.until_start(self, id: TaskId) -> Duration { @schedule.starts[id]
 // if the task hasn't been timed.
 pub fn Forecast.overrun(self, journal: Journal, id: TaskId) -> Duration? {
   (try journal.time_spent(id, @now)) - @estimates[id].time
+}
+
+fn work_of(
+  plan: Plan,
+  journal: Journal,
+  standings: [Standing],
+  estimates: [Estimate],
+  now: Moment,
+) -> List<Work> {
+  var work = List<Work>()
+  for id, task in plan.tasks {
+    if standings[id] is :not_needed and task.needs.any(need => work[need].is_pending()) {
+      work.push(Work { state: :done, left: 0s, is_relay: true })
+    } else {
+      work.push(work_left(standings[id].state, estimates[id], journal.time_spent(id, now) else 0s))
+    }
+  }
+
+  work
 }
 
 // A task that's overdue is expected to end at any moment.

@@ -56,6 +56,10 @@ pub type Journal {
   pub readonly span: Span? = none,
   pub readonly skipped_count: Int = 0,
   pub readonly last_skipped: SkippedLine? = none,
+  // The names in this run's `begin` that aren't in the plan.
+  pub readonly unlisted: Set<Text> = Set(),
+  // Those that are. This is none if it has no names at all, which means every task.
+  named: Set<TaskId>? = none,
   // The tasks that have a report. A file may hold many small runs of a large plan, so a new run
   // clears just these.
   reported: List<TaskId> = [],
@@ -77,6 +81,14 @@ pub fn Journal.new(plan: Plan) -> Journal {
     reports: List.filled(plan.tasks.size, Report.unreported),
     timings: List.filled(plan.tasks.size, List<Timing>()),
   }
+}
+
+// Whether this run means to do the task.
+pub fn Journal.is_needed(self, id: TaskId) -> Bool { @named?.has(id) else true }
+
+pub fn Journal.first_unlisted(self) -> Str? {
+  for name in @unlisted { return name }
+  none
 }
 
 // The build may be on a machine whose clock is ahead, so a start can be later than `now`.
@@ -131,14 +143,18 @@ pub fn Journal.add(edit self, plan: Plan, bytes: [u8]) {
 }
 
 fn Journal.add_line(edit self, plan: Plan, line: [u8]) {
-  text = (line.utf8() else fail Problem.not_an_event).trim_prefix("\u{feff}").trim()
-  if text.is_empty() or text.starts_with("#") { return }
-
-  match text.words().list() {
-    [time_word, "begin"] => {
+  decoded = line.utf8_lossy()
+  text = decoded.trim_prefix("\u{feff}").trim()
+  words = text.words().list()
+  match words {
+    // No name spoils this line, not even one that isn't UTF-8.
+    [time_word, "begin", ..] => {
       at = parse_time(time_word) else fail Problem.bad_time
       @begin_run(Begin { at, line: @line_count })
+      if words.size > 2 { @need_only(plan, words[2..]) }
     }
+    _ if line.utf8() is none => fail Problem.not_an_event
+    _ if text.is_empty() or text.starts_with("#") => {}
     [time_word, "end", status_word] => {
       at = parse_time(time_word) else fail Problem.bad_time
       status = parse_status(status_word) else fail Problem.bad_status
@@ -171,6 +187,15 @@ fn Journal.begin_run(edit self, begin: Begin) {
     span: Span { first: begin.at, last: begin.at },
     line_count: @line_count,
   }
+}
+
+fn Journal.need_only(edit self, plan: Plan, names: [Str]) {
+  var named = Set<TaskId>()
+  for name in names {
+    if plan.find(name) is some(id) { named.add(id) } else { @unlisted.add(name) }
+  }
+
+  @named = named
 }
 
 fn Journal.widen_span(edit self, at: Moment) {

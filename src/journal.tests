@@ -44,7 +44,7 @@ test "half a line isn't taken for another task" {
 test "a bad line is counted and skipped" {
   (line, problem) = each(
     ("1 start", Problem.not_an_event),
-    ("1 begin a", Problem.not_an_event),
+    ("1 began a", Problem.not_an_event),
     ("1 start a b", Problem.not_an_event),
     ("noon start a", Problem.bad_time),
     ("noon begin", Problem.bad_time),
@@ -87,7 +87,8 @@ test "no bytes make the reader panic" (bytes: List<u8>, word: Text) {
 
 test "a begin leaves nothing of the lines before it, apart from their number" {
   run = "10 begin\n11 start ab\noops\n12 do"
-  expect journal_of("1 start a\n3 done a\n?\n{run}") == journal_of("\n\n\n{run}")
+  expect journal_of("1 begin a new\n3 done a\n?\n{run}") == journal_of("\n\n\n{run}")
+  expect journal_of("1 start a\n3 done a\n4 end 1\n{run}") == journal_of("\n\n\n{run}")
   expect journal_of("\n\n\n{run}").last_skipped?.number == 6
 }
 
@@ -118,4 +119,14 @@ test "a start after the end begins a new run, even if its task isn't listed" {
 test "a line that isn't a good start leaves the run ended" {
   journal = journal_of("1 done a\n5 end 0\n{each("noon start a", "9 start", "9 done new")}\n")
   expect journal.end is not none and journal.reports[0] == :done(none)
+}
+
+test "a name that isn't listed doesn't spoil a begin, even if it isn't UTF-8" {
+  journal = journal_of(concat(["1 begin new ab new caf", [0xe9], "\r\n"]))
+  expect journal.is_needed(1) and not journal.is_needed(0) and journal.skipped_count == 0
+  expect journal.unlisted.keys() == ["new", "caf\u{fffd}"]
+}
+
+test "a begin with only unlisted names needs no listed task" {
+  expect not journal_of("1 begin new\n").is_needed(each(0, 1))
 }

@@ -1,6 +1,6 @@
 // The state of each task, and how many tasks are in each state.
 import ./journal { Journal, Report }
-import ./plan { Plan }
+import ./plan { Plan, Task, TaskId }
 
 pub type State = waiting | running | done | failed | blocked
 
@@ -21,27 +21,33 @@ pub table Standing | label: Str   | state: State {
 
 // Whether such a task keeps those that need it from starting. One that wasn't run would still be
 // waiting but for the end, so it doesn't.
-pub fn Standing.is_dead_end(self) -> Bool { self is :failed | :cut_off | :blocked }
+fn Standing.is_dead_end(self) -> Bool { self is :failed | :cut_off | :blocked }
 
-pub spec fn is_right_standing(
-  standings: [Standing],
+// Whether a task needs one that failed or is blocked, directly or through tasks that aren't needed.
+// `blockers` has the answers for its prerequisites.
+spec fn needs_a_failure(needs: [TaskId], standings: [Standing], blockers: [TaskId?]) -> Bool {
+  any need in needs {
+    standings.get(need) is some(:failed | :cut_off | :blocked)
+      or (standings.get(need) is some(:not_needed) and blockers.get(need) is some(some(_)))
+  }
+}
+
+spec fn is_right_standing(
+  standing: Standing,
   journal: Journal,
   id: Size,
-  needs: [Size],
+  is_blocked: Bool,
 ) -> Bool {
-  require id < standings.size, id < journal.reports.size
+  require id < journal.reports.size
 
   (report, status) = (journal.reports[id], journal.end?.status)
-  needs_a_failure = any need in needs {
-    need < standings.size and standings[need] is :failed | :cut_off | :blocked
-  }
-
-  would_wait = report is :unreported and not needs_a_failure
-  match standings[id] {
+  is_due = report is :unreported and journal.is_needed(id)
+  would_wait = is_due and not is_blocked
+  match standing {
     :waiting => would_wait and status is none
-    :not_needed => would_wait and status is some(0)
+    :not_needed => (report is :unreported and not is_due) or (would_wait and status is some(0))
     :not_run => would_wait and status is some(1..=255)
-    :blocked => report is :unreported and needs_a_failure
+    :blocked => is_due and is_blocked
     :running => report is :running(_) and status is none
     :cut_off => report is :running(_) and status is not none
     :done => report is :done(_)
@@ -49,31 +55,60 @@ pub spec fn is_right_standing(
   }
 }
 
-pub fn standings_of(plan: Plan, journal: Journal) -> List<Standing> {
+pub spec fn are_right_standings(
+  standings: [Standing],
+  blockers: [TaskId?],
+  tasks: [Task],
+  journal: Journal,
+) -> Bool {
+  standings.size == tasks.size
+    and blockers.size == tasks.size
+    and journal.reports.size >= tasks.size
+    and every id, task in tasks {
+      is_blocked = blockers[id] is not none
+      is_blocked == needs_a_failure(task.needs, standings, blockers)
+        and is_right_standing(standings[id], journal, id, is_blocked)
+    }
+}
+
+// Also returns each task's blocker. That's the first failed or blocked task that it needs, looking
+// through those that aren't needed.
+pub fn standings_of(plan: Plan, journal: Journal) -> (List<Standing>, List<TaskId?>) {
   require journal.reports.size == plan.tasks.size
 
-  claim result.size == plan.tasks.size
-  claim every id, task in plan.tasks { is_right_standing(result, journal, id, task.needs) }
+  claim are_right_standings(result.0, result.1, plan.tasks, journal)
 
-  var standings = List<Standing>()
+  var standings = List<Standing>(), blockers = List<TaskId?>()
   for id, task in plan.tasks {
-    is_blocked = task.needs.any(need => standings[need].is_dead_end())
-    standings.push(standing_of(journal.reports[id], is_blocked, journal.end?.status))
+    blocker = first_blocker(task.needs, standings, blockers)
+    (report, status) = (journal.reports[id], journal.end?.status)
+    standings.push(standing_of(report, journal.is_needed(id), blocker is not none, status))
+    blockers.push(blocker)
   }
 
-  standings
+  (standings, blockers)
+}
+
+fn first_blocker(needs: [TaskId], standings: [Standing], blockers: [TaskId?]) -> TaskId? {
+  for need in needs {
+    if standings[need].is_dead_end() { return need }
+    if standings[need] is :not_needed and blockers[need] is some(blocker) { return blocker }
+  }
+
+  none
 }
 
 // `status` is none until the run ends.
-table standing_of(report: Report, is_blocked: Bool, status: u8?) -> Standing {
-  :done(_)    | _     | _       => :done
-  :failed(_)  | _     | _       => :failed
-  :running(_) | _     | none    => :running
-  :running(_) | _     | some(_) => :cut_off
-  :unreported | true  | _       => :blocked
-  :unreported | false | none    => :waiting
-  :unreported | false | some(0) => :not_needed
-  :unreported | false | some(_) => :not_run
+table standing_of(report: Report, is_needed: Bool, is_blocked: Bool, status: u8?) -> Standing {
+  :done(_)    | _     | _     | _       => :done
+  :failed(_)  | _     | _     | _       => :failed
+  :running(_) | _     | _     | none    => :running
+  :running(_) | _     | _     | some(_) => :cut_off
+  :unreported | false | _     | _       => :not_needed
+  :unreported | true  | true  | _       => :blocked
+  :unreported | true  | false | none    => :waiting
+  :unreported | true  | false | some(0) => :not_needed
+  :unreported | true  | false | some(_) => :not_run
 }
 
 pub data Counts { waiting: Size, running: Size, done: Size, failed: Size, blocked: Size }

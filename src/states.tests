@@ -2,7 +2,7 @@ fn states_after(events: Str) -> List<State> {
   plan = Plan.parse("a:\nb: a\nc: b\nd:")
   var journal = Journal.new(plan)
   journal.add(plan, events)
-  standings_of(plan, journal).map(standing => standing.state)
+  standings_of(plan, journal).0.map(standing => standing.state)
 }
 
 test "a failure blocks all that comes after it, and nothing else" {

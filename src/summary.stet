@@ -142,11 +142,11 @@ fn fill_lines(items: [Run], columns: Size) -> List<List<Run>> {
 
 fn chain_line(app: App, columns: Size) {
   chain = app.forecast.chain
-  if chain.tasks.is_empty() { return }
+  if app.forecast.marked.is_empty() { return }
 
   queueing = app.forecast.time_left - chain.length
   extra = if queueing < 1s { "" } else { " (+{wording.length(queueing)} waiting for workers)" }
-  names = chain.tasks.first_items(columns).map(id => app.list.plan.tasks[id].name)
+  names = app.forecast.marked.first_items(columns).map(id => app.list.plan.tasks[id].name)
   ui.styled_text(
     [
       Run { text: "{chain_mark} Longest chain {wording.wait(chain.length)}", style: chain_style },
@@ -162,6 +162,12 @@ fn warnings(app: App) {
   if app.trouble is some(trouble) { ui.text(trouble, style: style) }
   if app.list_trouble is some(trouble) { ui.text(trouble, style: style) }
   if app.history_trouble is some(trouble) { ui.text(trouble, style: style) }
+  if app.journal.first_unlisted() is some(name) {
+    count = app.journal.unlisted.size
+    names = count.with_noun("name in begin isn't listed:", "names in begin aren't listed, such as")
+    ui.text("{names} {wording.cut_short(name)}", style: style)
+  }
+
   if app.journal.last_skipped is some(line) {
     count = app.journal.skipped_count.with_noun("event", "events")
     ui.text("{count} skipped. Line {line.number}: {line.problem.message}", style: style)

@@ -68,7 +68,7 @@ fn cell(app: App, id: TaskId, column: Column) {
   estimate = forecast.estimates[id]
   match column {
     :task => ui.with_size(height: :fixed(1), (columns, _) => {
-      (mark, style) = if forecast.chain.tasks.has(id) {
+      (mark, style) = if forecast.marked.has(id) {
         (chain_mark, chain_style)
       } else {
         (" ", Style {})
@@ -115,15 +115,13 @@ fn progress(app: App, id: TaskId) {
   match forecast.standings[id] {
     :running => ui.with_size(height: :fixed(1), (columns, _) => {
       spent = app.journal.time_spent(id, forecast.now) else panic("it's running")
-      style = if forecast.chain.tasks.has(id) { chain_style } else { state_style(:running) }
+      style = if forecast.marked.has(id) { chain_style } else { state_style(:running) }
       ui.styled_text(bar(spent, forecast.estimates[id].time, columns, style), wraps: false)
     })
     :waiting if forecast.until_start(id) == 0s => ui.label("up next", style: muted)
     :waiting => ui.label("starts in {wording.wait(forecast.until_start(id))}", style: muted)
     :blocked => {
-      cause = app.list.plan.tasks[id].needs.first_where(
-        need => forecast.standings[need].is_dead_end()
-      ) else panic("something blocks it")
+      cause = forecast.blockers[id] else panic("something blocks it")
       ui.label("needs {app.list.plan.tasks[cause].name}", style: muted)
     }
     :done | :not_needed | :failed | :cut_off | :not_run => {}

@@ -443,7 +443,7 @@ fn expect_row(line: Str, app: App) -> Size {
   forecast = app.forecast
   words = line.trim_prefix("◆").trim_chars(" ").replace("┃", "").words().map(word => copy word)
   id = app.list.plan.find(words[0]) else panic("unknown row: {line}")
-  expect line.starts_with("◆") == forecast.chain.tasks.has(id)
+  expect line.starts_with("◆") == forecast.marked.has(id)
   expect words[1] == forecast.states[id].name
   expect words.has("guess") == forecast.estimates[id].is_guess
   expect words[2].chars.all(char => char is '━' | '═' | '·') == (forecast.states[id] is :running)
@@ -1056,4 +1056,53 @@ test "a task that's cut off stops even a build whose status is 0" {
   var screen = Screen.of_run("1760 start a\n1750 end 0\n", "b:\na:\nc: b a")
   expect screen.lines()[0] == "Stopped at 00:29:10" and screen.time_spent() == "0s"
   expect screen.rows()[..3] == ["a cut off 40s", "c blocked needs a 1m10s", "b not needed 50s"]
+}
+
+const one_file_changed = "1785 begin a link test\n1790 start a\n"
+
+test "only the tasks that a begin names are forecast" {
+  var screen = Screen.of_run(one_file_changed)
+  expect screen.lines()[0] == "Finishes in 3m30s, at 00:33:30" and screen.time_spent() == "15s"
+  expect screen.shows("2 waiting  1 running  3 done")
+  expect screen.lines()[3] == "◆ Longest chain 3m30s: a → link → test"
+  expect ["b", "c", "objs"].map(name => screen.row_of(name))
+    == ["not needed 50s", "not needed 1m10s", "not needed guess 1m00s"]
+  expect not screen.shows("◆ objs")
+}
+
+test "the build is believed if it reports a task that it didn't name" {
+  var screen = Screen.of_run("{one_file_changed}1795 start c\n")
+  expect screen.lines()[0] == "Finishes in 4m05s, at 00:34:05"
+  expect screen.shows("2 waiting  2 running  2 done")
+  expect screen.lines()[3] == "◆ Longest chain 4m05s: c → link → test"
+}
+
+test "a failure blocks through a task that isn't needed" {
+  var screen = Screen.of_run("{one_file_changed}1795 failed a\n")
+  expect screen.shows("3 done  1 failed  2 blocked")
+  expect screen.row_of("link") == "blocked needs a 1m00s"
+}
+
+test "a task that's reported done passes nothing on" {
+  var screen = Screen.of_run("{one_file_changed}1795 done objs\n{each("", "1795 failed a\n")}")
+  expect screen.shows("2 waiting") and screen.lines()[3] == "◆ Longest chain 3m00s: link → test"
+}
+
+test "a name that isn't listed is reported, and counts once it's listed" {
+  var screen = Screen.of_run("1790 begin a new new\n1790 start a\n1790 end 256\n", "a:\nb:")
+  expect screen.lines()[0] == "Finishes in 30s, at 00:30:30" and screen.shows("1 running  1 done")
+  expect screen.shows("1 name in begin isn't listed: new")
+  expect screen.shows("1 event skipped. Line 3: expected TIME end STATUS, from 0 to 255")
+
+  Fs.write_file("tasks", "a:\nb:\nnew: a")
+  screen.poll()
+  expect screen.lines()[0] == "Finishes in 1m20s, at 00:31:20 (1 task is a guess)"
+  expect not screen.shows("listed") and screen.shows("Line 3")
+}
+
+test "many unlisted names, or a long one, leave room for the build" {
+  var screen = Screen.of_run("1790 begin x y x z a\n")
+  expect screen.shows("3 names in begin aren't listed, such as x")
+  screen.hear("1790 begin a \x1b[2J{"x,".repeat(5000)}\n")
+  expect screen.shows("…") and not screen.shows("\x1b") and screen.selection().contains("a ")
 }

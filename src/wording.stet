@@ -1,4 +1,4 @@
-// Times as the screen shows them.
+// Times and long texts, as the screen shows them.
 import zone { Zone }
 
 // The units are always written, so that a length can't be taken for a time of day.
@@ -22,4 +22,12 @@ pub fn clock(at: Moment, now: Moment, local: Zone) -> Text {
   shown = at.round_up(1s)
   is_today = local.to_local(shown).date == local.to_local(now).date
   local.format(if is_today { "%H:%M:%S" } else { "%Y-%m-%d %H:%M:%S" }, shown)
+}
+
+// A warning may quote a cycle of every task, or a name of any length, which would leave no room on
+// the screen for the build.
+const max_quoted_bytes = 240
+
+pub fn cut_short(text: Str) -> Text {
+  if text.size > max_quoted_bytes { "{text.first_bytes(max_quoted_bytes)}…" } else { text }
 }
