@@ -1,5 +1,5 @@
 import ./journal { Timing }
-import ./model { Build, DrawnEvent, DrawnTask, FewWorkers, Outlook, Tick }
+import ./model { Build, DrawnEvent, DrawnFile, DrawnTask, FewWorkers, Outlook, Tick }
 
 // a takes 10 s, b 20 s and c 15 s. Nothing is known of link, so it's guessed to take 15 s.
 fn forecast_at(seconds: Int, events: Str, workers: Workers = 2) -> Forecast {
@@ -42,6 +42,31 @@ test "nothing is left at the end" {
   expect forecast.time_left == 0s and forecast.chain.tasks.is_empty()
 }
 
+fn expect_plain_forecast(build: Build, events: Str, now: Moment) {
+  plan = build.plan()
+  var journal = Journal.new(plan)
+  journal.add(plan, events)
+  forecast = Forecast.of(plan, build.history(), journal, build.workers, now)
+
+  expected = build.outlooks(now)
+  for id, outlook in expected {
+    expect forecast.standings[id] == build.standing(id)
+    expect forecast.blockers[id] == build.blocker(id)
+    expect outlook == Outlook {
+      state: forecast.states[id],
+      estimate: forecast.estimates[id].time,
+      is_guess: forecast.estimates[id].is_guess,
+      left: forecast.work[id].left,
+      start: forecast.until_start(id),
+    }
+  }
+
+  expect forecast.finish() == now + model.time_left(expected)
+  expect forecast.chain.length
+    == List.filled_by(expected.size, id => build.chain_to(expected, id)).max()
+  expect forecast.marked == build.marked_chain(now)
+}
+
 test "the forecast agrees with a plain one" (
   tasks: List<DrawnTask>,
   events: List<DrawnEvent>,
@@ -51,26 +76,20 @@ test "the forecast agrees with a plain one" (
   // Every beginning of the file is tried, since most of a build is still ahead in the short ones.
   for count in 0..=min(events.size, 12) {
     build = Build.of(tasks, events[..count], workers)
-    (plan, now) = (build.plan(), model.moment(ticks))
-    var journal = Journal.new(plan)
-    journal.add(plan, model.events_text(build.lines))
-    forecast = Forecast.of(plan, build.history(), journal, workers, now)
+    expect_plain_forecast(build, model.events_text(build.lines), model.moment(ticks))
+  }
+}
 
-    expected = build.outlooks(now)
-    for id, outlook in expected {
-      expect outlook == Outlook {
-        state: forecast.states[id],
-        estimate: forecast.estimates[id].time,
-        is_guess: forecast.estimates[id].is_guess,
-        left: forecast.work[id].left,
-        start: forecast.until_start(id),
-      }
-    }
-
-    expect forecast.finish() == now + model.time_left(expected)
-    expect forecast.chain.length
-      == List.filled_by(expected.size, id => build.chain_to(expected, id)).max()
-    expect forecast.chain.tasks == build.marked_chain(now)
+test "it agrees with a plain one as runs begin and end" (
+  tasks: List<DrawnTask>,
+  file: DrawnFile,
+  workers: FewWorkers,
+  ticks: Tick,
+) {
+  var build = Build.of(tasks, [], workers), events = ""
+  for step in file.steps() {
+    events.add(build.take_step(step))
+    expect_plain_forecast(build, events, model.moment(ticks))
   }
 }
 
@@ -79,6 +98,7 @@ type Brief = Int where 0 <= it <= 2
 
 test "the marked chain agrees with a plain search, when many tasks are overdue" (
   drawn: List<(List<u8>, Brief, Tick?)>,
+  left_out: u16,
 ) {
   tasks = drawn.map(((picks, took, _)) => {
     DrawnTask { picks, saved: [(0, Tick(took))], has_history: true }
@@ -95,4 +115,10 @@ test "the marked chain agrees with a plain search, when many tasks are overdue" 
   var journal = Journal.new(plan)
   journal.add(plan, model.events_text(build.lines))
   expect Forecast.of(plan, build.history(), journal, 2, now).chain.tasks == build.marked_chain(now)
+
+  // The same again, with some of the tasks not needed.
+  starts = copy build.lines
+  begin = build.take_step(:mark(:begin(0, left_out)))
+  build.lines = starts
+  expect_plain_forecast(build, begin + model.events_text(build.lines), now)
 }

@@ -62,7 +62,7 @@ test "a timing that's already saved isn't said to be left out" {
 }
 
 type Name = a | b
-type Step = done(Name, seconds: u8) | failed(Name) | start(Name) | save | new_build
+type Step = done(Name, seconds: u8) | failed(Name) | start(Name) | save | new_build | begin
 
 test "a history has one timing of a task for each run that saved it" (steps: List<Step>) {
   var history = History.new(), events = "", now = 0, run = 0
@@ -87,6 +87,7 @@ test "a history has one timing of a task for each run that saved it" (steps: Lis
         }
       }
       :new_build => (events, latest, run) = ("", [none, none], run + 1)
+      :begin => (events, latest, run) = ("{events}{now} begin\n", [none, none], run + 1)
     }
 
     for name in Name.all {

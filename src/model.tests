@@ -3,7 +3,7 @@
 import ./history { History }
 import ./journal { Timing }
 import ./plan { Plan, Task }
-import ./states { State }
+import ./states { Standing, State }
 
 // Each pick chooses one of the tasks above this one. The timings are drawn from the same few times
 // as the events, so that some of them are this run's.
@@ -14,13 +14,27 @@ pub type Action = start | done | failed
 // An attempt is a start and then a finish, which two lone lines would seldom make.
 pub type DrawnEvent = line(task: u8, Action, Tick) | attempt(task: u8, start: Tick, took: Tick)
 
+// A begin names the tasks whose bits are clear in `left_out`, and some of those may not be listed.
+pub type DrawnMark = begin(Tick, left_out: u16?) | good_end(Tick) | end(Tick, status: u8)
+pub type DrawnStep = event(DrawnEvent) | mark(DrawnMark)
+
 // There are few of these, so that ties are common.
 pub type Tick = Int where 0 <= it <= 12
 pub type FewWorkers = Int where 1 <= it <= 4
 
 pub data Line { task: Size, action: Action, at: Moment }
 
-pub data Build { tasks: List<Task>, saved: List<List<Timing>>, lines: List<Line>, workers: Int }
+// `lines` and the fields after `workers` are of the latest run.
+pub data Build {
+  tasks: List<Task>,
+  saved: List<List<Timing>>,
+  lines: List<Line>,
+  workers: Int,
+  began: Moment? = none,
+  names: List<Size> = [],
+  ended: Moment? = none,
+  status: Int = 0,
+}
 
 // A tick isn't a whole number of seconds, so that the screen has to round.
 pub const tick = 1250ms
@@ -50,6 +64,41 @@ pub fn Build.lines_of(self, event: DrawnEvent) -> List<Line> {
       Line { task: task % @tasks.size, action: :done, at: moment(start + took) },
     ]
   }
+}
+
+// Returns what the step adds to the file.
+pub fn Build.take_step(edit self, step: DrawnStep) -> Text {
+  match step {
+    :event(event) => {
+      lines = @lines_of(event)
+      if @ended is not none and lines[0].action is :start { @begin(lines[0].at, []) }
+      @lines.extend(lines)
+      events_text(lines)
+    }
+    :mark(:begin(at, left_out)) => {
+      bits = left_out else 0xffff
+      @begin(moment(at), List.filled_by(12, id => Size(id)).filter(id => ((bits >> id) & 1) == 0))
+      "{moment(at)} begin{@names.map(id => " t{id}").join("")}\n"
+    }
+    :mark(:good_end(at)) => @take_step(:mark(:end(at, 0)))
+    :mark(:end(at, status)) => {
+      if @ended is none { (@ended, @status) = (moment(at), status) }
+      "{moment(at)} end {status}\n"
+    }
+  }
+}
+
+fn Build.begin(edit self, at: Moment, take names: List<Size>) {
+  self = Build { tasks: @tasks, saved: @saved, lines: [], workers: @workers, began: at, names }
+}
+
+// A partial run that gets some way, which lone steps would seldom make, and then anything at all.
+pub data DrawnFile { at: Tick, left_out: u16, events: List<DrawnEvent>, rest: List<DrawnStep> }
+
+pub fn DrawnFile.steps(self) -> List<DrawnStep> {
+  var steps: List<DrawnStep> = [:mark(:begin(@at, @left_out))]
+  for event in @events.first_items(5) { steps.push(:event(event)) }
+  steps + @rest.first_items(5)
 }
 
 pub fn Build.list(self) -> Text {
@@ -115,6 +164,12 @@ pub fn Build.outlooks(self, now: Moment) -> List<Outlook> {
   })
 
   @set_starts(edit outlooks)
+
+  // A task that isn't needed is passed as soon as its prerequisites end.
+  for id in ids.filter(id => @is_left_out(id)) {
+    outlooks[id].start = time_left(@needs(id).map(need => outlooks[need]))
+  }
+
   outlooks
 }
 
@@ -122,14 +177,46 @@ fn middle(times: [Duration]) -> Duration? { times.sorted().get(times.size / 2) }
 
 fn Build.lines_about(self, id: Size) -> List<Line> { @lines.filter(line => line.task == id) }
 
-fn Build.state(self, id: Size) -> State {
+fn Build.is_left_out(self, id: Size) -> Bool {
+  not @names.is_empty() and not @names.has(id) and @lines_about(id).is_empty()
+}
+
+// A task's prerequisites, with those of each one that isn't needed in its place.
+fn Build.needs(self, id: Size) -> List<Size> {
+  @tasks[id].needs.flat_map(need => if @is_left_out(need) { @needs(need) } else { [need] })
+}
+
+pub fn Build.blocker(self, id: Size) -> Size? {
+  @needs(id).first_where(need => @standing(need) is :failed | :cut_off | :blocked)
+}
+
+pub fn Build.standing(self, id: Size) -> Standing {
   match @lines_about(id).last()?.action {
-    some(:start) => :running
+    some(:start) => if @ended is none { :running } else { :cut_off }
     some(:done) => :done
     some(:failed) => :failed
-    none if @tasks[id].needs.any(need => @state(need) is :failed | :blocked) => :blocked
-    none => :waiting
+    none if @is_left_out(id) => :not_needed
+    none if @blocker(id) is not none => :blocked
+    none if @ended is none => :waiting
+    none => if @status == 0 { :not_needed } else { :not_run }
   }
+}
+
+fn Build.state(self, id: Size) -> State {
+  match @standing(id) {
+    :waiting => :waiting
+    :running => :running
+    :done | :not_needed => :done
+    :failed | :cut_off => :failed
+    :blocked | :not_run => :blocked
+  }
+}
+
+// How the headline begins, once nothing is left.
+pub fn Build.verdict(self) -> Str {
+  standings = List.filled_by(@tasks.size, id => @standing(id))
+  if standings.has(:failed) { return "Failed. It ended at" }
+  if @status != 0 or standings.has(:cut_off) { "Stopped at" } else { "Finished at" }
 }
 
 // Has an item for each time that the task became done, with its timing if there is one.
@@ -156,7 +243,7 @@ fn Build.set_starts(self, edit outlooks: [Outlook]) {
   var running = ids.filter(id => outlooks[id].state is :running), now = 0s
   while not waiting.is_empty() {
     ready = waiting.filter(id => {
-      @tasks[id].needs.all(need => not waiting.has(need) and not running.has(need))
+      @needs(id).all(need => not waiting.has(need) and not running.has(need))
     })
 
     if running.size < @workers and ready.min() is some(next) {
@@ -179,14 +266,14 @@ pub fn time_left(outlooks: [Outlook]) -> Duration {
 // The length of the longest remaining chain that ends with this task.
 pub fn Build.chain_to(self, outlooks: [Outlook], id: Size) -> Duration {
   if outlooks[id].state is not :waiting { return outlooks[id].left }
-  outlooks[id].left + (@tasks[id].needs.map(need => @chain_to(outlooks, need)).max() else 0s)
+  outlooks[id].left + (@needs(id).map(need => @chain_to(outlooks, need)).max() else 0s)
 }
 
 // Every remaining chain that ends with this task and begins with one that waits for nothing, in the
 // order of the prerequisites.
 fn Build.chains_to(self, outlooks: [Outlook], id: Size) -> List<List<Size>> {
   if outlooks[id].state is not :waiting | :running { return [] }
-  needs = if outlooks[id].state is :waiting { @tasks[id].needs[..] } else { [] }
+  needs = if outlooks[id].state is :waiting { @needs(id) } else { [] }
   before = needs.flat_map(need => @chains_to(outlooks, need))
   if before.is_empty() { [[id]] } else { before.map(chain => chain + [id]) }
 }

@@ -9,7 +9,10 @@ import ./app { Setup }
 import ./history { History }
 import ./history_file { HistoryFile }
 import ./journal { Timing }
-import ./model { Build, DrawnEvent, DrawnList, DrawnTask, FewWorkers, Tick, read_length }
+import ./model {
+  Build, DrawnEvent, DrawnFile, DrawnList, DrawnMark, DrawnStep, DrawnTask, FewWorkers, Tick,
+  read_length,
+}
 import ./plan_file { PlanFile }
 import ./states { State }
 
@@ -435,7 +438,8 @@ fn expect_chain(lines: [Text], app: App) {
 
   (heading, names) = line.cut(':')
   expect is_rounded_up(read_length(heading.words().list()[3]), chain.length)
-  expect names?.trim() == chain.tasks.map(id => app.list.plan.tasks[id].name).join(" → ")[..]
+  expect names?.trim()
+    == app.forecast.marked.map(id => app.list.plan.tasks[id].name).join(" → ")[..]
 }
 
 // Returns the task whose row this is.
@@ -444,7 +448,7 @@ fn expect_row(line: Str, app: App) -> Size {
   words = line.trim_prefix("◆").trim_chars(" ").replace("┃", "").words().map(word => copy word)
   id = app.list.plan.find(words[0]) else panic("unknown row: {line}")
   expect line.starts_with("◆") == forecast.marked.has(id)
-  expect words[1] == forecast.states[id].name
+  expect words[1..].join("_").starts_with("{forecast.standings[id].name}_")
   expect words.has("guess") == forecast.estimates[id].is_guess
   expect words[2].chars.all(char => char is '━' | '═' | '·') == (forecast.states[id] is :running)
 
@@ -458,12 +462,31 @@ fn expect_row(line: Str, app: App) -> Size {
   id
 }
 
+fn Screen.expect_ending(edit self, build: Build, end: Moment) {
+  headline = @lines()[0]
+  rest = headline.strip_prefix("{build.verdict()} ") else panic("wrong headline: {headline}")
+  (clock, status) = rest.cut_text(", with status ")
+  expect is_rounded_up(read_clock(clock), end - Moment.epoch())
+  expect status?.to_int() == if build.status == 0 { none } else { some(build.status) }
+
+  is_green = @frame().runs()[..2].any(row => row.any(run => run.style.color == :green))
+  expect is_green == (build.verdict() == "Finished at")
+
+  from = build.began else build.lines.map(line => line.at).min() else end
+  expect is_rounded_down(read_length(@time_spent()), max(end - from, 0s))
+}
+
 // Reads the screen back, as a person would.
 fn Screen.expect_forecast(edit self, build: Build) {
   lines = @lines()
   expect @app.forecast.now == @now
   expect @app.forecast.time_left == model.time_left(build.outlooks(@now))
-  expect_headline(lines[0], @app, has_started: not build.lines.is_empty())
+  if build.ended is some(end) {
+    @expect_ending(build, end)
+  } else {
+    expect_headline(lines[0], @app, build.began is not none or not build.lines.is_empty())
+  }
+
   expect_chain(lines, @app)
 
   counts = [State.waiting, :running, :done, :failed, :blocked].map(state => {
@@ -512,6 +535,24 @@ test "the screen shows what the forecast holds" (
   }
 }
 
+test "the screen shows the forecast as runs begin and end" (
+  tasks: List<DrawnTask>,
+  file: DrawnFile,
+  has_begin: Bool,
+  workers: FewWorkers,
+) {
+  run_as_written()
+  Fs.write_file("events", "")
+  var build = Build.of(tasks, [], workers)
+  Fs.write_file("tasks", build.list())
+  Fs.write_file("history", build.history().to_json())
+  var screen = Screen.watch(workers, Moment.epoch(), (100, 22))
+  for step in file.steps()[if has_begin { 0 } else { 1 }..] {
+    screen.after_events(build.take_step(step))
+    screen.expect_forecast(build)
+  }
+}
+
 type Width = Int where 40 <= it <= 100
 
 // What can't be done without: the words above the list, apart from the chain's line, and for each
@@ -525,7 +566,9 @@ fn Screen.essentials(edit self) -> List<Text> {
     words = line.trim_prefix("◆").words().list()
     has_bar = words[2].chars.all(char => char is '━' | '═' | '·')
     estimate = words.last_where(word => not word.starts_with("+")) else panic("it has a state")
-    found.push("{(line.starts_with("◆"), words[..2], has_bar, words.has("guess"), estimate)}")
+    label_end = if words[1] is "not" | "cut" { 3 } else { 2 }
+    named = words[..label_end]
+    found.push("{(line.starts_with("◆"), named, has_bar, words.has("guess"), estimate)}")
   }
 
   found
@@ -537,9 +580,10 @@ test "from 40 columns up, a screen says all that matters on a wide one" (
   workers: FewWorkers,
   width: Width,
   is_by_overrun: Bool,
+  mark: DrawnMark,
 ) {
   run_as_written()
-  build = Build.of(tasks, events, workers)
+  var build = Build.of(tasks, events, workers)
   Fs.write_file("tasks", build.list())
   Fs.write_file("history", build.history().to_json())
   Fs.write_file("events", "{model.events_text(build.lines)}oops\n")
@@ -548,11 +592,17 @@ test "from 40 columns up, a screen says all that matters on a wide one" (
   wide = screen.essentials()
   screen.session.resize((width, 30))
   expect screen.essentials() == wide
+
+  screen.hear(build.take_step(:mark(mark)))
+  narrow = screen.essentials()
+  screen.session.resize((200, 30))
+  expect screen.essentials() == narrow
 }
 
 // The build's lines go into a buffer, and after each step it writes some more of that.
 type Happening =
   | report(DrawnEvent)
+  | mark(DrawnMark)
   | bad_line
   | long_comment
   | new_build(is_new_file: Bool)
@@ -579,7 +629,7 @@ test "the screen is the same whenever you began to watch" (
   workers: FewWorkers,
 ) {
   run_as_written()
-  build = Build.of(tasks, [], workers)
+  var build = Build.of(tasks, [], workers)
   Fs.write_file("tasks", build.list())
   Fs.write_file("history", build.history().to_json())
   Fs.write_file("events", "")
@@ -592,6 +642,7 @@ test "the screen is the same whenever you began to watch" (
   for turn in turns.first_items(16) + [last_turn] {
     match turn.happening {
       :report(event) => buffer.extend(model.events_text(build.lines_of(event)))
+      :mark(mark) => buffer.extend(build.take_step(:mark(mark)))
       :bad_line => buffer.extend("1 start é\r\n")
       // This is the same in every build, so two of them can differ only a long way from the end.
       :long_comment => buffer.extend("{"#".repeat(4200)}\n")
@@ -635,6 +686,42 @@ test "the screen is the same whenever you began to watch" (
       expect watcher.app.forecast == newcomer.app.forecast
     }
   }
+}
+
+// Returns the screen, and then the screen and the history after a change of list and a save.
+fn seen_and_saved(build: Build, events: Str, list: DrawnList) -> (List<List<tui.Run>>, History) {
+  Fs.write_file("tasks", build.list())
+  Fs.write_file("history", build.history().to_json())
+  Fs.write_file("events", events)
+  var screen = Screen.watch(build.workers, model.moment(6), (100, 22))
+  before = screen.frame().runs()
+  screen.after_list(list.text())
+  screen.press("s")
+  (before + screen.frame().runs(), history_file.load("history"))
+}
+
+test "a run is seen and saved the same, whether or not earlier runs are in its file" (
+  tasks: List<DrawnTask>,
+  earlier: DrawnFile,
+  latest: DrawnFile,
+  first_start: (Tick, Tick)?,
+  list: DrawnList,
+) {
+  run_as_written()
+  var build = Build.of(tasks, [], 2), before = "junk\n", run = ""
+  for step in earlier.steps() { before.add(build.take_step(step)) }
+  for step in latest.steps()[if first_start is none { 0 } else { 1 }..] {
+    run.add(build.take_step(step))
+  }
+
+  // Blank lines keep the numbers the same.
+  var blanks = "\n".repeat(before.count("\n"))
+  if first_start is some((at, task)) {
+    before.add("3 end 1\n{at} start t{task}\n")
+    blanks.add("{at} begin\n{at} start t{task}\n")
+  }
+
+  expect seen_and_saved(build, before + run, list) == seen_and_saved(build, blanks + run, list)
 }
 
 fn Screen.state_of(self, name: Str) -> State? {
