@@ -1,6 +1,7 @@
 #!/usr/bin/env python3
 """Runs the built program, PROGRAM, on a terminal of its own, beside a file that really grows."""
 import fcntl
+import json
 import os
 import pty
 import re
@@ -136,7 +137,41 @@ def large_build():
         watcher.quit()
 
 
+def large_partial_build():
+    """50,000 tasks wait for 50,000 others, through one that isn't needed."""
+    before, after = ([f"{letter}{n}" for n in range(50_000)] for letter in "ab")
+    append("grouped", "".join(f"{name}:\n" for name in before))
+    append("grouped", f"group: {' '.join(before)}\n")
+    append("grouped", "".join(f"{name}: group\n" for name in after))
+    second = [{"start": "1970-01-01T00:00:00Z", "took_ms": 1000}]
+    append("seconds", json.dumps({"timings": {name: second for name in before + after}}))
+    append("grouped.log", f"1 begin {' '.join(before + after)}\n")
+
+    with Watcher("grouped", "grouped.log", "-j", "2", "--history", "seconds") as watcher:
+        watcher.wait_for("100000 waiting 0 running 1 done")
+        watcher.wait_for("Finishes in 13h54m")  # 50,000 seconds, rounded up
+        watcher.wait_for("Longest chain 2s (+13h53m waiting for workers): a0 → b0")
+        append("grouped.log", "2 failed a49999\n")
+        watcher.wait_for("49999 waiting 0 running 1 done 1 failed 50000 blocked")
+        watcher.quit()
+
+
+def many_earlier_runs():
+    """A million lines of small runs of 100,000 tasks, begun in each way."""
+    append("many", "".join(f"t{n}:\n" for n in range(100_000)))
+    runs = lambda name: f"1 begin {name}\n1 start {name}\n2 done {name}\n2 end 0\n3 start {name}\n"
+    append("many.log", "".join(runs(f"t{n // 2}") for n in range(200_000)))
+    append("many.log", "5 begin t1 t2 t3\njunk\n")
+
+    with Watcher("many", "many.log", "-j", "2") as watcher:
+        watcher.wait_for("3 waiting 0 running 99997 done")
+        watcher.wait_for("1 event skipped. Line 1000002:")
+        watcher.quit()
+
+
 small_build()
 changing_list()
 list_from_a_pipe()
 large_build()
+large_partial_build()
+many_earlier_runs()
