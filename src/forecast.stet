@@ -5,8 +5,8 @@ import ./chains {
 }
 import ./estimates { Estimate, estimates_of, has_history, is_median, is_right_guess, recent_times }
 import ./history { History }
-import ./journal { Journal }
-import ./plan { Plan, TaskId }
+import ./journal { Journal, Report }
+import ./plan { Plan, Task, TaskId }
 import ./schedule {
   Schedule, Workers, all_work, fits_the_work, keeps_to_workers, leaves_none_idle, play_out,
 }
@@ -34,6 +34,26 @@ pub type Forecast {
 
   // The screen never promises a finish that's sooner than the chain that it shows beside it.
   claim @time_left >= @chain.length
+
+// What's left of a task is its estimate, less the time for which it has been running. Any time
+// beyond that is overdue.
+spec fn is_right_work(
+  work: Work,
+  standing: Standing,
+  estimate: Estimate,
+  report: Report,
+  now: Moment,
+) -> Bool {
+  is_running = standing is :running
+  spent = if is_running and report is :running(start) and start < now { now - start } else { 0s }
+  work.state == standing.state
+    and work.overdue == max(spent - estimate.time, 0s)
+    and if standing is :waiting | :running { work.left == max(estimate.time - spent, 0s) }
+}
+
+spec fn passes_on(task: Task, standing: Standing, work: [Work]) -> Bool {
+  standing is :not_needed and any need in task.needs { remains(work, need) }
+}
 
 pub fn Forecast.of(
   plan: Plan,
@@ -70,23 +90,15 @@ pub fn Forecast.of(
     }
   }
 
-  // What's left of a task is its estimate, less the time for which it has been running. Any time
-  // beyond that is overdue.
-  claim every id, report in journal.reports {
-    is_live = journal.end is none
-    spent = if is_live and report is :running(start) and start < now { now - start } else { 0s }
-    result.work[id].state == result.states[id]
-      and result.work[id].overdue == max(spent - result.estimates[id].time, 0s)
-      and if result.states[id] is :waiting | :running {
-        result.work[id].left == max(result.estimates[id].time - spent, 0s)
-      }
-  }
-
-  // **A task that isn't needed passes on its prerequisites,** so the chains below go through it.
+  // A task that isn't needed passes on its prerequisites, so the chains below go through it.
   claim every id, task in plan.tasks {
-    result.work[id].is_relay
-      == (result.standings[id] is :not_needed
-        and any need in task.needs { remains(result.work, need) })
+    is_right_work(
+      result.work[id],
+      result.standings[id],
+      result.estimates[id],
+      journal.reports[id],
+      now,
+    ) and result.work[id].is_relay == passes_on(task, result.standings[id], result.work)
   }
 
   // **Never sooner than the longest chain,** which is the one that's highlighted.
@@ -96,6 +108,7 @@ pub fn Forecast.of(
   claim has_its_head(plan.tasks, result.work, result.chain.tasks)
   claim result.chain.length.micros() == length_of(result.work, result.chain.tasks)
   claim result.marked == result.chain.tasks.filter(id => result.standings[id] is not :not_needed)
+  claim result.marked.first() == result.chain.tasks.first()
 
   // **No chain as long begins with a more overdue task.**
   claim begins_most_overdue(plan.tasks, result.work, result.chain.tasks)
@@ -122,6 +135,12 @@ pub fn Forecast.of(
   states = standings.map(standing => standing.state)
   estimates = estimates_of(plan, history, journal)
   work = work_of(plan, journal, standings, estimates, now)
+
+  prove if journal.end is not none { all_work(work) == 0 } by {
+    prove every id in 0..work.size {
+      if remains(work, id) { work[id].left == 0s }
+    }
+  }
 
   schedule = play_out(plan, work, workers)
   time_left = schedule.ends.max() else 0s
@@ -161,8 +180,27 @@ fn work_of(
   estimates: [Estimate],
   now: Moment,
 ) -> List<Work> {
+  proved require standings.size == plan.tasks.size, estimates.size == plan.tasks.size
+  proved require journal.reports.size == plan.tasks.size
+  proved require every id, standing in standings {
+    (if standing is :waiting { journal.reports[id] is :unreported })
+      and if standing is :running { journal.reports[id] is :running(_) and journal.end is none }
+  }
+
+  claim result.size == plan.tasks.size
+  claim every id, task in plan.tasks {
+    is_right_work(result[id], standings[id], estimates[id], journal.reports[id], now)
+      and result[id].is_relay == passes_on(task, standings[id], result)
+  }
+
   var work = List<Work>()
   for id, task in plan.tasks {
+    invariant work.size == id
+    invariant every done in 0..id {
+      is_right_work(work[done], standings[done], estimates[done], journal.reports[done], now)
+        and work[done].is_relay == passes_on(plan.tasks[done], standings[done], work)
+    }
+
     if standings[id] is :not_needed and task.needs.any(need => work[need].is_pending()) {
       work.push(Work { state: :done, left: 0s, is_relay: true })
     } else {

@@ -72,6 +72,9 @@ pub type Journal {
   claim every id, report in @reports {
     if report is :done(some(timing)) { @timings[id].has(timing) }
   }
+  claim every id, report in @reports {
+    if report is :unreported { @timings[id].is_empty() } else { @reported.has(id) }
+  }
 
 pub fn Journal.new(plan: Plan) -> Journal {
   claim result.reports.size == plan.tasks.size
@@ -178,6 +181,11 @@ fn Journal.add_line(edit self, plan: Plan, line: [u8]) {
 
 // Nothing is kept of the run before, apart from how many lines it had.
 fn Journal.begin_run(edit self, begin: Begin) {
+  // **No task keeps anything of an earlier run.**
+  claim @reports.size == old @reports.size
+  claim every id, report in @reports { report is :unreported and @timings[id].is_empty() }
+  claim @begin == some(begin) and @end is none and @line_count == old @line_count
+
   for id in @reported { (@reports[id], @timings[id]) = (:unreported, []) }
 
   self = Journal {
@@ -204,6 +212,8 @@ fn Journal.widen_span(edit self, at: Moment) {
 }
 
 fn Journal.record(edit self, id: TaskId, report: Report) {
+  proved require report is not :unreported
+
   if @reports[id] is :unreported { @reported.push(id) }
   if report is :done(some(timing)) and report != @reports[id] { @timings[id].push(timing) }
   @reports[id] = report

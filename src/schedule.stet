@@ -117,7 +117,10 @@ pub fn play_out(plan: Plan, work: [Work], workers: Workers) -> Schedule {
 
     spec before = playback
     if playback.relays.size > 0 {
-      _ = playback.pass_next(plan, work)
+      id = playback.pass_next(plan, work)
+      proof pass_takes_no_worker(before, playback, work, workers, id)
+      proof pass_leaves_none_idle(before, playback, plan.tasks, work, workers, id)
+      proof pass_adds_no_work(before, playback, work, id)
     } else if playback.ready.size > 0 and playback.running.size < workers {
       id = playback.start_next(plan, work)
       proof start_keeps_to_workers(before, playback, work, workers, id)
@@ -147,7 +150,7 @@ fn Playback.new(plan: Plan, work: [Work]) -> Playback {
 
   var ready = Heap<TaskId>(), relays = List<TaskId>(), running = Heap<TaskId>()
   for id, stage in stages {
-    invariant holds_just(ready.items(), stages[..id], :ready)
+    invariant are_queued(ready.items(), relays, stages[..id], work)
     invariant running.size == stages[..id].count_of(:running)
     invariant is_queued_by_end(running.items(), ends)
 
@@ -202,11 +205,16 @@ fn take_first_to_end(edit queue: Heap<TaskId>, ends: [Duration]) -> TaskId {
 
 // Returns the relay that has been passed.
 fn Playback.pass_next(edit self, plan: Plan, work: [Work]) -> TaskId {
+  proved require is_sound(self, plan.tasks, work), is_placed(self, work), @relays.size > 0
+  proved require ends_in_order(self)
+
+  claim is_sound(self, plan.tasks, work), is_placed(self, work), ends_in_order(self)
+  claim has_passed(old self, self, work, result)
+
   id = @relays.pop() else panic("a relay is ready")
-  @stages[id] = :over
   @starts[id] = @now
   @ends[id] = @now
-  release(edit @stages, edit @ready, edit @relays, work, plan.dependents[id])
+  @mark_over(plan, work, id)
   id
 }
 
@@ -235,6 +243,25 @@ fn Playback.finish_next(edit self, plan: Plan, work: [Work]) -> TaskId {
   claim has_finished(old self, self, result)
 
   id = take_first_to_end(edit @running, @ends)
+  @now = max(@now, @ends[id])
+  @mark_over(plan, work, id)
+  id
+}
+
+fn Playback.mark_over(edit self, plan: Plan, work: [Work], id: TaskId) {
+  proved require work.size == plan.tasks.size, @stages.size == work.size
+  proved require id < work.size, @stages[id] is not :over
+  proved require are_queued(@ready.items(), @relays, @stages.with_item_at(id, :over), work)
+
+  claim are_queued(@ready.items(), @relays, @stages, work), @stages.size == work.size
+  claim @stages.count_of(:running) == (old @stages).with_item_at(id, :over).count_of(:running)
+  claim @stages[id] is :over
+  claim every other, task in plan.tasks {
+    times = task.needs.count_of(id)
+    unmet(task.needs, @stages) == unmet(task.needs, old @stages) - times
+      and (other == id or is_released(old @stages[other], @stages[other], times))
+  }
+
   spec before = @stages
   @stages[id] = :over
   prove every other in 0..work.size {
@@ -244,14 +271,11 @@ fn Playback.finish_next(edit self, plan: Plan, work: [Work]) -> TaskId {
     one_need_is_met(plan.tasks[other].needs, before, id)
   }
 
-  @now = max(@now, @ends[id])
   spec between = @stages
   release(edit @stages, edit @ready, edit @relays, work, plan.dependents[id])
   prove every other in 0..work.size {
     unmet(plan.tasks[other].needs, @stages) == unmet(plan.tasks[other].needs, between)
   }
-
-  id
 }
 
 // Tells each of these tasks that one of its prerequisites is over.
@@ -262,16 +286,16 @@ fn release(
   work: [Work],
   dependents: [TaskId],
 ) {
-  proved require holds_just(ready.items(), stages, :ready)
+  proved require are_queued(ready.items(), relays, stages, work)
 
-  claim holds_just(ready.items(), stages, :ready)
+  claim are_queued(ready.items(), relays, stages, work)
   claim stages.count_of(:running) == (old stages).count_of(:running)
   claim every id in 0..stages.size {
     is_released(old stages[id], stages[id], dependents.count_of(id))
   }
 
   for next in dependents {
-    invariant holds_just(ready.items(), stages, :ready)
+    invariant are_queued(ready.items(), relays, stages, work)
     invariant stages.count_of(:running) == (old stages).count_of(:running)
 
     :held(count) = stages[next] else continue

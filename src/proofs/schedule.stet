@@ -13,6 +13,16 @@ spec fn holds_just(queue: [TaskId], stages: [Stage], stage: Stage) -> Bool {
   }
 }
 
+// Whether each task that's ready is in one of the two queues, and only relays are in theirs.
+spec fn are_queued(ready: [TaskId], relays: [TaskId], stages: [Stage], work: [Work]) -> Bool {
+  every id: TaskId {
+    is_due = id < stages.size and stages[id] is :ready
+    is_relay = id < work.size and work[id].is_relay
+    ready.count_of(id) == (if is_due and not is_relay { 1 } else { 0 })
+      and relays.count_of(id) == (if is_due and is_relay { 1 } else { 0 })
+  }
+}
+
 spec fn unmet(needs: [TaskId], stages: [Stage]) -> Int {
   needs.count(need => need < stages.size and stages[need] is not :over)
 }
@@ -23,7 +33,7 @@ spec fn is_sound(playback: Playback, tasks: [Task], work: [Work]) -> Bool {
     and playback.ends.size == tasks.size
     and playback.now >= 0s
     and (every end in playback.ends { end >= 0s })
-    and holds_just(playback.ready.items(), playback.stages, :ready)
+    and are_queued(playback.ready.items(), playback.relays, playback.stages, work)
     and holds_just(playback.running.items(), playback.stages, :running)
     and every id in 0..tasks.size { is_in_step(playback, tasks, work, id) }
 }
@@ -32,7 +42,7 @@ spec fn is_in_step(playback: Playback, tasks: [Task], work: [Work], id: Int) -> 
   require 0 <= id < tasks.size, work.size == tasks.size
   require playback.stages.size == tasks.size, playback.ends.size == tasks.size
 
-  is_waiting = work[id].state is :waiting
+  is_waiting = work[id].state is :waiting or work[id].is_relay
   count = unmet(tasks[id].needs, playback.stages)
   is_timed = (count == 0 or not is_waiting) and has_time(tasks, work, playback.ends, id)
   match playback.stages[id] {
@@ -46,7 +56,7 @@ spec fn is_in_step(playback: Playback, tasks: [Task], work: [Work], id: Int) -> 
 // The first task that isn't over has nothing to wait for, so it would be in a queue.
 proof fn all_are_over(playback: Playback, plan: Plan, work: [Work], count: Int) {
   require is_sound(playback, plan.tasks, work), 0 <= count <= work.size
-  require playback.ready.size == 0, playback.running.size == 0
+  require playback.ready.size == 0, playback.relays.size == 0, playback.running.size == 0
   decreases count
 
   claim every id in 0..count { playback.stages[id] is :over }

@@ -43,3 +43,11 @@ proof fn finish_adds_no_work(before: Playback, after: Playback, work: [Work], id
 
   claim is_within_started_work(after, work)
 }
+
+proof fn pass_adds_no_work(before: Playback, after: Playback, work: [Work], id: Int) {
+  require has_passed(before, after, work, id), is_within_started_work(before, work)
+
+  claim is_within_started_work(after, work)
+
+  prove started_work(after.stages, work) == started_work(before.stages, work)
+}

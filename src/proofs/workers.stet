@@ -16,7 +16,7 @@ spec fn is_placed(playback: Playback, work: [Work]) -> Bool {
       } else {
         0s <= start <= playback.now
           and end == start + work[id].left
-          and (work[id].state is :waiting or start == 0s)
+          and (work[id].state is not :running or start == 0s)
           and (stage is :running or end <= playback.now)
       }
     }
@@ -125,6 +125,41 @@ spec fn has_finished(before: Playback, after: Playback, id: Int) -> Bool {
     }
 }
 
+spec fn has_passed(before: Playback, after: Playback, work: [Work], id: Int) -> Bool {
+  is_placed(before, work)
+    and is_placed(after, work)
+    and 0 <= id < work.size
+    and work[id].is_relay
+    and before.stages[id] is :ready
+    and after.stages[id] is :over
+    and after.now == before.now
+    and after.starts == before.starts.with_item_at(id, before.now)
+    and after.ends == before.ends.with_item_at(id, before.now)
+    and every other, stage in before.stages {
+      match stage {
+        :held(_) => after.stages[other] is :held(_) | :ready
+        :ready | :running | :over => other == id or after.stages[other] == stage
+      }
+    }
+}
+
+proof fn pass_takes_no_worker(
+  before: Playback,
+  after: Playback,
+  work: [Work],
+  workers: Int,
+  id: Int,
+) {
+  require has_passed(before, after, work, id)
+  require keeps_to_workers(before.starts, before.ends, work, workers)
+
+  claim keeps_to_workers(after.starts, after.ends, work, workers)
+
+  prove every at: Duration {
+    busy_count(after.starts, after.ends, at) == busy_count(before.starts, before.ends, at)
+  }
+}
+
 // Whether every worker was busy for as long as this task was ready, before `until`.
 spec fn had_to_wait(
   playback: Playback,
@@ -182,6 +217,37 @@ proof fn start_leaves_none_idle(
   }
 }
 
+proof fn pass_leaves_none_idle(
+  before: Playback,
+  after: Playback,
+  tasks: [Task],
+  work: [Work],
+  workers: Int,
+  id: Int,
+) {
+  require has_passed(before, after, work, id)
+  require is_sound(before, tasks, work), is_sound(after, tasks, work)
+  require was_never_idle(before, tasks, work, workers)
+
+  claim was_never_idle(after, tasks, work, workers)
+
+  prove every at: Duration {
+    busy_count(after.starts, after.ends, at) == busy_count(before.starts, before.ends, at)
+  }
+
+  prove every other in 0..work.size {
+    had_to_wait(after, tasks, work, workers, other, waited_until(after, other))
+  } by {
+    prove had_to_wait(before, tasks, work, workers, other, waited_until(before, other))
+    if before.stages[other] is :held(_) and after.stages[other] is :ready {
+      // It was waiting for the relay.
+      prove is_in_step(before, tasks, work, other) and is_in_step(after, tasks, work, other)
+      prove unmet(tasks[other].needs, before.stages) > 0
+      prove tasks[other].needs.has(id)
+    }
+  }
+}
+
 // Until the next of them ends, every task that's running is busy.
 proof fn running_ones_are_busy(
   before: Playback,
@@ -205,7 +271,7 @@ proof fn finish_leaves_none_idle(
 ) {
   require has_finished(before, after, id), is_placed(before, work)
   require is_sound(before, tasks, work), is_sound(after, tasks, work)
-  require before.ready.size == 0 or before.running.size >= workers
+  require before.relays.size == 0, before.ready.size == 0 or before.running.size >= workers
   require was_never_idle(before, tasks, work, workers)
 
   claim was_never_idle(after, tasks, work, workers)
