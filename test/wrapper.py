@@ -1,0 +1,111 @@
+#!/usr/bin/env python3
+"""Runs copies of demo/build.sh with a real make, and reads the events that they write."""
+import os
+import shutil
+import signal
+import subprocess
+import time
+from pathlib import Path
+
+DEMO = Path(__file__).resolve().parent.parent / "demo"
+
+
+def project(name, makefile=None):
+    folder = Path(name)
+    shutil.copytree(DEMO, folder, ignore=shutil.ignore_patterns("events.log", "logs"))
+    if makefile:
+        (folder / "Makefile").write_text(makefile)
+    return folder
+
+
+def start(folder, *arguments):
+    """The wrapper gets a process group of its own, and the usual signals, as in a terminal."""
+
+    def restore_signals():
+        for number in signal.SIGHUP, signal.SIGINT, signal.SIGTERM:
+            signal.signal(number, signal.SIG_DFL)
+
+    command = ["sh", folder / "build.sh", "-s", *arguments]
+    env = {**os.environ, "PATH": f"{folder.resolve()}:{os.environ['PATH']}"}
+    return subprocess.Popen(command, env=env, start_new_session=True, preexec_fn=restore_signals)
+
+
+def events(folder):
+    """The lines without their times."""
+    lines = [line.split(" ", 1) for line in (folder / "events.log").read_text().splitlines()]
+    assert all(seconds.isdigit() for seconds, _ in lines)
+    return [event for _, event in lines]
+
+
+def ran(*names):
+    return [f"{action} {name}" for name in names for action in ("start", "done")]
+
+
+def partial_builds():
+    folder = project(
+        "my project",
+        "app: a.o b.o\n\t@true && sh ./step.sh '$@' touch $@\n"
+        "%.o:\n\t@sh step.sh \\\n\t  $@ touch $@\n",
+    )
+    assert start(folder).wait(60) == 0
+    (folder / "b.o").unlink()
+    os.utime(folder / "app", (1, 1))
+    assert start(folder).wait(60) == 0
+    assert start(folder).wait(60) == 0
+    assert events(folder) == [
+        *["begin a.o b.o app", *ran("a.o", "b.o", "app"), "end 0"],
+        *["begin b.o app", *ran("b.o", "app"), "end 0"],
+        *["begin", "end 0"],
+    ], events(folder)
+
+
+def failing_demo():
+    folder = project("failing")
+    (folder / "pretend.sh").write_text('[ "$1" != "$FAIL" ]')
+    for _ in range(2):
+        assert start(folder, "parser", "FAIL=codegen").wait(60) == 2
+    run = ["begin configure codegen parser", *ran("configure"), "start codegen", "failed codegen"]
+    assert events(folder) == [*run, "end 2"] * 2, events(folder)
+
+
+# After a signal, GNU make races with itself, and may exit with 2 ("wait: No child processes"). So
+# this goes in front of it on the PATH, and notes the status that the wrapper has to pass on.
+NOTING_MAKE = f"""#!/bin/sh
+trap : HUP INT TERM
+'{shutil.which("make")}' "$@"
+status=$?
+echo $status > status
+exit $status
+"""
+
+
+def interrupted_build(number):
+    folder = project(number.name, "b: a\na b:\n\t@sh step.sh $@ sh slow.sh\n")
+    (folder / "slow.sh").write_text(": > began\nexec sleep 60\n")
+    (folder / "make").write_text(NOTING_MAKE)
+    (folder / "make").chmod(0o755)
+    wrapper, deadline = start(folder), time.monotonic() + 60
+    while not (folder / "began").exists() and time.monotonic() < deadline:
+        time.sleep(0.05)
+    os.killpg(wrapper.pid, number)
+    status = wrapper.wait(30)
+    assert status == int((folder / "status").read_text()) != 0, status
+    assert events(folder) == ["begin a b", "start a", f"end {status}"], events(folder)
+
+
+def long_begin():
+    """The names are far more than one command may be given. The first task fails."""
+    names = [f"src/some/folder/file{n}.o" for n in range(100_000)]
+    steps = [f"\t@sh step.sh {name} false\n" for name in names]
+    # GNU make loses lines from a recipe of over 65,535.
+    first, second = "".join(steps[:50_000]), "".join(steps[50_000:])
+    folder = project("long", f"second: first\n{second}first:\n{first}")
+    assert start(folder).wait(60) == 2
+    assert events(folder)[0].split() == ["begin", *names]
+
+
+partial_builds()
+failing_demo()
+for number in signal.SIGINT, signal.SIGHUP, signal.SIGTERM:
+    interrupted_build(number)
+long_begin()
