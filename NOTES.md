@@ -40,7 +40,7 @@ There are none.
 - A task's latest line decides its state, so until the run's `end`, a `start` after a finish is a retry, which is timed afresh. A repeated finish changes nothing.
 - A finish has no timing if its start is missing or later than it. A task whose start is in the future has used none of its estimate.
 - Without an `end`, a needed task that's never reported stays waiting, and one whose build was killed stays running. Once nothing is waiting or running, the run is shown as over at its latest event, which may be its `begin`.
-- A run has started once it has a `begin`. One that names only unlisted tasks needs none of the listed ones. The screen gives the first unlisted name, cut short at 240 bytes.
+- A run has started once it has a `begin`. One that names only unlisted tasks needs none of the listed ones. The screen gives the first unlisted name, cut short at 240 bytes. Bytes in a name that aren't UTF-8 are read as `�`.
 - A line with a bad time or the wrong number of words never begins or ends a run. A status is digits alone, and a second `end` with a bad one is skipped like any other.
 - A finish belongs to the run that its line is in, so a task that outlives its build into the next run is done or failed there, with no timing.
 - A `failed` line for an unlisted task is skipped, so it doesn't make the headline "Failed".
@@ -68,3 +68,7 @@ There are none.
 - A file that isn't a history is never overwritten.
 - The history is read again whenever its file changes, as when another copy saves. If it can't be read then, the screen says so, keeps what it has and tries again. One that isn't a history is tried again when it next changes.
 - A failed save is shown until the next try.
+
+### The demo's wrapper
+- If its dry run lists no tasks, its `begin` has no names, so every task is waiting until the `end` that soon follows.
+- A hangup or SIGTERM is treated like Ctrl-C. If a signal reaches only the wrapper, it still waits for make. If it's interrupted in the dry run, it writes nothing.

@@ -17,10 +17,10 @@ Is there time for lunch? This watches a parallel build from a terminal, predicts
 ## Try it
 Build it with `stet build`. Then start a pretend build, and watch it:
 
-    make -s -j3 -C demo &
+    sh demo/build.sh -s -j3 &
     tmp/main demo/tasks.txt demo/events.log -j 3 --logs demo/logs
 
-The first time, every estimate is a guess. Press `s` when it has finished, and run both again.
+The first time, every estimate is a guess. Press `s` when it has finished, and run the build again. For a partial build, add a target such as `parser`. To see one that's stopped, run it in another terminal and press Ctrl-C there.
 
 | Key | What it does |
 |-|-|
@@ -39,31 +39,51 @@ The command is `tmp/main TASKS EVENTS -j WORKERS [--logs DIR] [--history FILE]`.
     util.o:
     app: main.o util.o
 
-**EVENTS** is a file that the build empties when it begins, and then adds lines to. A time is in Unix seconds or RFC 3339. For a task that's already up to date, write `done` with no `start`.
+**EVENTS** is a file that the build adds lines to. A time is in Unix seconds or RFC 3339. A task has `start`, and then `done` or `failed`. For one that's already up to date, leave it out of the `begin`, or write `done` with no `start`.
 
-    1799215200 done util.o
+    1799215200 begin main.o app
     1799215200.25 start main.o
     2027-01-06T06:00:09Z failed main.o
+    1799215209 end 2
+
+- **`TIME begin [NAME...]`** begins a new run, as emptying the file does. Earlier lines no longer count, so press `s` first if you want their timings. The names are the tasks that the run means to do, and none means all. Any other task says "not needed" and counts as done, unless the build reports it after all. It takes no time, but whatever needs it waits for its prerequisites.
+- **`TIME end STATUS`** gives the build's exit status, from 0 to 255. A task that's still running is "cut off", and counts as failed. One that would still be waiting is "not needed" if the status is 0, and otherwise "not run", which counts as blocked. The headline says whether the build finished, failed or was stopped. A later `done` or `failed` still counts, and a later `start` begins a new run of every task.
 
 A task's output is read from `DIR/NAME.log`, where DIR is `logs` by default. demo/step.sh writes both the events and the output for any command. Timings are kept in FILE, which is `forecast-history.json` by default.
 
+### With make
+Copy demo/build.sh and demo/step.sh to your Makefile's folder, and run each task through step.sh:
+
+    %.o: %.c
+    	sh step.sh $@ $(CC) -c $< -o $@
+
+Then give build.sh the arguments that you'd give make, and watch from that folder:
+
+    sh build.sh -j8 app
+    path/to/main tasks.txt events.log -j 8    # in another terminal
+
+It writes `begin` with the names that follow `step.sh` in a dry run (`make -n`), runs the build, and writes `end`, even after Ctrl-C. It exits with make's status. It works in its own folder, so keep both scripts where the recipes run.
+
 ## Limits
-- **The forecast is wrong for a build that has stopped early.** It assumes that a build goes on after a failure, as with `make -k`. If yours stops there, or is killed, the rest is forecast for ever.
-- **It's also wrong for a build that doesn't empty its events.** The last build's tasks then count as done, and the finish is far too soon.
+- **The forecast is wrong for a build that stops early with no `end`,** because it doesn't write one or is killed before it can, as by `kill -9`. The rest is then forecast until the next run begins.
+- **It's also wrong for a build that writes no `begin`.** Every task is expected to run until it's reported. And if the last build wrote no `end` and the events aren't emptied, its tasks still count as done, so the finish is far too soon.
 - **A save without the events trusts the build's clock.** If they're missing or can't be read, a timing in the history that started no earlier than yours may be a retry that another copy saved, so yours is left out, and the screen says so. That also leaves it out when a later run was saved first. If the clock went back, a run can still count twice.
 
 ## What's proved
 These hold for the forecast of any plan, history, number of workers and reports from the build. The arithmetic stops at 36,000 years.
 
 **The finish**
-- The time left is never less than any remaining chain of estimates, each less the time that its task has already run. It's never more than one worker would take to do all that's left.
+- The time left is never less than any remaining chain of estimates, each less the time that its task has already run. That includes chains through any number of tasks that aren't needed. It's never more than one worker would take to do all that's left.
 - It's when the last task ends, in a schedule where each task takes just what's left of its estimate, and no waiting task starts before its prerequisites end.
-- That schedule never uses more workers than the build has, unless the build is already running too many tasks, and then nothing else runs beside them. It never leaves a worker idle while a task is ready. Which of the ready tasks goes first is only tested, as is that a task with an estimate of zero waits for a worker.
-- The highlighted chain is a real chain of prerequisites, its length is right, and no remaining chain is longer. It goes back to a task that waits for nothing, even an overdue one, and it's empty only if nothing is left to run.
+- That schedule never uses more workers than the build has, unless the build is already running too many tasks, and then nothing else runs beside them. It never leaves a worker idle while a task is ready. Which of the ready tasks goes first is only tested, as is that a task with an estimate of zero waits for a worker, and one that isn't needed doesn't.
+- The highlighted chain is a real chain of prerequisites, less the tasks that aren't needed. Its length is right, and no remaining chain is longer. It goes back to a task that waits for nothing, even an overdue one, and it's empty only if nothing is left to run.
 - No chain as long begins with a task that's running further past its estimate or guess. How other ties go is only tested.
 
 **The tasks**
-- Every task is counted once, in the state that the build reported. One that hasn't been reported is blocked if it needs a failed or blocked task, and is otherwise waiting.
+- Every task is counted once. Until the run ends, its row is to say what the build reported. One that hasn't been reported is not needed if the `begin` left it out. Otherwise it's blocked if it needs a failed or blocked task, even through tasks that aren't needed, and else it's waiting. Which tasks a `begin` left out is only tested, as is which task a blocked one names.
+- Once a run has ended, no task is waiting or running, and no time is left. A running task is cut off and blocks others, and one that would be waiting is not needed or not run, by the status. Which of the counts those three go in is only tested.
+- A run is judged a success exactly when no task's latest report is a failure and, if it has ended, its status is 0 and no task was cut off. The headline's words and color are only tested.
+- Beginning a run leaves no task with a report or a timing. Which lines begin one is only tested.
 - An estimate is a guess exactly when its task has no saved timing other than this run's, which covers every attempt that was done in this run. Working out those attempts from the lines of the events file is only tested.
 - Any other estimate is the median of its task's last five timings from other runs. A guess is the median of those estimates, or with none of them the median of the tasks that are done and timed, or else 30 seconds.
 
@@ -75,10 +95,12 @@ These hold for the forecast of any plan, history, number of workers and reports 
 That every task comes after its prerequisites is checked when the list is loaded.
 
 ## What's only tested
-The proofs begin after the files have been read, and end at the forecast that's handed to the screen.
-- **Reading and following the files.** On drawn builds, the whole forecast is compared with a slow, plain one in src/model.tests, from the lines of events to each task's start.
+The proofs begin after the files' lines have been read, and end at the forecast and the verdict that are handed to the screen.
+- **Reading and following the files.** On drawn builds, with and without `begin` and `end`, the whole forecast is compared with a slow, plain one in src/model.tests, from the lines of events to each task's start.
 - **That the screen shows the forecast.** On drawn builds, the finish, the five counts, the chain, and each row's state, estimate, ◆ and guess mark are read back from a wide screen. Screens of 40 columns and up are compared with a wide one, apart from the chain's line and the times that they leave out. The bars' lengths and the keys have examples. Drawn output, with each kind of escape sequence, has to leave just its text.
 - **That it doesn't matter when you began to watch.** The screen of someone who watched all along is compared with a newcomer's, through split writes, new builds, lists that change or go bad, and saves by other copies. That leaves out events or a history that are missing or can't be read, where a watcher keeps what it has read. The selection and an open output have to keep to their tasks through drawn lists. Other drawn tests change any byte of a file, or remove it straight after a write.
+- **That earlier runs make no difference.** The screen and the saved history of a drawn run are compared with and without drawn runs before it, also after the list changes.
 - **Writing the history,** with crashes, power cuts, and several copies that save at once while a task is tried again, or that save in any order after some have lost the events.
 - **Noticing that the list has changed.** After drawn changes to its file, even ones that keep its size and time, the list has to be what a fresh copy reads, or else be reported. A file that stays the same has to stop being read.
-- **Size.** test/run.py runs the built program on a build of 100,000 tasks, and changes its list.
+- **Size.** test/run.py runs the built program on a build of 100,000 tasks, and changes its list. It also gives it a `begin` of 100,000 names, and a million lines of earlier runs. That those take about a second and don't stay in memory was measured by hand.
+- **The wrapper.** test/wrapper.py runs demo/build.sh with a real make, on builds that are partial, fail or are interrupted.

@@ -16,7 +16,8 @@ import ./view
 
 // Watches a parallel build, and predicts when it will finish. TASKS has a line for each task, such
 // as `app: main.o util.o`. The build adds lines to EVENTS, such as `1799215200.5 start app`, with
-// `done` or `failed` at the task's end.
+// `done` or `failed` at the task's end. It may put `TIME begin [NAME...]` before a run, with the
+// tasks that it means to do, and `TIME end STATUS` after it.
 data Options {
   tasks: cli.File,
   events: cli.File,
