@@ -48,6 +48,4 @@ proof fn pass_adds_no_work(before: Playback, after: Playback, work: [Work], id: 
   require has_passed(before, after, work, id), is_within_started_work(before, work)
 
   claim is_within_started_work(after, work)
-
-  prove started_work(after.stages, work) == started_work(before.stages, work)
 }

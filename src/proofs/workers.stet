@@ -143,6 +143,7 @@ spec fn has_passed(before: Playback, after: Playback, work: [Work], id: Int) -> 
     }
 }
 
+// A relay ends as it starts, so there's no moment at which it's busy.
 proof fn pass_takes_no_worker(
   before: Playback,
   after: Playback,
@@ -238,11 +239,9 @@ proof fn pass_leaves_none_idle(
   prove every other in 0..work.size {
     had_to_wait(after, tasks, work, workers, other, waited_until(after, other))
   } by {
-    prove had_to_wait(before, tasks, work, workers, other, waited_until(before, other))
     if before.stages[other] is :held(_) and after.stages[other] is :ready {
       // It was waiting for the relay.
       prove is_in_step(before, tasks, work, other) and is_in_step(after, tasks, work, other)
-      prove unmet(tasks[other].needs, before.stages) > 0
       prove tasks[other].needs.has(id)
     }
   }
