@@ -149,15 +149,16 @@ fn Journal.add_line(edit self, plan: Plan, line: [u8]) {
   decoded = line.utf8_lossy()
   text = decoded.trim_prefix("\u{feff}").trim()
   words = text.words().list()
+  is_comment = text.starts_with("#")
   match words {
     // No name spoils this line, not even one that isn't UTF-8.
-    [time_word, "begin", ..] => {
+    [time_word, "begin", ..] if not is_comment => {
       at = parse_time(time_word) else fail Problem.bad_time
       @begin_run(Begin { at, line: @line_count })
       if words.size > 2 { @need_only(plan, words[2..]) }
     }
     _ if line.utf8() is none => fail Problem.not_an_event
-    _ if text.is_empty() or text.starts_with("#") => {}
+    _ if text.is_empty() or is_comment => {}
     [time_word, "end", status_word] => {
       at = parse_time(time_word) else fail Problem.bad_time
       status = parse_status(status_word) else fail Problem.bad_status

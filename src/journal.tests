@@ -130,3 +130,9 @@ test "a name that isn't listed doesn't spoil a begin, even if it isn't UTF-8" {
 test "a begin with only unlisted names needs no listed task" {
   expect not journal_of("1 begin new\n").is_needed(each(0, 1))
 }
+
+test "a comment is ignored, whatever its second word" {
+  comment = each("# begin linking", "#5 begin", "# end 0", "# end of it")
+  journal = journal_of("1 done a\n{comment}\n")
+  expect journal.skipped_count == 0 and journal.begin is none and journal.end is none
+}
