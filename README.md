@@ -80,8 +80,8 @@ These hold for the forecast of any plan, history, number of workers and reports 
 - No chain as long begins with a task that's running further past its estimate or guess. How other ties go is only tested.
 
 **The tasks**
-- Every task is counted once. Until the run ends, its row is to say what the build reported. One that hasn't been reported is not needed if the `begin` left it out. Otherwise it's blocked if it needs a failed or blocked task, even through tasks that aren't needed, and else it's waiting. Which tasks a `begin` left out is only tested, as is which task a blocked one names.
-- Once a run has ended, no task is waiting or running, and no time is left. A running task is cut off and blocks others, and one that would be waiting is not needed or not run, by the status. Which of the counts those three go in is only tested.
+- Every task is counted once. Until the run ends, it's in the state that the build reported. One that hasn't been reported is not needed if the `begin` left it out. Otherwise it's blocked if it needs a failed or blocked task, even through tasks that aren't needed, and else it's waiting. Which tasks a `begin` left out is only tested, as is which task a blocked one names.
+- Once a run has ended, no task is waiting or running, and no time is left. A running task is cut off and blocks others, and one that would be waiting is not needed or not run, by the status. Those three count as failed, done and blocked.
 - A run is judged a success exactly when no task's latest report is a failure and, if it has ended, its status is 0 and no task was cut off. The headline's words and color are only tested.
 - Beginning a run leaves no task with a report or a timing. Which lines begin one is only tested.
 - An estimate is a guess exactly when its task has no saved timing other than this run's, which covers every attempt that was done in this run. Working out those attempts from the lines of the events file is only tested.

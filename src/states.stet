@@ -19,6 +19,17 @@ pub table Standing | label: Str   | state: State {
   not_run          | "not run"    | :blocked
 }
 
+// The forecast's claims go by that table, so this says what each count is made of.
+claim every standing: Standing {
+  match standing.state {
+    :waiting => standing is :waiting
+    :running => standing is :running
+    :done => standing is :done | :not_needed
+    :failed => standing is :failed | :cut_off
+    :blocked => standing is :blocked | :not_run
+  }
+}
+
 // Whether such a task keeps those that need it from starting. One that wasn't run would still be
 // waiting but for the end, so it doesn't.
 fn Standing.is_dead_end(self) -> Bool { self is :failed | :cut_off | :blocked }
