@@ -62,7 +62,7 @@ Then give build.sh the arguments that you'd give make, and watch from that folde
     sh build.sh -j8 app
     path/to/main tasks.txt events.log -j 8    # in another terminal
 
-It writes `begin` with the names that follow `step.sh` in a dry run (`make -n`), runs the build, and writes `end`, even after Ctrl-C. It exits with make's status. It works in its own folder, so keep both scripts where the recipes run.
+It writes `begin` with the names that follow `step.sh` in a dry run (`make -n`), runs the build, and writes `end`, even after Ctrl-C. It exits with make's status. It works in its own folder, so keep both scripts where the recipes run. If your Makefile empties events.log, take that out, since it would wipe out the `begin`.
 
 ## Limits
 - **The forecast is wrong for a build that stops early with no `end`,** because it doesn't write one or is killed before it can, as by `kill -9`. The rest is then forecast until the next run begins.
