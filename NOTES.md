@@ -1,10 +1,10 @@
 # Notes
 
 ## Open questions
-There are none.
+- **May a quick day's finish be sooner than the longest chain?** The ticket on the pace scales the time left, but SPEC.md and rule 1 say that the finish is never sooner than that chain of estimates, and the ticket doesn't lift that. So the rule is kept where they clash, which is only below 100%. With just a chain of 3m00s left at 50%, the finish is in 3m00s, and not 1m30s. A build with workers to spare therefore gets no sooner finish from a quick day. To allow it, SPEC.md's rule would have to speak of the chain at today's pace.
 
 ## Rules that always hold
-1. The predicted finish is never sooner than the longest remaining chain of estimates, including chains through tasks that aren't needed.
+1. The predicted finish is never sooner than the longest remaining chain of estimates, including chains through tasks that aren't needed, whatever the pace.
 2. Every task is counted once, as waiting, running, done, failed or blocked. Once a run has ended, none is waiting or running.
 3. A task with no history is marked as a guess.
 4. The highlighted chain is a real chain of prerequisites, less the tasks that aren't needed, no remaining chain is longer, and none as long begins with a more overdue task.
@@ -12,12 +12,14 @@ There are none.
 6. While my files are readable and valid, what I see doesn't depend on when I began to watch, even if the list has changed, or on how the build's writes were split.
 7. Saving never damages my history, and saving a run twice counts it once, even with its events gone, unless the build's clock went back.
 8. Apart from line numbers, what I see and save of a run is the same whether or not earlier runs are in its file.
+9. At a pace of 100%, the forecast is just that of the usual times. No pace changes the chain's line, the marked tasks, the order of rows, or a row's estimate, overrun or bar.
+10. Saving a run doesn't change its pace.
 
 ## Other rules
 ### Estimates
 - An estimate is the median of a task's last five saved timings, or the longer of two in the middle. This run's own timings don't count, even once they're saved, and even if the task has been tried again since.
 - A guess is the median of the other tasks' estimates. If none has a history, it's the median of the tasks that are done in this run, and before that 30 seconds.
-- The chain that's holding the build up is the longest remaining chain of estimates. When there are too few workers the finish is later than that chain, and the screen says by how much.
+- The chain that's holding the build up is the longest remaining chain of estimates. When there are too few workers the work takes longer than that chain, and the screen says by how much, in the usual times.
 - Of several longest chains, the marked one is that whose first task is running furthest past its estimate or guess, which is zero if it isn't overdue. If they still tie, it's the one whose last task is listed first, and then the one that goes back through the prerequisites that are named first.
 - Until its `end`, a build is expected to go on after a failure, as with `make -k`. The forecast covers all that can still run, and says that the build has failed.
 - An overdue task is expected to end at any moment, so the finish slips for as long as it runs.
@@ -27,6 +29,11 @@ There are none.
 - A task that isn't needed is passed as soon as its prerequisites end, before any worker takes a task. In a tie between chains, its prerequisites count as named in its place.
 - If more tasks are running than there are workers, they all go on, and nothing is expected to start until a worker is free.
 - A wait is shown rounded up. Times of day are local.
+
+### The pace
+- Where rule 1 holds the finish back, the screen still gives the pace, and each "starts in" is still scaled by it.
+- What's left of a running task is its estimate less the time that it has run, and that is then scaled. So even on a slow day, one that's past its usual time is expected to end at any moment.
+- The pace has a line of its own, below the headline's bar.
 
 ### The list of tasks
 - It's refused at the start if it's empty, or has a cycle, a task that's listed twice or a prerequisite that isn't listed.
