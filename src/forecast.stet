@@ -6,6 +6,7 @@ import ./chains {
 import ./estimates { Estimate, estimates_of, has_history, is_median, is_right_guess, recent_times }
 import ./history { History }
 import ./journal { Journal, Report }
+import ./pace { Pace, pace_of }
 import ./plan { Plan, Task, TaskId }
 import ./schedule {
   Schedule, Workers, all_work, fits_the_work, keeps_to_workers, leaves_none_idle, play_out,
@@ -25,6 +26,7 @@ pub type Forecast {
   pub readonly chain: Chain,
   // The chain's tasks as they're shown, without those that aren't needed.
   pub readonly marked: List<TaskId>,
+  pub readonly pace: Pace,
   pub readonly time_left: Duration,
 }
   // **Counted once.**
@@ -147,6 +149,7 @@ pub fn Forecast.of(
   proof chains_fit(plan.tasks, work, schedule.ends, time_left)
 
   chain = longest_chain(plan, work)
+  pace = pace_of(journal.reports, estimates)
   Forecast {
     now,
     counts: Counts.of(states),
@@ -158,6 +161,7 @@ pub fn Forecast.of(
     schedule,
     chain,
     marked: chain.tasks.filter(id => not work[id].is_relay),
+    pace,
     time_left,
   }
 }

@@ -1,5 +1,7 @@
 import ./journal { Timing }
-import ./model { Build, DrawnEvent, DrawnFile, DrawnTask, FewWorkers, Outlook, Tick }
+import ./model {
+  Build, DrawnDay, DrawnEvent, DrawnFile, DrawnStep, DrawnTask, FewWorkers, Outlook, Tick,
+}
 
 // a takes 10 s, b 20 s and c 15 s. Nothing is known of link, so it's guessed to take 15 s.
 fn forecast_at(seconds: Int, events: Str, workers: Workers = 2) -> Forecast {
@@ -61,6 +63,7 @@ fn expect_plain_forecast(build: Build, events: Str, now: Moment) {
     }
   }
 
+  expect forecast.pace == build.pace(expected)
   expect forecast.finish() == now + model.time_left(expected)
   expect forecast.chain.length
     == List.filled_by(expected.size, id => build.chain_to(expected, id)).max()
@@ -90,6 +93,43 @@ test "it agrees with a plain one as runs begin and end" (
   for step in file.steps() {
     events.add(build.take_step(step))
     expect_plain_forecast(build, events, model.moment(ticks))
+  }
+}
+
+test "it agrees with a plain one on slow days and quick ones" (
+  day: DrawnDay,
+  steps: List<DrawnStep>,
+  workers: FewWorkers,
+  ticks: Tick,
+) {
+  var build = day.build(workers)
+  var events = model.events_text(build.lines)
+  expect_plain_forecast(build, events, model.moment(ticks))
+  for step in steps.first_items(6) {
+    events.add(build.take_step(step))
+    expect_plain_forecast(build, events, model.moment(ticks))
+  }
+}
+
+test "saving a run doesn't change its pace, however often its tasks are tried again" (
+  day: DrawnDay,
+  events: List<DrawnEvent>,
+  older: [Tick; 10],
+  is_whole: Bool,
+) {
+  // One task's history is full, so that a save has to drop some of it.
+  var build = day.build(2)
+  for took in older {
+    build.saved[0].push(Timing { start: model.moment(-1), took: 30s + 1s * took })
+  }
+
+  (plan, now) = (build.plan(), model.moment(12))
+  var history = build.history(), journal = Journal.new(plan)
+  for lines in [build.lines] + events.first_items(6).map(event => build.lines_of(event)) {
+    journal.add(plan, model.events_text(lines))
+    _ = history.add_run(plan, journal, is_whole)
+    expect Forecast.of(plan, History.parse(history.to_json()), journal, 2, now).pace
+      == Forecast.of(plan, build.history(), journal, 2, now).pace
   }
 }
 

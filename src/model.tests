@@ -56,6 +56,21 @@ pub fn Build.of(drawn: [DrawnTask], events: [DrawnEvent], workers: FewWorkers) -
   build
 }
 
+// A build that's far enough along to have a pace, which drawn events would seldom make. Its first
+// three tasks are done, and each of them usually takes about 20 to 30 seconds.
+pub data DrawnDay { tasks: List<DrawnTask>, done: [(Tick, Tick); 3], slowness: Tick }
+
+pub fn DrawnDay.build(self, workers: FewWorkers) -> Build {
+  var build = Build.of(@tasks, [], workers)
+  for id, (usual, took) in @done {
+    build.saved[id] = [Timing { start: moment(-100), took: tick * (15 + usual) }]
+    build.lines.push(Line { task: id, action: :start, at: moment(0) })
+    build.lines.push(Line { task: id, action: :done, at: moment(took + @slowness * @slowness) })
+  }
+
+  build
+}
+
 pub fn Build.lines_of(self, event: DrawnEvent) -> List<Line> {
   match event {
     :line(task, action, at) => [Line { task: task % @tasks.size, action, at: moment(at) }]
@@ -261,6 +276,21 @@ fn Build.set_starts(self, edit outlooks: [Outlook]) {
 
 pub fn time_left(outlooks: [Outlook]) -> Duration {
   outlooks.map(task => task.start + task.left).max() else 0s
+}
+
+// This counts up from 50%, for as long as the tasks took at least half a percent more.
+pub fn Build.pace(self, outlooks: [Outlook]) -> Int {
+  var count = 0, took = 0s, usual = 0s
+  for id, outlook in outlooks {
+    if outlook.state is not :done or outlook.is_guess { continue }
+    some(some(timing)) = @attempts(id).last() else continue
+    (count, took, usual) = (count + 1, took + timing.took, usual + outlook.estimate)
+  }
+
+  if count < 3 or usual < 60s { return 100 }
+  var percent = 50
+  while percent < 400 and took * 1000 >= usual * (percent * 10 + 5) { percent += 1 }
+  percent
 }
 
 // The length of the longest remaining chain that ends with this task.
