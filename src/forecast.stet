@@ -6,14 +6,15 @@ import ./chains {
 import ./estimates { Estimate, estimates_of, has_history, is_median, is_right_guess, recent_times }
 import ./history { History }
 import ./journal { Journal, Report }
-import ./pace { Pace, pace_of }
+import ./pace { Pace, at_pace, pace_of }
 import ./plan { Plan, Task, TaskId }
 import ./schedule {
   Schedule, Workers, all_work, fits_the_work, keeps_to_workers, leaves_none_idle, play_out,
 }
 import ./states { Counts, Standing, State, are_right_standings, standings_of }
 
-// Each list but `marked` has an item for each task of the plan.
+// Each list but `marked` has an item for each task of the plan. Only `time_left` follows the pace,
+// and the other fields are in the usual times.
 pub type Forecast {
   pub readonly now: Moment,
   pub readonly standings: List<Standing>,
@@ -26,6 +27,7 @@ pub type Forecast {
   pub readonly chain: Chain,
   // The chain's tasks as they're shown, without those that aren't needed.
   pub readonly marked: List<TaskId>,
+  pub readonly usual_time_left: Duration,
   pub readonly pace: Pace,
   pub readonly time_left: Duration,
 }
@@ -35,7 +37,7 @@ pub type Forecast {
     == @states.size
 
   // The screen never promises a finish that's sooner than the chain that it shows beside it.
-  claim @time_left >= @chain.length
+  claim @time_left >= @chain.length, @usual_time_left >= @chain.length
 
 // What's left of a task is its estimate, less the time for which it has been running. Any time
 // beyond that is overdue.
@@ -125,13 +127,13 @@ pub fn Forecast.of(
   )
   claim is_feasible(plan.tasks, result.work, result.schedule.ends)
 
-  // The finish is when the last task ends.
-  claim every end in result.schedule.ends { end <= result.time_left }
-  claim result.schedule.ends.has(result.time_left)
-    or (plan.tasks.is_empty() and result.time_left == 0s)
+  // In the usual times, the finish is when the last task ends.
+  claim every end in result.schedule.ends { end <= result.usual_time_left }
+  claim result.schedule.ends.has(result.usual_time_left)
+    or (plan.tasks.is_empty() and result.usual_time_left == 0s)
 
-  // Nobody is told to wait longer than one worker would take to do it all.
-  claim result.time_left.micros() <= all_work(result.work)
+  // That's no later than one worker would take to do it all.
+  claim result.usual_time_left.micros() <= all_work(result.work)
 
   (standings, blockers) = standings_of(plan, journal)
   states = standings.map(standing => standing.state)
@@ -145,11 +147,14 @@ pub fn Forecast.of(
   }
 
   schedule = play_out(plan, work, workers)
-  time_left = schedule.ends.max() else 0s
-  proof chains_fit(plan.tasks, work, schedule.ends, time_left)
+  usual_time_left = schedule.ends.max() else 0s
+  proof chains_fit(plan.tasks, work, schedule.ends, usual_time_left)
 
   chain = longest_chain(plan, work)
   pace = pace_of(journal.reports, estimates)
+
+  // However quick the day is, the finish is never sooner than the longest chain of estimates.
+  time_left = max(at_pace(usual_time_left, pace), chain.length)
   Forecast {
     now,
     counts: Counts.of(states),
@@ -161,6 +166,7 @@ pub fn Forecast.of(
     schedule,
     chain,
     marked: chain.tasks.filter(id => not work[id].is_relay),
+    usual_time_left,
     pace,
     time_left,
   }
@@ -168,8 +174,8 @@ pub fn Forecast.of(
 
 pub fn Forecast.finish(self) -> Moment { @now + @time_left }
 
-// How long from now a waiting task should start.
-pub fn Forecast.until_start(self, id: TaskId) -> Duration { @schedule.starts[id] }
+// How long from now a waiting task should start, at this run's pace.
+pub fn Forecast.until_start(self, id: TaskId) -> Duration { at_pace(@schedule.starts[id], @pace) }
 
 // How far a task has gone past its estimate, which is negative if it has time to spare. It's none
 // if the task hasn't been timed.

@@ -51,6 +51,7 @@ fn expect_plain_forecast(build: Build, events: Str, now: Moment) {
   forecast = Forecast.of(plan, build.history(), journal, build.workers, now)
 
   expected = build.outlooks(now)
+  pace = build.pace(expected)
   for id, outlook in expected {
     expect forecast.standings[id] == build.standing(id)
     expect forecast.blockers[id] == build.blocker(id)
@@ -59,12 +60,14 @@ fn expect_plain_forecast(build: Build, events: Str, now: Moment) {
       estimate: forecast.estimates[id].time,
       is_guess: forecast.estimates[id].is_guess,
       left: forecast.work[id].left,
-      start: forecast.until_start(id),
+      start: forecast.schedule.starts[id],
     }
+
+    expect forecast.until_start(id) == outlook.start * pace / 100
   }
 
-  expect forecast.pace == build.pace(expected)
-  expect forecast.finish() == now + model.time_left(expected)
+  expect forecast.pace == pace and forecast.usual_time_left == model.time_left(expected)
+  expect forecast.finish() == now + build.wait(expected)
   expect forecast.chain.length
     == List.filled_by(expected.size, id => build.chain_to(expected, id)).max()
   expect forecast.marked == build.marked_chain(now)

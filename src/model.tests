@@ -293,6 +293,13 @@ pub fn Build.pace(self, outlooks: [Outlook]) -> Int {
   percent
 }
 
+// The time left at this run's pace, unless some chain of estimates is longer.
+pub fn Build.wait(self, outlooks: [Outlook]) -> Duration {
+  var wait = time_left(outlooks) * @pace(outlooks) / 100
+  for id in 0..outlooks.size { wait = max(wait, @chain_to(outlooks, id)) }
+  wait
+}
+
 // The length of the longest remaining chain that ends with this task.
 pub fn Build.chain_to(self, outlooks: [Outlook], id: Size) -> Duration {
   if outlooks[id].state is not :waiting { return outlooks[id].left }

@@ -32,3 +32,11 @@ pub fn pace_of(reports: [Report], estimates: [Estimate]) -> Pace {
   percent = (took * 100).div_round(usual, :half_up) else panic("it's at least a minute")
   Int(percent.clamp(quickest, slowest))
 }
+
+// This is rounded up, so that a wait never becomes none, and it stops where a Duration does.
+pub fn at_pace(usual: Duration, pace: Pace) -> Duration {
+  require usual >= 0s
+
+  micros = usual.micros().mul_div(pace, 100, :ceiling) else panic("four Durations fit in an Int")
+  1us * micros
+}

@@ -46,3 +46,11 @@ test "totals of millions of years are exact" {
   year = 24h * 365
   expect pace_after(1000, year * 6000, usual: year * 4000) == 150
 }
+
+test "a time is scaled by the pace, however short or long it is" {
+  expect at_pace(500s, 101) == 505s and at_pace(500s, 75) == 375s
+  expect at_pace(0s, 400) == 0s and at_pace(1us, 50) == 1us
+
+  longest = 1us * (1 << 60)
+  expect at_pace(longest, 50) == longest / 2 and at_pace(longest, each(100, 400)) == longest
+}

@@ -456,7 +456,7 @@ fn expect_row(line: Str, app: App) -> Size {
   expect is_rounded_down(read_length(estimate), forecast.estimates[id].time)
   if forecast.states[id] is :waiting {
     start = if words[2] == "up" { 0s } else { read_length(words[4]) }
-    expect is_rounded_up(start, forecast.schedule.starts[id])
+    expect is_rounded_up(start, forecast.schedule.starts[id] * forecast.pace / 100)
   }
 
   id
@@ -480,7 +480,7 @@ fn Screen.expect_ending(edit self, build: Build, end: Moment) {
 fn Screen.expect_forecast(edit self, build: Build) {
   lines = @lines()
   expect @app.forecast.now == @now
-  expect @app.forecast.time_left == model.time_left(build.outlooks(@now))
+  expect @app.forecast.time_left == build.wait(build.outlooks(@now))
   if build.ended is some(end) {
     @expect_ending(build, end)
   } else {
@@ -1192,4 +1192,58 @@ test "many unlisted names, or a long one, leave room for the build" {
   expect screen.shows("3 names in begin aren't listed, such as x")
   screen.hear("1790 begin a \x1b[2J{"x,".repeat(5000)}\n")
   expect screen.shows("…") and not screen.shows("\x1b") and screen.selection().contains("a ")
+}
+
+// Watches o1 to o20, link and test, and any more of a list, at 00:30:00, which is second 1800.
+fn Screen.of_objects(events: Str, more: Str = "") -> Screen {
+  objects = List.filled_by(20, index => "o{index + 1}")
+  list = "{objects.join(":\n")}:\nlink: {objects.join(" ")}\ntest: link\n{more}"
+  var usual: List<(Str, Duration)> = [("link", 60s), ("test", 120s), ("lint", 10s)]
+  for name in objects { usual.push((name, 40s)) }
+
+  var screen = Screen.of(list, usual, events)
+  screen.session.resize((100, 34))
+  screen.wait(1s)
+  screen
+}
+
+// The lines for so many objects, which each took that long.
+fn objects_done(count: Size, took: Duration) -> Text {
+  end = Moment.from_seconds(1780)
+  List
+    .filled_by(count, index => "{end - took} start o{index + 1}\n{end} done o{index + 1}\n")
+    .join("")
+}
+
+test "on a slow day the finish and the starts are later, and the rest is in the usual times" {
+  var screen = Screen.of_objects(objects_done(4, 80s))
+  expect screen.lines()[0] == "Finishes in 16m40s, at 00:46:40"
+  expect screen.row_of("link") == "waiting starts in 10m40s 1m00s"
+  expect screen.row_of("o1") == "done 1m20s 40s +40s"
+  expect screen.shows("◆ Longest chain 3m40s (+4m40s waiting for workers): o5 → link → test")
+
+  // The bar has 92 columns, and 100 seconds of 1,100 have gone.
+  expect screen.time_spent() == "1m40s" and screen.lines()[1].count("█") == 8
+}
+
+test "on a quick day they're sooner" {
+  var screen = Screen.of_objects(objects_done(4, 30s))
+  expect screen.lines()[0] == "Finishes in 6m15s, at 00:36:15"
+  expect screen.row_of("link") == "waiting starts in 4m00s 1m00s"
+}
+
+test "but the finish is never sooner than the longest chain of estimates" {
+  var screen = Screen.of_objects(objects_done(20, 20s))
+  expect screen.lines()[0] == "Finishes in 3m00s, at 00:33:00"
+  expect screen.shows("◆ Longest chain 3m00s: link → test")
+  expect screen.row_of("test") == "waiting starts in 30s 2m00s"
+}
+
+test "no pace changes the order of rows, the chain or a running task's row" {
+  running = "1790 start o9\n1750 start o7\n"
+  var usual = Screen.of_objects(objects_done(4, 40s) + running)
+  var screen = Screen.of_objects(objects_done(4, each(1s, 41s, 80s, 1000s)) + running)
+  expect screen.names() == usual.names()
+  expect screen.shows(usual.lines()[3]) and screen.app.forecast.marked == usual.app.forecast.marked
+  for name in ["o7", "o9"] { expect screen.row_of(name) == usual.row_of(name) }
 }
