@@ -2,6 +2,7 @@
 import extra/term_ui as ui
 import extra/tui { Run, Style }
 import ./app { App }
+import ./pace { usual_pace }
 import ./states { State }
 import ./wording
 
@@ -32,6 +33,10 @@ pub fn show(app: App) {
     ui.progress_bar(done, total, style: Style { color })
     ui.label(wording.length(spent))
   })
+
+  if forecast.pace != usual_pace and not is_over(app) {
+    ui.text("Forecast at {forecast.pace}% of the usual times")
+  }
 
   ui.with_size(height: :fit, (columns, _) => count_lines(app, columns))
   ui.with_size(height: :fixed(1), (columns, _) => chain_line(app, columns))

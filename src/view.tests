@@ -10,8 +10,8 @@ import ./history { History }
 import ./history_file { HistoryFile }
 import ./journal { Timing }
 import ./model {
-  Build, DrawnEvent, DrawnFile, DrawnList, DrawnMark, DrawnStep, DrawnTask, FewWorkers, Tick,
-  read_length,
+  Build, DrawnDay, DrawnEvent, DrawnFile, DrawnList, DrawnMark, DrawnStep, DrawnTask, FewWorkers,
+  Tick, read_length,
 }
 import ./plan_file { PlanFile }
 import ./states { State }
@@ -438,6 +438,13 @@ fn expect_chain(lines: [Text], app: App) {
 
   (heading, names) = line.cut(':')
   expect is_rounded_up(read_length(heading.words().list()[3]), chain.length)
+
+  queueing = app.forecast.usual_time_left - chain.length
+  match heading.words().get(4) {
+    some(word) => expect is_rounded_down(read_length(word.trim_prefix("(+")), queueing)
+    none => expect queueing < 1s
+  }
+
   expect names?.trim()
     == app.forecast.marked.map(id => app.list.plan.tasks[id].name).join(" → ")[..]
 }
@@ -476,11 +483,20 @@ fn Screen.expect_ending(edit self, build: Build, end: Moment) {
   expect is_rounded_down(read_length(@time_spent()), max(end - from, 0s))
 }
 
+// This is none if the screen says nothing of the pace.
+fn Screen.pace(edit self) -> Int? {
+  lines = @lines()
+  line = try lines.first_where(each => each.contains("Forecast") or each.contains("%"))
+  number = line.strip_prefix("Forecast at ")?.strip_suffix("% of the usual times")?.to_int()
+  number else panic("unknown pace: {line}")
+}
+
 // Reads the screen back, as a person would.
 fn Screen.expect_forecast(edit self, build: Build) {
   lines = @lines()
   expect @app.forecast.now == @now
-  expect @app.forecast.time_left == build.wait(build.outlooks(@now))
+  outlooks = build.outlooks(@now)
+  expect @app.forecast.time_left == build.wait(outlooks)
   if build.ended is some(end) {
     @expect_ending(build, end)
   } else {
@@ -493,7 +509,13 @@ fn Screen.expect_forecast(edit self, build: Build) {
     "{@app.forecast.states.count(each => each == state)} {state}"
   })
 
-  expect lines[2].starts_with(counts.join("  ")) and lines[2].contains(" {build.workers} worker")
+  pace = build.pace(outlooks)
+  has_pace = pace != 100 and outlooks.any(outlook => outlook.state is :waiting | :running)
+  expect @pace() == if has_pace { some(pace) } else { none }
+
+  count_line = lines[if has_pace { 3 } else { 2 }]
+  expect count_line.starts_with(counts.join("  "))
+    and count_line.contains(" {build.workers} worker")
 
   top = lines.find_where(line => line.starts_with("Task")) else panic("there's no list")
   rows = lines[top + 1..lines.size - 1].filter(line => not line.is_blank())
@@ -551,6 +573,28 @@ test "the screen shows the forecast as runs begin and end" (
     screen.after_events(build.take_step(step))
     screen.expect_forecast(build)
   }
+}
+
+test "the screen shows the forecast on slow days and quick ones, before and after a save" (
+  day: DrawnDay,
+  steps: List<DrawnStep>,
+  workers: FewWorkers,
+) {
+  run_as_written()
+  var build = day.build(workers)
+  Fs.write_file("events", model.events_text(build.lines))
+  Fs.write_file("tasks", build.list())
+  Fs.write_file("history", build.history().to_json())
+  var screen = Screen.watch(workers, Moment.epoch(), (100, 22))
+  screen.expect_forecast(build)
+  for step in steps.first_items(3) {
+    screen.after_events(build.take_step(step))
+    screen.expect_forecast(build)
+  }
+
+  screen.press("s")
+  screen.wait(notice_time)
+  screen.expect_forecast(build)
 }
 
 type Width = Int where 40 <= it <= 100
@@ -1217,7 +1261,7 @@ fn objects_done(count: Size, took: Duration) -> Text {
 
 test "on a slow day the finish and the starts are later, and the rest is in the usual times" {
   var screen = Screen.of_objects(objects_done(4, 80s))
-  expect screen.lines()[0] == "Finishes in 16m40s, at 00:46:40"
+  expect screen.lines()[0] == "Finishes in 16m40s, at 00:46:40" and screen.pace() == 200
   expect screen.row_of("link") == "waiting starts in 10m40s 1m00s"
   expect screen.row_of("o1") == "done 1m20s 40s +40s"
   expect screen.shows("◆ Longest chain 3m40s (+4m40s waiting for workers): o5 → link → test")
@@ -1228,13 +1272,13 @@ test "on a slow day the finish and the starts are later, and the rest is in the 
 
 test "on a quick day they're sooner" {
   var screen = Screen.of_objects(objects_done(4, 30s))
-  expect screen.lines()[0] == "Finishes in 6m15s, at 00:36:15"
+  expect screen.lines()[0] == "Finishes in 6m15s, at 00:36:15" and screen.pace() == 75
   expect screen.row_of("link") == "waiting starts in 4m00s 1m00s"
 }
 
 test "but the finish is never sooner than the longest chain of estimates" {
   var screen = Screen.of_objects(objects_done(20, 20s))
-  expect screen.lines()[0] == "Finishes in 3m00s, at 00:33:00"
+  expect screen.lines()[0] == "Finishes in 3m00s, at 00:33:00" and screen.pace() == 50
   expect screen.shows("◆ Longest chain 3m00s: link → test")
   expect screen.row_of("test") == "waiting starts in 30s 2m00s"
 }
@@ -1246,4 +1290,82 @@ test "no pace changes the order of rows, the chain or a running task's row" {
   expect screen.names() == usual.names()
   expect screen.shows(usual.lines()[3]) and screen.app.forecast.marked == usual.app.forecast.marked
   for name in ["o7", "o9"] { expect screen.row_of(name) == usual.row_of(name) }
+}
+
+test "the pace can be read at 40 columns" {
+  var screen = Screen.of_objects(objects_done(4, 80s))
+  screen.session.resize((40, 14))
+  expect screen.lines().has("Forecast at 200% of the usual times")
+}
+
+test "there's no pace until three tasks are done" {
+  var screen = Screen.of_objects(objects_done(2, 80s))
+  expect screen.shows("Finishes in 9m00s") and screen.pace() is none
+  screen.hear("1780 start o3\n1800 done o3\n")
+  expect screen.shows("Finishes in 13m30s") and screen.pace() == 150
+}
+
+test "nor until their estimates total a minute" {
+  (usual, wait, pace) = each<(Duration, Str, Int?)>((19s, "1m40s", none), (20s, "3m20s", some(200)))
+  events = ["a", "b", "c"].map(name => "1700 start {name}\n1740 done {name}\n").join("")
+  var screen =
+    Screen.of("a:\nb:\nc:\nd:", [("a", 20s), ("b", 20s), ("c", usual), ("d", 100s)], events)
+  expect screen.shows("Finishes in {wait}") and screen.pace() == pace
+}
+
+test "a guess, a failure and a finish with no start don't count in the pace" {
+  others =
+    "700 start new\n1700 done new\n1200 start lint\n1700 failed lint\n1790 done o5\n1790 done o6\n"
+  var screen = Screen.of_objects(objects_done(4, 80s) + others, more: "new:\nlint:")
+  expect screen.shows("Failed. The rest ends in 15m20s") and screen.pace() == 200
+}
+
+test "a task counts in the pace once, by its latest attempt" {
+  var screen = Screen.of_objects("{objects_done(4, 80s)}1790 start o4\n")
+  expect screen.shows("Finishes in 17m40s") and screen.pace() == 200
+  screen.hear("1790 start o3\n")
+  expect screen.shows("Finishes in 8m50s") and screen.pace() is none
+  screen.hear("1800 done o3\n1800 done o3\n")
+  expect screen.pace() == 142
+}
+
+test "the finish goes by the pace that's shown, which is rounded and kept within its limits" {
+  (four, fifth, wait, pace) = each<(Duration, Duration, Str, Int?)>(
+    (40s, 40s, "8m20s", none),
+    (40s, 41s, "8m25s", some(101)),
+    (40s, 4000s, "33m20s", some(400)),
+    (1s, 1s, "4m10s", some(50)),
+  )
+  var screen = Screen.of_objects("{objects_done(4, four)}1800 start o5\n")
+  screen.wait(fifth)
+  screen.hear("{screen.now} done o5\n")
+  expect screen.shows("Finishes in {wait}") and screen.pace() == pace
+}
+
+test "a save stores the real times and keeps the pace, which lasts only for its run" {
+  var screen = Screen.of_objects(objects_done(4, 80s))
+  screen.press("s")
+  expect screen.shows("Saved 4 timings")
+  for name in ["o1", "o2", "o3", "o4"] { expect saved_times(name) == [40s, 80s] }
+  expect screen.shows("Finishes in 16m40s") and screen.pace() == 200
+
+  screen.hear("1800 end 130\n")
+  expect screen.shows("Stopped at") and screen.pace() is none
+  screen.hear("1800 begin\n")
+  expect screen.shows("Finishes in 11m00s") and screen.pace() is none
+  expect screen.row_of("o1") == "waiting up next 1m20s"
+}
+
+test "the pace goes once nothing is waiting or running, even with no end" {
+  var screen = Screen.of_objects("{objects_done(20, 80s)}1780 start link\n")
+  expect screen.pace() == 200
+  screen.hear(each("1800 failed link\n", "1800 done link\n1800 done test\n"))
+  expect screen.pace() is none
+}
+
+test "the longest times that the files can hold don't break the pace" {
+  events = ["a", "b", "c"].map(name => "1 start {name}\n253402300799 done {name}\n").join("")
+  usual = [("a", 20s), ("b", 20s), ("c", 20s), ("d", 24h * 365 * 36_000)]
+  var screen = Screen.of("a:\nb:\nc:\nd:\ne: d", usual, events)
+  expect screen.shows("Finishes in 320255973h") and screen.pace() == 400
 }
