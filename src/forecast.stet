@@ -6,7 +6,7 @@ import ./chains {
 import ./estimates { Estimate, estimates_of, has_history, is_median, is_right_guess, recent_times }
 import ./history { History }
 import ./journal { Journal, Report }
-import ./pace { Pace, at_pace, pace_of }
+import ./pace { Pace, at_pace, is_right_pace, pace_of, scaled }
 import ./plan { Plan, Task, TaskId }
 import ./schedule {
   Schedule, Workers, all_work, fits_the_work, keeps_to_workers, leaves_none_idle, play_out,
@@ -135,6 +135,17 @@ pub fn Forecast.of(
   // That's no later than one worker would take to do it all.
   claim result.usual_time_left.micros() <= all_work(result.work)
 
+  // **The finish follows the pace,** as far as the longest chain allows.
+  claim is_right_pace(result.pace, journal.reports, result.estimates)
+  claim result.time_left.micros()
+    == max(scaled(result.usual_time_left, result.pace), result.chain.length.micros())
+
+  // A slow day never brings the finish forward, a quick one never puts it back, and at 100% it's as
+  // it would be with no pace. Nothing that the build reports can throw it far.
+  claim if result.pace >= 100 { result.time_left >= result.usual_time_left }
+  claim if result.pace <= 100 { result.time_left <= result.usual_time_left }
+  claim result.usual_time_left / 2 <= result.time_left <= result.usual_time_left * 4
+
   (standings, blockers) = standings_of(plan, journal)
   states = standings.map(standing => standing.state)
   estimates = estimates_of(plan, history, journal)
@@ -175,7 +186,14 @@ pub fn Forecast.of(
 pub fn Forecast.finish(self) -> Moment { @now + @time_left }
 
 // How long from now a waiting task should start, at this run's pace.
-pub fn Forecast.until_start(self, id: TaskId) -> Duration { at_pace(@schedule.starts[id], @pace) }
+pub fn Forecast.until_start(self, id: TaskId) -> Duration {
+  claim result.micros() == scaled(@schedule.starts[id], @pace)
+
+  // No pace changes which tasks are up next.
+  claim (result == 0s) == (@schedule.starts[id] == 0s)
+
+  at_pace(@schedule.starts[id], @pace)
+}
 
 // How far a task has gone past its estimate, which is negative if it has time to spare. It's none
 // if the task hasn't been timed.

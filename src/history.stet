@@ -81,6 +81,9 @@ fn offer_timing(
     saved == old saved
   }
 
+  // A task's estimate comes from these, so a save changes neither that nor its part in the pace.
+  claim last_of(other_runs(saved, own), 5) == last_of(other_runs(old saved, own), 5)
+
   claim (result is :already_saved) == (old saved).has(latest)
   claim (result is :left_out) == not saved.has(latest)
 
