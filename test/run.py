@@ -156,6 +156,23 @@ def large_partial_build():
         watcher.quit()
 
 
+def large_slow_build():
+    """Half of 100,000 tasks are done, each in twice its usual second."""
+    names = [f"t{n}" for n in range(100_000)]
+    append("slow", "".join(f"{name}:\n" for name in names))
+    second = [{"start": "1970-01-01T00:00:00Z", "took_ms": 1000}]
+    append("usual", json.dumps({"timings": {name: second for name in names}}))
+    append("slow.log", "".join(f"1 start {name}\n3 done {name}\n" for name in names[:50_000]))
+
+    with Watcher("slow", "slow.log", "-j", "100", "--history", "usual") as watcher:
+        watcher.wait_for("Forecast at 200% of the usual times")
+        watcher.type("s")
+        watcher.wait_for("Saved 50,000 timings")
+        watcher.wait_for("Finishes in 16m40s")
+        watcher.wait_for("Longest chain 1s (+8m19s waiting for workers)")
+        watcher.quit()
+
+
 def many_earlier_runs():
     """A million lines of small runs of 100,000 tasks, begun in each way."""
     append("many", "".join(f"t{n}:\n" for n in range(100_000)))
@@ -174,4 +191,5 @@ changing_list()
 list_from_a_pipe()
 large_build()
 large_partial_build()
+large_slow_build()
 many_earlier_runs()
