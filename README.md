@@ -30,6 +30,11 @@ The first time, every estimate is a guess. Press `s` when it has finished, and r
 | `s` | Save this run's timings. Nothing is saved unless you press it |
 | `q` | Quit |
 
+## Slow days and quick ones
+The forecast follows this run's pace, and says so, as in "Forecast at 200% of the usual times". The pace is the total time of the tasks that are done and timed, as a percentage of their total estimates, leaving out guesses. It's kept between 50% and 400%, and it's 100% unless there are at least three such tasks and their estimates total at least a minute.
+
+It scales the time left and each "starts in". But even on a quick day, the finish is never sooner than the longest chain. That chain's line and each row's estimate, overrun and bar stay in the usual times, and a save stores the times that tasks really took.
+
 ## Watch your own build
 The command is `tmp/main TASKS EVENTS -j WORKERS [--logs DIR] [--history FILE]`.
 
@@ -73,8 +78,10 @@ It writes `begin` with the names that follow `step.sh` in a dry run (`make -n`),
 These hold for the forecast of any plan, history, number of workers and reports from the build. The arithmetic stops at 36,000 years.
 
 **The finish**
-- The time left is never less than any remaining chain of estimates, each less the time that its task has already run. That includes chains through any number of tasks that aren't needed. It's never more than one worker would take to do all that's left.
-- It's when the last task ends, in a schedule where each task takes just what's left of its estimate, and no waiting task starts before its prerequisites end.
+- At any pace, the time left is never less than any remaining chain of estimates, each less the time that its task has already run. That includes chains through any number of tasks that aren't needed.
+- It's the usual time left, scaled by the pace, or else the longest chain if that's longer. So it's from half to four times the usual time left, and at 100% it's just that. The wait for each task's start is scaled by the pace too.
+- The pace is as described above, to the nearest whole percent, with a half going up. Finding each task's latest attempt in the events is only tested.
+- The usual time left is never more than one worker would take to do all that's left. It's when the last task ends, in a schedule where each task takes just what's left of its estimate, and no waiting task starts before its prerequisites end.
 - That schedule never uses more workers than the build has, unless the build is already running too many tasks, and then nothing else runs beside them. It never leaves a worker idle while a task is ready. Which of the ready tasks goes first is only tested, as is that a task with an estimate of zero waits for a worker, and one that isn't needed doesn't.
 - The highlighted chain is a real chain of prerequisites, less the tasks that aren't needed. Its length is right, and no remaining chain is longer. It goes back to a task that waits for nothing, even an overdue one, and it's empty only if nothing is left to run.
 - No chain as long begins with a task that's running further past its estimate or guess. How other ties go is only tested.
@@ -89,6 +96,7 @@ These hold for the forecast of any plan, history, number of workers and reports 
 
 **Saving**
 - Adding a task's timing to its history leaves just one timing from this run, the latest. It keeps the task's timings from other runs, or at least the last nine. A new timing goes last, and leaves at most ten.
+- It leaves the last five timings from other runs as they were, and those make the task's estimate. That a whole save keeps the pace is only tested.
 - If the events are gone, a task's history is left as it was when it holds a timing that isn't one of the attempts that this copy has read, and that started no earlier than the one to be saved. Otherwise the timing is added.
 - That a save does this for each task that's done, and for no other, is only tested, as is telling that the events are gone.
 
@@ -96,11 +104,11 @@ That every task comes after its prerequisites is checked when the list is loaded
 
 ## What's only tested
 The proofs begin after the files' lines have been read, and end at the forecast and the verdict that are handed to the screen.
-- **Reading and following the files.** On drawn builds, with and without `begin` and `end`, the whole forecast is compared with a slow, plain one in src/model.tests, from the lines of events to each task's start.
-- **That the screen shows the forecast.** On drawn builds, the finish, the five counts, the chain, and each row's state, estimate, ◆ and guess mark are read back from a wide screen. Screens of 40 columns and up are compared with a wide one, apart from the chain's line and the times that they leave out. The bars' lengths and the keys have examples. Drawn output, with each kind of escape sequence, has to leave just its text.
+- **Reading and following the files.** On drawn builds, with and without `begin` and `end`, and on slow days and quick ones, the whole forecast is compared with a slow, plain one in src/model.tests, from the lines of events to each task's start.
+- **That the screen shows the forecast.** On drawn builds, the finish, the pace, the five counts, the chain, and each row's state, estimate, ◆ and guess mark are read back from a wide screen. Screens of 40 columns and up are compared with a wide one, apart from the chain's line and the times that they leave out. The bars' lengths, the keys, the pace at 40 columns, and that it leaves the order of rows alone have examples. Drawn output, with each kind of escape sequence, has to leave just its text.
 - **That it doesn't matter when you began to watch.** The screen of someone who watched all along is compared with a newcomer's, through split writes, new builds, lists that change or go bad, and saves by other copies. That leaves out events or a history that are missing or can't be read, where a watcher keeps what it has read. The selection and an open output have to keep to their tasks through drawn lists. Other drawn tests change any byte of a file, or remove it straight after a write.
 - **That earlier runs make no difference.** The screen and the saved history of a drawn run are compared with and without drawn runs before it, also after the list changes.
 - **Writing the history,** with crashes, power cuts, and several copies that save at once while a task is tried again, or that save in any order after some have lost the events.
 - **Noticing that the list has changed.** After drawn changes to its file, even ones that keep its size and time, the list has to be what a fresh copy reads, or else be reported. A file that stays the same has to stop being read.
-- **Size.** test/run.py runs the built program on a build of 100,000 tasks, and changes its list. It also gives it a `begin` of 100,000 names, and a million lines of earlier runs. That those take about a second and don't stay in memory was measured by hand.
+- **Size.** test/run.py runs the built program on a build of 100,000 tasks, and changes its list. It also gives it a slow day of that size, a `begin` of 100,000 names, and a million lines of earlier runs. That those take about a second and don't stay in memory was measured by hand.
 - **The wrapper.** test/wrapper.py runs demo/build.sh with a real make, on builds that are partial, fail or are interrupted.
