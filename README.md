@@ -75,37 +75,41 @@ It writes `begin` with the names that follow `step.sh` in a dry run (`make -n`),
 - **A save without the events trusts the build's clock.** If they're missing or can't be read, a timing in the history that started no earlier than yours may be a retry that another copy saved, so yours is left out, and the screen says so. That also leaves it out when a later run was saved first. If the clock went back, a run can still count twice.
 
 ## What's proved
-These hold for the forecast of any plan, history, number of workers and reports from the build. The arithmetic stops at 36,000 years.
+These hold for any list of tasks, history, number of workers and reports from the build, with times of up to 36,000 years. They're about the forecast, which is only as good as the timings that it's given.
+
+Reading the files and drawing the screen are only tested. So is working out from the events which lines begin and end a run, which tasks a `begin` left out, which attempts belong to this run, and which of them is a task's latest.
 
 **The finish**
-- At any pace, the time left is never less than any remaining chain of estimates, each less the time that its task has already run. That includes chains through any number of tasks that aren't needed.
-- It's the usual time left, scaled by the pace, or else the longest chain if that's longer. So it's from half to four times the usual time left, and at 100% it's just that. The wait for each task's start is scaled by the pace too.
-- The pace is as described above, to the nearest whole percent, with a half going up. Finding each task's latest attempt in the events is only tested.
-- The usual time left is never more than one worker would take to do all that's left. It's when the last task ends, in a schedule where each task takes just what's left of its estimate, and no waiting task starts before its prerequisites end.
-- That schedule never uses more workers than the build has, unless the build is already running too many tasks, and then nothing else runs beside them. It never leaves a worker idle while a task is ready. Which of the ready tasks goes first is only tested, as is that a task with an estimate of zero waits for a worker, and one that isn't needed doesn't.
-- The highlighted chain is a real chain of prerequisites, less the tasks that aren't needed. Its length is right, and no remaining chain is longer. It goes back to a task that waits for nothing, even an overdue one, and it's empty only if nothing is left to run.
-- No chain as long begins with a task that's running further past its estimate or guess. How other ties go is only tested.
+
+What's left of a task is its estimate less the time that it has run, so nothing is left of an overdue one. A chain is a series of unfinished tasks, each waiting for the one before. It passes through tasks that aren't needed, but not through one that has started or is reported done.
+- At any pace, the time left is never less than what's left of any chain.
+- The usual time left is when the last task ends, in a schedule where each task takes just what's left of it, and no waiting task starts before its prerequisites end. It's never more than one worker would take to do it all.
+- That schedule never uses more workers than the build has, unless the build is already running too many tasks, and then nothing else runs beside them. It never leaves a worker idle while a task is ready. Which ready task goes first is only tested, as is whether a task that takes no time waits for a worker.
+- The time left is the usual time left, scaled by the pace, or the longest chain if that's longer. So it's from half to four times the usual time left, and at 100% it's just that. The wait for each task's start is scaled too, but no chain holds it back.
+- The pace is as described above, to the nearest whole percent, with a half going up.
+- The marked chain is a real one, shown without the tasks that aren't needed. Its length is right, and no chain is longer. It goes all the way back to a task that waits for nothing, and it's empty only if nothing is left to run.
+- If several chains are longest, it's one whose first task is the most overdue. How other ties go is only tested.
 
 **The tasks**
-- Every task is counted once. Until the run ends, it's in the state that the build reported. One that hasn't been reported is not needed if the `begin` left it out. Otherwise it's blocked if it needs a failed or blocked task, even through tasks that aren't needed, and else it's waiting. Which tasks a `begin` left out is only tested, as is which task a blocked one names.
-- Once a run has ended, no task is waiting or running, and no time is left. A running task is cut off and blocks others, and one that would be waiting is not needed or not run, by the status. Those three count as failed, done and blocked.
-- A run is judged a success exactly when no task's latest report is a failure and, if it has ended, its status is 0 and no task was cut off. The headline's words and color are only tested.
-- Beginning a run leaves no task with a report or a timing. Which lines begin one is only tested.
-- An estimate is a guess exactly when its task has no saved timing other than this run's, which covers every attempt that was done in this run. Working out those attempts from the lines of the events file is only tested.
-- Any other estimate is the median of its task's last five timings from other runs. A guess is the median of those estimates, or with none of them the median of the tasks that are done and timed, or else 30 seconds.
+- Every task is counted once. Until the run ends, it's in the state that the build reported.
+- A task that hasn't been reported is not needed if the `begin` left it out. Otherwise it's blocked if it needs a failed or blocked task, even through tasks that aren't needed, and else it's waiting. Which task a blocked one names is only tested.
+- Once a run has ended, no task is waiting or running, and no time is left. A running task is cut off, counts as failed and blocks others. One that would be waiting counts as done if the status is 0, and otherwise as blocked.
+- A run is judged a success exactly when no listed task's latest report is a failure and, if it has ended, its status is 0 and no task was cut off.
+- An estimate is a guess exactly when its task has no saved timing from another run.
+- Any other estimate is the median of its task's last five saved timings from other runs. A guess is the median of those estimates, or with none of them the median of the tasks that are done and timed, or else 30 seconds.
 
 **Saving**
-- Adding a task's timing to its history leaves just one timing from this run, the latest. It keeps the task's timings from other runs, or at least the last nine. A new timing goes last, and leaves at most ten.
-- It leaves the last five timings from other runs as they were, and those make the task's estimate. That a whole save keeps the pace is only tested.
-- If the events are gone, a task's history is left as it was when it holds a timing that isn't one of the attempts that this copy has read, and that started no earlier than the one to be saved. Otherwise the timing is added.
-- That a save does this for each task that's done, and for no other, is only tested, as is telling that the events are gone.
+
+These are proved of adding one timing to one task's history. That a save does so for each task that's done and timed, and for no other, is only tested. So are writing the file, telling that the events are gone, and that a whole save keeps the pace.
+- The timing takes the place of any other from this run. A new one goes last, and leaves at most ten.
+- The task's timings from other runs are kept, or at least the last nine. So the five that make its estimate stay as they were.
+- A timing is left out exactly when the events are gone and the history holds what may be a retry: a timing that started no earlier, and isn't an attempt that this copy has read. The task's history then stays as it was.
 
 That every task comes after its prerequisites is checked when the list is loaded.
 
 ## What's only tested
-The proofs begin after the files' lines have been read, and end at the forecast and the verdict that are handed to the screen.
 - **Reading and following the files.** On drawn builds, with and without `begin` and `end`, and on slow days and quick ones, the whole forecast is compared with a slow, plain one in src/model.tests, from the lines of events to each task's start.
-- **That the screen shows the forecast.** On drawn builds, the finish, the pace, the five counts, the chain, and each row's state, estimate, ◆ and guess mark are read back from a wide screen. Screens of 40 columns and up are compared with a wide one, apart from the chain's line and the times that they leave out. The bars' lengths, the keys, the pace at 40 columns, and that it leaves the order of rows alone have examples. Drawn output, with each kind of escape sequence, has to leave just its text.
+- **That the screen shows the forecast.** On drawn builds, the finish, the pace, the five counts, the chain, and each row's state, estimate, ◆ and guess mark are read back from a wide screen. Screens of 40 columns and up are compared with a wide one, apart from the chain's line and each row's time, overrun and words such as "starts in", which may be cut short or left out. The bars' lengths, the keys, the pace at 40 columns, and that it leaves the order of rows alone have examples. Drawn output, with each kind of escape sequence, has to leave just its text.
 - **That it doesn't matter when you began to watch.** The screen of someone who watched all along is compared with a newcomer's, through split writes, new builds, lists that change or go bad, and saves by other copies. That leaves out events or a history that are missing or can't be read, where a watcher keeps what it has read. The selection and an open output have to keep to their tasks through drawn lists. Other drawn tests change any byte of a file, or remove it straight after a write.
 - **That earlier runs make no difference.** The screen and the saved history of a drawn run are compared with and without drawn runs before it, also after the list changes.
 - **Writing the history,** with crashes, power cuts, and several copies that save at once while a task is tried again, or that save in any order after some have lost the events.
