@@ -41,3 +41,55 @@ I saw each of these, and each could hurt a user. README.md or NOTES.md allows al
 - **A save without the events** left out a run's only timing because a later run was saved first, and said so. With the clock set back, it counted one run twice.
 - **A second build.sh in the same folder ends the first one's run.** After `sh build.sh help` during a build, the screen says "Finished", and the task that's running is "not needed".
 - **step.sh takes a recipe's redirected output.** `sh step.sh $@ echo hello > $@` leaves the target empty, puts `hello` in the log, and succeeds. README.md doesn't warn of it.
+
+## 2027-01-06, a second review, at 6a59528
+I ran the built program in tmux, and demo/build.sh with GNU make, on what the review above left out. Apart from what's below, these went right:
+- **The terminal:** Ctrl-Z and `fg`, Ctrl-C, SIGTERM, SIGHUP, SIGQUIT, a terminal that's closed, and 300 keys at once.
+- **Output:** scrolling through a line that's taller than the panel, one task's output after another's, and a log that's replaced or removed while it's open.
+- **Files:** a history that's empty, has unknown or repeated keys, is the events file, or is in a missing folder. A pipe as the list, and as the events, which is refused.
+- **Times:** saving and reading back the years 1 and 9999 and a leap second, and each length from 0s to 9.9s.
+- **The pace:** the ticket's cases 2, 3 and 8, and case 6 at 50%, 101% and 400%, by the top of a screen of 40 columns.
+- **Size:** 100,000 tasks with ten timings each. Starting, and saving 50,000 more, each took under a second.
+
+### Bugs, worst first
+**1. Through the wrapper, a clean rebuild calls tasks "not needed" that it then runs, so the finish is far too soon.** Copy build.sh and step.sh as README.md says, and watch with `-j 1`. The list is `a:`, `b: a`, `c: b`, `test: c`, and the Makefile is:
+
+    test: c
+    	sh step.sh $@ sleep 1
+    b: a
+    c: b
+    a b c:
+    	sh step.sh $@ sh -c "sleep 5; touch $@"
+    clean:
+    	rm -f a b c
+
+Run `sh build.sh -s test`, press `s`, and run `sh build.sh -s clean test`.
+- *Right:* "Finishes in 16s", with `b` and `c` waiting. SPEC.md says that the finish is never sooner than the longest remaining chain, and README.md that a `begin` names the tasks that the run means to do. With `make clean` as a separate command, it does say 16s.
+- *Seen:* the events have `begin test`. It says "Finishes in 6s", with no guess or warning, and the chain is `a → test`. `b` and `c` are "not needed" and count as done until each starts. The build took 16s.
+
+**2. The same happens when the wrapper's dry run fails but the build succeeds,** as with a header that's a by-product of another task. The list is `gen:`, `a: gen`, `b: a`, and the Makefile is:
+
+    b: a
+    a: gen gen.h
+    a b:
+    	sh step.sh $@ sleep 5
+    gen:
+    	sh step.sh $@ sh -c "sleep 2; touch gen.h"
+
+Run `sh build.sh -s`, press `s`, remove gen.h, and build again. `make -n` stops here with "No rule to make target 'gen.h'".
+- *Right:* `a` and `b` are waiting, and a second into the build it "Finishes in 11s", by the same rule. At the least, something says that the dry run failed.
+- *Seen:* `begin gen`, and "Finishes in 1s", with `a` and `b` "not needed". Neither the wrapper nor the screen warns. The build took 12s and exited with 0.
+
+**3. A history that goes missing is forgotten, though README.md says that it's kept (minor).** The list is `a:`, `b: a`, each has a history of 30m, and `a` has just started. Remove or rename forecast-history.json while watching, as `git clean -x` would.
+- *Right:* still "Finishes in 1h00m", with a warning. README.md says of "events or a history that are missing or can't be read" that "a watcher keeps what it has read". NOTES.md says that if the history can't be read, the screen says so.
+- *Seen:* "Finishes in 59s (2 tasks are guesses)", and nothing about the history. A test in src/history_file.tests expects it to be forgotten, so it may be README.md that's wrong.
+
+### For the owner to decide
+I saw each of these, and each could hurt a user. README.md or NOTES.md allows all but the last.
+- **One saved timing outweighs all that this run has shown.** Only `lint` has a history, of 1s. Fifty of 100 other tasks are done, in 60s each, on two workers. It says "Finishes in 26s (50 tasks are guesses)". With no history at all, it says 26m00s.
+- **A recipe with two lines through step.sh is taken for a retry.** With a line of 5s and then a quick one, both as `sh step.sh $@ …`, 0s is saved and the first line's output is lost. The next build "Finishes at any moment". README.md doesn't warn of it.
+- **The order of the list changes the finish, and make doesn't go by it.** With `long` (8s) listed before six tasks of 2s, but named last in `all:`, a 14s build on two workers "Finishes in 10s". The `begin` has make's order, and README.md doesn't say that the order matters.
+- **A recipe that changes folder loses its task.** `cd sub && sh ../step.sh $@ …` writes to sub/events.log. The task is "up next" while it runs, and ends up "not needed".
+- **A shell loop makes a running build "Finished".** `for t in a b; do sh step.sh $$t …; done` gives `begin $t`, so it says that before the first task starts. It does warn that `$t` isn't listed.
+- **A line that's cut short swallows the next build's `begin`.** The old run goes on, with its killed task still "running". The only sign is "1 event skipped".
+- **A task that hasn't started shows an earlier run's output,** such as an error that has since been fixed. The title says "waiting", but nothing says that the output is old.
