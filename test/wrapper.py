@@ -1,20 +1,27 @@
 #!/usr/bin/env python3
 """Runs copies of demo/build.sh with a real make, and reads the events that they write."""
+import json
 import os
 import shutil
 import signal
 import subprocess
 import time
+from contextlib import contextmanager
 from pathlib import Path
+
+from watcher import Watcher
 
 DEMO = Path(__file__).resolve().parent.parent / "demo"
 
 
-def project(name, makefile=None):
+def project(name, makefile=None, tasks=None):
     folder = Path(name)
     shutil.copytree(DEMO, folder, ignore=shutil.ignore_patterns("events.log", "logs"))
     if makefile:
         (folder / "Makefile").write_text(makefile)
+    if tasks:
+        (folder / "tasks.txt").write_text(tasks)
+    (folder / "pause.sh").write_text("while [ -e paused ]; do sleep 0.05; done\n")
     return folder
 
 
@@ -27,7 +34,40 @@ def start(folder, *arguments):
 
     command = ["sh", folder / "build.sh", "-s", *arguments]
     env = {**os.environ, "PATH": f"{folder.resolve()}:{os.environ['PATH']}"}
-    return subprocess.Popen(command, env=env, start_new_session=True, preexec_fn=restore_signals)
+    with open(folder / "errors", "w") as errors:
+        return subprocess.Popen(
+            command, env=env, stderr=errors, start_new_session=True, preexec_fn=restore_signals
+        )
+
+
+def said(folder):
+    """The lines on the last build's standard error."""
+    return (folder / "errors").read_text().splitlines()
+
+
+@contextmanager
+def paused_build(folder, *arguments):
+    """The first task that runs pause.sh waits there until the block ends. The build must succeed."""
+    (folder / "paused").touch()
+    wrapper = start(folder, *arguments)
+    try:
+        yield
+    finally:
+        (folder / "paused").unlink()
+        status = wrapper.wait(60)
+    assert status == 0, said(folder)
+
+
+def watch(folder):
+    files = folder / "tasks.txt", folder / "events.log"
+    return Watcher(*files, "-j", "1", "--history", folder / "history")
+
+
+def give_history(folder, **hours):
+    """These are hours, so that the screen's figures hold still while it's read."""
+    timing = lambda took: {"start": "1970-01-01T00:00:00Z", "took_ms": took * 3_600_000}
+    timings = {name: [timing(took)] for name, took in hours.items()}
+    (folder / "history").write_text(json.dumps({"timings": timings}))
 
 
 def events(folder):
@@ -68,6 +108,55 @@ def failing_demo():
     assert events(folder) == [*run, "end 2"] * 2, events(folder)
 
 
+def expect_reason(folder, words):
+    lines = said(folder)
+    assert len(lines) == 1 and words in lines[0], lines
+
+
+def clean_rebuild():
+    folder = project(
+        "clean",
+        "test: c\n\tsh step.sh $@ true\nb: a\nc: b\n"
+        'a b c:\n\tsh step.sh $@ sh -c "sh pause.sh; touch $@"\n'
+        "clean:\n\trm -f a b c\n",
+        tasks="a:\nb: a\nc: b\ntest: c\n",
+    )
+    give_history(folder, a=5, b=5, c=5, test=1)
+    assert start(folder, "test").wait(60) == 0
+    with paused_build(folder, "clean", "test"), watch(folder) as watcher:
+        watcher.wait_for("3 waiting 1 running")
+        watcher.wait_for("Finishes in 16h00m")
+        watcher.wait_for("a → b → c → test")
+    expect_reason(folder, '"clean"')
+
+    assert start(folder, "test").wait(60) == 0 and said(folder) == []
+    assert events(folder) == [
+        *["begin a b c test", *ran("a", "b", "c", "test"), "end 0"],
+        *["begin", *ran("a", "b", "c", "test"), "end 0"],
+        *["begin test", *ran("test"), "end 0"],
+    ], events(folder)
+
+
+def failing_dry_run():
+    folder = project(
+        "by-product",
+        "b: a\na: gen gen.h\na b:\n\tsh step.sh $@ true\n"
+        'gen:\n\tsh step.sh $@ sh -c "sh pause.sh; touch gen.h"\n',
+        tasks="gen:\na: gen\nb: a\n",
+    )
+    with paused_build(folder), watch(folder) as watcher:
+        watcher.wait_for("2 waiting 1 running")
+    assert events(folder) == ["begin", *ran("gen", "a", "b"), "end 0"], events(folder)
+    expect_reason(folder, "the dry run failed")
+
+
+def shell_loop():
+    folder = project("loop", "all:\n\tfor t in a b; do sh step.sh $$t true; done\n")
+    assert start(folder).wait(60) == 0
+    assert events(folder) == ["begin", *ran("a", "b"), "end 0"], events(folder)
+    expect_reason(folder, '"$"')
+
+
 # After a signal, GNU make races with itself, and may exit with 2 ("wait: No child processes"). So
 # this goes in front of it on the PATH, and notes the status that the wrapper has to pass on.
 NOTING_MAKE = f"""#!/bin/sh
@@ -106,6 +195,9 @@ def long_begin():
 
 partial_builds()
 failing_demo()
+clean_rebuild()
+failing_dry_run()
+shell_loop()
 for number in signal.SIGINT, signal.SIGHUP, signal.SIGTERM:
     interrupted_build(number)
 long_begin()
