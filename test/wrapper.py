@@ -2,6 +2,7 @@
 """Runs copies of demo/build.sh with a real make, and reads the events that they write."""
 import json
 import os
+import random
 import shutil
 import signal
 import subprocess
@@ -193,6 +194,67 @@ def long_begin():
     assert events(folder)[0].split() == ["begin", *names]
 
 
+STEP = "sh step.sh $@ sh work.sh $@"
+
+# Ways to write a task's rule, from its colon on. A dry run can foresee the plain ones.
+PLAIN_RULES = [
+    f"\n\t{STEP}\n\ttouch $@",
+    "\n\t@true && sh ./step.sh '$@' sh work.sh $@ && touch $@",
+    "\n\t$(MAKE) task-$@\n\ttouch $@",
+]
+ODD_RULES = [
+    "\n\tfor t in $@; do sh step.sh $$t sh work.sh $$t; done; touch $@",
+    '\n\tt=$@; sh step.sh "$${t}" sh work.sh $@; touch $@',
+    f" t0.h\n\t{STEP}\n\ttouch $@",
+]
+PLAIN_ARGUMENTS = [[], ["-k"], ["-i"], ["CC=cc"]]
+ODD_ARGUMENTS = [["clean"], ["distclean"], ["-k", "clean-up"]]
+
+
+def draw_build(draw):
+    """Returns a Makefile, the targets that are up to date, the arguments, and if all is plain."""
+    is_plain = draw.random() < 0.3
+    names = [f"t{n}" for n in range(draw.randint(2, 5))]
+    rules = [f"all: {' '.join(names)}", f"t0:{PLAIN_RULES[0]}"]
+    for n in range(1, len(names)):
+        needs = {"t0", draw.choice(names[:n])}
+        kinds = PLAIN_RULES if is_plain or draw.random() < 0.6 else ODD_RULES
+        rules.append(f"t{n}: {' '.join(sorted(needs))}{draw.choice(kinds)}")
+    rules.append("task-%:\n\tsh step.sh $* sh work.sh $*")
+    rules.append(f"clean distclean clean-up:\n\trm -f {draw.choice(names)}")
+
+    options = draw.choice(PLAIN_ARGUMENTS if is_plain or draw.random() < 0.8 else ODD_ARGUMENTS)
+    fresh = [name for name in names if draw.random() < 0.4]
+    return "\n".join(rules) + "\n", fresh, [*options, draw.choice(["all", names[-1]])], is_plain
+
+
+def drawn_project(name, makefile, fresh):
+    """A task notes its name in `worked`, and leaves a header as a by-product."""
+    folder = project(name, makefile)
+    (folder / "work.sh").write_text("echo $1 >> worked; touch $1.h\n")
+    (folder / "worked").touch()
+    for file in fresh + [f"{name}.h" for name in fresh]:
+        (folder / file).touch()
+        os.utime(folder / file, (1, 1))
+    return folder
+
+
+def drawn_build(seed):
+    """A begin names just the tasks that run, or else it has no names and the wrapper says why."""
+    makefile, fresh, arguments, is_plain = draw_build(random.Random(seed))
+    folder = drawn_project(f"drawn{seed}", makefile, fresh)
+    status = start(folder, *arguments).wait(60)
+    case = seed, makefile, fresh, arguments, events(folder), said(folder)
+
+    worked = (folder / "worked").read_text().split()
+    begin, *rest = events(folder)
+    assert status == 0 and rest == [*ran(*worked), "end 0"], case
+    if said(folder):
+        assert begin == "begin" and len(said(folder)) == 1 and not is_plain, case
+    else:
+        assert begin.split() == ["begin", *worked], case
+
+
 partial_builds()
 failing_demo()
 clean_rebuild()
@@ -201,3 +263,5 @@ shell_loop()
 for number in signal.SIGINT, signal.SIGHUP, signal.SIGTERM:
     interrupted_build(number)
 long_begin()
+for seed in range(300):
+    drawn_build(seed)
