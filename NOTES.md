@@ -77,5 +77,6 @@
 - A failed save is shown until the next try.
 
 ### The demo's wrapper
-- If its dry run lists no tasks, its `begin` has no names, so every task is waiting until the `end` that soon follows.
+- If its dry run lists no tasks, its `begin` has no names, so every task is waiting until the `end` that soon follows. It says nothing of that.
+- It gives one reason for a `begin` with no names, even if several hold. With `clean` in an argument, there's no dry run at all.
 - A hangup or SIGTERM is treated like Ctrl-C. If a signal reaches only the wrapper, it still waits for make. If it's interrupted in the dry run, it writes nothing.

@@ -69,9 +69,12 @@ Then give build.sh the arguments that you'd give make, and watch from that folde
 
 It writes `begin` with the names that follow `step.sh` in a dry run (`make -n`), runs the build, and writes `end`, even after Ctrl-C. It exits with make's status. It works in its own folder, so keep both scripts where the recipes run. If your Makefile empties events.log, take that out, since it would wipe out the `begin`.
 
+A dry run can't always tell what will run. So the `begin` has no names if any argument contains `clean`, if the dry run fails, or if a name that it gives has a `$`, as in a shell loop. The wrapper then says why on standard error, and builds.
+
 ## Limits
 - **The forecast is wrong for a build that stops early with no `end`,** because it doesn't write one or is killed before it can, as by `kill -9`. The rest is then forecast until the next run begins.
 - **It's also wrong for a build that writes no `begin`.** Every task is expected to run until it's reported. And if the last build wrote no `end` and the events aren't emptied, its tasks still count as done, so the finish is far too soon.
+- **When the wrapper's `begin` has no names, the forecast may be too late,** since it includes tasks that are up to date. And the forecast for a target that cleans under another name, as in `sh build.sh wipe test`, is still too soon. Run that target as a command of its own.
 - **A save without the events trusts the build's clock.** If they're missing or can't be read, a timing in the history that started no earlier than yours may be a retry that another copy saved, so yours is left out, and the screen says so. That also leaves it out when a later run was saved first. If the clock went back, a run can still count twice.
 
 ## What's proved
@@ -115,4 +118,4 @@ That every task comes after its prerequisites is checked when the list is loaded
 - **Writing the history,** with crashes, power cuts, and several copies that save at once while a task is tried again, or that save in any order after some have lost the events.
 - **Noticing that the list has changed.** After drawn changes to its file, even ones that keep its size and time, the list has to be what a fresh copy reads, or else be reported. A file that stays the same has to stop being read.
 - **Size.** test/run.py runs the built program on a build of 100,000 tasks, and changes its list. It also gives it a slow day of that size, a `begin` of 100,000 names, and a million lines of earlier runs. That those take about a second and don't stay in memory was measured by hand.
-- **The wrapper.** test/wrapper.py runs demo/build.sh with a real make, on builds that are partial, fail or are interrupted.
+- **The wrapper.** test/wrapper.py runs demo/build.sh with a real make, on builds that are partial, fail or are interrupted. On drawn Makefiles, the `begin` has to name just the tasks that run, or else have no names and a reason.

@@ -4,14 +4,32 @@
 # make's status. The tasks are the commands that the Makefile runs as `sh step.sh NAME ...`.
 cd "$(dirname "$0")" || exit
 
-# If the dry run fails, the build will too, and will say why.
-names=$(make -n "$@" 2> /dev/null | awk '{
-  gsub(/["\047]|\\$/, "")
-  for (i = 1; i <= NF; i++) {
-    if (previous ~ /(^|\/)step\.sh$/) printf " %s", $i
-    previous = $i
-  }
-}')
+names_in() {
+  printf '%s\n' "$1" | awk '{
+    gsub(/["\047]|\\$/, "")
+    for (i = 1; i <= NF; i++) {
+      if (previous ~ /(^|\/)step\.sh$/) printf " %s", $i
+      previous = $i
+    }
+  }'
+}
+
+# A task that the `begin` leaves out is taken to be done, so in any doubt it has no names.
+doubt=
+case $* in
+  *clean*) doubt='an argument contains "clean"' ;;
+  *)
+    commands=$(make -n "$@" 2> /dev/null) || doubt='the dry run failed'
+    names=$(names_in "$commands")
+    case $names in *\$*) doubt='a name in the dry run has a "$"' ;; esac
+    ;;
+esac
+
+if [ -n "$doubt" ]; then
+  names=
+  echo "build.sh: forecasting every task, since $doubt" >&2
+fi
+
 began=$(date +%s)
 
 # Ctrl-C reaches make too. This waits for it to stop, or doesn't start it.
