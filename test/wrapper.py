@@ -158,6 +158,51 @@ def shell_loop():
     expect_reason(folder, '"$"')
 
 
+def saved_seconds(folder, count):
+    """Presses `s` on a finished build, and returns each task's timing."""
+    with watch(folder) as watcher:
+        watcher.wait_for("Finished at")
+        watcher.type("s")
+        watcher.wait_for(f"Saved {count} timing")
+    timings = json.loads((folder / "history").read_text())["timings"]
+    return {name: timing["took_ms"] / 1000 for name, [timing] in timings.items()}
+
+
+def forced_task(name, command):
+    folder = project(name, f"lib:\n\t+sh step.sh $@ {command}\n", tasks="lib:\n")
+    (folder / "inner.sh").write_text("[ -e built ] || { sleep 1; touch built; }\n")
+    assert start(folder).wait(60) == 0
+    assert events(folder) == ["begin", *ran("lib"), "end 0"], events(folder)
+    expect_reason(folder, "make runs a task even in a dry run")
+    assert saved_seconds(folder, 1)["lib"] >= 1
+
+
+def sub_makes():
+    objects, tasks = "%.o:\n\tsh step.sh $@ sh pause.sh\n", "lib:\nx.o:\ny.o:\n"
+    folder = project("task", f"lib:\n\tsh step.sh $@ $(MAKE) x.o y.o\n{objects}", tasks)
+    with paused_build(folder), watch(folder) as watcher:
+        watcher.wait_for("1 waiting 2 running")
+    expected = ["begin", "start lib", *ran("x.o", "y.o"), "done lib", "end 0"]
+    assert events(folder) == expected, events(folder)
+
+    folder = project("no task", f"lib:\n\t$(MAKE) x.o y.o\n{objects}")
+    assert start(folder).wait(60) == 0 and said(folder) == []
+    assert events(folder) == ["begin x.o y.o", *ran("x.o", "y.o"), "end 0"], events(folder)
+
+
+def included_file():
+    folder = project(
+        "included",
+        "app:\n\tsh step.sh $@ sleep 1\ninclude config.mk\n"
+        'config.mk:\n\tsh step.sh $@ sh -c "sleep 2; touch $@"\n',
+        tasks="config.mk:\napp: config.mk\n",
+    )
+    assert start(folder).wait(60) == 0
+    assert events(folder) == ["begin", *ran("config.mk", "app"), "end 0"], events(folder)
+    seconds = saved_seconds(folder, 2)
+    assert seconds["config.mk"] >= 2 and seconds["app"] >= 1, seconds
+
+
 # After a signal, GNU make races with itself, and may exit with 2 ("wait: No child processes"). So
 # this goes in front of it on the PATH, and notes the status that the wrapper has to pass on.
 NOTING_MAKE = f"""#!/bin/sh
@@ -169,8 +214,8 @@ exit $status
 """
 
 
-def interrupted_build(number):
-    folder = project(number.name, "b: a\na b:\n\t@sh step.sh $@ sh slow.sh\n")
+def interrupt(folder, number):
+    """Sends the signal once a task is running slow.sh, and returns the wrapper's status."""
     (folder / "slow.sh").write_text(": > began\nexec sleep 60\n")
     (folder / "make").write_text(NOTING_MAKE)
     (folder / "make").chmod(0o755)
@@ -180,7 +225,27 @@ def interrupted_build(number):
     os.killpg(wrapper.pid, number)
     status = wrapper.wait(30)
     assert status == int((folder / "status").read_text()) != 0, status
+    return status
+
+
+def interrupted_build(number):
+    folder = project(number.name, "b: a\na b:\n\t@sh step.sh $@ sh slow.sh\n")
+    status = interrupt(folder, number)
     assert events(folder) == ["begin a b", "start a", f"end {status}"], events(folder)
+
+
+def interrupted_include():
+    folder = project(
+        "interrupted include",
+        "app:\n\tsh step.sh $@ true\ninclude config.mk\nconfig.mk:\n\tsh step.sh $@ sh slow.sh\n",
+        tasks="config.mk:\napp: config.mk\n",
+    )
+    status = interrupt(folder, signal.SIGINT)
+    has_raced = any("wait: No child processes" in line for line in said(folder))
+    assert status == (2 if has_raced else 130), said(folder)
+    assert events(folder) == ["begin", "start config.mk", f"end {status}"], events(folder)
+    with watch(folder) as watcher:
+        watcher.wait_for("Stopped at")
 
 
 def long_begin():
@@ -260,6 +325,11 @@ failing_demo()
 clean_rebuild()
 failing_dry_run()
 shell_loop()
+forced_task("forced", "sh inner.sh")
+forced_task("forced and touched", "sleep 1 && touch $@")
+sub_makes()
+included_file()
+interrupted_include()
 for number in signal.SIGINT, signal.SIGHUP, signal.SIGTERM:
     interrupted_build(number)
 long_begin()
