@@ -271,6 +271,16 @@ ODD_RULES = [
     "\n\tfor t in $@; do sh step.sh $$t sh work.sh $$t; done; touch $@",
     '\n\tt=$@; sh step.sh "$${t}" sh work.sh $@; touch $@',
     f" t0.h\n\t{STEP}\n\ttouch $@",
+    # Make runs these even in a dry run, and most would write the target whatever step.sh returns.
+    f"\n\t+{STEP}\n\ttouch $@",
+    f"\n\t+{STEP} && touch $@",
+    f"\n\t+{STEP}; touch $@",
+    f"\n\t+{STEP} > $@ 2>&1",
+    f"\n\t+({STEP} || true; touch $@) | cat",
+    f"\n\t-+{STEP}\n\t+touch $@",
+    f"\n\t+touch $@\n\t+{STEP}",
+    "\n\tsh step.sh $@ $(MAKE) work-$@; touch $@",
+    "\n\tcd . && $(MAKE) forced-$@; touch $@",
 ]
 PLAIN_ARGUMENTS = [[], ["-k"], ["-i"], ["CC=cc"]]
 ODD_ARGUMENTS = [["clean"], ["distclean"], ["-k", "clean-up"]]
@@ -286,7 +296,13 @@ def draw_build(draw):
         kinds = PLAIN_RULES if is_plain or draw.random() < 0.6 else ODD_RULES
         rules.append(f"t{n}: {' '.join(sorted(needs))}{draw.choice(kinds)}")
     rules.append("task-%:\n\tsh step.sh $* sh work.sh $*")
+    rules.append("forced-%:\n\t+sh step.sh $* sh work.sh $*")
+    rules.append("work-%:\n\tsh work.sh $*")
     rules.append(f"clean distclean clean-up:\n\trm -f {draw.choice(names)}")
+    if not is_plain and draw.random() < 0.3:
+        include = draw.choice(["include", "-include"])
+        ending = draw.choice([" && ", "; ", "\n\t"])
+        rules.append(f"{include} config.mk\nconfig.mk:\n\t{STEP}{ending}touch $@")
 
     options = draw.choice(PLAIN_ARGUMENTS if is_plain or draw.random() < 0.8 else ODD_ARGUMENTS)
     fresh = [name for name in names if draw.random() < 0.4]
@@ -305,13 +321,19 @@ def drawn_project(name, makefile, fresh):
 
 
 def drawn_build(seed):
-    """A begin names just the tasks that run, or else it has no names and the wrapper says why."""
+    """The wrapper does the work that make alone would, all of it after the begin. That names just
+    the tasks that run, or else it has no names and the wrapper says why."""
     makefile, fresh, arguments, is_plain = draw_build(random.Random(seed))
     folder = drawn_project(f"drawn{seed}", makefile, fresh)
     status = start(folder, *arguments).wait(60)
     case = seed, makefile, fresh, arguments, events(folder), said(folder)
 
-    worked = (folder / "worked").read_text().split()
+    twin = drawn_project(f"twin{seed}", makefile, fresh)
+    subprocess.run(["make", "-s", *arguments], cwd=twin, check=True)
+    worked = (twin / "worked").read_text().split()
+    assert (folder / "worked").read_text().split() == worked, case
+    assert sorted(os.listdir(folder)) == sorted({*os.listdir(twin), "errors", "events.log"}), case
+
     begin, *rest = events(folder)
     assert status == 0 and rest == [*ran(*worked), "end 0"], case
     if said(folder):
