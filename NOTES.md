@@ -2,6 +2,7 @@
 
 ## Open questions
 - **May a quick day's finish be sooner than the longest chain?** The ticket on the pace scales the time left, but SPEC.md and rule 1 say that the finish is never sooner than that chain of estimates, and the ticket doesn't lift that. So the rule is kept where they clash, which is only below 100%. With just a chain of 3m00s left at 50%, the finish is in 3m00s, and not 1m30s. A build with workers to spare therefore gets no sooner finish from a quick day. To allow it, SPEC.md's rule would have to speak of the chain at today's pace.
+- **Should the wrapper guard against a sub-make's line that also writes its target?** The dry run mustn't make the real build skip a task, yet a sub-make has to give its tasks' names, and its recipe's other commands may run. With `$(MAKE) x.o y.o && touch $@` those clash: the dry run touches the target, and the real build then skips the sub-make. No task is reached, so step.sh can't stop it. For now, README.md says to put such a command on its own line.
 
 ## Rules that always hold
 1. The predicted finish is never sooner than the longest remaining chain of estimates, including chains through tasks that aren't needed, whatever the pace.
@@ -14,6 +15,7 @@
 8. Apart from line numbers, what I see and save of a run is the same whether or not earlier runs are in its file.
 9. At a pace of 100%, the forecast is just that of the usual times. No pace changes the chain's line, the marked tasks, the order of rows, or a row's estimate, overrun or bar.
 10. Saving a run doesn't change its pace.
+11. Through the wrapper, no task runs before its `begin`.
 
 ## Other rules
 ### Estimates
@@ -79,4 +81,5 @@
 ### The demo's wrapper
 - If its dry run lists no tasks, its `begin` has no names, so every task is waiting until the `end` that soon follows. It says nothing of that.
 - It gives one reason for a `begin` with no names, even if several hold. With `clean` in an argument, there's no dry run at all.
+- A dry run that reaches a task is stopped by SIGTERM, so make ends its other recipes too, and removes the targets that they had begun to write.
 - A hangup or SIGTERM is treated like Ctrl-C. If a signal reaches only the wrapper, it still waits for make. If it's interrupted in the dry run, it writes nothing.

@@ -4,6 +4,12 @@
 # make's status. The tasks are the commands that the Makefile runs as `sh step.sh NAME ...`.
 cd "$(dirname "$0")" || exit
 
+# Make runs some recipes even in a dry run. If one of them reaches step.sh, that sends SIGTERM to
+# make and to this inner shell, whose status then says so, whatever make's is.
+dry_run() {
+  sh -c 'trap "exit 143" TERM; BUILD_SH_DRY_RUN_PID=$$ make -n "$@"; exit' sh "$@"
+}
+
 names_in() {
   printf '%s\n' "$1" | awk '{
     gsub(/["\047]|\\$/, "")
@@ -19,9 +25,14 @@ doubt=
 case $* in
   *clean*) doubt='an argument contains "clean"' ;;
   *)
-    commands=$(make -n "$@" 2> /dev/null) || doubt='the dry run failed'
+    commands=$(dry_run "$@" 2> /dev/null)
+    case $? in
+      0) ;;
+      143) doubt='make runs a task even in a dry run' ;;
+      *) doubt='the dry run failed' ;;
+    esac
     names=$(names_in "$commands")
-    case $names in *\$*) doubt='a name in the dry run has a "$"' ;; esac
+    case $names in *\$*) doubt=${doubt:-'a name in the dry run has a "$"'} ;; esac
     ;;
 esac
 

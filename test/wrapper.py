@@ -177,6 +177,32 @@ def forced_task(name, command):
     assert saved_seconds(folder, 1)["lib"] >= 1
 
 
+def forced_tasks_at_once():
+    """Each of them stops the dry run, and none may get as far as writing its target."""
+    names = [f"t{n}" for n in range(8)]
+    targets = " ".join(names)
+    rule = "+(sh step.sh $@ true; touch $@); touch $@"
+    folder = project("at once", f"all: {targets}\n{targets}:\n\t{rule}\n")
+    assert start(folder, "-j8").wait(60) == 0
+    begin, *rest = events(folder)
+    assert begin == "begin" and sorted(rest) == sorted([*ran(*names), "end 0"]), events(folder)
+    expect_reason(folder, "make runs a task even in a dry run")
+
+
+def fake_command(folder, name, script):
+    """This goes in front of the real one on the PATH."""
+    (folder / name).write_text(f"#!/bin/sh\n{script}\n")
+    (folder / name).chmod(0o755)
+
+
+def forced_task_without_ps():
+    folder = project("no ps", "lib:\n\t+sh step.sh $@ true && touch $@\n")
+    fake_command(folder, "ps", "exit 127")
+    assert start(folder).wait(60) == 0
+    assert events(folder) == ["begin", *ran("lib"), "end 0"], events(folder)
+    expect_reason(folder, "make runs a task even in a dry run")
+
+
 def sub_makes():
     objects, tasks = "%.o:\n\tsh step.sh $@ sh pause.sh\n", "lib:\nx.o:\ny.o:\n"
     folder = project("task", f"lib:\n\tsh step.sh $@ $(MAKE) x.o y.o\n{objects}", tasks)
@@ -205,7 +231,7 @@ def included_file():
 
 # After a signal, GNU make races with itself, and may exit with 2 ("wait: No child processes"). So
 # this goes in front of it on the PATH, and notes the status that the wrapper has to pass on.
-NOTING_MAKE = f"""#!/bin/sh
+NOTING_MAKE = f"""
 trap : HUP INT TERM
 '{shutil.which("make")}' "$@"
 status=$?
@@ -217,8 +243,7 @@ exit $status
 def interrupt(folder, number):
     """Sends the signal once a task is running slow.sh, and returns the wrapper's status."""
     (folder / "slow.sh").write_text(": > began\nexec sleep 60\n")
-    (folder / "make").write_text(NOTING_MAKE)
-    (folder / "make").chmod(0o755)
+    fake_command(folder, "make", NOTING_MAKE)
     wrapper, deadline = start(folder), time.monotonic() + 60
     while not (folder / "began").exists() and time.monotonic() < deadline:
         time.sleep(0.05)
@@ -349,6 +374,8 @@ failing_dry_run()
 shell_loop()
 forced_task("forced", "sh inner.sh")
 forced_task("forced and touched", "sleep 1 && touch $@")
+forced_tasks_at_once()
+forced_task_without_ps()
 sub_makes()
 included_file()
 interrupted_include()
