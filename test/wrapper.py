@@ -3,6 +3,7 @@
 import json
 import os
 import random
+import re
 import shutil
 import signal
 import subprocess
@@ -74,7 +75,7 @@ def give_history(folder, **hours):
 def events(folder):
     """The lines without their times."""
     lines = [line.split(" ", 1) for line in (folder / "events.log").read_text().splitlines()]
-    assert all(seconds.isdigit() for seconds, _ in lines)
+    assert all(re.fullmatch(r"[0-9]+(\.[0-9]+)?", seconds) for seconds, _ in lines)
     return [event for _, event in lines]
 
 
@@ -229,6 +230,17 @@ def included_file():
     assert seconds["config.mk"] >= 2 and seconds["app"] >= 1, seconds
 
 
+def short_tasks():
+    names = [f"t{n}" for n in range(100)]
+    makefile = f"all: {' '.join(names)}\nt%:\n\tsh step.sh $@ sleep 0.02\n"
+    folder = project("short", makefile, tasks="".join(f"{name}:\n" for name in names))
+    began = time.time()
+    assert start(folder).wait(60) == 0
+    took = time.time() - began
+    seconds = saved_seconds(folder, 100).values()
+    assert min(seconds) >= 0.02 and sum(seconds) <= took, (seconds, took)
+
+
 # After a signal, GNU make races with itself, and may exit with 2 ("wait: No child processes"). So
 # this goes in front of it on the PATH, and notes the status that the wrapper has to pass on.
 NOTING_MAKE = f"""
@@ -378,6 +390,7 @@ forced_tasks_at_once()
 forced_task_without_ps()
 sub_makes()
 included_file()
+short_tasks()
 interrupted_include()
 for number in signal.SIGINT, signal.SIGHUP, signal.SIGTERM:
     interrupted_build(number)
