@@ -72,11 +72,15 @@ def give_history(folder, **hours):
     (folder / "history").write_text(json.dumps({"timings": timings}))
 
 
-def events(folder):
-    """The lines without their times."""
+def events(folder, time_pattern=r"[0-9]+\.[0-9]{3,}"):
+    """The lines without their times, each of which has to be to the millisecond or finer."""
     lines = [line.split(" ", 1) for line in (folder / "events.log").read_text().splitlines()]
-    assert all(re.fullmatch(r"[0-9]+(\.[0-9]+)?", seconds) for seconds, _ in lines)
+    assert all(re.fullmatch(time_pattern, seconds) for seconds, _ in lines), lines
     return [event for _, event in lines]
+
+
+def times(folder):
+    return [float(line.split()[0]) for line in (folder / "events.log").read_text().splitlines()]
 
 
 def ran(*names):
@@ -241,6 +245,17 @@ def short_tasks():
     assert min(seconds) >= 0.02 and sum(seconds) <= took, (seconds, took)
 
 
+def coarse_clock(name, answer):
+    """This `date` doesn't know %N, and runs `answer` if it's asked for that."""
+    folder = project(name, "a:\n\tsh step.sh $@ true\n")
+    script = f"case $1 in *%N*) {answer} ;; *) exec '{shutil.which('date')}' \"$@\" ;; esac"
+    fake_command(folder, "date", script)
+    began = int(time.time())
+    assert start(folder).wait(60) == 0 and said(folder) == []
+    assert events(folder, time_pattern="[0-9]+") == ["begin a", *ran("a"), "end 0"]
+    assert all(began <= seconds <= time.time() for seconds in times(folder)), times(folder)
+
+
 # After a signal, GNU make races with itself, and may exit with 2 ("wait: No child processes"). So
 # this goes in front of it on the PATH, and notes the status that the wrapper has to pass on.
 NOTING_MAKE = f"""
@@ -347,9 +362,9 @@ def draw_build(draw):
 
 
 def drawn_project(name, makefile, fresh):
-    """A task notes its name in `worked`, and leaves a header as a by-product."""
+    """A task notes its name in `worked` and the time in its output, and leaves a header too."""
     folder = project(name, makefile)
-    (folder / "work.sh").write_text("echo $1 >> worked; touch $1.h\n")
+    (folder / "work.sh").write_text("echo $1 >> worked; date +%s.%N; touch $1.h\n")
     (folder / "worked").touch()
     for file in fresh + [f"{name}.h" for name in fresh]:
         (folder / file).touch()
@@ -362,7 +377,9 @@ def drawn_build(seed):
     the tasks that run, or else it has no names and the wrapper says why."""
     makefile, fresh, arguments, is_plain = draw_build(random.Random(seed))
     folder = drawn_project(f"drawn{seed}", makefile, fresh)
+    began = time.time()
     status = start(folder, *arguments).wait(60)
+    ended = time.time()
     case = seed, makefile, fresh, arguments, events(folder), said(folder)
 
     twin = drawn_project(f"twin{seed}", makefile, fresh)
@@ -378,6 +395,12 @@ def drawn_build(seed):
     else:
         assert begin.split() == ["begin", *worked], case
 
+    # Each line has the time at which it happened, going by clocks that the scripts don't read.
+    moments = times(folder)
+    for n, name in enumerate(worked):
+        moments.insert(3 * n + 2, float((folder / "logs" / f"{name}.log").read_text()))
+    assert [began, *moments, ended] == sorted([began, *moments, ended]), (case, moments)
+
 
 partial_builds()
 failing_demo()
@@ -391,6 +414,9 @@ forced_task_without_ps()
 sub_makes()
 included_file()
 short_tasks()
+for n, ending in enumerate([".N", ".%N", ".", ".5"]):
+    coarse_clock(f"clock{n}", f"echo $(date +%s){ending}")
+coarse_clock("refusing clock", "echo bad format >&2; exit 1")
 interrupted_include()
 for number in signal.SIGINT, signal.SIGHUP, signal.SIGTERM:
     interrupted_build(number)
