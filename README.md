@@ -78,6 +78,7 @@ The same goes for a task that make would run even in a dry run, because its reci
 - **It's also wrong for a build that writes no `begin`.** Every task is expected to run until it's reported. And if the last build wrote no `end` and the events aren't emptied, its tasks still count as done, so the finish is far too soon.
 - **When the wrapper's `begin` has no names, the forecast may be too late,** since it includes tasks that are up to date. And the forecast for a target that cleans under another name, as in `sh build.sh wipe test`, is still too soon. Run that target as a command of its own.
 - **The other commands of such a recipe may still run in the dry run,** if it begins with `+`, has `$(MAKE)` or makes an included file. If one of them writes the target, as in `$(MAKE) x.o y.o && touch $@`, the real build takes it to be up to date and skips its tasks. So give that command a line of its own. To stop the commands that follow a task on its line, step.sh needs `ps eww` to work. Without it, step.sh just fails. It knows the dry run by a variable, so don't call it through `env -i` or `sudo` there.
+- **Where `date` has no `%N`, the scripts write whole seconds.** A short task is then timed at 0s or 1s, so the forecast for many of them can be far off. Elsewhere, tasks are timed to the millisecond.
 - **A save without the events trusts the build's clock.** If they're missing or can't be read, a timing in the history that started no earlier than yours may be a retry that another copy saved, so yours is left out, and the screen says so. That also leaves it out when a later run was saved first. If the clock went back, a run can still count twice.
 
 ## What's proved
@@ -121,4 +122,4 @@ That every task comes after its prerequisites is checked when the list is loaded
 - **Writing the history,** with crashes, power cuts, and several copies that save at once while a task is tried again, or that save in any order after some have lost the events.
 - **Noticing that the list has changed.** After drawn changes to its file, even ones that keep its size and time, the list has to be what a fresh copy reads, or else be reported. A file that stays the same has to stop being read.
 - **Size.** test/run.py runs the built program on a build of 100,000 tasks, and changes its list. It also gives it a slow day of that size, a `begin` of 100,000 names, and a million lines of earlier runs. That those take about a second and don't stay in memory was measured by hand.
-- **The wrapper.** test/wrapper.py runs demo/build.sh with a real make, on builds that are partial, fail or are interrupted. On drawn Makefiles, the `begin` has to name just the tasks that run, or else have no names and a reason. The build has to do just the work that make alone would, all of it after the `begin`.
+- **The wrapper.** test/wrapper.py runs demo/build.sh with a real make, on builds that are partial, fail or are interrupted. On drawn Makefiles, the `begin` has to name just the tasks that run, or else have no names and a reason. The build has to do just the work that make alone would, all of it after the `begin`, and each line's time has to agree with the real clock.

@@ -4,6 +4,11 @@
 # make's status. The tasks are the commands that the Makefile runs as `sh step.sh NAME ...`.
 cd "$(dirname "$0")" || exit
 
+# Unix seconds, to the nanosecond if this system's date can do that, and otherwise whole.
+now() {
+  date +%s.%N 2> /dev/null | grep -Ex '[0-9]+\.[0-9]{9}' || date +%s
+}
+
 # Make runs some recipes even in a dry run. If one of them reaches step.sh, that sends SIGTERM to
 # make and to this inner shell, whose status then says so, whatever make's is.
 dry_run() {
@@ -41,7 +46,7 @@ if [ -n "$doubt" ]; then
   echo "build.sh: forecasting every task, since $doubt" >&2
 fi
 
-began=$(date +%s)
+began=$(now)
 
 # Ctrl-C reaches make too. This waits for it to stop, or doesn't start it.
 status=
@@ -57,5 +62,5 @@ fi
 
 # A second Ctrl-C mustn't spoil the last line.
 trap '' HUP INT TERM
-echo "$(date +%s) end $status" >> events.log
+echo "$(now) end $status" >> events.log
 exit "$status"

@@ -5,6 +5,11 @@ set -e
 name=$1
 shift
 
+# Unix seconds, to the nanosecond if this system's date can do that, and otherwise whole.
+now() {
+  date +%s.%N 2> /dev/null | grep -Ex '[0-9]+\.[0-9]{9}' || date +%s
+}
+
 # No task may run in build.sh's dry run. Just failing would let a recipe such as `...; touch $@` go
 # on, and the real build would then skip the task. So this stops each caller that's part of that dry
 # run, the outermost first, and make removes any target that the recipe has already written.
@@ -20,7 +25,7 @@ if [ -n "${BUILD_SH_DRY_RUN_PID-}" ]; then
 fi
 
 mkdir -p "$(dirname "logs/$name")"
-echo "$(date +%s) start $name" >> events.log
+echo "$(now) start $name" >> events.log
 if "$@" > "logs/$name.log" 2>&1; then result=done; else result=failed; fi
-echo "$(date +%s) $result $name" >> events.log
+echo "$(now) $result $name" >> events.log
 [ $result = done ]
