@@ -1270,7 +1270,28 @@ test "on a slow day the finish and the starts are later, and the rest is in the 
   expect screen.time_spent() == "1m40s" and screen.lines()[1].count("█") == 8
 }
 
-test "on a quick day they're sooner" {
+// Three tasks took twice their usual time, and link, which usually takes 30m, is running.
+fn Screen.of_long_link(link_has_run: Duration) -> Screen {
+  usual = [("a", 20s), ("b", 20s), ("c", 20s), ("link", 30m), ("test", 1m)]
+  events = ["a", "b", "c"].map(name => "1700 start {name}\n1740 done {name}\n").join("")
+  var screen = Screen.of("a:\nb:\nc:\nlink: a b c\ntest: link", usual, "{events}1800 start link\n")
+  screen.wait(1s + link_has_run)
+  screen
+}
+
+test "on a slow day, a running task is expected to take its estimate at that pace" {
+  (link_has_run, wait, start, chain) = each<(Duration, Str, Str, Str)>(
+    (30m, "32m00s", "starts in 30m00s", "1m00s"),
+    (10m, "52m00s", "starts in 50m00s", "21m00s"),
+    (61m, "2m00s", "up next", "1m00s"),
+  )
+  var screen = Screen.of_long_link(link_has_run)
+  expect screen.shows("Finishes in {wait},") and screen.pace() == 200
+  expect screen.row_of("test") == "waiting {start} 1m00s"
+  expect screen.lines().has("◆ Longest chain {chain}: link → test")
+}
+
+test "on a quick day the finish and the starts are sooner" {
   var screen = Screen.of_objects(objects_done(4, 30s))
   expect screen.lines()[0] == "Finishes in 6m15s, at 00:36:15" and screen.pace() == 75
   expect screen.row_of("link") == "waiting starts in 4m00s 1m00s"
@@ -1322,7 +1343,8 @@ test "a guess, a failure and a finish with no start don't count in the pace" {
 
 test "a task counts in the pace once, by its latest attempt" {
   var screen = Screen.of_objects("{objects_done(4, 80s)}1790 start o4\n")
-  expect screen.shows("Finishes in 17m40s") and screen.pace() == 200
+  expect screen.shows("Finishes in 17m50s") and screen.pace() == 200
+  expect screen.row_of("link") == "waiting starts in 11m50s 1m00s"
   screen.hear("1790 start o3\n")
   expect screen.shows("Finishes in 8m50s") and screen.pace() is none
   screen.hear("1800 done o3\n1800 done o3\n")
