@@ -39,6 +39,10 @@ pub type Forecast {
   // The screen never promises a finish that's sooner than the chain that it shows beside it.
   claim @time_left >= @chain.length, @usual_time_left >= @chain.length
 
+spec fn time_run(standing: Standing, report: Report, now: Moment) -> Duration {
+  if standing is :running and report is :running(start) and start < now { now - start } else { 0s }
+}
+
 // What's left of a task is its estimate, less the time for which it has been running. Any time
 // beyond that is overdue.
 spec fn is_right_work(
@@ -48,8 +52,7 @@ spec fn is_right_work(
   report: Report,
   now: Moment,
 ) -> Bool {
-  is_running = standing is :running
-  spent = if is_running and report is :running(start) and start < now { now - start } else { 0s }
+  spent = time_run(standing, report, now)
   work.state == standing.state
     and work.overdue == max(spent - estimate.time, 0s)
     and if standing is :waiting | :running { work.left == max(estimate.time - spent, 0s) }
@@ -57,6 +60,15 @@ spec fn is_right_work(
 
 spec fn passes_on(task: Task, standing: Standing, work: [Work]) -> Bool {
   standing is :not_needed and any need in task.needs { remains(work, need) }
+}
+
+// In microseconds, what's left of a task that takes its estimate at the run's pace.
+spec fn left_at_pace(forecast: Forecast, reports: [Report], id: Int) -> Int {
+  standing = forecast.standings.get(id) else return 0
+  estimate = forecast.estimates.get(id) else return 0
+  report = reports.get(id) else return 0
+  if standing is not :waiting | :running { return 0 }
+  max(scaled(estimate.time, forecast.pace) - time_run(standing, report, forecast.now).micros(), 0)
 }
 
 pub fn Forecast.of(
@@ -113,6 +125,14 @@ pub fn Forecast.of(
   claim result.chain.length.micros() == length_of(result.work, result.chain.tasks)
   claim result.marked == result.chain.tasks.filter(id => result.standings[id] is not :not_needed)
   claim result.marked.first() == result.chain.tasks.first()
+
+  // **On a slow day, never sooner than any chain at that pace.**
+  claim every chain: List<TaskId> {
+    if result.pace > 100 and is_chain(plan.tasks, result.work, chain) {
+      min(chain.sum(id => left_at_pace(result, journal.reports, id)), 1 << 60)
+        <= result.time_left.micros()
+    }
+  }
 
   // **No chain as long begins with a more overdue task.**
   claim begins_most_overdue(plan.tasks, result.work, result.chain.tasks)

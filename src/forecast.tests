@@ -1,6 +1,6 @@
 import ./journal { Timing }
 import ./model {
-  Build, DrawnDay, DrawnEvent, DrawnFile, DrawnStep, DrawnTask, FewWorkers, Outlook, Tick,
+  Build, DrawnDay, DrawnEvent, DrawnFile, DrawnStep, DrawnTask, FewWorkers, Line, Outlook, Tick,
 }
 
 // a takes 10 s, b 20 s and c 15 s. Nothing is known of link, so it's guessed to take 15 s.
@@ -51,7 +51,7 @@ fn expect_plain_forecast(build: Build, events: Str, now: Moment) {
   forecast = Forecast.of(plan, build.history(), journal, build.workers, now)
 
   expected = build.outlooks(now)
-  pace = build.pace(expected)
+  (pace, paced) = (build.pace(expected), build.paced_outlooks(now))
   for id, outlook in expected {
     expect forecast.standings[id] == build.standing(id)
     expect forecast.blockers[id] == build.blocker(id)
@@ -63,11 +63,11 @@ fn expect_plain_forecast(build: Build, events: Str, now: Moment) {
       start: forecast.schedule.starts[id],
     }
 
-    expect forecast.until_start(id) == outlook.start * pace / 100
+    expect forecast.until_start(id) == paced[id].start
   }
 
   expect forecast.pace == pace and forecast.usual_time_left == model.time_left(expected)
-  expect forecast.finish() == now + build.wait(expected)
+  expect forecast.finish() == now + build.wait(now)
   expect forecast.chain.length
     == List.filled_by(expected.size, id => build.chain_to(expected, id)).max()
   expect forecast.marked == build.marked_chain(now)
@@ -112,6 +112,27 @@ test "it agrees with a plain one on slow days and quick ones" (
     events.add(build.take_step(step))
     expect_plain_forecast(build, events, model.moment(ticks))
   }
+}
+
+test "the finish holds still while a slow day keeps to its pace" (
+  day: DrawnDay,
+  workers: FewWorkers,
+) {
+  var build = day.build(workers)
+  plan = build.plan()
+  var journal = Journal.new(plan), now = model.moment(200)
+  journal.add(plan, model.events_text(build.lines))
+  first = Forecast.of(plan, build.history(), journal, workers, now)
+  if first.pace <= 100 { return }
+
+  // Whatever is up next starts, and is watched until the first of those is due to end.
+  started = List
+    .filled_by(plan.tasks.size, id => Size(id))
+    .filter(id => first.states[id] is :waiting and first.until_start(id) == 0s)
+  journal.add(plan, model.events_text(started.map(task => Line { task, action: :start, at: now })))
+  due = started.map(id => first.estimates[id].time * first.pace / 100).min() else panic("one waits")
+  later = Forecast.of(plan, build.history(), journal, workers, now + due * each(1, 2, 3) / 4)
+  expect later.finish() == first.finish()
 }
 
 test "saving a run doesn't change its pace, however often its tasks are tried again" (

@@ -157,7 +157,8 @@ pub data Outlook {
   start: Duration = 0s,
 }
 
-pub fn Build.outlooks(self, now: Moment) -> List<Outlook> {
+// Each task is expected to take that percentage of its estimate.
+pub fn Build.outlooks(self, now: Moment, percent: Int = 100) -> List<Outlook> {
   ids = List.filled_by(@tasks.size, id => Size(id))
   usual = ids.map(id => {
     earlier = @saved[id].filter(timing => not @attempts(id).has(some(timing)))
@@ -169,9 +170,10 @@ pub fn Build.outlooks(self, now: Moment) -> List<Outlook> {
 
   var outlooks = ids.map(id => {
     (state, estimate) = (@state(id), usual[id] else guess)
+    whole = estimate * percent / 100
     left = match (state, @lines_about(id).last()) {
-      (:waiting, _) => estimate
-      (:running, some(line)) => (line.at + estimate - now).clamp(0s, estimate)
+      (:waiting, _) => whole
+      (:running, some(line)) => (line.at + whole - now).clamp(0s, whole)
       else => 0s
     }
 
@@ -293,9 +295,22 @@ pub fn Build.pace(self, outlooks: [Outlook]) -> Int {
   percent
 }
 
+// A slow day is played out afresh, and any other is the usual one scaled.
+pub fn Build.paced_outlooks(self, now: Moment) -> List<Outlook> {
+  usual = @outlooks(now)
+  pace = @pace(usual)
+  if pace > 100 { return @outlooks(now, pace) }
+  usual.map(task => Outlook {
+    ..task,
+    start: task.start * pace / 100,
+    left: task.left * pace / 100,
+  })
+}
+
 // The time left at this run's pace, unless some chain of estimates is longer.
-pub fn Build.wait(self, outlooks: [Outlook]) -> Duration {
-  var wait = time_left(outlooks) * @pace(outlooks) / 100
+pub fn Build.wait(self, now: Moment) -> Duration {
+  outlooks = @outlooks(now)
+  var wait = time_left(@paced_outlooks(now))
   for id in 0..outlooks.size { wait = max(wait, @chain_to(outlooks, id)) }
   wait
 }

@@ -11,7 +11,7 @@ import ./history_file { HistoryFile }
 import ./journal { Timing }
 import ./model {
   Build, DrawnDay, DrawnEvent, DrawnFile, DrawnList, DrawnMark, DrawnStep, DrawnTask, FewWorkers,
-  Tick, read_length,
+  Outlook, Tick, read_length,
 }
 import ./plan_file { PlanFile }
 import ./states { State }
@@ -450,7 +450,7 @@ fn expect_chain(lines: [Text], app: App) {
 }
 
 // Returns the task whose row this is.
-fn expect_row(line: Str, app: App) -> Size {
+fn expect_row(line: Str, app: App, paced: [Outlook]) -> Size {
   forecast = app.forecast
   words = line.trim_prefix("◆").trim_chars(" ").replace("┃", "").words().map(word => copy word)
   id = app.list.plan.find(words[0]) else panic("unknown row: {line}")
@@ -463,7 +463,7 @@ fn expect_row(line: Str, app: App) -> Size {
   expect is_rounded_down(read_length(estimate), forecast.estimates[id].time)
   if forecast.states[id] is :waiting {
     start = if words[2] == "up" { 0s } else { read_length(words[4]) }
-    expect is_rounded_up(start, forecast.schedule.starts[id] * forecast.pace / 100)
+    expect is_rounded_up(start, paced[id].start)
   }
 
   id
@@ -496,7 +496,7 @@ fn Screen.expect_forecast(edit self, build: Build) {
   lines = @lines()
   expect @app.forecast.now == @now
   outlooks = build.outlooks(@now)
-  expect @app.forecast.time_left == build.wait(outlooks)
+  expect @app.forecast.time_left == build.wait(@now)
   if build.ended is some(end) {
     @expect_ending(build, end)
   } else {
@@ -519,7 +519,8 @@ fn Screen.expect_forecast(edit self, build: Build) {
 
   top = lines.find_where(line => line.starts_with("Task")) else panic("there's no list")
   rows = lines[top + 1..lines.size - 1].filter(line => not line.is_blank())
-  shown = rows.map(line => expect_row(line, @app))
+  paced = build.paced_outlooks(@now)
+  shown = rows.map(line => expect_row(line, @app, paced))
   expect Set.of(shown).size == shown.size
   expect shown.size == min(build.tasks.size, lines.size - top - 2)
 }
