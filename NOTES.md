@@ -5,7 +5,7 @@
 - **Should the wrapper guard against a sub-make's line that also writes its target?** The dry run mustn't make the real build skip a task, yet a sub-make has to give its tasks' names, and its recipe's other commands may run. With `$(MAKE) x.o y.o && touch $@` those clash: the dry run touches the target, and the real build then skips the sub-make. No task is reached, so step.sh can't stop it. For now, README.md says to put such a command on its own line.
 
 ## Rules that always hold
-1. The predicted finish is never sooner than the longest remaining chain of estimates, including chains through tasks that aren't needed, whatever the pace.
+1. The predicted finish is never sooner than the longest remaining chain of estimates, including chains through tasks that aren't needed, whatever the pace. On a slow day, nor is it sooner than any remaining chain at that pace.
 2. Every task is counted once, as waiting, running, done, failed or blocked. Once a run has ended, none is waiting or running.
 3. A task with no history is marked as a guess.
 4. The highlighted chain is a real chain of prerequisites, less the tasks that aren't needed, no remaining chain is longer, and none as long begins with a more overdue task.
@@ -24,7 +24,7 @@
 - The chain that's holding the build up is the longest remaining chain of estimates. When there are too few workers the work takes longer than that chain, and the screen says by how much, in the usual times.
 - Of several longest chains, the marked one is that whose first task is running furthest past its estimate or guess, which is zero if it isn't overdue. If they still tie, it's the one whose last task is listed first, and then the one that goes back through the prerequisites that are named first.
 - Until its `end`, a build is expected to go on after a failure, as with `make -k`. The forecast covers all that can still run, and says that the build has failed.
-- An overdue task is expected to end at any moment, so the finish slips for as long as it runs.
+- In the usual times, an overdue task is expected to end at any moment, so the finish slips for as long as it runs.
 - A build that starts a task before its prerequisites are done is believed. A task that has started waits for nothing, so a chain can begin at it but can't pass through it.
 - A free worker is expected to take the ready task that's listed first, where a prerequisite counts as listed before the first task that needs it.
 - Tasks that are expected to end at the same moment end one at a time, in the order of the list, and each one's worker takes a task before the next ends.
@@ -34,7 +34,8 @@
 
 ### The pace
 - Where rule 1 holds the finish back, the screen still gives the pace, and each "starts in" is still scaled by it.
-- What's left of a running task is its estimate less the time that it has run, and that is then scaled. So even on a slow day, one that's past its usual time is expected to end at any moment.
+- On a quick day, what's left of a running task is its estimate less the time that it has run, and that is then scaled.
+- On a slow day, a task is expected to end at any moment only once it's past its estimate at that pace. Tasks may then be expected to start in another order than usual, and the waiting rows keep the usual order, so their "starts in" needn't rise down the list.
 - The pace has a line of its own, below the headline's bar.
 
 ### The list of tasks

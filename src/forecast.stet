@@ -6,15 +6,16 @@ import ./chains {
 import ./estimates { Estimate, estimates_of, has_history, is_median, is_right_guess, recent_times }
 import ./history { History }
 import ./journal { Journal, Report }
-import ./pace { Pace, at_pace, is_right_pace, pace_of, scaled }
+import ./pace { Pace, at_pace, is_right_pace, pace_of, scaled, usual_pace }
 import ./plan { Plan, Task, TaskId }
 import ./schedule {
   Schedule, Workers, all_work, fits_the_work, keeps_to_workers, leaves_none_idle, play_out,
 }
+import ./slow_day { SlowDay, is_played_out, is_slowed, usual_chains_fit }
 import ./states { Counts, Standing, State, are_right_standings, standings_of }
 
-// Each list but `marked` has an item for each task of the plan. Only `time_left` follows the pace,
-// and the other fields are in the usual times.
+// Each list but `marked` has an item for each task of the plan. Only `slow_day` and `time_left`
+// follow the pace, and the other fields are in the usual times.
 pub type Forecast {
   pub readonly now: Moment,
   pub readonly standings: List<Standing>,
@@ -29,6 +30,7 @@ pub type Forecast {
   pub readonly marked: List<TaskId>,
   pub readonly usual_time_left: Duration,
   pub readonly pace: Pace,
+  pub readonly slow_day: SlowDay?,
   pub readonly time_left: Duration,
 }
   // **Counted once.**
@@ -55,20 +57,28 @@ spec fn is_right_work(
   spent = time_run(standing, report, now)
   work.state == standing.state
     and work.overdue == max(spent - estimate.time, 0s)
-    and if standing is :waiting | :running { work.left == max(estimate.time - spent, 0s) }
+    and work.left
+      == if standing is :waiting | :running { max(estimate.time - spent, 0s) } else { 0s }
 }
 
 spec fn passes_on(task: Task, standing: Standing, work: [Work]) -> Bool {
   standing is :not_needed and any need in task.needs { remains(work, need) }
 }
 
-// In microseconds, what's left of a task that takes its estimate at the run's pace.
-spec fn left_at_pace(forecast: Forecast, reports: [Report], id: Int) -> Int {
-  standing = forecast.standings.get(id) else return 0
-  estimate = forecast.estimates.get(id) else return 0
+// In microseconds, what's left of a task that takes its estimate at this pace.
+spec fn left_at_pace(
+  standings: [Standing],
+  estimates: [Estimate],
+  reports: [Report],
+  pace: Int,
+  now: Moment,
+  id: Int,
+) -> Int {
+  standing = standings.get(id) else return 0
+  estimate = estimates.get(id) else return 0
   report = reports.get(id) else return 0
   if standing is not :waiting | :running { return 0 }
-  max(scaled(estimate.time, forecast.pace) - time_run(standing, report, forecast.now).micros(), 0)
+  max(scaled(estimate.time, pace) - time_run(standing, report, now).micros(), 0)
 }
 
 pub fn Forecast.of(
@@ -129,8 +139,11 @@ pub fn Forecast.of(
   // **On a slow day, never sooner than any chain at that pace.**
   claim every chain: List<TaskId> {
     if result.pace > 100 and is_chain(plan.tasks, result.work, chain) {
-      min(chain.sum(id => left_at_pace(result, journal.reports, id)), 1 << 60)
-        <= result.time_left.micros()
+      length = chain.sum(id => {
+        left_at_pace(result.standings, result.estimates, journal.reports, result.pace, now, id)
+      })
+
+      min(length, 1 << 60) <= result.time_left.micros()
     }
   }
 
@@ -155,16 +168,33 @@ pub fn Forecast.of(
   // That's no later than one worker would take to do it all.
   claim result.usual_time_left.micros() <= all_work(result.work)
 
-  // **The finish follows the pace,** as far as the longest chain allows.
   claim is_right_pace(result.pace, journal.reports, result.estimates)
-  claim result.time_left.micros()
-    == max(scaled(result.usual_time_left, result.pace), result.chain.length.micros())
 
-  // A slow day never brings the finish forward, a quick one never puts it back, and at 100% it's as
-  // it would be with no pace. Nothing that the build reports can throw it far.
-  claim if result.pace >= 100 { result.time_left >= result.usual_time_left }
-  claim if result.pace <= 100 { result.time_left <= result.usual_time_left }
-  claim result.usual_time_left / 2 <= result.time_left <= result.usual_time_left * 4
+  // **A slow day's work is played out at its pace,** by the same rules.
+  claim (result.slow_day is not none) == (result.pace > 100)
+  claim if result.slow_day is some(day) {
+    is_slowed(day.work, result.work)
+      and is_played_out(day, plan.tasks, workers)
+      and result.time_left == day.time_left
+      and every id, task in day.work {
+        task.left.micros()
+          == left_at_pace(result.standings, result.estimates, journal.reports, result.pace, now, id)
+      }
+  }
+
+  // **On any other day the time left is scaled,** as far as the longest chain allows.
+  claim if result.pace <= 100 {
+    result.time_left.micros()
+      == max(scaled(result.usual_time_left, result.pace), result.chain.length.micros())
+  }
+
+  // A quick day never puts the finish back or more than halves the wait, and at 100% it's as it
+  // would be with no pace.
+  claim if result.pace <= 100 {
+    result.usual_time_left / 2 <= result.time_left <= result.usual_time_left
+  }
+
+  claim if result.pace == 100 { result.time_left == result.usual_time_left }
 
   (standings, blockers) = standings_of(plan, journal)
   states = standings.map(standing => standing.state)
@@ -184,8 +214,14 @@ pub fn Forecast.of(
   chain = longest_chain(plan, work)
   pace = pace_of(journal.reports, estimates)
 
+  slow_day = if pace > usual_pace {
+    some(slow_day_of(plan, journal, standings, estimates, work, pace, workers, now))
+  } else {
+    none
+  }
+
   // However quick the day is, the finish is never sooner than the longest chain of estimates.
-  time_left = max(at_pace(usual_time_left, pace), chain.length)
+  time_left = slow_day?.time_left else max(at_pace(usual_time_left, pace), chain.length)
   Forecast {
     now,
     counts: Counts.of(states),
@@ -199,6 +235,7 @@ pub fn Forecast.of(
     marked: chain.tasks.filter(id => not work[id].is_relay),
     usual_time_left,
     pace,
+    slow_day,
     time_left,
   }
 }
@@ -207,11 +244,13 @@ pub fn Forecast.finish(self) -> Moment { @now + @time_left }
 
 // How long from now a waiting task should start, at this run's pace.
 pub fn Forecast.until_start(self, id: TaskId) -> Duration {
-  claim result.micros() == scaled(@schedule.starts[id], @pace)
+  claim if @slow_day is some(day) { result == day.schedule.starts[id] }
+  claim if @slow_day is none { result.micros() == scaled(@schedule.starts[id], @pace) }
 
-  // No pace changes which tasks are up next.
-  claim (result == 0s) == (@schedule.starts[id] == 0s)
+  // A quick day doesn't change which tasks are up next.
+  claim if @slow_day is none { (result == 0s) == (@schedule.starts[id] == 0s) }
 
+  if @slow_day is some(day) { return day.schedule.starts[id] }
   at_pace(@schedule.starts[id], @pace)
 }
 
@@ -219,6 +258,13 @@ pub fn Forecast.until_start(self, id: TaskId) -> Duration {
 // if the task hasn't been timed.
 pub fn Forecast.overrun(self, journal: Journal, id: TaskId) -> Duration? {
   (try journal.time_spent(id, @now)) - @estimates[id].time
+}
+
+spec fn are_as_reported(standings: [Standing], journal: Journal) -> Bool {
+  standings.size == journal.reports.size and every id, standing in standings {
+    (if standing is :waiting { journal.reports[id] is :unreported and journal.end is none })
+      and if standing is :running { journal.reports[id] is :running(_) and journal.end is none }
+  }
 }
 
 fn work_of(
@@ -230,10 +276,7 @@ fn work_of(
 ) -> List<Work> {
   proved require standings.size == plan.tasks.size, estimates.size == plan.tasks.size
   proved require journal.reports.size == plan.tasks.size
-  proved require every id, standing in standings {
-    (if standing is :waiting { journal.reports[id] is :unreported })
-      and if standing is :running { journal.reports[id] is :running(_) and journal.end is none }
-  }
+  proved require are_as_reported(standings, journal)
 
   claim result.size == plan.tasks.size
   claim every id, task in plan.tasks {
@@ -252,15 +295,64 @@ fn work_of(
     if standings[id] is :not_needed and task.needs.any(need => work[need].is_pending()) {
       work.push(Work { state: :done, left: 0s, is_relay: true })
     } else {
-      work.push(work_left(standings[id].state, estimates[id], journal.time_spent(id, now) else 0s))
+      work.push(
+        work_left(standings[id].state, estimates[id].time, journal.time_spent(id, now) else 0s)
+      )
     }
   }
 
   work
 }
 
+// Each task is expected to take its estimate at the pace, however long it has been running.
+fn slow_day_of(
+  plan: Plan,
+  journal: Journal,
+  standings: [Standing],
+  estimates: [Estimate],
+  usual: [Work],
+  pace: Pace,
+  workers: Workers,
+  now: Moment,
+) -> SlowDay {
+  proved require standings.size == plan.tasks.size, estimates.size == plan.tasks.size
+  proved require journal.reports.size == plan.tasks.size, usual.size == plan.tasks.size
+  proved require pace >= 100, are_as_reported(standings, journal)
+  proved require every id, task in usual {
+    is_right_work(task, standings[id], estimates[id], journal.reports[id], now)
+  }
+
+  claim is_slowed(result.work, usual), is_played_out(result, plan.tasks, workers)
+  claim every id, task in result.work {
+    task.left.micros() == left_at_pace(standings, estimates, journal.reports, pace, now, id)
+  }
+
+  claim no_chain_is_longer(plan.tasks, usual, result.time_left)
+  claim every chain: List<TaskId> {
+    if is_chain(plan.tasks, usual, chain) {
+      length = chain.sum(id => left_at_pace(standings, estimates, journal.reports, pace, now, id))
+      min(length, 1 << 60) <= result.time_left.micros()
+    }
+  }
+
+  claim if journal.end is not none { result.time_left == 0s }
+
+  work = List.filled_by(usual.size, id => {
+    if usual[id].is_relay { return usual[id] }
+    work_left(
+      usual[id].state,
+      at_pace(estimates[id].time, pace),
+      journal.time_spent(id, now) else 0s,
+    )
+  })
+
+  day = SlowDay.of(plan, work, workers)
+  proof usual_chains_fit(day, plan.tasks, usual, workers)
+  day
+}
+
 // A task that's overdue is expected to end at any moment.
-fn work_left(state: State, estimate: Estimate, spent: Duration) -> Work {
+fn work_left(state: State, expected: Duration, spent: Duration) -> Work {
   if not state.is_remaining() { return Work { state, left: 0s } }
-  Work { state, left: max(estimate.time - spent, 0s), overdue: max(spent - estimate.time, 0s) }
+  Work { state, left: max(expected - spent, 0s), overdue: max(spent - expected, 0s) }
 }

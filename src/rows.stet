@@ -57,7 +57,7 @@ fn place_by_overrun(forecast: Forecast, journal: Journal, id: TaskId) -> (Int, D
 }
 
 // Running tasks are first, so that their bars are in sight. Those that wait are in the order in
-// which they should start, and those that are done have the latest on top.
+// which they'd start in the usual times, and those that are done have the latest on top.
 fn place_by_state(forecast: Forecast, journal: Journal, id: TaskId) -> (Int, Duration) {
   match forecast.standings[id] {
     :running => {

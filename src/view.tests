@@ -1276,6 +1276,7 @@ fn Screen.of_long_link(link_has_run: Duration) -> Screen {
   usual = [("a", 20s), ("b", 20s), ("c", 20s), ("link", 30m), ("test", 1m)]
   events = ["a", "b", "c"].map(name => "1700 start {name}\n1740 done {name}\n").join("")
   var screen = Screen.of("a:\nb:\nc:\nlink: a b c\ntest: link", usual, "{events}1800 start link\n")
+  screen.session.resize((100, 14))
   screen.wait(1s + link_has_run)
   screen
 }
