@@ -1306,6 +1306,30 @@ test "but the finish is never sooner than the longest chain of estimates" {
   expect screen.row_of("test") == "waiting starts in 30s 2m00s"
 }
 
+const chain_sets_finish = "Pace is 50% of the usual times, but the longest chain sets the finish"
+
+// Three tasks took half their usual time, and each of the rest usually takes 100s.
+fn Screen.of_quick_day(rest: [Str]) -> Screen {
+  var usual: List<(Str, Duration)> = [("a", 20s), ("b", 20s), ("c", 20s)]
+  for name in rest { usual.push((name, 100s)) }
+
+  events = ["a", "b", "c"].map(name => "1700 start {name}\n1710 done {name}\n").join("")
+  Screen.of(usual.map(((name, _)) => "{name}:\n").join(""), usual, events)
+}
+
+test "the pace's line says so if the longest chain sets the finish" {
+  var screen = Screen.of_quick_day(["d"])
+  expect screen.shows("Finishes in 1m40s") and screen.lines()[2] == chain_sets_finish
+  screen.session.resize((40, 14))
+  expect screen.lines()[2..4].join(" ") == chain_sets_finish
+}
+
+test "but not if the scaled time left is just as long" {
+  var screen = Screen.of_quick_day(["d", "e", "f", "g"])
+  expect screen.shows("Finishes in 1m40s")
+  expect screen.lines()[2] == "Forecast at 50% of the usual times"
+}
+
 test "no pace changes the order of rows, the chain or a running task's row" {
   running = "1790 start o9\n1750 start o7\n"
   var usual = Screen.of_objects(objects_done(4, 40s) + running)
