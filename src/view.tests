@@ -483,12 +483,27 @@ fn Screen.expect_ending(edit self, build: Build, end: Moment) {
   expect is_rounded_down(read_length(@time_spent()), max(end - from, 0s))
 }
 
+// What the screen says sets the finish, with the pace's number.
+type PaceLine = pace(Int) | chain(Int)
+
 // This is none if the screen says nothing of the pace.
-fn Screen.pace(edit self) -> Int? {
+fn Screen.pace_line(edit self) -> PaceLine? {
   lines = @lines()
   line = try lines.first_where(each => each.contains("Forecast") or each.contains("%"))
-  number = line.strip_prefix("Forecast at ")?.strip_suffix("% of the usual times")?.to_int()
-  number else panic("unknown pace: {line}")
+  (before, after) = line.cut_text("% of the usual times")
+  if before.strip_prefix("Forecast at ")?.to_int() is some(pace) and after == "" {
+    return PaceLine.pace(pace)
+  }
+
+  pace = before.strip_prefix("Pace is ")?.to_int() else panic("unknown pace: {line}")
+  expect after == ", but the longest chain sets the finish"
+  PaceLine.chain(pace)
+}
+
+// The pace, of a screen that mustn't say that the chain sets its finish.
+fn Screen.pace(edit self) -> Int? {
+  :pace(pace) = try @pace_line() else panic("the chain sets the finish")
+  pace
 }
 
 // Reads the screen back, as a person would.
@@ -511,7 +526,17 @@ fn Screen.expect_forecast(edit self, build: Build) {
 
   pace = build.pace(outlooks)
   has_pace = pace != 100 and outlooks.any(outlook => outlook.state is :waiting | :running)
-  expect @pace() == if has_pace { some(pace) } else { none }
+  paced = build.paced_outlooks(@now)
+
+  // Whatever the pace's line says of the finish is true.
+  (time_left, at_pace) = (@app.forecast.time_left, model.time_left(paced))
+  match @pace_line() {
+    none => expect not has_pace
+    some(:pace(shown)) => expect has_pace and shown == pace and time_left == at_pace
+    some(:chain(shown)) => {
+      expect has_pace and shown == pace and time_left == @app.forecast.chain.length > at_pace
+    }
+  }
 
   count_line = lines[if has_pace { 3 } else { 2 }]
   expect count_line.starts_with(counts.join("  "))
@@ -519,7 +544,6 @@ fn Screen.expect_forecast(edit self, build: Build) {
 
   top = lines.find_where(line => line.starts_with("Task")) else panic("there's no list")
   rows = lines[top + 1..lines.size - 1].filter(line => not line.is_blank())
-  paced = build.paced_outlooks(@now)
   shown = rows.map(line => expect_row(line, @app, paced))
   expect Set.of(shown).size == shown.size
   expect shown.size == min(build.tasks.size, lines.size - top - 2)
@@ -580,6 +604,7 @@ test "the screen shows the forecast on slow days and quick ones, before and afte
   day: DrawnDay,
   steps: List<DrawnStep>,
   workers: FewWorkers,
+  width: Width,
 ) {
   run_as_written()
   var build = day.build(workers)
@@ -596,6 +621,11 @@ test "the screen shows the forecast on slow days and quick ones, before and afte
   screen.press("s")
   screen.wait(notice_time)
   screen.expect_forecast(build)
+
+  screen.session.resize((200, 30))
+  wide = screen.essentials()
+  screen.session.resize((width, 30))
+  expect screen.essentials() == wide
 }
 
 type Width = Int where 40 <= it <= 100
@@ -1301,7 +1331,8 @@ test "on a quick day the finish and the starts are sooner" {
 
 test "but the finish is never sooner than the longest chain of estimates" {
   var screen = Screen.of_objects(objects_done(20, 20s))
-  expect screen.lines()[0] == "Finishes in 3m00s, at 00:33:00" and screen.pace() == 50
+  expect screen.lines()[0] == "Finishes in 3m00s, at 00:33:00"
+  expect screen.pace_line() == PaceLine.chain(50)
   expect screen.shows("◆ Longest chain 3m00s: link → test")
   expect screen.row_of("test") == "waiting starts in 30s 2m00s"
 }
