@@ -1,7 +1,6 @@
 # Notes
 
 ## Open questions
-- **May a quick day's finish be sooner than the longest chain?** The ticket on the pace scales the time left, but SPEC.md and rule 1 say that the finish is never sooner than that chain of estimates, and the ticket doesn't lift that. So the rule is kept where they clash, which is only below 100%. With just a chain of 3m00s left at 50%, the finish is in 3m00s, and not 1m30s. A build with workers to spare therefore gets no sooner finish from a quick day. To allow it, SPEC.md's rule would have to speak of the chain at today's pace.
 - **Should the wrapper guard against a sub-make's line that also writes its target?** The dry run mustn't make the real build skip a task, yet a sub-make has to give its tasks' names, and its recipe's other commands may run. With `$(MAKE) x.o y.o && touch $@` those clash: the dry run touches the target, and the real build then skips the sub-make. No task is reached, so step.sh can't stop it. For now, README.md says to put such a command on its own line.
 
 ## Rules that always hold
@@ -33,10 +32,11 @@
 - A wait is shown rounded up. Times of day are local.
 
 ### The pace
-- Where rule 1 holds the finish back, the screen still gives the pace, and each "starts in" is still scaled by it.
+- A quick day's finish is never sooner than the longest chain, and each "starts in" is still scaled. So a build with workers to spare gets no sooner finish from a quick day.
+- The pace's line names the longest chain only if that's strictly longer than the scaled time left, before either is rounded for the screen.
 - On a quick day, what's left of a running task is its estimate less the time that it has run, and that is then scaled.
 - On a slow day, a task is expected to end at any moment only once it's past its estimate at that pace. Tasks may then be expected to start in another order than usual, and the waiting rows keep the usual order, so their "starts in" needn't rise down the list.
-- The pace has a line of its own, below the headline's bar.
+- The pace has a line of its own, below the headline's bar, which wraps.
 
 ### The list of tasks
 - It's refused at the start if it's empty, or has a cycle, a task that's listed twice or a prerequisite that isn't listed.

@@ -33,7 +33,7 @@ The first time, every estimate is a guess. Press `s` when it has finished, and r
 ## Slow days and quick ones
 The forecast follows this run's pace, and says so, as in "Forecast at 200% of the usual times". The pace is the total time of the tasks that are done and timed, as a percentage of their total estimates, leaving out guesses. It's kept between 50% and 400%, and it's 100% unless there are at least three such tasks and their estimates total at least a minute.
 
-On a slow day, each task is expected to take its estimate at that pace, less any time that it has run, and the finish and each "starts in" come from playing that out. On a quick day, the time left and each "starts in" are scaled by the pace, but the finish is never sooner than the longest chain.
+On a slow day, each task is expected to take its estimate at that pace, less any time that it has run, and the finish and each "starts in" come from playing that out. On a quick day, the time left and each "starts in" are scaled by the pace, but the finish is never sooner than the longest chain. Where that chain is the longer, the screen says "Pace is 50% of the usual times, but the longest chain sets the finish".
 
 That chain's line, the order of rows, and each row's estimate, overrun and bar stay in the usual times, and a save stores the times that tasks really took.
 
@@ -96,6 +96,7 @@ What's left of a task is its estimate less the time that it has run, so nothing 
 - That schedule never uses more workers than the build has, unless the build is already running too many tasks, and then nothing else runs beside them. It never leaves a worker idle while a task is ready. Which ready task goes first is only tested, as is whether a task that takes no time waits for a worker.
 - Above 100%, the time left and each task's start come from a second schedule, of which all that holds too. There, what's left of a task is its estimate at the pace, less the time that it has run, and never less than nothing. The time left is never less than what's left of any chain at that pace.
 - At 100% and below, the time left is the usual time left, scaled by the pace, or the longest chain if that's longer. So it's from half the usual time left to all of it, and at 100% it's just that. The wait for each task's start is scaled too, but no chain holds it back.
+- The longest chain is judged to set the finish exactly when, on a quick day, the time left isn't the scaled one.
 - The pace is as described above, to the nearest whole percent, with a half going up.
 - The marked chain is a real one, shown without the tasks that aren't needed. Its length is right, and no chain is longer. It goes all the way back to a task that waits for nothing, and it's empty only if nothing is left to run.
 - If several chains are longest, it's one whose first task is the most overdue. How other ties go is only tested.
@@ -119,7 +120,7 @@ That every task comes after its prerequisites is checked when the list is loaded
 
 ## What's only tested
 - **Reading and following the files.** On drawn builds, with and without `begin` and `end`, and on slow days and quick ones, the whole forecast is compared with a slow, plain one in src/model.tests, from the lines of events to each task's start. On a drawn slow day, the finish has to hold still while the running tasks keep to the pace.
-- **That the screen shows the forecast.** On drawn builds, the finish, the pace, the five counts, the chain, and each row's state, estimate, ◆ and guess mark are read back from a wide screen. Screens of 40 columns and up are compared with a wide one, apart from the chain's line and each row's time, overrun and words such as "starts in", which may be cut short or left out. The bars' lengths, the keys, the pace at 40 columns, and that it leaves the order of rows alone have examples. Drawn output, with each kind of escape sequence, has to leave just its text.
+- **That the screen shows the forecast.** On drawn builds, the finish, the pace and what its line says of the finish, the five counts, the chain, and each row's state, estimate, ◆ and guess mark are read back from a wide screen. Screens of 40 columns and up are compared with a wide one, apart from the chain's line and each row's time, overrun and words such as "starts in", which may be cut short or left out. The bars' lengths, the keys, and that the pace leaves the order of rows alone have examples. Drawn output, with each kind of escape sequence, has to leave just its text.
 - **That it doesn't matter when you began to watch.** The screen of someone who watched all along is compared with a newcomer's, through split writes, new builds, lists that change or go bad, and saves by other copies. That leaves out events or a history that are missing or can't be read, where a watcher keeps what it has read. The selection and an open output have to keep to their tasks through drawn lists. Other drawn tests change any byte of a file, or remove it straight after a write.
 - **That earlier runs make no difference.** The screen and the saved history of a drawn run are compared with and without drawn runs before it, also after the list changes.
 - **Writing the history,** with crashes, power cuts, and several copies that save at once while a task is tried again, or that save in any order after some have lost the events.

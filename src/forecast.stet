@@ -41,6 +41,11 @@ pub type Forecast {
   // The screen never promises a finish that's sooner than the chain that it shows beside it.
   claim @time_left >= @chain.length, @usual_time_left >= @chain.length
 
+  // **Unless the day is slow, the time left is scaled,** as far as the longest chain allows.
+  claim if @pace <= 100 {
+    @time_left.micros() == max(scaled(@usual_time_left, @pace), @chain.length.micros())
+  }
+
 spec fn time_run(standing: Standing, report: Report, now: Moment) -> Duration {
   if standing is :running and report is :running(start) and start < now { now - start } else { 0s }
 }
@@ -182,12 +187,6 @@ pub fn Forecast.of(
       }
   }
 
-  // **On any other day the time left is scaled,** as far as the longest chain allows.
-  claim if result.pace <= 100 {
-    result.time_left.micros()
-      == max(scaled(result.usual_time_left, result.pace), result.chain.length.micros())
-  }
-
   // A quick day never puts the finish back or more than halves the wait, and at 100% it's as it
   // would be with no pace.
   claim if result.pace <= 100 {
@@ -241,6 +240,16 @@ pub fn Forecast.of(
 }
 
 pub fn Forecast.finish(self) -> Moment { @now + @time_left }
+
+// Whether the longest chain holds the finish back, so that it isn't at this run's pace.
+pub fn Forecast.is_set_by_chain(self) -> Bool {
+  claim if result { @pace < 100 and @time_left == @chain.length }
+  claim if @pace <= 100 {
+    result == (@time_left.micros() != scaled(@usual_time_left, @pace))
+  }
+
+  @chain.length > at_pace(@usual_time_left, @pace)
+}
 
 // How long from now a waiting task should start, at this run's pace.
 pub fn Forecast.until_start(self, id: TaskId) -> Duration {

@@ -34,9 +34,7 @@ pub fn show(app: App) {
     ui.label(wording.length(spent))
   })
 
-  if forecast.pace != usual_pace and not is_over(app) {
-    ui.text("Forecast at {forecast.pace}% of the usual times")
-  }
+  if forecast.pace != usual_pace and not is_over(app) { ui.text(pace_line(app)) }
 
   ui.with_size(height: :fit, (columns, _) => count_lines(app, columns))
   ui.with_size(height: :fixed(1), (columns, _) => chain_line(app, columns))
@@ -103,6 +101,15 @@ fn guess_note(app: App) -> Text {
     ""
   } else {
     " ({guesses.with_noun("task is a guess", "tasks are guesses")})"
+  }
+}
+
+fn pace_line(app: App) -> Text {
+  pace = "{app.forecast.pace}% of the usual times"
+  if app.forecast.is_set_by_chain() {
+    "Pace is {pace}, but the longest chain sets the finish"
+  } else {
+    "Forecast at {pace}"
   }
 }
 
