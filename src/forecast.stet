@@ -200,11 +200,7 @@ pub fn Forecast.of(
   estimates = estimates_of(plan, history, journal)
   work = work_of(plan, journal, standings, estimates, now)
 
-  prove if journal.end is not none { all_work(work) == 0 } by {
-    prove every id in 0..work.size {
-      if remains(work, id) { work[id].left == 0s }
-    }
-  }
+  prove if journal.end is not none { all_work(work) == 0 }
 
   schedule = play_out(plan, work, workers)
   usual_time_left = schedule.ends.max() else 0s

@@ -1,5 +1,5 @@
 // The remaining work, played out again with the longer times of a slow day.
-import ./chains { Work, chains_fit, has_time, is_feasible, no_chain_is_longer, remains }
+import ./chains { Work, chains_fit, is_feasible, no_chain_is_longer, remains }
 import ./plan { Plan, Task }
 import ./schedule {
   Schedule, Workers, all_work, fits_the_work, keeps_to_workers, leaves_none_idle, play_out,
@@ -44,12 +44,6 @@ pub proof fn usual_chains_fit(day: SlowDay, tasks: [Task], usual: [Work], worker
   require is_played_out(day, tasks, workers), is_slowed(day.work, usual), day.time_left >= 0s
 
   claim no_chain_is_longer(tasks, usual, day.time_left)
-
-  prove every id in 0..tasks.size {
-    if remains(usual, id) { has_time(tasks, usual, day.schedule.ends, id) }
-  } by {
-    prove has_time(tasks, day.work, day.schedule.ends, id)
-  }
 
   chains_fit(tasks, usual, day.schedule.ends, day.time_left)
 }
