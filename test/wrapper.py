@@ -1,6 +1,7 @@
 #!/usr/bin/env python3
 """Runs copies of demo/build.sh with a real make, and reads the events that they write."""
 import json
+import multiprocessing
 import os
 import random
 import re
@@ -49,7 +50,7 @@ def said(folder):
 
 @contextmanager
 def paused_build(folder, *arguments):
-    """The first task that runs pause.sh waits there until the block ends. The build must succeed."""
+    """The first task that runs pause.sh waits there until the block ends. All must go well."""
     (folder / "paused").touch()
     wrapper = start(folder, *arguments)
     try:
@@ -421,5 +422,5 @@ interrupted_include()
 for number in signal.SIGINT, signal.SIGHUP, signal.SIGTERM:
     interrupted_build(number)
 long_begin()
-for seed in range(300):
-    drawn_build(seed)
+with multiprocessing.get_context("fork").Pool(4) as pool:
+    pool.map(drawn_build, range(300))
