@@ -33,9 +33,9 @@ The first time, every estimate is a guess. Press `s` when it has finished, and r
 ## Slow days and quick ones
 The forecast follows this run's pace, and says so, as in "Forecast at 200% of the usual times". The pace is the total time of the tasks that are done and timed, as a percentage of their total estimates, leaving out guesses. It's kept between 50% and 400%, and it's 100% unless there are at least three such tasks and their estimates total at least a minute.
 
-On a slow day, each task is expected to take its estimate at that pace, less any time that it has run, and the finish and each "starts in" come from playing that out. On a quick day, the time left and each "starts in" are scaled by the pace, but the finish is never sooner than the longest chain. Where that chain is the longer, the screen says "Pace is 50% of the usual times, but the longest chain sets the finish".
+On a slow day, each task is expected to take its estimate at that pace, less any time that it has run, and the finish and each "starts in" come from playing that out. On a quick day, the time left and each "starts in" are scaled by the pace, but the finish is never sooner than the longest chain. Where that chain is longer than the scaled time left, the screen says "Pace is 50% of the usual times, but the longest chain sets the finish".
 
-That chain's line, the order of rows, and each row's estimate, overrun and bar stay in the usual times, and a save stores the times that tasks really took.
+The chain's line, the order of rows, and each row's estimate, overrun and bar stay in the usual times, and a save stores the times that tasks really took.
 
 ## Watch your own build
 The command is `tmp/main TASKS EVENTS -j WORKERS [--logs DIR] [--history FILE]`.
@@ -79,7 +79,8 @@ The same goes for a task that make would run even in a dry run, because its reci
 - **The forecast is wrong for a build that stops early with no `end`,** because it doesn't write one or is killed before it can, as by `kill -9`. The rest is then forecast until the next run begins.
 - **It's also wrong for a build that writes no `begin`.** Every task is expected to run until it's reported. And if the last build wrote no `end` and the events aren't emptied, its tasks still count as done, so the finish is far too soon.
 - **When the wrapper's `begin` has no names, the forecast may be too late,** since it includes tasks that are up to date. And the forecast for a target that cleans under another name, as in `sh build.sh wipe test`, is still too soon. Run that target as a command of its own.
-- **The other commands of such a recipe may still run in the dry run,** if it begins with `+`, has `$(MAKE)` or makes an included file. If one of them writes the target, as in `$(MAKE) x.o y.o && touch $@`, the real build takes it to be up to date and skips its tasks. So give that command a line of its own. To stop the commands that follow a task on its line, step.sh needs `ps eww` to work. Without it, step.sh just fails. It knows the dry run by a variable, so don't call it through `env -i` or `sudo` there.
+- **If a recipe begins with `+`, has `$(MAKE)` or makes an included file, its other commands may still run in the dry run.** If one of them writes the target, as in `$(MAKE) x.o y.o && touch $@`, the real build takes that to be up to date and skips its tasks. So give that command a line of its own, with no `+`.
+- **step.sh needs `ps eww` to stop the dry run.** Without that it only fails there, so a `; touch $@` after it still runs. It knows the dry run by an environment variable, so such a recipe mustn't call it through `env -i` or `sudo`.
 - **Where `date` has no `%N`, the scripts write whole seconds.** A short task is then timed at 0s or 1s, so the forecast for many of them can be far off. Elsewhere, tasks are timed to the millisecond.
 - **A save without the events trusts the build's clock.** If they're missing or can't be read, a timing in the history that started no earlier than yours may be a retry that another copy saved, so yours is left out, and the screen says so. That also leaves it out when a later run was saved first. If the clock went back, a run can still count twice.
 
