@@ -1,16 +1,13 @@
 # Notes
 
-## Open questions
-- **Should the wrapper guard against a sub-make's line that also writes its target?** The dry run mustn't make the real build skip a task, yet a sub-make has to give its tasks' names, and its recipe's other commands may run. With `$(MAKE) x.o y.o && touch $@` those clash: the dry run touches the target, and the real build then skips the sub-make. No task is reached, so step.sh can't stop it. For now, README.md says to put such a command on its own line.
-
 ## Rules that always hold
-1. The predicted finish is never sooner than the longest remaining chain of estimates, including chains through tasks that aren't needed, whatever the pace. On a slow day, nor is it sooner than any remaining chain at that pace.
+1. The predicted finish is never sooner than the longest remaining chain of estimates, including chains through tasks that aren't needed, whatever the pace. So a build with workers to spare gets no sooner finish from a quick day. On a slow day, nor is it sooner than any remaining chain at that pace.
 2. Every task is counted once, as waiting, running, done, failed or blocked. Once a run has ended, none is waiting or running.
 3. A task with no history is marked as a guess.
-4. The highlighted chain is a real chain of prerequisites, less the tasks that aren't needed, no remaining chain is longer, and none as long begins with a more overdue task.
+4. The highlighted chain, which is the one that's holding the build up, is a real chain of prerequisites, less the tasks that aren't needed, no remaining chain is longer, and none as long begins with a more overdue task.
 5. The forecast never uses more workers than the build has, and never leaves one idle while a task is ready.
 6. While my files are readable and valid, what I see doesn't depend on when I began to watch, even if the list has changed, or on how the build's writes were split.
-7. Saving never damages my history, and saving a run twice counts it once, even with its events gone, unless the build's clock went back.
+7. Saving never damages my history, and never overwrites a file that isn't one. Saving a run twice counts it once, by each task's latest timing, even with its events gone, unless the build's clock went back.
 8. Apart from line numbers, what I see and save of a run is the same whether or not earlier runs are in its file.
 9. At a pace of 100%, the forecast is just that of the usual times. No pace changes the chain's line, the marked tasks, the order of rows, or a row's estimate, overrun or bar.
 10. Saving a run doesn't change its pace.
@@ -20,10 +17,10 @@
 ### Estimates
 - An estimate is the median of a task's last five saved timings, or the longer of two in the middle. This run's own timings don't count, even once they're saved, and even if the task has been tried again since.
 - A guess is the median of the other tasks' estimates. If none has a history, it's the median of the tasks that are done in this run, and before that 30 seconds.
-- The chain that's holding the build up is the longest remaining chain of estimates. When there are too few workers the work takes longer than that chain, and the screen says by how much, in the usual times.
-- Of several longest chains, the marked one is that whose first task is running furthest past its estimate or guess, which is zero if it isn't overdue. If they still tie, it's the one whose last task is listed first, and then the one that goes back through the prerequisites that are named first.
+- When there are too few workers the work takes longer than the highlighted chain, and the screen says by how much, in the usual times.
+- A task is overdue by how far it has run past its estimate or guess, or else by zero. Of the chains that tie under rule 4, the highlighted one is that whose last task is listed first, and then the one that goes back through the prerequisites that are named first.
 - Until its `end`, a build is expected to go on after a failure, as with `make -k`. The forecast covers all that can still run, and says that the build has failed.
-- In the usual times, an overdue task is expected to end at any moment, so the finish slips for as long as it runs.
+- A task that's past its estimate, or on a slow day past its estimate at that pace, is expected to end at any moment. So the finish slips for as long as it runs.
 - A build that starts a task before its prerequisites are done is believed. A task that has started waits for nothing, so a chain can begin at it but can't pass through it.
 - A free worker is expected to take the ready task that's listed first, where a prerequisite counts as listed before the first task that needs it.
 - Tasks that are expected to end at the same moment end one at a time, in the order of the list, and each one's worker takes a task before the next ends.
@@ -32,10 +29,8 @@
 - A wait is shown rounded up. Times of day are local.
 
 ### The pace
-- A quick day's finish is never sooner than the longest chain, and each "starts in" is still scaled. So a build with workers to spare gets no sooner finish from a quick day.
 - The pace's line names the longest chain only if that's strictly longer than the scaled time left, before either is rounded for the screen.
-- On a quick day, what's left of a running task is its estimate less the time that it has run, and that is then scaled.
-- On a slow day, a task is expected to end at any moment only once it's past its estimate at that pace. Tasks may then be expected to start in another order than usual, and the waiting rows keep the usual order, so their "starts in" needn't rise down the list.
+- On a slow day, tasks may be expected to start in another order than usual, and the waiting rows keep the usual order, so their "starts in" needn't rise down the list.
 - The pace has a line of its own, below the headline's bar, which wraps.
 
 ### The list of tasks
@@ -46,14 +41,13 @@
 - A file that can't be loaded, or the lack of a terminal, exits with 1, and a wrong option with 2.
 
 ### Events
-- A line counts once its line break is written. Blank lines and comments are ignored. Any other line that can't be used is skipped, and the screen counts it.
+- A line counts once its line break is written. Blank lines and comments are ignored. Any other line that can't be used is skipped, and the screen counts it. That includes a `failed` for an unlisted task, so it doesn't make the headline "Failed".
 - A task's latest line decides its state, so until the run's `end`, a `start` after a finish is a retry, which is timed afresh. A repeated finish changes nothing.
 - A finish has no timing if its start is missing or later than it. A task whose start is in the future has used none of its estimate.
 - Without an `end`, a needed task that's never reported stays waiting, and one whose build was killed stays running. Once nothing is waiting or running, the run is shown as over at its latest event, which may be its `begin`.
 - A run has started once it has a `begin`. One that names only unlisted tasks needs none of the listed ones. The screen gives the first unlisted name, cut short at 240 bytes. Bytes in a name that aren't UTF-8 are read as `�`.
 - A line with a bad time or the wrong number of words never begins or ends a run. A status is digits alone, and a second `end` with a bad one is skipped like any other.
 - A finish belongs to the run that its line is in, so a task that outlives its build into the next run is done or failed there, with no timing.
-- A `failed` line for an unlisted task is skipped, so it doesn't make the headline "Failed".
 - A file is read 8 MB at a time, so an earlier run can show for a moment on the way to the last. A save reads to the end first.
 - If the file is missing or can't be read, the screen says so, keeps what it has and tries again. A file that's removed or moved is first read to its end, so it's held open between reads.
 - A build has to empty the file, write `begin` or follow an `end`. Otherwise its lines are taken for retries in the build before it.
@@ -72,10 +66,8 @@
 
 ### Saving
 - Only tasks that are done and timed are saved, and a build needn't have finished. The last ten timings of each task are kept, even for tasks that are no longer listed.
-- If a task is done again after a save, the next save puts its new timing in place of this run's earlier one.
 - A save waits up to two seconds for another copy's. It then adds what the list and the events say at that moment to what the file holds, so a build that has begun meanwhile is the one that's saved.
 - While the events are missing or can't be read, a save leaves a task's history alone if it holds a timing that started no earlier than the one being saved, and isn't an attempt that this copy has read. The other tasks are saved, and the message says how many were left out. A timing that's already in the history doesn't count as left out.
-- A file that isn't a history is never overwritten.
 - The history is read again whenever its file changes, as when another copy saves. If it can't be read then, the screen says so, keeps what it has and tries again. One that isn't a history is tried again when it next changes.
 - A failed save is shown until the next try.
 
