@@ -6,8 +6,8 @@ import ./output { Output }
 import ./summary
 import ./task_list
 
-const refresh_period = 250ms
-const notice_time = 5s
+pub const refresh_period = 250ms
+pub const notice_time = 5s
 
 // This runs again after every key or timer, so the state changes only inside a handler.
 pub fn show(edit app: App, now: Moment) {

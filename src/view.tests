@@ -3,7 +3,6 @@ import io
 import system { FakeDisk }
 import tasks
 import unix
-import zone { Zone }
 import extra/tui
 import ./app { Setup }
 import ./history { History }
@@ -13,63 +12,10 @@ import ./model {
   Build, DrawnDay, DrawnEvent, DrawnFile, DrawnList, DrawnMark, DrawnStep, DrawnTask, FewWorkers,
   Outlook, Tick, read_length,
 }
-import ./plan_file { PlanFile }
 import ./states { State }
+import ./view_tests/screen { PaceLine, Screen, down, saved_times }
 
 with Fs, Disk, FileInfo, FileControl = FakeDisk.new()
-
-type Screen { app: App, session: ui.Session, now: Moment }
-
-// Watches a build with two workers, at 00:01:40. Nothing is known of link.
-fn Screen.new(events: Str, workers: Int = 2) -> Screen {
-  run_as_written()
-  Fs.write_file("events", events)
-  var history = History.new()
-  for (name, took) in [("parser", 10s), ("core", 20s), ("docs", 15s)] {
-    history.timings[name] = [Timing { start: Moment.epoch(), took }]
-  }
-
-  Fs.write_file("history", history.to_json())
-  Fs.write_file("tasks", "parser:\ncore: parser\ndocs:\nlink: core docs")
-  Screen.watch(workers, Moment.from_seconds(100), (80, 14))
-}
-
-fn Screen.watch(
-  workers: Int,
-  now: Moment,
-  size: (Int, Int),
-  list: Path = "tasks",
-  events: Path = "events",
-) -> Screen {
-  setup = Setup { workers, zone: Zone.new_utc(), events_file: events, logs_folder: "logs" }
-  var screen = Screen {
-    app: App.new(setup, PlanFile.open(list), HistoryFile.open("history"), now),
-    session: ui.Session.new(size),
-    now,
-  }
-
-  _ = screen.frame()
-  screen
-}
-
-fn Screen.frame(edit self) -> tui.Frame {
-  @session.render((edit provider) => with ui.View = edit provider { show(edit @app, @now) })
-}
-
-fn Screen.lines(edit self) -> List<Text> { @frame().text().lines().map(line => copy line.trim()) }
-
-fn Screen.shows(edit self, text: Str) -> Bool { @frame().text().contains(text) }
-
-fn Screen.wait(edit self, time: Duration) {
-  @now += time
-  @session.advance(time)
-  _ = @frame()
-}
-
-fn Screen.after_events(edit self, events: Str) {
-  Fs.write_file("events", concat([Fs.files["events"], events]))
-  @wait(1s)
-}
 
 test "the headline follows the build" {
   var screen = Screen("")
@@ -133,22 +79,6 @@ test "a file that can't be read is reported, and tried again" {
   expect screen.shows("1 running") and not screen.shows("Can't read")
 }
 
-const down = "\x1b[B"
-
-fn Screen.press(edit self, keys: Str) {
-  @session.send_keys(keys)
-  _ = @frame()
-}
-
-// Returns the rows of the list, with single spaces between their words.
-fn Screen.rows(edit self) -> List<Text> {
-  lines = @lines()
-  top = lines.find_where(line => line.starts_with("Task")) else panic("there's no list")
-  lines[top + 1..top + 5].map(line => line.words().list().join(" "))
-}
-
-fn Screen.selection(edit self) -> Text { ui.highlighted_text(@frame()) }
-
 test "running tasks have bars, and the chain and the guesses are marked" {
   var screen = Screen("80 start docs\n95 start parser\n")
   expect screen.rows() == [
@@ -197,8 +127,6 @@ test "the selection goes with its task, until that changes state" {
   screen.after_events("101 done docs\n")
   expect screen.selection().contains("core") and screen.app.rows.selected == 1
 }
-
-fn Screen.names(self) -> List<Text> { @app.rows.tasks.map(id => @app.list.plan.tasks[id].name) }
 
 test "o sorts by overrun, the worst first, and then by state again" {
   var screen = Screen("60 start parser\n73 done parser\n82 start core\n84 start docs\n")
@@ -257,10 +185,6 @@ test "s saves once, and says what it did" {
   expect screen.shows("already saved")
   screen.wait(notice_time)
   expect not screen.shows("already saved")
-}
-
-fn saved_times(name: Str) -> List<Duration> {
-  history_file.load("history").of_task(name).map(timing => timing.took)
 }
 
 test "a task that's saved and then tried again is still a guess, and is saved once" {
@@ -481,29 +405,6 @@ fn Screen.expect_ending(edit self, build: Build, end: Moment) {
 
   from = build.began else build.lines.map(line => line.at).min() else end
   expect is_rounded_down(read_length(@time_spent()), max(end - from, 0s))
-}
-
-// What the screen says sets the finish, with the pace's number.
-type PaceLine = pace(Int) | chain(Int)
-
-// This is none if the screen says nothing of the pace.
-fn Screen.pace_line(edit self) -> PaceLine? {
-  lines = @lines()
-  line = try lines.first_where(each => each.contains("Forecast") or each.contains("%"))
-  (before, after) = line.cut_text("% of the usual times")
-  if before.strip_prefix("Forecast at ")?.to_int() is some(pace) and after == "" {
-    return PaceLine.pace(pace)
-  }
-
-  pace = before.strip_prefix("Pace is ")?.to_int() else panic("unknown pace: {line}")
-  expect after == ", but the longest chain sets the finish"
-  PaceLine.chain(pace)
-}
-
-// The pace, of a screen that mustn't say that the chain sets its finish.
-fn Screen.pace(edit self) -> Int? {
-  :pace(pace) = try @pace_line() else panic("the chain sets the finish")
-  pace
 }
 
 // Reads the screen back, as a person would.
@@ -849,25 +750,6 @@ test "the selection and an open output keep to their tasks, whatever the list be
   }
 }
 
-// Watches a build with two workers, one second before 00:30:00, which is second 1800.
-fn Screen.of(list: Str, usual: [(Str, Duration)], events: Str) -> Screen {
-  run_as_written()
-  var history = History.new()
-  for (name, took) in usual {
-    history.timings[name] = [Timing { start: Moment.epoch(), took }]
-  }
-
-  Fs.write_file("history", history.to_json())
-  Fs.write_file("tasks", list)
-  Fs.write_file("events", events)
-  Screen.watch(2, Moment.from_seconds(1799), (80, 14))
-}
-
-fn Screen.after_list(edit self, list: Str) {
-  Fs.write_file("tasks", list)
-  @wait(1s)
-}
-
 // The next build has `new` in place of `old`.
 fn switch_branches() -> Screen {
   var screen = Screen.of("a:\nold:", [("a", 60s), ("old", 600s), ("new", 300s)], "")
@@ -1096,19 +978,6 @@ fn Screen.of_run(
   screen
 }
 
-// Reads the files again, with the clock held still.
-fn Screen.poll(edit self) {
-  @session.advance(refresh_period)
-  _ = @frame()
-}
-
-fn Screen.hear(edit self, events: Str) {
-  io.append_lines("events", events)
-  @poll()
-}
-
-fn Screen.time_spent(edit self) -> Text { @lines()[1].words().last() else panic("there's a bar") }
-
 test "a begin starts a new run, and the saved timings of the last become history" {
   var screen = Screen.of("a:", [], "1700 begin\n1700 start a\n1720 done a\njunk\n")
   screen.wait(1s)
@@ -1135,16 +1004,6 @@ test "the time spent runs from the begin, and is never negative" {
   )
   var screen = Screen.of_run(events, "a:")
   expect screen.time_spent() == spent
-}
-
-// Returns what follows a task's name in its row, with single spaces between the words.
-fn Screen.row_of(edit self, name: Str) -> Text {
-  for line in @lines() {
-    words = line.trim_prefix("◆").words().list()
-    if words.first() == name { return words[1..].join(" ") }
-  }
-
-  panic("{name} has no row")
 }
 
 const partial_run = """

@@ -1,0 +1,163 @@
+// Runs the view with no terminal, on a fake disk, and reads its screen.
+import io
+import system { FakeDisk }
+import unix
+import zone { Zone }
+import extra/term_ui as ui
+import extra/tui
+import ../app { App, Setup }
+import ../history { History }
+import ../history_file { HistoryFile }
+import ../journal { Timing }
+import ../plan_file { PlanFile }
+import ../view { refresh_period }
+
+with Fs, Disk, FileInfo, FileControl = FakeDisk.new()
+
+pub data Screen { app: App, session: ui.Session, now: Moment }
+
+// Watches a build with two workers, at 00:01:40. Nothing is known of link.
+pub fn Screen.new(events: Str, workers: Int = 2) -> Screen {
+  run_as_written()
+  Fs.write_file("events", events)
+  var history = History.new()
+  for (name, took) in [("parser", 10s), ("core", 20s), ("docs", 15s)] {
+    history.timings[name] = [Timing { start: Moment.epoch(), took }]
+  }
+
+  Fs.write_file("history", history.to_json())
+  Fs.write_file("tasks", "parser:\ncore: parser\ndocs:\nlink: core docs")
+  Screen.watch(workers, Moment.from_seconds(100), (80, 14))
+}
+
+// Watches a build with two workers, one second before 00:30:00, which is second 1800.
+pub fn Screen.of(list: Str, usual: [(Str, Duration)], events: Str) -> Screen {
+  run_as_written()
+  var history = History.new()
+  for (name, took) in usual {
+    history.timings[name] = [Timing { start: Moment.epoch(), took }]
+  }
+
+  Fs.write_file("history", history.to_json())
+  Fs.write_file("tasks", list)
+  Fs.write_file("events", events)
+  Screen.watch(2, Moment.from_seconds(1799), (80, 14))
+}
+
+pub fn Screen.watch(
+  workers: Int,
+  now: Moment,
+  size: (Int, Int),
+  list: Path = "tasks",
+  events: Path = "events",
+) -> Screen {
+  setup = Setup { workers, zone: Zone.new_utc(), events_file: events, logs_folder: "logs" }
+  var screen = Screen {
+    app: App.new(setup, PlanFile.open(list), HistoryFile.open("history"), now),
+    session: ui.Session.new(size),
+    now,
+  }
+
+  _ = screen.frame()
+  screen
+}
+
+// Time, files and keys
+
+pub fn Screen.wait(edit self, time: Duration) {
+  @now += time
+  @session.advance(time)
+  _ = @frame()
+}
+
+// Reads the files again, with the clock held still.
+pub fn Screen.poll(edit self) {
+  @session.advance(refresh_period)
+  _ = @frame()
+}
+
+pub fn Screen.after_events(edit self, events: Str) {
+  Fs.write_file("events", concat([Fs.files["events"], events]))
+  @wait(1s)
+}
+
+pub fn Screen.hear(edit self, events: Str) {
+  io.append_lines("events", events)
+  @poll()
+}
+
+pub fn Screen.after_list(edit self, list: Str) {
+  Fs.write_file("tasks", list)
+  @wait(1s)
+}
+
+pub const down = "\x1b[B"
+
+pub fn Screen.press(edit self, keys: Str) {
+  @session.send_keys(keys)
+  _ = @frame()
+}
+
+// Reading the screen
+
+pub fn Screen.frame(edit self) -> tui.Frame {
+  @session.render((edit provider) => with ui.View = edit provider { view.show(edit @app, @now) })
+}
+
+pub fn Screen.lines(edit self) -> List<Text> {
+  @frame().text().lines().map(line => copy line.trim())
+}
+
+pub fn Screen.shows(edit self, text: Str) -> Bool { @frame().text().contains(text) }
+
+pub fn Screen.time_spent(edit self) -> Text {
+  @lines()[1].words().last() else panic("there's a bar")
+}
+
+// What the screen says sets the finish, with the pace's number.
+pub type PaceLine = pace(Int) | chain(Int)
+
+// This is none if the screen says nothing of the pace.
+pub fn Screen.pace_line(edit self) -> PaceLine? {
+  lines = @lines()
+  line = try lines.first_where(each => each.contains("Forecast") or each.contains("%"))
+  (before, after) = line.cut_text("% of the usual times")
+  if before.strip_prefix("Forecast at ")?.to_int() is some(pace) and after == "" {
+    return PaceLine.pace(pace)
+  }
+
+  pace = before.strip_prefix("Pace is ")?.to_int() else panic("unknown pace: {line}")
+  expect after == ", but the longest chain sets the finish"
+  PaceLine.chain(pace)
+}
+
+// The pace, of a screen that mustn't say that the chain sets its finish.
+pub fn Screen.pace(edit self) -> Int? {
+  :pace(pace) = try @pace_line() else panic("the chain sets the finish")
+  pace
+}
+
+// Returns the rows of the list, with single spaces between their words.
+pub fn Screen.rows(edit self) -> List<Text> {
+  lines = @lines()
+  top = lines.find_where(line => line.starts_with("Task")) else panic("there's no list")
+  lines[top + 1..top + 5].map(line => line.words().list().join(" "))
+}
+
+// Returns what follows a task's name in its row, with single spaces between the words.
+pub fn Screen.row_of(edit self, name: Str) -> Text {
+  for line in @lines() {
+    words = line.trim_prefix("◆").words().list()
+    if words.first() == name { return words[1..].join(" ") }
+  }
+
+  panic("{name} has no row")
+}
+
+pub fn Screen.names(self) -> List<Text> { @app.rows.tasks.map(id => @app.list.plan.tasks[id].name) }
+
+pub fn Screen.selection(edit self) -> Text { ui.highlighted_text(@frame()) }
+
+pub fn saved_times(name: Str) -> List<Duration> {
+  history_file.load("history").of_task(name).map(timing => timing.took)
+}
