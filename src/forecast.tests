@@ -2,15 +2,13 @@ import ./journal { Timing }
 import ./model {
   Build, DrawnDay, DrawnEvent, DrawnFile, DrawnStep, DrawnTask, FewWorkers, Line, Outlook, Tick,
 }
+import ./samples { history_of }
 
 // a takes 10 s, b 20 s and c 15 s. Nothing is known of link, so it's guessed to take 15 s.
 fn forecast_at(seconds: Int, events: Str, workers: Workers = 2) -> Forecast {
   plan = Plan.parse("a:\nb: a\nc:\nlink: b c")
-  var history = History.new(), journal = Journal.new(plan)
-  for (name, took) in [("a", 10s), ("b", 20s), ("c", 15s)] {
-    history.timings[name] = [Timing { start: Moment.epoch(), took }]
-  }
-
+  history = history_of([("a", 10s), ("b", 20s), ("c", 15s)])
+  var journal = Journal.new(plan)
   journal.add(plan, events)
   Forecast.of(plan, history, journal, workers, Moment.from_seconds(seconds))
 }

@@ -1,5 +1,7 @@
-// Small builds for tests.
+// Small builds and histories for tests.
 import ./chains { Work }
+import ./history { History }
+import ./journal { Timing }
 import ./plan { Plan, Task }
 import ./states { State }
 
@@ -28,3 +30,18 @@ pub fn waiting(seconds: Int) -> Work { Work { state: :waiting, left: 1s * second
 pub fn running(seconds: Int) -> Work { Work { state: :running, left: 1s * seconds } }
 pub fn ended(state: State) -> Work { Work { state, left: 0s } }
 pub fn relay() -> Work { Work { state: :done, left: 0s, is_relay: true } }
+
+// Each task has one timing, so that's its estimate.
+pub fn history_of(usual: [(Text, Duration)]) -> History {
+  history_of_runs(usual.map(((name, took)) => (name, List.filled(1, took))))
+}
+
+// Each task has these timings, the oldest first, and they all started at second 0.
+pub fn history_of_runs(runs: [(Text, List<Duration>)]) -> History {
+  var history = History.new()
+  for (name, times) in runs {
+    history.timings[name] = times.map(took => Timing { start: Moment.epoch(), took })
+  }
+
+  history
+}

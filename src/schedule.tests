@@ -1,3 +1,4 @@
+import ./model { FewWorkers }
 import ./samples { Sample, build_of, ended, relay, running, waiting }
 
 fn end_seconds(tasks: Str, work: [Work], workers: Workers) -> List<Int> {
@@ -42,8 +43,6 @@ test "a relay is passed before a worker takes a task, even if another ends at th
   work = [running(5), running(5), relay(), waiting(1), waiting(1), waiting(9)]
   expect end_seconds("a:\nb:\nr: a\nc: r\nd: r\ne:", work, 2) == [5, 5, 5, 6, 6, 15]
 }
-
-type FewWorkers = Int where 1 <= it <= 4
 
 test "no worker is overbooked, or idle while a task is ready" (
   samples: List<Sample>,

@@ -12,6 +12,7 @@ import ./model {
   Build, DrawnDay, DrawnEvent, DrawnFile, DrawnList, DrawnMark, DrawnStep, DrawnTask, FewWorkers,
   Outlook, Tick, read_length,
 }
+import ./samples { history_of }
 import ./states { State }
 import ./view_tests/screen { PaceLine, Screen, down, saved_times }
 
@@ -233,8 +234,7 @@ test "a run counts once, whenever copies save and its task is tried again" (
   cast: List<(Actor, Tick)>,
 ) {
   run_as_written()
-  earlier = Timing { start: Moment.epoch(), took: 1h }
-  Fs.write_file("history", History { timings: Map.of_pairs([("a", [earlier])]) }.to_json())
+  Fs.write_file("history", history_of([("a", 1h)]).to_json())
   Fs.write_file("tasks", "a:")
   Fs.write_file("events", "60 start a\n70 done a\n")
 
@@ -258,7 +258,7 @@ test "a run counts once, whenever copies save and its task is tried again" (
   })
 
   times = saved_times("a")
-  expect times.size == 2 and times[0] == earlier.took
+  expect times.size == 2 and times[0] == 1h
 }
 
 test "the next build is forecast from what another copy has saved" {
@@ -972,7 +972,13 @@ fn Screen.of_run(
   events: Str,
   list: Str = "a:\nb:\nc:\nobjs: a b c\nlink: objs\ntest: link",
 ) -> Screen {
-  usual = [("a", 40s), ("b", 50s), ("c", 70s), ("link", 60s), ("test", 120s)]
+  usual: List<(Text, Duration)> = [
+    ("a", 40s),
+    ("b", 50s),
+    ("c", 70s),
+    ("link", 60s),
+    ("test", 120s),
+  ]
   var screen = Screen.of(list, usual, events)
   screen.wait(1s)
   screen
@@ -1132,7 +1138,7 @@ test "many unlisted names, or a long one, leave room for the build" {
 fn Screen.of_objects(events: Str, more: Str = "") -> Screen {
   objects = List.filled_by(20, index => "o{index + 1}")
   list = "{objects.join(":\n")}:\nlink: {objects.join(" ")}\ntest: link\n{more}"
-  var usual: List<(Str, Duration)> = [("link", 60s), ("test", 120s), ("lint", 10s)]
+  var usual: List<(Text, Duration)> = [("link", 60s), ("test", 120s), ("lint", 10s)]
   for name in objects { usual.push((name, 40s)) }
 
   var screen = Screen.of(list, usual, events)
@@ -1162,7 +1168,7 @@ test "on a slow day the finish and the starts are later, and the rest is in the 
 
 // Three tasks took twice their usual time, and link, which usually takes 30m, is running.
 fn Screen.of_long_link(link_has_run: Duration) -> Screen {
-  usual = [("a", 20s), ("b", 20s), ("c", 20s), ("link", 30m), ("test", 1m)]
+  usual: List<(Text, Duration)> = [("a", 20s), ("b", 20s), ("c", 20s), ("link", 30m), ("test", 1m)]
   events = ["a", "b", "c"].map(name => "1700 start {name}\n1740 done {name}\n").join("")
   var screen = Screen.of("a:\nb:\nc:\nlink: a b c\ntest: link", usual, "{events}1800 start link\n")
   screen.session.resize((100, 14))
@@ -1200,7 +1206,7 @@ const chain_sets_finish = "Pace is 50% of the usual times, but the longest chain
 
 // Three tasks took half their usual time, and each of the rest usually takes 100s.
 fn Screen.of_quick_day(rest: [Str]) -> Screen {
-  var usual: List<(Str, Duration)> = [("a", 20s), ("b", 20s), ("c", 20s)]
+  var usual: List<(Text, Duration)> = [("a", 20s), ("b", 20s), ("c", 20s)]
   for name in rest { usual.push((name, 100s)) }
 
   events = ["a", "b", "c"].map(name => "1700 start {name}\n1710 done {name}\n").join("")
@@ -1303,7 +1309,7 @@ test "the pace goes once nothing is waiting or running, even with no end" {
 
 test "the longest times that the files can hold don't break the pace" {
   events = ["a", "b", "c"].map(name => "1 start {name}\n253402300799 done {name}\n").join("")
-  usual = [("a", 20s), ("b", 20s), ("c", 20s), ("d", 24h * 365 * 36_000)]
+  usual: List<(Text, Duration)> = [("a", 20s), ("b", 20s), ("c", 20s), ("d", 24h * 365 * 36_000)]
   var screen = Screen.of("a:\nb:\nc:\nd:\ne: d", usual, events)
   expect screen.shows("Finishes in 320255973h") and screen.pace() == 400
 }

@@ -6,10 +6,9 @@ import zone { Zone }
 import extra/term_ui as ui
 import extra/tui
 import ../app { App, Setup }
-import ../history { History }
 import ../history_file { HistoryFile }
-import ../journal { Timing }
 import ../plan_file { PlanFile }
+import ../samples { history_of }
 import ../view { refresh_period }
 
 with Fs, Disk, FileInfo, FileControl = FakeDisk.new()
@@ -20,25 +19,16 @@ pub data Screen { app: App, session: ui.Session, now: Moment }
 pub fn Screen.new(events: Str, workers: Int = 2) -> Screen {
   run_as_written()
   Fs.write_file("events", events)
-  var history = History.new()
-  for (name, took) in [("parser", 10s), ("core", 20s), ("docs", 15s)] {
-    history.timings[name] = [Timing { start: Moment.epoch(), took }]
-  }
-
+  history = history_of([("parser", 10s), ("core", 20s), ("docs", 15s)])
   Fs.write_file("history", history.to_json())
   Fs.write_file("tasks", "parser:\ncore: parser\ndocs:\nlink: core docs")
   Screen.watch(workers, Moment.from_seconds(100), (80, 14))
 }
 
 // Watches a build with two workers, one second before 00:30:00, which is second 1800.
-pub fn Screen.of(list: Str, usual: [(Str, Duration)], events: Str) -> Screen {
+pub fn Screen.of(list: Str, usual: [(Text, Duration)], events: Str) -> Screen {
   run_as_written()
-  var history = History.new()
-  for (name, took) in usual {
-    history.timings[name] = [Timing { start: Moment.epoch(), took }]
-  }
-
-  Fs.write_file("history", history.to_json())
+  Fs.write_file("history", history_of(usual).to_json())
   Fs.write_file("tasks", list)
   Fs.write_file("events", events)
   Screen.watch(2, Moment.from_seconds(1799), (80, 14))
