@@ -12,68 +12,68 @@ import ./model {
   Build, DrawnDay, DrawnEvent, DrawnFile, DrawnList, DrawnMark, DrawnStep, DrawnTask, FewWorkers,
   Outlook, Tick, read_length,
 }
-import ./samples { history_of }
 import ./states { State }
-import ./view_tests/screen { PaceLine, Screen, down, saved_times }
+import ./view_tests/screen { Example, PaceLine, Screen, compiler, down, saved_times }
 
 with Fs, Disk, FileInfo, FileControl = FakeDisk.new()
 
 test "the headline follows the build" {
-  var screen = Screen("")
+  var screen = Screen.of(compiler)
   expect screen.lines()[0] == "Not started. It should take 45s (1 task is a guess)"
-  screen.after_events("100 start parser\n100 start docs\n")
-  expect screen.lines()[0] == "Finishes in 44s, at 00:02:25 (1 task is a guess)"
-  screen.after_events("101 done parser\n101 done docs\n101 done core\n101 start link\n")
+  screen.after_events("1800 start parser\n1800 start docs\n")
+  expect screen.lines()[0] == "Finishes in 44s, at 00:30:45 (1 task is a guess)"
+  screen.after_events("1801 done parser\n1801 done docs\n1801 done core\n1801 start link\n")
   screen.wait(1m)
   expect screen.lines()[0] == "Finishes at any moment (1 task is a guess)"
-  screen.after_events("160 done link\n")
-  expect screen.lines()[0] == "Finished at 00:02:40" and screen.lines()[1].ends_with(" 1m00s")
+  screen.after_events("1860 done link\n")
+  expect screen.lines()[0] == "Finished at 00:31:00" and screen.lines()[1].ends_with(" 1m00s")
 }
 
 test "a failure is in the headline and the counts" {
-  var screen = Screen("95 start parser\n95 start docs\n99 failed parser\n")
-  expect screen.lines()[0] == "Failed. The rest ends in 10s, at 00:01:50"
+  var screen = Screen.of(compiler, "1795 start parser\n1795 start docs\n1799 failed parser\n")
+  expect screen.lines()[0] == "Failed. The rest ends in 10s, at 00:30:10"
   expect screen.lines()[2].starts_with("0 waiting  1 running  0 done  1 failed  2 blocked")
-  screen.after_events("101 done docs\n")
-  expect screen.lines()[0] == "Failed. It ended at 00:01:41"
+  screen.after_events("1801 done docs\n")
+  expect screen.lines()[0] == "Failed. It ended at 00:30:01"
 }
 
 test "the chain is named, with what too few workers add" {
-  var screen = Screen("")
+  var screen = Screen.of(compiler)
   expect screen.lines()[3] == "◆ Longest chain 45s: parser → core → link"
-  screen = Screen("", workers: 1)
+  screen = Screen.of(Example { ..compiler, workers: 1 })
   expect screen.lines()[3] == "◆ Longest chain 45s (+15s waiting for workers): parser → core → link"
 }
 
 test "skipped events are reported" {
-  var screen = Screen("oops\n100 start parsre\n")
+  var screen = Screen.of(compiler, "oops\n1800 start parsre\n")
   expect screen.shows("2 events skipped. Line 2: that task isn't in the list")
 }
 
 test "the build stays on the screen without its file, and a new file is a new build" {
-  var screen = Screen("90 done parser\n")
+  var screen = Screen.of(compiler, "1790 done parser\n")
   io.remove("events")
   screen.wait(1s)
   expect screen.shows("Waiting for events to appear") and screen.shows("1 done")
-  Fs.write_file("events", "101 start docs\n")
+  Fs.write_file("events", "1801 start docs\n")
   screen.wait(1s)
   expect screen.shows("3 waiting  1 running  0 done") and not screen.shows("Waiting for")
 }
 
 test "the last lines count, though the build removes its file straight after them" {
-  var screen = Screen("90 done parser\n90 done core\n90 done docs\n90 start link\n")
-  io.append_lines("events", "99 done link\n")
+  var screen =
+    Screen.of(compiler, "1790 done parser\n1790 done core\n1790 done docs\n1790 start link\n")
+  io.append_lines("events", "1799 done link\n")
   io.remove("events")
   screen.wait(1s)
-  expect screen.lines()[0] == "Finished at 00:01:39"
+  expect screen.lines()[0] == "Finished at 00:29:59"
   screen.press("s")
   expect saved_times("link") == [9s]
 }
 
 test "a file that can't be read is reported, and tried again" {
-  var screen = Screen("")
+  var screen = Screen.of(compiler)
   Fs.denied = ["events"]
-  screen.after_events("100 start docs\n")
+  screen.after_events("1800 start docs\n")
   expect screen.shows("Can't read the events")
   Fs.denied = []
   screen.wait(1s)
@@ -81,7 +81,7 @@ test "a file that can't be read is reported, and tried again" {
 }
 
 test "running tasks have bars, and the chain and the guesses are marked" {
-  var screen = Screen("80 start docs\n95 start parser\n")
+  var screen = Screen.of(compiler, "1780 start docs\n1795 start parser\n")
   expect screen.rows() == [
     "docs running ━━━━━━━━━━━════ 20s 15s +5s",
     "◆ parser running ━━━━━━━········ 5s 10s",
@@ -91,7 +91,7 @@ test "running tasks have bars, and the chain and the guesses are marked" {
 }
 
 test "a narrow screen still has the counts, the names and the marks" {
-  var screen = Screen("95 start parser\n")
+  var screen = Screen.of(compiler, "1795 start parser\n")
   screen.session.resize((45, 16))
   expect screen.rows().map(row => row.words().list()[..3].join(" "))
     == ["◆ parser running", "docs waiting up", "◆ core waiting", "◆ link waiting"]
@@ -102,12 +102,13 @@ test "a narrow screen still has the counts, the names and the marks" {
 }
 
 test "a task that could start now is up next" {
-  var screen = Screen("")
+  var screen = Screen.of(compiler)
   expect screen.rows()[0] == "◆ parser waiting up next 10s"
 }
 
 test "a blocked task says what it needs" {
-  var screen = Screen("80 start docs\n80 start parser\n81 failed parser\n99 done docs\n")
+  var screen =
+    Screen.of(compiler, "1780 start docs\n1780 start parser\n1781 failed parser\n1799 done docs\n")
   expect screen.rows() == [
     "parser failed 1s 10s",
     "core blocked needs parser 20s",
@@ -117,20 +118,21 @@ test "a blocked task says what it needs" {
 }
 
 test "the selection goes with its task, until that changes state" {
-  var screen = Screen("")
+  var screen = Screen.of(compiler)
   screen.press(down)
   expect screen.selection().contains("docs")
-  screen.after_events("100 start docs\n")
+  screen.after_events("1800 start docs\n")
   expect screen.selection().contains("parser")
 
   screen.press(down)
   expect screen.selection().contains("core")
-  screen.after_events("101 done docs\n")
+  screen.after_events("1801 done docs\n")
   expect screen.selection().contains("core") and screen.app.rows.selected == 1
 }
 
 test "o sorts by overrun, the worst first, and then by state again" {
-  var screen = Screen("60 start parser\n73 done parser\n82 start core\n84 start docs\n")
+  var screen =
+    Screen.of(compiler, "1760 start parser\n1773 done parser\n1782 start core\n1784 start docs\n")
   expect screen.names() == ["core", "docs", "link", "parser"] and screen.shows("State ▼")
   screen.press("o")
   expect screen.names() == ["parser", "docs", "core", "link"] and screen.shows("Overrun ▼")
@@ -141,7 +143,7 @@ test "o sorts by overrun, the worst first, and then by state again" {
 }
 
 test "Enter opens the selected task's output, which follows its end until it's scrolled" {
-  var screen = Screen("90 start parser\n91 start docs\n")
+  var screen = Screen.of(compiler, "1790 start parser\n1791 start docs\n")
   screen.press("{down}\r")
   expect screen.shows("docs (running)") and screen.shows("There's no logs/docs.log yet")
 
@@ -152,7 +154,7 @@ test "Enter opens the selected task's output, which follows its end until it's s
 
   screen.press("\x1b[H")
   Fs.write_file("logs/docs.log", "{pages}\x1b[31mindex\nmore")
-  screen.after_events("101 failed docs\n")
+  screen.after_events("1801 failed docs\n")
   expect screen.shows("first page") and screen.shows("docs (failed)")
 
   Fs.write_file("logs/docs.log", "second try")
@@ -164,7 +166,7 @@ test "Enter opens the selected task's output, which follows its end until it's s
 }
 
 test "output that's written again is shown, though it ends as it did before" {
-  var screen = Screen("90 start parser\n")
+  var screen = Screen.of(compiler, "1790 start parser\n")
   Fs.write_file("logs/parser.log", "FAIL\n{"ok\n".repeat(2000)}")
   screen.press("\r")
   screen.press("\x1b[H")
@@ -175,11 +177,11 @@ test "output that's written again is shown, though it ends as it did before" {
 }
 
 test "s saves once, and says what it did" {
-  var screen = Screen("90 start parser\n")
+  var screen = Screen.of(compiler, "1790 start parser\n")
   io.remove("history")
   screen.press("s")
   expect screen.shows("nothing to save") and not Fs.files.has("history")
-  screen.after_events("99 done parser\n")
+  screen.after_events("1799 done parser\n")
   screen.press("s")
   expect screen.shows("Saved 1 timing in history")
   screen.press("s")
@@ -189,27 +191,27 @@ test "s saves once, and says what it did" {
 }
 
 test "a task that's saved and then tried again is still a guess, and is saved once" {
-  var screen = Screen("60 start link\n70 done link\n")
+  var screen = Screen.of(compiler, "1760 start link\n1770 done link\n")
   screen.press("s")
-  screen.after_events("80 start link\n95 done link\n")
+  screen.after_events("1780 start link\n1795 done link\n")
   expect screen.rows()[3] == "link done 15s guess 15s"
   screen.press("s")
   expect screen.shows("Saved 1 timing") and saved_times("link") == [15s]
 }
 
 test "a copy that hasn't seen the retry yet doesn't save the run a second time" {
-  var ahead = Screen("60 start link\n70 done link\n")
-  var behind = Screen("60 start link\n70 done link\n")
-  ahead.after_events("80 start link\n95 done link\n")
+  var ahead = Screen.of(compiler, "1760 start link\n1770 done link\n")
+  var behind = Screen.of(compiler, "1760 start link\n1770 done link\n")
+  ahead.after_events("1780 start link\n1795 done link\n")
   ahead.press("s")
   behind.press("s")
   expect behind.shows("already saved") and saved_times("link") == [15s]
 }
 
 test "nor does one that waits for its turn while another saves the retry" {
-  var waiting = Screen("60 start link\n70 done link\n")
+  var waiting = Screen.of(compiler, "1760 start link\n1770 done link\n")
   var theirs = History.new()
-  theirs.timings["link"] = [Timing { start: Moment.from_seconds(80), took: 15s }]
+  theirs.timings["link"] = [Timing { start: Moment.from_seconds(1780), took: 15s }]
   _ = tasks.all(
     () => {
       _ = tasks.sleep(100ms)
@@ -221,7 +223,7 @@ test "nor does one that waits for its turn while another saves the retry" {
     }),
     () => {
       _ = tasks.sleep(500ms)
-      io.append_lines("events", "80 start link\n95 done link\n")
+      io.append_lines("events", "1780 start link\n1795 done link\n")
     },
   )
   expect saved_times("link") == [15s] and waiting.shows("already saved")
@@ -233,10 +235,7 @@ type Actor = retry | copy_saves | slow_save
 test "a run counts once, whenever copies save and its task is tried again" (
   cast: List<(Actor, Tick)>,
 ) {
-  run_as_written()
-  Fs.write_file("history", history_of([("a", 1h)]).to_json())
-  Fs.write_file("tasks", "a:")
-  Fs.write_file("events", "60 start a\n70 done a\n")
+  Example { list: "a:", usual: [("a", 1h)] }.write("60 start a\n70 done a\n")
 
   // Two copies are kept waiting, with a retry between them, and the rest is drawn.
   actors = [(Actor.slow_save, Tick(0)), (:copy_saves, 1), (:retry, 2), (:copy_saves, 3)]
@@ -247,7 +246,7 @@ test "a run counts once, whenever copies save and its task is tried again" (
     match actor {
       :retry => io.append_lines("events", "80 start a\n{100 + number} done a\n")
       :copy_saves => {
-        var screen = Screen.watch(1, Moment.epoch(), (80, 14))
+        var screen = Screen.watch(workers: 1)
         screen.press("s")
       }
       :slow_save => io.update("history", had => {
@@ -262,8 +261,8 @@ test "a run counts once, whenever copies save and its task is tried again" (
 }
 
 test "the next build is forecast from what another copy has saved" {
-  var mine = Screen("60 start link\n70 done link\n")
-  var theirs = Screen("60 start link\n70 done link\n")
+  var mine = Screen.of(compiler, "1760 start link\n1770 done link\n")
+  var theirs = Screen.of(compiler, "1760 start link\n1770 done link\n")
   theirs.press("s")
   Fs.write_file("events", "")
   mine.wait(1s)
@@ -271,7 +270,7 @@ test "the next build is forecast from what another copy has saved" {
 }
 
 test "a history that can't be read is reported, and the last one is kept" {
-  var screen = Screen("")
+  var screen = Screen.of(compiler)
   Fs.write_file("history", "shopping list")
   screen.wait(1s)
   expect screen.shows("Can't read the history") and screen.shows("It should take 45s")
@@ -281,7 +280,7 @@ test "a history that can't be read is reported, and the last one is kept" {
 }
 
 test "a failed save stays on the screen until one succeeds" {
-  var screen = Screen("90 start parser\n99 done parser\n")
+  var screen = Screen.of(compiler, "1790 start parser\n1799 done parser\n")
   Fs.free_bytes = 0
   screen.press("s")
   screen.wait(1h)
@@ -294,7 +293,7 @@ test "a failed save stays on the screen until one succeeds" {
 type Step = event(task: u8, action: u8, seconds: u32) | input(u8) | resize(u8, u8) | new_build
 
 test "no events, keys or sizes break the screen" (steps: List<Step>) {
-  var screen = Screen("")
+  var screen = Screen.of(compiler)
   for step in steps.first_items(12) {
     match step {
       :event(task, action, seconds) => {
@@ -712,7 +711,7 @@ test "the selection and an open output keep to their tasks, whatever the list be
   moves: List<Move>,
 ) {
   build = Build.of(List.filled(8, DrawnTask { picks: [], saved: [], has_history: false }), [], 2)
-  var screen = Screen.of(build.list(), [], ""), open: Text? = none
+  var screen = Screen.of(Example { list: build.list() }), open: Text? = none
   for number in 0..16 { Fs.write_file("logs/t{number}.log", "from t{number}.") }
   for move in moves.first_items(6) {
     screen.press(down.repeat(move.rows))
@@ -731,7 +730,7 @@ test "the selection and an open output keep to their tasks, whatever the list be
 
     if move.is_saved { screen.press("s") } else { screen.wait(refresh_period) }
 
-    names = Screen.watch(2, screen.now, (80, 14)).names()
+    names = Screen.watch(now: screen.now).names()
     is_closed = open is some(task) and not names.has(task)
     if is_closed { open = none }
     expect screen.names() == names
@@ -752,10 +751,12 @@ test "the selection and an open output keep to their tasks, whatever the list be
 
 // The next build has `new` in place of `old`.
 fn switch_branches() -> Screen {
-  var screen = Screen.of("a:\nold:", [("a", 60s), ("old", 600s), ("new", 300s)], "")
+  var screen =
+    Screen.of(Example { list: "a:\nold:", usual: [("a", 60s), ("old", 600s), ("new", 300s)] })
   expect screen.lines()[0] == "Not started. It should take 10m00s"
   Fs.write_file("events", "1640 start a\n1700 done a\n1700 start new\n")
-  screen.after_list("a:\nnew: a")
+  Fs.write_file("tasks", "a:\nnew: a")
+  screen.poll()
   screen
 }
 
@@ -768,7 +769,8 @@ test "a new build is forecast from its new list" {
 }
 
 test "lines that were skipped count against a new list, even once their file has gone" {
-  var screen = Screen.of("a:", [], "100 start a\n110 done a\n110 start b\n130 done b\n")
+  var screen =
+    Screen.of(Example { list: "a:" }, "100 start a\n110 done a\n110 start b\n130 done b\n")
   expect screen.shows("2 events skipped")
   io.remove("events")
   screen.wait(1s)
@@ -827,7 +829,7 @@ test "an output that's scrolled stays where it is as the list changes" {
 }
 
 test "the selection is on the last row if its task changes state and its own row is gone" {
-  var screen = Screen.of("a:\nb:\nc:\nd:", [], "")
+  var screen = Screen.of(Example { list: "a:\nb:\nc:\nd:" })
   screen.press(down.repeat(3))
   io.append_lines("events", "1800 start d\n")
   screen.after_list("a:\nd:")
@@ -835,7 +837,7 @@ test "the selection is on the last row if its task changes state and its own row
 }
 
 test "the top row is selected if an output's task is dropped, though another was selected" {
-  var screen = Screen.of("a:\nb:\nc:", [], "")
+  var screen = Screen.of(Example { list: "a:\nb:\nc:" })
   screen.press("{down}\r")
   screen.after_events("1800 start b\n")
   expect screen.shows("b (running)") and screen.names()[screen.app.rows.selected] == "a"
@@ -844,7 +846,8 @@ test "the top row is selected if an output's task is dropped, though another was
 }
 
 test "a save goes by a list that changes while it waits for its turn" {
-  var screen = Screen.of("a:", [], "100 start a\n110 done a\n110 start b\n130 done b\n")
+  var screen =
+    Screen.of(Example { list: "a:" }, "100 start a\n110 done a\n110 start b\n130 done b\n")
   _ = tasks.all(
     () => {
       _ = tasks.sleep(100ms)
@@ -864,10 +867,8 @@ test "a save goes by a list that changes while it waits for its turn" {
 
 // b is 20 minutes overdue, and a has run for so many seconds.
 fn with_b_overdue(list: Str, seconds: Int) -> Screen {
-  events = "540 start b\n{1800 - seconds} start a\n"
-  var screen = Screen.of(list, [("a", 60s), ("b", 60s), ("link", 30s)], events)
-  screen.wait(1s)
-  screen
+  example = Example { list, usual: [("a", 60s), ("b", 60s), ("link", 30s)] }
+  Screen.of(example, "540 start b\n{1800 - seconds} start a\n")
 }
 
 test "of two chains that are as long, the one that begins with the more overdue task is marked" {
@@ -886,12 +887,13 @@ test "a longer chain is marked, however overdue another is" {
 }
 
 test "without its events, a save leaves out a task that may have been tried again and saved" {
-  var mine = Screen.of("a:\nb:", [], "1700 start a\n1700 start b\n1705 done b\n1710 done a\n")
+  var mine =
+    Screen.of(Example { list: "a:\nb:" }, "1700 start a\n1700 start b\n1705 done b\n1710 done a\n")
   io.rename("events", "moved")
   mine.wait(1s)
   io.append_lines("moved", "1720 start a\n1740 done a\n")
   Fs.write_file("just_a", "a:")
-  var theirs = Screen.watch(2, mine.now, (80, 14), "just_a", "moved")
+  var theirs = Screen.watch(now: mine.now, list: "just_a", events: "moved")
   theirs.press("s")
 
   mine.press("s")
@@ -905,7 +907,7 @@ test "without its events, a save leaves out a task that may have been tried agai
 }
 
 test "with its events, a save adds a timing that started before one in the history" {
-  var screen = Screen.of("a:", [], "1700 start a\n1710 done a\n")
+  var screen = Screen.of(Example { list: "a:" }, "1700 start a\n1710 done a\n")
   later = Timing { start: Moment.from_seconds(1720), took: 20s }
   Fs.write_file("history", History { timings: Map.of_pairs([("a", [later])]) }.to_json())
   screen.press("s")
@@ -920,7 +922,9 @@ type Mishap = moved | moved_to_another_disk | denied
 data Round { is_retried: Bool, mishap: Mishap?, is_noticed: Bool, acts: List<(u8, Bool)> }
 
 test "a run counts once, whichever copies have lost its events" (first: Round, rest: List<Round>) {
-  var copies: List<Screen> = [Screen.of("a:", [("a", 1h)], "60 start a\n61 done a\n")]
+  var copies: List<Screen> = [
+    Screen.of(Example { list: "a:", usual: [("a", 1h)] }, "60 start a\n61 done a\n"),
+  ]
   var file = "events", attempts = 1, saved = 0s
   for number, round in [first] + rest.first_items(3) {
     if round.is_retried { try_again(file, edit attempts) }
@@ -941,7 +945,7 @@ test "a run counts once, whichever copies have lost its events" (first: Round, r
     }
 
     try_again(file, edit attempts)
-    copies.push(Screen.watch(1, Moment.epoch(), (80, 14), events: "./{file}"))
+    copies.push(Screen.watch(workers: 1, events: "./{file}"))
 
     // Whatever else is drawn, the newest copy saves, and then the oldest.
     acts = round.acts.first_items(3) + [(u8(copies.size - 1), true), (0, true)]
@@ -967,26 +971,14 @@ fn try_again(file: Str, edit attempts: Int) {
   io.append_lines("./{file}", "{start} start a\n{start + attempts} done a\n")
 }
 
-// Watches a build at 00:30:00, which is second 1800.
-fn Screen.of_run(
-  events: Str,
-  list: Str = "a:\nb:\nc:\nobjs: a b c\nlink: objs\ntest: link",
-) -> Screen {
-  usual: List<(Text, Duration)> = [
-    ("a", 40s),
-    ("b", 50s),
-    ("c", 70s),
-    ("link", 60s),
-    ("test", 120s),
-  ]
-  var screen = Screen.of(list, usual, events)
-  screen.wait(1s)
-  screen
+// Nothing is known of objs, which only groups the three objects.
+const objects = Example {
+  list: "a:\nb:\nc:\nobjs: a b c\nlink: objs\ntest: link",
+  usual: [("a", 40s), ("b", 50s), ("c", 70s), ("link", 60s), ("test", 120s)],
 }
 
 test "a begin starts a new run, and the saved timings of the last become history" {
-  var screen = Screen.of("a:", [], "1700 begin\n1700 start a\n1720 done a\njunk\n")
-  screen.wait(1s)
+  var screen = Screen.of(Example { list: "a:" }, "1700 begin\n1700 start a\n1720 done a\njunk\n")
   screen.press("s")
   expect screen.shows("guess 20s") and screen.shows("1 event skipped")
 
@@ -1008,7 +1000,7 @@ test "the time spent runs from the begin, and is never negative" {
     ("1900 begin\n1790 start a\n", "0s"),
     ("1900 begin\n1790 done a\n", "0s"),
   )
-  var screen = Screen.of_run(events, "a:")
+  var screen = Screen.of(Example { ..objects, list: "a:" }, events)
   expect screen.time_spent() == spent
 }
 
@@ -1024,7 +1016,7 @@ const partial_run = """
   """
 
 test "what's still waiting at a good end wasn't needed" {
-  var screen = Screen.of_run(partial_run)
+  var screen = Screen.of(objects, partial_run)
   expect screen.lines()[0].starts_with("Finishes in 2m10s") and screen.shows("3 waiting")
   screen.hear("1722 end 0\n")
   expect screen.lines()[0] == "Finished at 00:28:42" and screen.time_spent() == "3m42s"
@@ -1037,7 +1029,7 @@ test "what's still waiting at a good end wasn't needed" {
 }
 
 test "a start after the end is a new run of every task" {
-  var screen = Screen.of_run("{partial_run}1722 end 0\n")
+  var screen = Screen.of(objects, "{partial_run}1722 end 0\n")
   screen.hear("1790 start b\n")
   expect screen.lines()[0].starts_with("Finishes in 5m50s") and screen.time_spent() == "10s"
   expect screen.shows("5 waiting  1 running")
@@ -1050,7 +1042,7 @@ test "a start after the end is a new run of every task" {
 const stopped_run = "1700 start a\n1700 start b\n1740 done a\n1745 end 130\n"
 
 test "a stopped build cuts off what's running, and doesn't run the rest" {
-  var screen = Screen.of_run(stopped_run)
+  var screen = Screen.of(objects, stopped_run)
   screen.wait(each(0s, 1h))
   expect screen.lines()[0] == "Stopped at 00:29:05, with status 130"
   expect screen.shows("0 waiting  0 running  1 done  1 failed  4 blocked")
@@ -1066,7 +1058,7 @@ test "a stopped build cuts off what's running, and doesn't run the rest" {
 }
 
 test "a task may outlive the build, but the end doesn't move" {
-  var screen = Screen.of_run(stopped_run)
+  var screen = Screen.of(objects, stopped_run)
   screen.press("s")
   expect screen.shows("Saved 1 timing") and saved_times("a") == [40s, 40s]
   screen.hear("1746 done b\n1750 end 0\n")
@@ -1075,12 +1067,13 @@ test "a task may outlive the build, but the end doesn't move" {
   screen.press("s")
   expect screen.shows("Saved 1 timing") and saved_times("b") == [50s, 46s]
 
-  screen = Screen.of_run("{stopped_run}1746 failed b\n1750 end 0\n")
+  screen = Screen.of(objects, "{stopped_run}1746 failed b\n1750 end 0\n")
   expect screen.lines()[0] == "Failed. It ended at 00:29:05, with status 130"
 }
 
 test "a task that's cut off stops even a build whose status is 0" {
-  var screen = Screen.of_run("1760 start a\n1750 end 0\n", "b:\na:\nc: b a")
+  var screen =
+    Screen.of(Example { ..objects, list: "b:\na:\nc: b a" }, "1760 start a\n1750 end 0\n")
   expect screen.lines()[0] == "Stopped at 00:29:10" and screen.time_spent() == "0s"
   expect screen.rows()[..3] == ["a cut off 40s", "c blocked needs a 1m10s", "b not needed 50s"]
 }
@@ -1088,7 +1081,7 @@ test "a task that's cut off stops even a build whose status is 0" {
 const one_file_changed = "1785 begin a link test\n1790 start a\n"
 
 test "only the tasks that a begin names are forecast" {
-  var screen = Screen.of_run(one_file_changed)
+  var screen = Screen.of(objects, one_file_changed)
   expect screen.lines()[0] == "Finishes in 3m30s, at 00:33:30" and screen.time_spent() == "15s"
   expect screen.shows("2 waiting  1 running  3 done")
   expect screen.lines()[3] == "◆ Longest chain 3m30s: a → link → test"
@@ -1098,25 +1091,28 @@ test "only the tasks that a begin names are forecast" {
 }
 
 test "the build is believed if it reports a task that it didn't name" {
-  var screen = Screen.of_run("{one_file_changed}1795 start c\n")
+  var screen = Screen.of(objects, "{one_file_changed}1795 start c\n")
   expect screen.lines()[0] == "Finishes in 4m05s, at 00:34:05"
   expect screen.shows("2 waiting  2 running  2 done")
   expect screen.lines()[3] == "◆ Longest chain 4m05s: c → link → test"
 }
 
 test "a failure blocks through a task that isn't needed" {
-  var screen = Screen.of_run("{one_file_changed}1795 failed a\n")
+  var screen = Screen.of(objects, "{one_file_changed}1795 failed a\n")
   expect screen.shows("3 done  1 failed  2 blocked")
   expect screen.row_of("link") == "blocked needs a 1m00s"
 }
 
 test "a task that's reported done passes nothing on" {
-  var screen = Screen.of_run("{one_file_changed}1795 done objs\n{each("", "1795 failed a\n")}")
+  var screen = Screen.of(objects, "{one_file_changed}1795 done objs\n{each("", "1795 failed a\n")}")
   expect screen.shows("2 waiting") and screen.lines()[3] == "◆ Longest chain 3m00s: link → test"
 }
 
 test "a name that isn't listed is reported, and counts once it's listed" {
-  var screen = Screen.of_run("1790 begin a new new\n1790 start a\n1790 end 256\n", "a:\nb:")
+  var screen = Screen.of(
+    Example { ..objects, list: "a:\nb:" },
+    "1790 begin a new new\n1790 start a\n1790 end 256\n",
+  )
   expect screen.lines()[0] == "Finishes in 30s, at 00:30:30" and screen.shows("1 running  1 done")
   expect screen.shows("1 name in begin isn't listed: new")
   expect screen.shows("1 event skipped. Line 3: expected TIME end STATUS, from 0 to 255")
@@ -1128,23 +1124,20 @@ test "a name that isn't listed is reported, and counts once it's listed" {
 }
 
 test "many unlisted names, or a long one, leave room for the build" {
-  var screen = Screen.of_run("1790 begin x y x z a\n")
+  var screen = Screen.of(objects, "1790 begin x y x z a\n")
   expect screen.shows("3 names in begin aren't listed, such as x")
   screen.hear("1790 begin a \x1b[2J{"x,".repeat(5000)}\n")
   expect screen.shows("…") and not screen.shows("\x1b") and screen.selection().contains("a ")
 }
 
-// Watches o1 to o20, link and test, and any more of a list, at 00:30:00, which is second 1800.
-fn Screen.of_objects(events: Str, more: Str = "") -> Screen {
-  objects = List.filled_by(20, index => "o{index + 1}")
-  list = "{objects.join(":\n")}:\nlink: {objects.join(" ")}\ntest: link\n{more}"
+// o1 to o20, link and test, and any more of a list.
+fn twenty_objects(more: Str = "") -> Example {
+  names = List.filled_by(20, index => "o{index + 1}")
   var usual: List<(Text, Duration)> = [("link", 60s), ("test", 120s), ("lint", 10s)]
-  for name in objects { usual.push((name, 40s)) }
+  for name in names { usual.push((name, 40s)) }
 
-  var screen = Screen.of(list, usual, events)
-  screen.session.resize((100, 34))
-  screen.wait(1s)
-  screen
+  list = "{names.join(":\n")}:\nlink: {names.join(" ")}\ntest: link\n{more}"
+  Example { list, usual, size: (100, 34) }
 }
 
 // The lines for so many objects, which each took that long.
@@ -1156,7 +1149,7 @@ fn objects_done(count: Size, took: Duration) -> Text {
 }
 
 test "on a slow day the finish and the starts are later, and the rest is in the usual times" {
-  var screen = Screen.of_objects(objects_done(4, 80s))
+  var screen = Screen.of(twenty_objects(), objects_done(4, 80s))
   expect screen.lines()[0] == "Finishes in 16m40s, at 00:46:40" and screen.pace() == 200
   expect screen.row_of("link") == "waiting starts in 10m40s 1m00s"
   expect screen.row_of("o1") == "done 1m20s 40s +40s"
@@ -1166,14 +1159,18 @@ test "on a slow day the finish and the starts are later, and the rest is in the 
   expect screen.time_spent() == "1m40s" and screen.lines()[1].count("█") == 8
 }
 
-// Three tasks took twice their usual time, and link, which usually takes 30m, is running.
-fn Screen.of_long_link(link_has_run: Duration) -> Screen {
-  usual: List<(Text, Duration)> = [("a", 20s), ("b", 20s), ("c", 20s), ("link", 30m), ("test", 1m)]
-  events = ["a", "b", "c"].map(name => "1700 start {name}\n1740 done {name}\n").join("")
-  var screen = Screen.of("a:\nb:\nc:\nlink: a b c\ntest: link", usual, "{events}1800 start link\n")
-  screen.session.resize((100, 14))
-  screen.wait(1s + link_has_run)
-  screen
+// a, b and c, which usually take 20s each and so are just enough for a pace, and then other tasks.
+fn abc_then(list: Str, usual: [(Text, Duration)]) -> Example {
+  var example = Example { list: "a:\nb:\nc:\n{list}" }
+  for name in ["a", "b", "c"] { example.usual.push((name, 20s)) }
+  example.usual.extend(usual)
+  example
+}
+
+// The lines for a, b and c, which each took that long.
+fn abc_done(took: Duration) -> Text {
+  end = Moment.from_seconds(1700) + took
+  ["a", "b", "c"].map(name => "1700 start {name}\n{end} done {name}\n").join("")
 }
 
 test "on a slow day, a running task is expected to take its estimate at that pace" {
@@ -1182,20 +1179,22 @@ test "on a slow day, a running task is expected to take its estimate at that pac
     (10m, "52m00s", "starts in 50m00s", "21m00s"),
     (61m, "2m00s", "up next", "1m00s"),
   )
-  var screen = Screen.of_long_link(link_has_run)
+  example = abc_then("link: a b c\ntest: link", [("link", 30m), ("test", 1m)])
+  var screen = Screen.of(Example { ..example, size: (100, 14) }, "{abc_done(40s)}1800 start link\n")
+  screen.wait(link_has_run)
   expect screen.shows("Finishes in {wait},") and screen.pace() == 200
   expect screen.row_of("test") == "waiting {start} 1m00s"
   expect screen.lines().has("◆ Longest chain {chain}: link → test")
 }
 
 test "on a quick day the finish and the starts are sooner" {
-  var screen = Screen.of_objects(objects_done(4, 30s))
+  var screen = Screen.of(twenty_objects(), objects_done(4, 30s))
   expect screen.lines()[0] == "Finishes in 6m15s, at 00:36:15" and screen.pace() == 75
   expect screen.row_of("link") == "waiting starts in 4m00s 1m00s"
 }
 
 test "but the finish is never sooner than the longest chain of estimates" {
-  var screen = Screen.of_objects(objects_done(20, 20s))
+  var screen = Screen.of(twenty_objects(), objects_done(20, 20s))
   expect screen.lines()[0] == "Finishes in 3m00s, at 00:33:00"
   expect screen.pace_line() == PaceLine.chain(50)
   expect screen.shows("◆ Longest chain 3m00s: link → test")
@@ -1204,45 +1203,37 @@ test "but the finish is never sooner than the longest chain of estimates" {
 
 const chain_sets_finish = "Pace is 50% of the usual times, but the longest chain sets the finish"
 
-// Three tasks took half their usual time, and each of the rest usually takes 100s.
-fn Screen.of_quick_day(rest: [Str]) -> Screen {
-  var usual: List<(Text, Duration)> = [("a", 20s), ("b", 20s), ("c", 20s)]
-  for name in rest { usual.push((name, 100s)) }
-
-  events = ["a", "b", "c"].map(name => "1700 start {name}\n1710 done {name}\n").join("")
-  Screen.of(usual.map(((name, _)) => "{name}:\n").join(""), usual, events)
-}
-
 test "the pace's line says so if the longest chain sets the finish" {
-  var screen = Screen.of_quick_day(["d"])
+  var screen = Screen.of(abc_then("d:", [("d", 100s)]), abc_done(10s))
   expect screen.shows("Finishes in 1m40s") and screen.lines()[2] == chain_sets_finish
   screen.session.resize((40, 14))
   expect screen.lines()[2..4].join(" ") == chain_sets_finish
 }
 
 test "but not if the scaled time left is just as long" {
-  var screen = Screen.of_quick_day(["d", "e", "f", "g"])
+  example = abc_then("d:\ne:\nf:\ng:", [("d", 100s), ("e", 100s), ("f", 100s), ("g", 100s)])
+  var screen = Screen.of(example, abc_done(10s))
   expect screen.shows("Finishes in 1m40s")
   expect screen.lines()[2] == "Forecast at 50% of the usual times"
 }
 
 test "no pace changes the order of rows, the chain or a running task's row" {
   running = "1790 start o9\n1750 start o7\n"
-  var usual = Screen.of_objects(objects_done(4, 40s) + running)
-  var screen = Screen.of_objects(objects_done(4, each(1s, 41s, 80s, 1000s)) + running)
+  var usual = Screen.of(twenty_objects(), objects_done(4, 40s) + running)
+  var screen = Screen.of(twenty_objects(), objects_done(4, each(1s, 41s, 80s, 1000s)) + running)
   expect screen.names() == usual.names()
   expect screen.shows(usual.lines()[3]) and screen.app.forecast.marked == usual.app.forecast.marked
   for name in ["o7", "o9"] { expect screen.row_of(name) == usual.row_of(name) }
 }
 
 test "the pace can be read at 40 columns" {
-  var screen = Screen.of_objects(objects_done(4, 80s))
+  var screen = Screen.of(twenty_objects(), objects_done(4, 80s))
   screen.session.resize((40, 14))
   expect screen.lines().has("Forecast at 200% of the usual times")
 }
 
 test "there's no pace until three tasks are done" {
-  var screen = Screen.of_objects(objects_done(2, 80s))
+  var screen = Screen.of(twenty_objects(), objects_done(2, 80s))
   expect screen.shows("Finishes in 9m00s") and screen.pace() is none
   screen.hear("1780 start o3\n1800 done o3\n")
   expect screen.shows("Finishes in 13m30s") and screen.pace() == 150
@@ -1250,21 +1241,24 @@ test "there's no pace until three tasks are done" {
 
 test "nor until their estimates total a minute" {
   (usual, wait, pace) = each<(Duration, Str, Int?)>((19s, "1m40s", none), (20s, "3m20s", some(200)))
-  events = ["a", "b", "c"].map(name => "1700 start {name}\n1740 done {name}\n").join("")
-  var screen =
-    Screen.of("a:\nb:\nc:\nd:", [("a", 20s), ("b", 20s), ("c", usual), ("d", 100s)], events)
+  example = Example {
+    list: "a:\nb:\nc:\nd:",
+    usual: [("a", 20s), ("b", 20s), ("c", usual), ("d", 100s)],
+  }
+
+  var screen = Screen.of(example, abc_done(40s))
   expect screen.shows("Finishes in {wait}") and screen.pace() == pace
 }
 
 test "a guess, a failure and a finish with no start don't count in the pace" {
   others =
     "700 start new\n1700 done new\n1200 start lint\n1700 failed lint\n1790 done o5\n1790 done o6\n"
-  var screen = Screen.of_objects(objects_done(4, 80s) + others, more: "new:\nlint:")
+  var screen = Screen.of(twenty_objects(more: "new:\nlint:"), objects_done(4, 80s) + others)
   expect screen.shows("Failed. The rest ends in 15m20s") and screen.pace() == 200
 }
 
 test "a task counts in the pace once, by its latest attempt" {
-  var screen = Screen.of_objects("{objects_done(4, 80s)}1790 start o4\n")
+  var screen = Screen.of(twenty_objects(), "{objects_done(4, 80s)}1790 start o4\n")
   expect screen.shows("Finishes in 17m50s") and screen.pace() == 200
   expect screen.row_of("link") == "waiting starts in 11m50s 1m00s"
   screen.hear("1790 start o3\n")
@@ -1280,14 +1274,14 @@ test "the finish goes by the pace that's shown, which is rounded and kept within
     (40s, 4000s, "33m20s", some(400)),
     (1s, 1s, "4m10s", some(50)),
   )
-  var screen = Screen.of_objects("{objects_done(4, four)}1800 start o5\n")
+  var screen = Screen.of(twenty_objects(), "{objects_done(4, four)}1800 start o5\n")
   screen.wait(fifth)
   screen.hear("{screen.now} done o5\n")
   expect screen.shows("Finishes in {wait}") and screen.pace() == pace
 }
 
 test "a save stores the real times and keeps the pace, which lasts only for its run" {
-  var screen = Screen.of_objects(objects_done(4, 80s))
+  var screen = Screen.of(twenty_objects(), objects_done(4, 80s))
   screen.press("s")
   expect screen.shows("Saved 4 timings")
   for name in ["o1", "o2", "o3", "o4"] { expect saved_times(name) == [40s, 80s] }
@@ -1301,7 +1295,7 @@ test "a save stores the real times and keeps the pace, which lasts only for its 
 }
 
 test "the pace goes once nothing is waiting or running, even with no end" {
-  var screen = Screen.of_objects("{objects_done(20, 80s)}1780 start link\n")
+  var screen = Screen.of(twenty_objects(), "{objects_done(20, 80s)}1780 start link\n")
   expect screen.pace() == 200
   screen.hear(each("1800 failed link\n", "1800 done link\n1800 done test\n"))
   expect screen.pace() is none
@@ -1309,7 +1303,6 @@ test "the pace goes once nothing is waiting or running, even with no end" {
 
 test "the longest times that the files can hold don't break the pace" {
   events = ["a", "b", "c"].map(name => "1 start {name}\n253402300799 done {name}\n").join("")
-  usual: List<(Text, Duration)> = [("a", 20s), ("b", 20s), ("c", 20s), ("d", 24h * 365 * 36_000)]
-  var screen = Screen.of("a:\nb:\nc:\nd:\ne: d", usual, events)
+  var screen = Screen.of(abc_then("d:\ne: d", [("d", 24h * 365 * 36_000)]), events)
   expect screen.shows("Finishes in 320255973h") and screen.pace() == 400
 }

@@ -15,29 +15,40 @@ with Fs, Disk, FileInfo, FileControl = FakeDisk.new()
 
 pub data Screen { app: App, session: ui.Session, now: Moment }
 
-// Watches a build with two workers, at 00:01:40. Nothing is known of link.
-pub fn Screen.new(events: Str, workers: Int = 2) -> Screen {
-  run_as_written()
-  Fs.write_file("events", events)
-  history = history_of([("parser", 10s), ("core", 20s), ("docs", 15s)])
-  Fs.write_file("history", history.to_json())
-  Fs.write_file("tasks", "parser:\ncore: parser\ndocs:\nlink: core docs")
-  Screen.watch(workers, Moment.from_seconds(100), (80, 14))
+// Every example begins to be watched at this moment, which is 00:30:00.
+const example_time = Moment.from_seconds(1800)
+
+// A list of tasks and their usual times, on a screen of so many columns and rows.
+pub data Example {
+  list: Text,
+  usual: List<(Text, Duration)> = [],
+  workers: Int = 2,
+  size: (Int, Int) = (80, 14),
 }
 
-// Watches a build with two workers, one second before 00:30:00, which is second 1800.
-pub fn Screen.of(list: Str, usual: [(Text, Duration)], events: Str) -> Screen {
-  run_as_written()
-  Fs.write_file("history", history_of(usual).to_json())
-  Fs.write_file("tasks", list)
-  Fs.write_file("events", events)
-  Screen.watch(2, Moment.from_seconds(1799), (80, 14))
+// Nothing is known of link, so it's guessed to take 15s.
+pub const compiler = Example {
+  list: "parser:\ncore: parser\ndocs:\nlink: core docs",
+  usual: [("parser", 10s), ("core", 20s), ("docs", 15s)],
 }
 
+pub fn Example.write(self, events: Str) {
+  run_as_written()
+  Fs.write_file("tasks", @list)
+  Fs.write_file("history", history_of(@usual).to_json())
+  Fs.write_file("events", events)
+}
+
+pub fn Screen.of(example: Example, events: Str = "") -> Screen {
+  example.write(events)
+  Screen.watch(example.workers, example_time, example.size)
+}
+
+// Watches the files that are already there, as another copy of the program would.
 pub fn Screen.watch(
-  workers: Int,
-  now: Moment,
-  size: (Int, Int),
+  workers: Int = 2,
+  now: Moment = example_time,
+  size: (Int, Int) = (80, 14),
   list: Path = "tasks",
   events: Path = "events",
 ) -> Screen {
