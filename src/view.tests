@@ -20,12 +20,12 @@ with Fs, Disk, FileInfo, FileControl = FakeDisk.new()
 test "the headline follows the build" {
   var screen = Screen.of(compiler)
   expect screen.lines()[0] == "Not started. It should take 45s (1 task is a guess)"
-  screen.after_events("1800 start parser\n1800 start docs\n")
+  screen.add_events("1800 start parser\n1800 start docs\n", wait: 1s)
   expect screen.lines()[0] == "Finishes in 44s, at 00:30:45 (1 task is a guess)"
-  screen.after_events("1801 done parser\n1801 done docs\n1801 done core\n1801 start link\n")
+  screen.add_events("1801 done parser\n1801 done docs\n1801 done core\n1801 start link\n", wait: 1s)
   screen.wait(1m)
   expect screen.lines()[0] == "Finishes at any moment (1 task is a guess)"
-  screen.after_events("1860 done link\n")
+  screen.add_events("1860 done link\n", wait: 1s)
   expect screen.lines()[0] == "Finished at 00:31:00" and screen.lines()[1].ends_with(" 1m00s")
 }
 
@@ -33,7 +33,7 @@ test "a failure is in the headline and the counts" {
   var screen = Screen.of(compiler, "1795 start parser\n1795 start docs\n1799 failed parser\n")
   expect screen.lines()[0] == "Failed. The rest ends in 10s, at 00:30:10"
   expect screen.lines()[2].starts_with("0 waiting  1 running  0 done  1 failed  2 blocked")
-  screen.after_events("1801 done docs\n")
+  screen.add_events("1801 done docs\n", wait: 1s)
   expect screen.lines()[0] == "Failed. It ended at 00:30:01"
 }
 
@@ -72,8 +72,9 @@ test "the last lines count, though the build removes its file straight after the
 
 test "a file that can't be read is reported, and tried again" {
   var screen = Screen.of(compiler)
+  io.append_lines("events", "1800 start docs\n")
   Fs.denied = ["events"]
-  screen.after_events("1800 start docs\n")
+  screen.wait(1s)
   expect screen.shows("Can't read the events")
   Fs.denied = []
   screen.wait(1s)
@@ -121,12 +122,12 @@ test "the selection goes with its task, until that changes state" {
   var screen = Screen.of(compiler)
   screen.press(down)
   expect screen.selection().contains("docs")
-  screen.after_events("1800 start docs\n")
+  screen.add_events("1800 start docs\n", wait: 1s)
   expect screen.selection().contains("parser")
 
   screen.press(down)
   expect screen.selection().contains("core")
-  screen.after_events("1801 done docs\n")
+  screen.add_events("1801 done docs\n", wait: 1s)
   expect screen.selection().contains("core") and screen.app.rows.selected == 1
 }
 
@@ -154,7 +155,7 @@ test "Enter opens the selected task's output, which follows its end until it's s
 
   screen.press("\x1b[H")
   Fs.write_file("logs/docs.log", "{pages}\x1b[31mindex\nmore")
-  screen.after_events("1801 failed docs\n")
+  screen.add_events("1801 failed docs\n", wait: 1s)
   expect screen.shows("first page") and screen.shows("docs (failed)")
 
   Fs.write_file("logs/docs.log", "second try")
@@ -181,7 +182,7 @@ test "s saves once, and says what it did" {
   io.remove("history")
   screen.press("s")
   expect screen.shows("nothing to save") and not Fs.files.has("history")
-  screen.after_events("1799 done parser\n")
+  screen.add_events("1799 done parser\n", wait: 1s)
   screen.press("s")
   expect screen.shows("Saved 1 timing in history")
   screen.press("s")
@@ -193,7 +194,7 @@ test "s saves once, and says what it did" {
 test "a task that's saved and then tried again is still a guess, and is saved once" {
   var screen = Screen.of(compiler, "1760 start link\n1770 done link\n")
   screen.press("s")
-  screen.after_events("1780 start link\n1795 done link\n")
+  screen.add_events("1780 start link\n1795 done link\n", wait: 1s)
   expect screen.rows()[3] == "link done 15s guess 15s"
   screen.press("s")
   expect screen.shows("Saved 1 timing") and saved_times("link") == [15s]
@@ -202,7 +203,7 @@ test "a task that's saved and then tried again is still a guess, and is saved on
 test "a copy that hasn't seen the retry yet doesn't save the run a second time" {
   var ahead = Screen.of(compiler, "1760 start link\n1770 done link\n")
   var behind = Screen.of(compiler, "1760 start link\n1770 done link\n")
-  ahead.after_events("1780 start link\n1795 done link\n")
+  ahead.add_events("1780 start link\n1795 done link\n", wait: 1s)
   ahead.press("s")
   behind.press("s")
   expect behind.shows("already saved") and saved_times("link") == [15s]
@@ -298,7 +299,7 @@ test "no events, keys or sizes break the screen" (steps: List<Step>) {
     match step {
       :event(task, action, seconds) => {
         name = screen.app.list.plan.tasks[task % 4].name
-        screen.after_events("{seconds} {["start", "done", "failed"][action % 3]} {name}\n")
+        screen.add_events("{seconds} {["start", "done", "failed"][action % 3]} {name}\n", wait: 1s)
       }
       :input(choice) => {
         events = screen.session.active_events()
@@ -476,7 +477,7 @@ test "the screen shows what the forecast holds" (
   for (event, key) in steps.first_items(8) {
     lines = build.lines_of(event)
     build.lines.extend(lines)
-    screen.after_events(model.events_text(lines))
+    screen.add_events(model.events_text(lines), wait: 1s)
     if key is some(pressed) { screen.press(key_bytes(pressed)) }
     screen.expect_forecast(build)
   }
@@ -495,7 +496,7 @@ test "the screen shows the forecast as runs begin and end" (
   Fs.write_file("history", build.history().to_json())
   var screen = Screen.watch(workers, Moment.epoch(), (100, 22))
   for step in file.steps()[if has_begin { 0 } else { 1 }..] {
-    screen.after_events(build.take_step(step))
+    screen.add_events(build.take_step(step), wait: 1s)
     screen.expect_forecast(build)
   }
 }
@@ -514,7 +515,7 @@ test "the screen shows the forecast on slow days and quick ones, before and afte
   var screen = Screen.watch(workers, Moment.epoch(), (100, 22))
   screen.expect_forecast(build)
   for step in steps.first_items(3) {
-    screen.after_events(build.take_step(step))
+    screen.add_events(build.take_step(step), wait: 1s)
     screen.expect_forecast(build)
   }
 
@@ -568,7 +569,7 @@ test "from 40 columns up, a screen says all that matters on a wide one" (
   screen.session.resize((width, 30))
   expect screen.essentials() == wide
 
-  screen.hear(build.take_step(:mark(mark)))
+  screen.add_events(build.take_step(:mark(mark)))
   narrow = screen.essentials()
   screen.session.resize((200, 30))
   expect screen.essentials() == narrow
@@ -670,7 +671,7 @@ fn seen_and_saved(build: Build, events: Str, list: DrawnList) -> (List<List<tui.
   Fs.write_file("events", events)
   var screen = Screen.watch(build.workers, model.moment(6), (100, 22))
   before = screen.frame().runs()
-  screen.after_list(list.text())
+  screen.change_list(list.text())
   screen.press("s")
   (before + screen.frame().runs(), history_file.load("history"))
 }
@@ -755,8 +756,7 @@ fn switch_branches() -> Screen {
     Screen.of(Example { list: "a:\nold:", usual: [("a", 60s), ("old", 600s), ("new", 300s)] })
   expect screen.lines()[0] == "Not started. It should take 10m00s"
   Fs.write_file("events", "1640 start a\n1700 done a\n1700 start new\n")
-  Fs.write_file("tasks", "a:\nnew: a")
-  screen.poll()
+  screen.change_list("a:\nnew: a")
   screen
 }
 
@@ -788,12 +788,12 @@ test "lines that were skipped count against a new list, even once their file has
 
 test "a bad list is reported, and the build is followed by the last good one" {
   var screen = switch_branches()
-  screen.after_list("a: new\nnew: a")
+  screen.change_list("a: new\nnew: a")
   expect screen.shows("tasks: these tasks need each other") and screen.shows("1 running")
-  screen.after_events("1801 done new\n")
+  screen.add_events("1801 done new\n", wait: 1s)
   expect screen.lines()[0] == "Finished at 00:30:01" and screen.shows("2 done")
   expect screen.shows("need each other")
-  screen.after_list("a:\nnew: a")
+  screen.change_list("a:\nnew: a")
   expect screen.shows("2 done") and not screen.shows("need each other")
 }
 
@@ -801,12 +801,12 @@ test "an open output keeps to its task, and closes if that's dropped" {
   var screen = switch_branches()
   Fs.write_file("logs/new.log", "one\n")
   screen.press("\r")
-  screen.after_list("first:\na:\nnew: a")
+  screen.change_list("first:\na:\nnew: a")
   Fs.write_file("logs/new.log", "one\ntwo\n")
   screen.wait(1s)
   expect screen.shows("1 waiting") and screen.shows("new (running)") and screen.shows("│two")
 
-  screen.after_list("first:\na:")
+  screen.change_list("first:\na:")
   expect screen.app.output is none and screen.app.rows.selected == 0
   expect screen.selection().contains("first")
   expect screen.shows("1 waiting  0 running  1 done") and screen.shows("1 event skipped")
@@ -814,7 +814,7 @@ test "an open output keeps to its task, and closes if that's dropped" {
 
 test "a long cycle leaves room for the build" {
   var screen = switch_branches()
-  screen.after_list(List.filled_by(500, id => "t{id}: t{(id + 1) % 500}\n").join(""))
+  screen.change_list(List.filled_by(500, id => "t{id}: t{(id + 1) % 500}\n").join(""))
   expect screen.shows("need each other") and screen.shows("…")
   expect screen.selection().contains("new")
 }
@@ -824,7 +824,7 @@ test "an output that's scrolled stays where it is as the list changes" {
   Fs.write_file("logs/new.log", "first page\n{"page\n".repeat(50)}")
   screen.press("\r")
   screen.press("\x1b[H")
-  screen.after_list(each("first:\nnew:", "oops"))
+  screen.change_list(each("first:\nnew:", "oops"))
   expect screen.shows("first page")
 }
 
@@ -832,16 +832,16 @@ test "the selection is on the last row if its task changes state and its own row
   var screen = Screen.of(Example { list: "a:\nb:\nc:\nd:" })
   screen.press(down.repeat(3))
   io.append_lines("events", "1800 start d\n")
-  screen.after_list("a:\nd:")
+  screen.change_list("a:\nd:")
   expect screen.names() == ["d", "a"] and screen.app.rows.selected == 1
 }
 
 test "the top row is selected if an output's task is dropped, though another was selected" {
   var screen = Screen.of(Example { list: "a:\nb:\nc:" })
   screen.press("{down}\r")
-  screen.after_events("1800 start b\n")
+  screen.add_events("1800 start b\n", wait: 1s)
   expect screen.shows("b (running)") and screen.names()[screen.app.rows.selected] == "a"
-  screen.after_list("c:\na:")
+  screen.change_list("c:\na:")
   expect screen.app.output is none and screen.app.rows.selected == 0
 }
 
@@ -982,11 +982,11 @@ test "a begin starts a new run, and the saved timings of the last become history
   screen.press("s")
   expect screen.shows("guess 20s") and screen.shows("1 event skipped")
 
-  screen.hear("1795 begin\n")
+  screen.add_events("1795 begin\n")
   expect screen.lines()[0] == "Finishes in 20s, at 00:30:20" and screen.shows("1 waiting")
   expect not screen.shows("guess") and not screen.shows("skipped")
 
-  screen.hear("1795 start a\n1799 done a\n")
+  screen.add_events("1795 start a\n1799 done a\n")
   screen.press("s")
   screen.press("s")
   expect saved_times("a") == [20s, 4s]
@@ -1018,7 +1018,7 @@ const partial_run = """
 test "what's still waiting at a good end wasn't needed" {
   var screen = Screen.of(objects, partial_run)
   expect screen.lines()[0].starts_with("Finishes in 2m10s") and screen.shows("3 waiting")
-  screen.hear("1722 end 0\n")
+  screen.add_events("1722 end 0\n")
   expect screen.lines()[0] == "Finished at 00:28:42" and screen.time_spent() == "3m42s"
   expect screen.shows("0 waiting  0 running  6 done")
   expect screen.names() == ["test", "link", "a", "b", "c", "objs"]
@@ -1030,7 +1030,7 @@ test "what's still waiting at a good end wasn't needed" {
 
 test "a start after the end is a new run of every task" {
   var screen = Screen.of(objects, "{partial_run}1722 end 0\n")
-  screen.hear("1790 start b\n")
+  screen.add_events("1790 start b\n")
   expect screen.lines()[0].starts_with("Finishes in 5m50s") and screen.time_spent() == "10s"
   expect screen.shows("5 waiting  1 running")
   expect screen.lines()[3]
@@ -1061,7 +1061,7 @@ test "a task may outlive the build, but the end doesn't move" {
   var screen = Screen.of(objects, stopped_run)
   screen.press("s")
   expect screen.shows("Saved 1 timing") and saved_times("a") == [40s, 40s]
-  screen.hear("1746 done b\n1750 end 0\n")
+  screen.add_events("1746 done b\n1750 end 0\n")
   expect screen.lines()[0] == "Stopped at 00:29:05, with status 130"
   expect screen.time_spent() == "45s" and screen.shows("2 done  0 failed  4 blocked")
   screen.press("s")
@@ -1117,8 +1117,7 @@ test "a name that isn't listed is reported, and counts once it's listed" {
   expect screen.shows("1 name in begin isn't listed: new")
   expect screen.shows("1 event skipped. Line 3: expected TIME end STATUS, from 0 to 255")
 
-  Fs.write_file("tasks", "a:\nb:\nnew: a")
-  screen.poll()
+  screen.change_list("a:\nb:\nnew: a")
   expect screen.lines()[0] == "Finishes in 1m20s, at 00:31:20 (1 task is a guess)"
   expect not screen.shows("listed") and screen.shows("Line 3")
 }
@@ -1126,7 +1125,7 @@ test "a name that isn't listed is reported, and counts once it's listed" {
 test "many unlisted names, or a long one, leave room for the build" {
   var screen = Screen.of(objects, "1790 begin x y x z a\n")
   expect screen.shows("3 names in begin aren't listed, such as x")
-  screen.hear("1790 begin a \x1b[2J{"x,".repeat(5000)}\n")
+  screen.add_events("1790 begin a \x1b[2J{"x,".repeat(5000)}\n")
   expect screen.shows("…") and not screen.shows("\x1b") and screen.selection().contains("a ")
 }
 
@@ -1235,7 +1234,7 @@ test "the pace can be read at 40 columns" {
 test "there's no pace until three tasks are done" {
   var screen = Screen.of(twenty_objects(), objects_done(2, 80s))
   expect screen.shows("Finishes in 9m00s") and screen.pace() is none
-  screen.hear("1780 start o3\n1800 done o3\n")
+  screen.add_events("1780 start o3\n1800 done o3\n")
   expect screen.shows("Finishes in 13m30s") and screen.pace() == 150
 }
 
@@ -1261,9 +1260,9 @@ test "a task counts in the pace once, by its latest attempt" {
   var screen = Screen.of(twenty_objects(), "{objects_done(4, 80s)}1790 start o4\n")
   expect screen.shows("Finishes in 17m50s") and screen.pace() == 200
   expect screen.row_of("link") == "waiting starts in 11m50s 1m00s"
-  screen.hear("1790 start o3\n")
+  screen.add_events("1790 start o3\n")
   expect screen.shows("Finishes in 8m50s") and screen.pace() is none
-  screen.hear("1800 done o3\n1800 done o3\n")
+  screen.add_events("1800 done o3\n1800 done o3\n")
   expect screen.pace() == 142
 }
 
@@ -1276,7 +1275,7 @@ test "the finish goes by the pace that's shown, which is rounded and kept within
   )
   var screen = Screen.of(twenty_objects(), "{objects_done(4, four)}1800 start o5\n")
   screen.wait(fifth)
-  screen.hear("{screen.now} done o5\n")
+  screen.add_events("{screen.now} done o5\n")
   expect screen.shows("Finishes in {wait}") and screen.pace() == pace
 }
 
@@ -1287,9 +1286,9 @@ test "a save stores the real times and keeps the pace, which lasts only for its 
   for name in ["o1", "o2", "o3", "o4"] { expect saved_times(name) == [40s, 80s] }
   expect screen.shows("Finishes in 16m40s") and screen.pace() == 200
 
-  screen.hear("1800 end 130\n")
+  screen.add_events("1800 end 130\n")
   expect screen.shows("Stopped at") and screen.pace() is none
-  screen.hear("1800 begin\n")
+  screen.add_events("1800 begin\n")
   expect screen.shows("Finishes in 11m00s") and screen.pace() is none
   expect screen.row_of("o1") == "waiting up next 1m20s"
 }
@@ -1297,7 +1296,7 @@ test "a save stores the real times and keeps the pace, which lasts only for its 
 test "the pace goes once nothing is waiting or running, even with no end" {
   var screen = Screen.of(twenty_objects(), "{objects_done(20, 80s)}1780 start link\n")
   expect screen.pace() == 200
-  screen.hear(each("1800 failed link\n", "1800 done link\n1800 done test\n"))
+  screen.add_events(each("1800 failed link\n", "1800 done link\n1800 done test\n"))
   expect screen.pace() is none
 }
 

@@ -65,31 +65,26 @@ pub fn Screen.watch(
 
 // Time, files and keys
 
+// Moves the clock on, and lets the screen refresh.
 pub fn Screen.wait(edit self, time: Duration) {
   @now += time
-  @session.advance(time)
+  @session.advance(max(time, refresh_period))
   _ = @frame()
 }
 
-// Reads the files again, with the clock held still.
-pub fn Screen.poll(edit self) {
-  @session.advance(refresh_period)
-  _ = @frame()
-}
+// Lets the screen refresh, with the clock held still.
+pub fn Screen.poll(edit self) { @wait(0s) }
 
-pub fn Screen.after_events(edit self, events: Str) {
-  Fs.write_file("events", concat([Fs.files["events"], events]))
-  @wait(1s)
-}
-
-pub fn Screen.hear(edit self, events: Str) {
+// The screen reads these lines after the wait, if one is given, and otherwise at once.
+pub fn Screen.add_events(edit self, events: Str, wait: Duration = 0s) {
   io.append_lines("events", events)
-  @poll()
+  @wait(wait)
 }
 
-pub fn Screen.after_list(edit self, list: Str) {
+// The screen reads this at once.
+pub fn Screen.change_list(edit self, list: Str) {
   Fs.write_file("tasks", list)
-  @wait(1s)
+  @poll()
 }
 
 pub const down = "\x1b[B"
