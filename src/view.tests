@@ -443,11 +443,10 @@ fn Screen.expect_forecast(edit self, build: Build) {
   expect count_line.starts_with(counts.join("  "))
     and count_line.contains(" {build.workers} worker")
 
-  top = lines.find_where(line => line.starts_with("Task")) else panic("there's no list")
-  rows = lines[top + 1..lines.size - 1].filter(line => not line.is_blank())
-  shown = rows.map(line => expect_row(line, @app, paced))
+  (_, room) = @split_at_list()
+  shown = room.filter(line => not line.is_blank()).map(line => expect_row(line, @app, paced))
   expect Set.of(shown).size == shown.size
-  expect shown.size == min(build.tasks.size, lines.size - top - 2)
+  expect shown.size == min(build.tasks.size, room.size)
 }
 
 type Key = down | up | end | sort
@@ -466,13 +465,9 @@ test "the screen shows what the forecast holds" (
   ticks: Tick,
   is_small: Bool,
 ) {
-  run_as_written()
-  Fs.write_file("events", "")
   var build = Build.of(tasks, [], workers)
-  Fs.write_file("tasks", build.list())
-  Fs.write_file("history", build.history().to_json())
   size = if is_small { (100, 11) } else { (120, 20) }
-  var screen = Screen.watch(workers, model.moment(ticks), size)
+  var screen = Screen.of_drawn(build, now: model.moment(ticks), size: size)
   screen.expect_forecast(build)
   for (event, key) in steps.first_items(8) {
     lines = build.lines_of(event)
@@ -489,12 +484,8 @@ test "the screen shows the forecast as runs begin and end" (
   has_begin: Bool,
   workers: FewWorkers,
 ) {
-  run_as_written()
-  Fs.write_file("events", "")
   var build = Build.of(tasks, [], workers)
-  Fs.write_file("tasks", build.list())
-  Fs.write_file("history", build.history().to_json())
-  var screen = Screen.watch(workers, Moment.epoch(), (100, 22))
+  var screen = Screen.of_drawn(build)
   for step in file.steps()[if has_begin { 0 } else { 1 }..] {
     screen.add_events(build.take_step(step), wait: 1s)
     screen.expect_forecast(build)
@@ -507,12 +498,8 @@ test "the screen shows the forecast on slow days and quick ones, before and afte
   workers: FewWorkers,
   width: Width,
 ) {
-  run_as_written()
   var build = day.build(workers)
-  Fs.write_file("events", model.events_text(build.lines))
-  Fs.write_file("tasks", build.list())
-  Fs.write_file("history", build.history().to_json())
-  var screen = Screen.watch(workers, Moment.epoch(), (100, 22))
+  var screen = Screen.of_drawn(build, model.events_text(build.lines))
   screen.expect_forecast(build)
   for step in steps.first_items(3) {
     screen.add_events(build.take_step(step), wait: 1s)
@@ -534,11 +521,10 @@ type Width = Int where 40 <= it <= 100
 // What can't be done without: the words above the list, apart from the chain's line, and for each
 // row its ◆, name, state, bar and estimate.
 fn Screen.essentials(edit self) -> List<Text> {
-  lines = @lines()
-  top = lines.find_where(line => line.starts_with("Task")) else panic("there's no list")
-  sentences = lines[..top].filter(line => not ["█", "░", "◆", "─"].any(mark => line.contains(mark)))
+  (above, rows) = @split_at_list()
+  sentences = above.filter(line => not ["█", "░", "◆", "─"].any(mark => line.contains(mark)))
   var found: List<Text> = [sentences.join(" ").words().list().join(" ")]
-  for line in lines[top + 1..top + 1 + @app.list.plan.tasks.size] {
+  for line in rows[..@app.list.plan.tasks.size] {
     words = line.trim_prefix("◆").words().list()
     has_bar = words[2].chars.all(char => char is '━' | '═' | '·')
     estimate = words.last_where(word => not word.starts_with("+")) else panic("it has a state")
@@ -558,12 +544,13 @@ test "from 40 columns up, a screen says all that matters on a wide one" (
   is_by_overrun: Bool,
   mark: DrawnMark,
 ) {
-  run_as_written()
   var build = Build.of(tasks, events, workers)
-  Fs.write_file("tasks", build.list())
-  Fs.write_file("history", build.history().to_json())
-  Fs.write_file("events", "{model.events_text(build.lines)}oops\n")
-  var screen = Screen.watch(workers, model.moment(6), (200, 30))
+  var screen = Screen.of_drawn(
+    build,
+    "{model.events_text(build.lines)}oops\n",
+    now: model.moment(6),
+    size: (200, 30),
+  )
   if is_by_overrun { screen.press("o") }
   wide = screen.essentials()
   screen.session.resize((width, 30))
@@ -604,13 +591,9 @@ test "the screen is the same whenever you began to watch" (
   last_list: DrawnList,
   workers: FewWorkers,
 ) {
-  run_as_written()
   var build = Build.of(tasks, [], workers)
-  Fs.write_file("tasks", build.list())
-  Fs.write_file("history", build.history().to_json())
-  Fs.write_file("events", "")
+  var watcher = Screen.of_drawn(build)
   Fs.write_file("good", build.list())
-  var watcher = Screen.watch(workers, Moment.epoch(), (100, 22))
   var buffer = List<u8>(), written = 0, is_list_good = true
 
   // However few turns are drawn, the list changes.
@@ -666,10 +649,7 @@ test "the screen is the same whenever you began to watch" (
 
 // Returns the screen, and then the screen and the history after a change of list and a save.
 fn seen_and_saved(build: Build, events: Str, list: DrawnList) -> (List<List<tui.Run>>, History) {
-  Fs.write_file("tasks", build.list())
-  Fs.write_file("history", build.history().to_json())
-  Fs.write_file("events", events)
-  var screen = Screen.watch(build.workers, model.moment(6), (100, 22))
+  var screen = Screen.of_drawn(build, events, now: model.moment(6))
   before = screen.frame().runs()
   screen.change_list(list.text())
   screen.press("s")
@@ -1046,7 +1026,7 @@ test "a stopped build cuts off what's running, and doesn't run the rest" {
   screen.wait(each(0s, 1h))
   expect screen.lines()[0] == "Stopped at 00:29:05, with status 130"
   expect screen.shows("0 waiting  0 running  1 done  1 failed  4 blocked")
-  expect screen.rows() == [
+  expect screen.rows()[..4] == [
     "b cut off 45s 50s",
     "c not run 1m10s",
     "objs blocked needs b guess 1m00s",

@@ -6,7 +6,9 @@ import zone { Zone }
 import extra/term_ui as ui
 import extra/tui
 import ../app { App, Setup }
+import ../history { History }
 import ../history_file { HistoryFile }
+import ../model { Build }
 import ../plan_file { PlanFile }
 import ../samples { history_of }
 import ../view { refresh_period }
@@ -32,16 +34,29 @@ pub const compiler = Example {
   usual: [("parser", 10s), ("core", 20s), ("docs", 15s)],
 }
 
-pub fn Example.write(self, events: Str) {
+pub fn Example.write(self, events: Str) { write_files(@list, history_of(@usual), events) }
+
+fn write_files(list: Str, history: History, events: Str) {
   run_as_written()
-  Fs.write_file("tasks", @list)
-  Fs.write_file("history", history_of(@usual).to_json())
+  Fs.write_file("tasks", list)
+  Fs.write_file("history", history.to_json())
   Fs.write_file("events", events)
 }
 
 pub fn Screen.of(example: Example, events: Str = "") -> Screen {
   example.write(events)
   Screen.watch(example.workers, example_time, example.size)
+}
+
+// A drawn build is on the model's clock, which begins at second 0.
+pub fn Screen.of_drawn(
+  build: Build,
+  events: Str = "",
+  now: Moment = Moment.epoch(),
+  size: (Int, Int) = (100, 22),
+) -> Screen {
+  write_files(build.list(), build.history(), events)
+  Screen.watch(build.workers, now, size)
 }
 
 // Watches the files that are already there, as another copy of the program would.
@@ -133,11 +148,17 @@ pub fn Screen.pace(edit self) -> Int? {
   pace
 }
 
+// Returns the lines above the list's heading, and those below it but for the last, which is help.
+pub fn Screen.split_at_list(edit self) -> (List<Text>, List<Text>) {
+  lines = @lines()
+  heading = lines.find_where(line => line.starts_with("Task")) else panic("there's no list")
+  (copy lines[..heading], copy lines[heading + 1..lines.size - 1])
+}
+
 // Returns the rows of the list, with single spaces between their words.
 pub fn Screen.rows(edit self) -> List<Text> {
-  lines = @lines()
-  top = lines.find_where(line => line.starts_with("Task")) else panic("there's no list")
-  lines[top + 1..top + 5].map(line => line.words().list().join(" "))
+  (_, below) = @split_at_list()
+  below.first_items(@app.list.plan.tasks.size).map(line => line.words().list().join(" "))
 }
 
 // Returns what follows a task's name in its row, with single spaces between the words.
