@@ -4,7 +4,7 @@ import system { FakeDisk }
 import unix
 import ../model { Build, DrawnEvent, DrawnList, DrawnMark, DrawnTask, FewWorkers }
 import ../view { notice_time, refresh_period }
-import ./screen { Screen, compiler, saved_times }
+import ./screen { Example, Screen, compiler, saved_times }
 
 with Fs, Disk, FileInfo, FileControl = FakeDisk.new()
 
@@ -71,6 +71,29 @@ test "a history that can't be read is reported, and the last one is kept" {
   io.remove("history")
   screen.wait(1s)
   expect not screen.shows("Can't read") and screen.shows("4 tasks are guesses")
+}
+
+test "each file has its own warning, which goes when that file is put right" {
+  example = Example { list: "a:\nb: a", usual: [("a", 10m), ("b", 5m)], size: (100, 20) }
+  var screen = Screen.of(example, "1800 begin a b new\noops\n")
+  io.remove("events")
+  Fs.write_file("history", "shopping list")
+  screen.change_list("a: b\nb: a")
+  expect screen.lines()[0] == "Finishes in 15m00s, at 00:45:00"
+  [events, list, history, unlisted, skipped] = screen.warnings() else panic("there should be five")
+  expect events == "Waiting for events to appear"
+  expect list.starts_with("Keeping the last good list. tasks: these tasks need each other")
+  expect history.starts_with("Can't read the history: history isn't a history: ")
+  expect unlisted == "1 name in begin isn't listed: new"
+  expect skipped == "1 event skipped. Line 2: expected TIME start|done|failed NAME"
+
+  screen.change_list(example.list)
+  expect screen.warnings() == [events, history, unlisted, skipped]
+
+  io.remove("history")
+  screen.poll()
+  expect screen.warnings() == [events, unlisted, skipped]
+  expect screen.lines()[0] == "Finishes in 1m00s, at 00:31:00 (2 tasks are guesses)"
 }
 
 test "the screen is the same whenever you began to watch" (

@@ -53,6 +53,14 @@ test "lines that were skipped count against a new list, even once their file has
   expect saved_times("a") == [10s] and saved_times("b") == [20s]
 }
 
+test "a failure of a task that isn't listed changes the headline only once it's listed" {
+  events = "1780 start a\n1790 done a\n1795 failed gone\n"
+  var screen = Screen.of(Example { list: "a:", size: (100, 14) }, events)
+  expect screen.lines()[0] == "Finished at 00:29:50" and screen.shows("1 event skipped")
+  screen.change_list("a:\ngone:")
+  expect screen.lines()[0] == "Failed. It ended at 00:29:55" and not screen.shows("skipped")
+}
+
 test "a bad list is reported, and the build is followed by the last good one" {
   var screen = switch_branches()
   screen.change_list("a: new\nnew: a")

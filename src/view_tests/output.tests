@@ -1,7 +1,8 @@
 // A task's output.
+import io
 import system { FakeDisk }
 import unix
-import ./screen { Screen, compiler, down }
+import ./screen { Example, Screen, compiler, down }
 
 with Fs, Disk, FileInfo, FileControl = FakeDisk.new()
 
@@ -37,4 +38,20 @@ test "output that's written again is shown, though it ends as it did before" {
   Fs.write_file("logs/parser.log", "PASS\n{"ok\n".repeat(2000)}")
   screen.wait(1s)
   expect screen.shows("PASS")
+}
+
+test "an output says why it can't be read, for as long as that's so" {
+  var screen = Screen.of(Example { list: "a:\n../b:", size: (100, 14) })
+  io.make_folders("logs/a.log")
+  screen.press("\r")
+  expect screen.shows("Can't read the output: ")
+
+  io.remove("logs/a.log")
+  Fs.write_file("logs/a.log", "hello")
+  screen.poll()
+  expect screen.shows("│hello") and not screen.shows("Can't read")
+
+  screen.press("\r")
+  screen.press("{down}\r")
+  expect screen.shows("This task's name doesn't lead to a file in the folder of logs")
 }

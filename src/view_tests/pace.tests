@@ -64,6 +64,30 @@ test "on a slow day, a running task is expected to take its estimate at that pac
   expect screen.lines().has("◆ Longest chain {chain}: link → test")
 }
 
+test "on a slow day the chain and the order of rows are the usual ones, though another ends last" {
+  example = abc_then("x:\ny:\nafter_x: x\nafter_y: y", [
+    ("x", 10m),
+    ("y", 3m),
+    ("after_x", 1m),
+    ("after_y", 1m),
+  ])
+  events = "{abc_done(40s)}1260 start x\n1800 start y\n"
+  var screen = Screen.of(Example { ..example, size: (100, 20) }, events)
+  expect screen.shows("Finishes in 13m00s,") and screen.pace() == 200
+  expect screen.lines().has("◆ Longest chain 4m00s: y → after_y")
+  expect screen.rows()[2..4]
+    == ["after_x waiting starts in 11m00s 1m00s", "◆ after_y waiting starts in 6m00s 1m00s"]
+}
+
+test "on a slow day a task that isn't needed takes no time, and is still waited through" {
+  example = abc_then("x:\ngroup: x\nlink: group", [("x", 10m), ("group", 15m), ("link", 1m)])
+  events = "1500 begin a b c x link\n1500 start x\n{abc_done(40s)}"
+  var screen = Screen.of(Example { ..example, size: (100, 20) }, events)
+  expect screen.shows("Finishes in 17m00s,") and screen.pace() == 200
+  expect screen.row_of("link") == "waiting starts in 15m00s 1m00s"
+  expect screen.lines().has("◆ Longest chain 6m00s: x → link")
+}
+
 test "on a quick day the finish and the starts are sooner" {
   var screen = Screen.of(twenty_objects(), objects_done(4, 30s))
   expect screen.lines()[0] == "Finishes in 6m15s, at 00:36:15" and screen.pace() == 75

@@ -155,6 +155,13 @@ pub fn Screen.split_at_list(edit self) -> (List<Text>, List<Text>) {
   (copy lines[..heading], copy lines[heading + 1..lines.size - 1])
 }
 
+// Returns the lines between the chain's and the rule above the list.
+pub fn Screen.warnings(edit self) -> List<Text> {
+  (above, _) = @split_at_list()
+  chain = above.find_where(line => line.starts_with("◆")) else panic("there's no chain")
+  copy above[chain + 1..above.size - 1]
+}
+
 // Returns the rows of the list, with single spaces between their words.
 pub fn Screen.rows(edit self) -> List<Text> {
   (_, below) = @split_at_list()

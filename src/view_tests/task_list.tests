@@ -1,8 +1,7 @@
 // The list of tasks, its order and its selection.
 import system { FakeDisk }
 import unix
-import ../states { State }
-import ./screen { Screen, compiler, down }
+import ./screen { Example, Screen, compiler, down }
 
 with Fs, Disk, FileInfo, FileControl = FakeDisk.new()
 
@@ -41,6 +40,40 @@ test "a narrow screen still has the counts, the names and the marks" {
   expect ["3 waiting", "1 running", "0 done", "0 failed", "0 blocked"].all(count => {
     screen.shows(count)
   })
+}
+
+test "a narrow screen leaves out Time, and then Overrun, which lasts longer if it's sorted by that" {
+  (keys, columns, has_time, has_overrun) = each<(Str, Int, Bool, Bool)>(
+    ("", 76, true, true),
+    ("", 75, false, true),
+    ("", 68, false, true),
+    ("", 67, false, false),
+    ("o", 67, false, true),
+    ("o", 52, false, true),
+    ("o", 51, false, false),
+  )
+  var screen = Screen.of(Example { list: "a:", size: (columns, 14) })
+  screen.press(keys)
+  expect screen.shows("Time") == has_time and screen.shows("Overrun") == has_overrun
+}
+
+test "by state, the first to start is on top of those running, and the last to end of those done" {
+  list = "skip:\ncached:\nold:\nnew:\nbad:\nstuck: bad\nnext:\nlater:\nfirst:"
+  events = """
+    1750 begin cached old new bad stuck next later first
+    1750 done cached
+    1750 start old
+    1760 done old
+    1760 start new
+    1770 done new
+    1775 failed bad
+    1780 start first
+    1790 start later
+
+    """
+  var screen = Screen.of(Example { list, size: (100, 20) }, events)
+  expect screen.rows().map(row => copy row.trim_prefix("◆ ").cut(' ').0)
+    == ["first", "later", "bad", "next", "stuck", "new", "old", "cached", "skip"]
 }
 
 test "o sorts by overrun, the worst first, and then by state again" {
