@@ -1,5 +1,5 @@
 // Chains of remaining tasks, in which each has to wait for the one before it.
-import ./estimates { Length }
+import ./estimates { Length, longest_micros }
 import ./plan { Plan, Task, TaskId }
 import ./states { State }
 
@@ -50,9 +50,9 @@ pub spec fn total_left(work: [Work], ids: [TaskId]) -> Int {
   ids.sum(id => if id < work.size { work[id].left.micros() } else { 0 })
 }
 
-// A length stops where a Duration does, at about 36,000 years.
+// A length stops where a Duration does.
 pub spec fn length_of(work: [Work], chain: [TaskId]) -> Int {
-  min(total_left(work, chain), 1 << 60)
+  min(total_left(work, chain), longest_micros)
 }
 
 // Whether a remaining task has time for its work, after all that it waits for. `ends` says how long
@@ -85,7 +85,7 @@ pub spec fn begins_most_overdue(tasks: [Task], work: [Work], chain: [TaskId]) ->
   chain.is_empty() or every other: List<TaskId> {
     if other.size > 0
         and is_chain(tasks, work, other)
-        and length_of(work, other) == length_of(work, chain) < 1 << 60 {
+        and length_of(work, other) == length_of(work, chain) < longest_micros {
       work[other[0]].overdue <= work[chain[0]].overdue
     }
   }
@@ -136,7 +136,7 @@ pub fn longest_chain(plan: Plan, work: [Work]) -> Chain {
   prove every other: List<TaskId> {
     if other.size > 0
         and is_chain(plan.tasks, work, other)
-        and length_of(work, other) == ends[last].micros() < 1 << 60 {
+        and length_of(work, other) == ends[last].micros() < longest_micros {
       work[other[0]].overdue <= lags[last]
     }
   } by {
@@ -204,7 +204,7 @@ proof fn head_fits(
   require all_prompt(tasks, work, ends, lags), is_chain(tasks, work, chain), chain.size > 0
   decreases chain.size
 
-  claim if length_of(work, chain) == ends[chain[chain.size - 1]].micros() < 1 << 60 {
+  claim if length_of(work, chain) == ends[chain[chain.size - 1]].micros() < longest_micros {
     work[chain[0]].overdue <= lags[chain[chain.size - 1]]
   }
 
@@ -257,8 +257,10 @@ fn chain_to(
       waits_for(plan.tasks, work, backward[at - 1], backward[at])
     }
 
-    invariant ends[last].micros()
-      == min(total_left(work, backward) - work[first].left.micros() + ends[first].micros(), 1 << 60)
+    invariant ends[last].micros() == min(
+      total_left(work, backward) - work[first].left.micros() + ends[first].micros(),
+      longest_micros,
+    )
 
     backward.push(need)
     first = need

@@ -10,6 +10,9 @@ const recent_runs = 5
 
 pub type Length = Duration where it >= 0s
 
+// A Duration stops here, at about 36,000 years. A claim's arithmetic is exact, so it has to say so.
+pub const longest_micros = 1 << 60
+
 pub data Estimate { time: Length, is_guess: Bool }
 
 // Whether a task was timed in some other run. `own` has its timings in this one.

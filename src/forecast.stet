@@ -3,7 +3,9 @@ import ./chains {
   Chain, Work, begins_most_overdue, chains_fit, has_its_head, is_chain, is_feasible, length_of,
   longest_chain, no_chain_is_longer, remains,
 }
-import ./estimates { Estimate, estimates_of, has_history, is_median, is_right_guess, recent_times }
+import ./estimates {
+  Estimate, estimates_of, has_history, is_median, is_right_guess, longest_micros, recent_times,
+}
 import ./history { History }
 import ./journal { Journal, Report }
 import ./pace { Pace, at_pace, is_right_pace, pace_of, scaled, usual_pace }
@@ -148,7 +150,7 @@ pub fn Forecast.of(
         left_at_pace(result.standings, result.estimates, journal.reports, result.pace, now, id)
       })
 
-      min(length, 1 << 60) <= result.time_left.micros()
+      min(length, longest_micros) <= result.time_left.micros()
     }
   }
 
@@ -336,7 +338,7 @@ fn slow_day_of(
   claim every chain: List<TaskId> {
     if is_chain(plan.tasks, usual, chain) {
       length = chain.sum(id => left_at_pace(standings, estimates, journal.reports, pace, now, id))
-      min(length, 1 << 60) <= result.time_left.micros()
+      min(length, longest_micros) <= result.time_left.micros()
     }
   }
 

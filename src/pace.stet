@@ -1,5 +1,5 @@
 // How slow or quick this run is, beside the usual times.
-import ./estimates { Estimate }
+import ./estimates { Estimate, longest_micros }
 import ./journal { Report }
 
 // A cache or a sleeping laptop mustn't throw the forecast far.
@@ -57,7 +57,7 @@ pub fn pace_of(reports: [Report], estimates: [Estimate]) -> Pace {
 
 // In microseconds.
 pub spec fn scaled(usual: Duration, pace: Int) -> Int {
-  min((usual.micros() * pace + 99) / 100, 1 << 60)
+  min((usual.micros() * pace + 99) / 100, longest_micros)
 }
 
 // This is rounded up, so that a wait never becomes none, and it stops where a Duration does.
