@@ -10,10 +10,9 @@ import ./history { History }
 import ./journal { Journal, Report }
 import ./pace { Pace, at_pace, is_right_pace, pace_of, scaled, usual_pace }
 import ./plan { Plan, Task, TaskId }
-import ./schedule {
-  Schedule, Workers, all_work, fits_the_work, keeps_to_workers, leaves_none_idle, play_out,
-}
-import ./slow_day { SlowDay, is_played_out, is_slowed, usual_chains_fit }
+import ./playout { Playout, is_played_out }
+import ./schedule { Workers, all_work }
+import ./slow_day { is_slowed, usual_chains_fit }
 import ./states { Counts, Standing, State, are_right_standings, standings_of }
 
 // Each list but `marked` has an item for each task of the plan. Only `slow_day` and `time_left`
@@ -25,14 +24,12 @@ pub type Forecast {
   pub readonly states: List<State>,
   pub readonly counts: Counts,
   pub readonly estimates: List<Estimate>,
-  pub readonly work: List<Work>,
-  pub readonly schedule: Schedule,
+  pub readonly usual: Playout,
   pub readonly chain: Chain,
   // The chain's tasks as they're shown, without those that aren't needed.
   pub readonly marked: List<TaskId>,
-  pub readonly usual_time_left: Duration,
   pub readonly pace: Pace,
-  pub readonly slow_day: SlowDay?,
+  pub readonly slow_day: Playout?,
   pub readonly time_left: Duration,
 }
   // **Counted once.**
@@ -41,11 +38,11 @@ pub type Forecast {
     == @states.size
 
   // The screen never promises a finish that's sooner than the chain that it shows beside it.
-  claim @time_left >= @chain.length, @usual_time_left >= @chain.length
+  claim @time_left >= @chain.length, @usual.time_left >= @chain.length
 
   // **Unless the day is slow, the time left is scaled,** as far as the longest chain allows.
   claim if @pace <= 100 {
-    @time_left.micros() == max(scaled(@usual_time_left, @pace), @chain.length.micros())
+    @time_left.micros() == max(scaled(@usual.time_left, @pace), @chain.length.micros())
   }
 
 spec fn time_run(standing: Standing, report: Report, now: Moment) -> Duration {
@@ -98,7 +95,7 @@ pub fn Forecast.of(
   require journal.reports.size == plan.tasks.size
 
   claim result.now == now, result.states.size == plan.tasks.size
-  claim result.estimates.size == plan.tasks.size, result.work.size == plan.tasks.size
+  claim result.estimates.size == plan.tasks.size, result.usual.work.size == plan.tasks.size
   claim are_right_standings(result.standings, result.blockers, plan.tasks, journal)
   claim every id, standing in result.standings { result.states[id] == standing.state }
 
@@ -126,26 +123,26 @@ pub fn Forecast.of(
   // A task that isn't needed passes on its prerequisites, so the chains below go through it.
   claim every id, task in plan.tasks {
     is_right_work(
-      result.work[id],
+      result.usual.work[id],
       result.standings[id],
       result.estimates[id],
       journal.reports[id],
       now,
-    ) and result.work[id].is_relay == passes_on(task, result.standings[id], result.work)
+    ) and result.usual.work[id].is_relay == passes_on(task, result.standings[id], result.usual.work)
   }
 
   // **Never sooner than the longest chain,** which is the one that's highlighted.
-  claim no_chain_is_longer(plan.tasks, result.work, result.time_left)
-  claim no_chain_is_longer(plan.tasks, result.work, result.chain.length)
-  claim is_chain(plan.tasks, result.work, result.chain.tasks)
-  claim has_its_head(plan.tasks, result.work, result.chain.tasks)
-  claim result.chain.length.micros() == length_of(result.work, result.chain.tasks)
+  claim no_chain_is_longer(plan.tasks, result.usual.work, result.time_left)
+  claim no_chain_is_longer(plan.tasks, result.usual.work, result.chain.length)
+  claim is_chain(plan.tasks, result.usual.work, result.chain.tasks)
+  claim has_its_head(plan.tasks, result.usual.work, result.chain.tasks)
+  claim result.chain.length.micros() == length_of(result.usual.work, result.chain.tasks)
   claim result.marked == result.chain.tasks.filter(id => result.standings[id] is not :not_needed)
   claim result.marked.first() == result.chain.tasks.first()
 
   // **On a slow day, never sooner than any chain at that pace.**
   claim every chain: List<TaskId> {
-    if result.pace > 100 and is_chain(plan.tasks, result.work, chain) {
+    if result.pace > 100 and is_chain(plan.tasks, result.usual.work, chain) {
       length = chain.sum(id => {
         left_at_pace(result.standings, result.estimates, journal.reports, result.pace, now, id)
       })
@@ -155,32 +152,16 @@ pub fn Forecast.of(
   }
 
   // **No chain as long begins with a more overdue task.**
-  claim begins_most_overdue(plan.tasks, result.work, result.chain.tasks)
+  claim begins_most_overdue(plan.tasks, result.usual.work, result.chain.tasks)
 
-  // **Never more workers than the build has.**
-  claim fits_the_work(result.schedule, result.work)
-  claim keeps_to_workers(result.schedule.starts, result.schedule.ends, result.work, workers)
-
-  // **None idle while a task is ready,** and no task starts before it's ready.
-  claim leaves_none_idle(
-    result.schedule.starts, result.schedule.ends, plan.tasks, result.work, workers,
-  )
-  claim is_feasible(plan.tasks, result.work, result.schedule.ends)
-
-  // In the usual times, the finish is when the last task ends.
-  claim every end in result.schedule.ends { end <= result.usual_time_left }
-  claim result.schedule.ends.has(result.usual_time_left)
-    or (plan.tasks.is_empty() and result.usual_time_left == 0s)
-
-  // That's no later than one worker would take to do it all.
-  claim result.usual_time_left.micros() <= all_work(result.work)
+  claim is_played_out(result.usual, plan.tasks, workers)
 
   claim is_right_pace(result.pace, journal.reports, result.estimates)
 
   // **A slow day's work is played out at its pace,** by the same rules.
   claim (result.slow_day is not none) == (result.pace > 100)
   claim if result.slow_day is some(day) {
-    is_slowed(day.work, result.work)
+    is_slowed(day.work, result.usual.work)
       and is_played_out(day, plan.tasks, workers)
       and result.time_left == day.time_left
       and every id, task in day.work {
@@ -192,33 +173,29 @@ pub fn Forecast.of(
   // A quick day never puts the finish back or more than halves the wait, and at 100% it's as it
   // would be with no pace.
   claim if result.pace <= 100 {
-    result.usual_time_left / 2 <= result.time_left <= result.usual_time_left
+    result.usual.time_left / 2 <= result.time_left <= result.usual.time_left
   }
 
-  claim if result.pace == 100 { result.time_left == result.usual_time_left }
+  claim if result.pace == 100 { result.time_left == result.usual.time_left }
 
   (standings, blockers) = standings_of(plan, journal)
   states = standings.map(standing => standing.state)
   estimates = estimates_of(plan, history, journal)
-  work = work_of(plan, journal, standings, estimates, now)
+  usual = Playout.of(plan, work_of(plan, journal, standings, estimates, now), workers)
 
-  prove if journal.end is not none { all_work(work) == 0 }
+  prove if journal.end is not none { all_work(usual.work) == 0 }
 
-  schedule = play_out(plan, work, workers)
-  usual_time_left = schedule.ends.max() else 0s
-  proof chains_fit(plan.tasks, work, schedule.ends, usual_time_left)
-
-  chain = longest_chain(plan, work)
+  chain = longest_chain(plan, usual.work)
   pace = pace_of(journal.reports, estimates)
 
   slow_day = if pace > usual_pace {
-    some(slow_day_of(plan, journal, standings, estimates, work, pace, workers, now))
+    some(slow_day_of(plan, journal, standings, estimates, usual.work, pace, workers, now))
   } else {
     none
   }
 
   // However quick the day is, the finish is never sooner than the longest chain of estimates.
-  time_left = slow_day?.time_left else max(at_pace(usual_time_left, pace), chain.length)
+  time_left = slow_day?.time_left else max(at_pace(usual.time_left, pace), chain.length)
   Forecast {
     now,
     counts: Counts.of(states),
@@ -226,11 +203,9 @@ pub fn Forecast.of(
     blockers,
     states,
     estimates,
-    work,
-    schedule,
+    marked: chain.tasks.filter(id => not usual.work[id].is_relay),
+    usual,
     chain,
-    marked: chain.tasks.filter(id => not work[id].is_relay),
-    usual_time_left,
     pace,
     slow_day,
     time_left,
@@ -243,22 +218,22 @@ pub fn Forecast.finish(self) -> Moment { @now + @time_left }
 pub fn Forecast.is_set_by_chain(self) -> Bool {
   claim if result { @pace < 100 and @time_left == @chain.length }
   claim if @pace <= 100 {
-    result == (@time_left.micros() != scaled(@usual_time_left, @pace))
+    result == (@time_left.micros() != scaled(@usual.time_left, @pace))
   }
 
-  @chain.length > at_pace(@usual_time_left, @pace)
+  @chain.length > at_pace(@usual.time_left, @pace)
 }
 
 // How long from now a waiting task should start, at this run's pace.
 pub fn Forecast.until_start(self, id: TaskId) -> Duration {
   claim if @slow_day is some(day) { result == day.schedule.starts[id] }
-  claim if @slow_day is none { result.micros() == scaled(@schedule.starts[id], @pace) }
+  claim if @slow_day is none { result.micros() == scaled(@usual.schedule.starts[id], @pace) }
 
   // A quick day doesn't change which tasks are up next.
-  claim if @slow_day is none { (result == 0s) == (@schedule.starts[id] == 0s) }
+  claim if @slow_day is none { (result == 0s) == (@usual.schedule.starts[id] == 0s) }
 
   if @slow_day is some(day) { return day.schedule.starts[id] }
-  at_pace(@schedule.starts[id], @pace)
+  at_pace(@usual.schedule.starts[id], @pace)
 }
 
 // How far a task has gone past its estimate, which is negative if it has time to spare. It's none
@@ -321,7 +296,7 @@ fn slow_day_of(
   pace: Pace,
   workers: Workers,
   now: Moment,
-) -> SlowDay {
+) -> Playout {
   proved require standings.size == plan.tasks.size, estimates.size == plan.tasks.size
   proved require journal.reports.size == plan.tasks.size, usual.size == plan.tasks.size
   proved require pace >= 100, are_as_reported(standings, journal)
@@ -353,7 +328,7 @@ fn slow_day_of(
     )
   })
 
-  day = SlowDay.of(plan, work, workers)
+  day = Playout.of(plan, work, workers)
   proof usual_chains_fit(day, plan.tasks, usual, workers)
   day
 }

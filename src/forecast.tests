@@ -57,14 +57,14 @@ fn expect_plain_forecast(build: Build, events: Str, now: Moment) {
       state: forecast.states[id],
       estimate: forecast.estimates[id].time,
       is_guess: forecast.estimates[id].is_guess,
-      left: forecast.work[id].left,
-      start: forecast.schedule.starts[id],
+      left: forecast.usual.work[id].left,
+      start: forecast.usual.schedule.starts[id],
     }
 
     expect forecast.until_start(id) == paced[id].start
   }
 
-  expect forecast.pace == pace and forecast.usual_time_left == model.time_left(expected)
+  expect forecast.pace == pace and forecast.usual.time_left == model.time_left(expected)
   expect forecast.finish() == now + build.wait(now)
   expect forecast.chain.length
     == List.filled_by(expected.size, id => build.chain_to(expected, id)).max()

@@ -65,7 +65,7 @@ fn place_by_state(forecast: Forecast, journal: Journal, id: TaskId) -> (Int, Dur
       (0, start - forecast.now)
     }
     :failed | :cut_off => (1, 0s)
-    :waiting => (2, forecast.schedule.starts[id])
+    :waiting => (2, forecast.usual.schedule.starts[id])
     :blocked | :not_run => (3, 0s)
     :done => {
       :done(some(timing)) = journal.reports[id] else return (5, 0s)

@@ -156,7 +156,7 @@ fn chain_line(app: App, columns: Size) {
   chain = app.forecast.chain
   if app.forecast.marked.is_empty() { return }
 
-  queueing = app.forecast.usual_time_left - chain.length
+  queueing = app.forecast.usual.time_left - chain.length
   extra = if queueing < 1s { "" } else { " (+{wording.length(queueing)} waiting for workers)" }
   names = app.forecast.marked.first_items(columns).map(id => app.list.plan.tasks[id].name)
   ui.styled_text(

@@ -72,7 +72,7 @@ fn expect_chain(lines: [Text], app: App) {
   (heading, names) = line.cut(':')
   expect is_rounded_up(read_length(heading.words().list()[3]), chain.length)
 
-  queueing = app.forecast.usual_time_left - chain.length
+  queueing = app.forecast.usual.time_left - chain.length
   match heading.words().get(4) {
     some(word) => expect is_rounded_down(read_length(word.trim_prefix("(+")), queueing)
     none => expect queueing < 1s
