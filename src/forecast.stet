@@ -1,19 +1,17 @@
 // The outlook for a build at one moment.
 import ./chains {
-  Chain, Work, begins_most_overdue, chains_fit, has_its_head, is_chain, is_feasible, length_of,
-  longest_chain, no_chain_is_longer, remains,
+  Chain, begins_most_overdue, has_its_head, is_chain, length_of, longest_chain, no_chain_is_longer,
 }
-import ./estimates {
-  Estimate, estimates_of, has_history, is_median, is_right_guess, longest_micros, recent_times,
-}
+import ./estimates { Estimate, estimates_of, has_history, is_median, is_right_guess, recent_times }
 import ./history { History }
-import ./journal { Journal, Report }
+import ./journal { Journal }
 import ./pace { Pace, at_pace, is_right_pace, pace_of, scaled, usual_pace }
-import ./plan { Plan, Task, TaskId }
+import ./plan { Plan, TaskId }
 import ./playout { Playout, is_played_out }
 import ./schedule { Workers, all_work }
-import ./slow_day { is_slowed, usual_chains_fit }
+import ./slow_day { is_slow_work, slow_work_of, usual_chains_fit }
 import ./states { Counts, Standing, State, are_right_standings, standings_of }
+import ./usual_work { is_usual_work, usual_work_of }
 
 // Each list but `marked` has an item for each task of the plan. Only `slow_day` and `time_left`
 // follow the pace, and the other fields are in the usual times.
@@ -44,46 +42,6 @@ pub type Forecast {
   claim if @pace <= 100 {
     @time_left.micros() == max(scaled(@usual.time_left, @pace), @chain.length.micros())
   }
-
-spec fn time_run(standing: Standing, report: Report, now: Moment) -> Duration {
-  if standing is :running and report is :running(start) and start < now { now - start } else { 0s }
-}
-
-// What's left of a task is its estimate, less the time for which it has been running. Any time
-// beyond that is overdue.
-spec fn is_right_work(
-  work: Work,
-  standing: Standing,
-  estimate: Estimate,
-  report: Report,
-  now: Moment,
-) -> Bool {
-  spent = time_run(standing, report, now)
-  work.state == standing.state
-    and work.overdue == max(spent - estimate.time, 0s)
-    and work.left
-      == if standing is :waiting | :running { max(estimate.time - spent, 0s) } else { 0s }
-}
-
-spec fn passes_on(task: Task, standing: Standing, work: [Work]) -> Bool {
-  standing is :not_needed and any need in task.needs { remains(work, need) }
-}
-
-// In microseconds, what's left of a task that takes its estimate at this pace.
-spec fn left_at_pace(
-  standings: [Standing],
-  estimates: [Estimate],
-  reports: [Report],
-  pace: Int,
-  now: Moment,
-  id: Int,
-) -> Int {
-  standing = standings.get(id) else return 0
-  estimate = estimates.get(id) else return 0
-  report = reports.get(id) else return 0
-  if standing is not :waiting | :running { return 0 }
-  max(scaled(estimate.time, pace) - time_run(standing, report, now).micros(), 0)
-}
 
 pub fn Forecast.of(
   plan: Plan,
@@ -120,16 +78,9 @@ pub fn Forecast.of(
     }
   }
 
-  // A task that isn't needed passes on its prerequisites, so the chains below go through it.
-  claim every id, task in plan.tasks {
-    is_right_work(
-      result.usual.work[id],
-      result.standings[id],
-      result.estimates[id],
-      journal.reports[id],
-      now,
-    ) and result.usual.work[id].is_relay == passes_on(task, result.standings[id], result.usual.work)
-  }
+  claim is_usual_work(
+    result.usual.work, plan.tasks, result.standings, result.estimates, journal.reports, now,
+  )
 
   // **Never sooner than the longest chain,** which is the one that's highlighted.
   claim no_chain_is_longer(plan.tasks, result.usual.work, result.time_left)
@@ -141,14 +92,8 @@ pub fn Forecast.of(
   claim result.marked.first() == result.chain.tasks.first()
 
   // **On a slow day, never sooner than any chain at that pace.**
-  claim every chain: List<TaskId> {
-    if result.pace > 100 and is_chain(plan.tasks, result.usual.work, chain) {
-      length = chain.sum(id => {
-        left_at_pace(result.standings, result.estimates, journal.reports, result.pace, now, id)
-      })
-
-      min(length, longest_micros) <= result.time_left.micros()
-    }
+  claim if result.slow_day is some(day) {
+    no_chain_is_longer(plan.tasks, day.work, result.time_left)
   }
 
   // **No chain as long begins with a more overdue task.**
@@ -161,13 +106,9 @@ pub fn Forecast.of(
   // **A slow day's work is played out at its pace,** by the same rules.
   claim (result.slow_day is not none) == (result.pace > 100)
   claim if result.slow_day is some(day) {
-    is_slowed(day.work, result.usual.work)
+    is_slow_work(day.work, result.usual.work, result.estimates, journal.reports, result.pace, now)
       and is_played_out(day, plan.tasks, workers)
       and result.time_left == day.time_left
-      and every id, task in day.work {
-        task.left.micros()
-          == left_at_pace(result.standings, result.estimates, journal.reports, result.pace, now, id)
-      }
   }
 
   // A quick day never puts the finish back or more than halves the wait, and at 100% it's as it
@@ -181,7 +122,7 @@ pub fn Forecast.of(
   (standings, blockers) = standings_of(plan, journal)
   states = standings.map(standing => standing.state)
   estimates = estimates_of(plan, history, journal)
-  usual = Playout.of(plan, work_of(plan, journal, standings, estimates, now), workers)
+  usual = Playout.of(plan, usual_work_of(plan, journal, standings, estimates, now), workers)
 
   prove if journal.end is not none { all_work(usual.work) == 0 }
 
@@ -189,7 +130,9 @@ pub fn Forecast.of(
   pace = pace_of(journal.reports, estimates)
 
   slow_day = if pace > usual_pace {
-    some(slow_day_of(plan, journal, standings, estimates, usual.work, pace, workers, now))
+    day = Playout.of(plan, slow_work_of(usual.work, estimates, journal, pace, now), workers)
+    proof usual_chains_fit(day, plan.tasks, usual.work, workers)
+    some(day)
   } else {
     none
   }
@@ -240,101 +183,4 @@ pub fn Forecast.until_start(self, id: TaskId) -> Duration {
 // if the task hasn't been timed.
 pub fn Forecast.overrun(self, journal: Journal, id: TaskId) -> Duration? {
   (try journal.time_spent(id, @now)) - @estimates[id].time
-}
-
-spec fn are_as_reported(standings: [Standing], journal: Journal) -> Bool {
-  standings.size == journal.reports.size and every id, standing in standings {
-    (if standing is :waiting { journal.reports[id] is :unreported and journal.end is none })
-      and if standing is :running { journal.reports[id] is :running(_) and journal.end is none }
-  }
-}
-
-fn work_of(
-  plan: Plan,
-  journal: Journal,
-  standings: [Standing],
-  estimates: [Estimate],
-  now: Moment,
-) -> List<Work> {
-  proved require standings.size == plan.tasks.size, estimates.size == plan.tasks.size
-  proved require journal.reports.size == plan.tasks.size
-  proved require are_as_reported(standings, journal)
-
-  claim result.size == plan.tasks.size
-  claim every id, task in plan.tasks {
-    is_right_work(result[id], standings[id], estimates[id], journal.reports[id], now)
-      and result[id].is_relay == passes_on(task, standings[id], result)
-  }
-
-  var work = List<Work>()
-  for id, task in plan.tasks {
-    invariant work.size == id
-    invariant every done in 0..id {
-      is_right_work(work[done], standings[done], estimates[done], journal.reports[done], now)
-        and work[done].is_relay == passes_on(plan.tasks[done], standings[done], work)
-    }
-
-    if standings[id] is :not_needed and task.needs.any(need => work[need].is_pending()) {
-      work.push(Work { state: :done, left: 0s, is_relay: true })
-    } else {
-      work.push(
-        work_left(standings[id].state, estimates[id].time, journal.time_spent(id, now) else 0s)
-      )
-    }
-  }
-
-  work
-}
-
-// Each task is expected to take its estimate at the pace, however long it has been running.
-fn slow_day_of(
-  plan: Plan,
-  journal: Journal,
-  standings: [Standing],
-  estimates: [Estimate],
-  usual: [Work],
-  pace: Pace,
-  workers: Workers,
-  now: Moment,
-) -> Playout {
-  proved require standings.size == plan.tasks.size, estimates.size == plan.tasks.size
-  proved require journal.reports.size == plan.tasks.size, usual.size == plan.tasks.size
-  proved require pace >= 100, are_as_reported(standings, journal)
-  proved require every id, task in usual {
-    is_right_work(task, standings[id], estimates[id], journal.reports[id], now)
-  }
-
-  claim is_slowed(result.work, usual), is_played_out(result, plan.tasks, workers)
-  claim every id, task in result.work {
-    task.left.micros() == left_at_pace(standings, estimates, journal.reports, pace, now, id)
-  }
-
-  claim no_chain_is_longer(plan.tasks, usual, result.time_left)
-  claim every chain: List<TaskId> {
-    if is_chain(plan.tasks, usual, chain) {
-      length = chain.sum(id => left_at_pace(standings, estimates, journal.reports, pace, now, id))
-      min(length, longest_micros) <= result.time_left.micros()
-    }
-  }
-
-  claim if journal.end is not none { result.time_left == 0s }
-
-  work = List.filled_by(usual.size, id => {
-    if usual[id].is_relay { return usual[id] }
-    work_left(
-      usual[id].state,
-      at_pace(estimates[id].time, pace),
-      journal.time_spent(id, now) else 0s,
-    )
-  })
-
-  day = Playout.of(plan, work, workers)
-  proof usual_chains_fit(day, plan.tasks, usual, workers)
-  day
-}
-
-// A task that's overdue is expected to end at any moment.
-fn work_left(state: State, expected: Duration, spent: Duration) -> Work {
-  if not state.is_remaining() { return Work { state, left: 0s } }
-  Work { state, left: max(expected - spent, 0s), overdue: max(spent - expected, 0s) }
 }
