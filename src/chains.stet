@@ -28,14 +28,14 @@ pub spec fn waits_for(tasks: [Task], work: [Work], id: Int, need: Size) -> Bool 
     and remains(work, need)
 }
 
-pub spec fn is_chain(tasks: [Task], work: [Work], chain: [TaskId]) -> Bool {
+spec fn is_chain(tasks: [Task], work: [Work], chain: [TaskId]) -> Bool {
   (every id in chain { remains(work, id) })
     and every at in 1..chain.size { waits_for(tasks, work, chain[at], chain[at - 1]) }
 }
 
 // Whether a chain goes back to a task that waits for nothing. An overdue task adds nothing to a
 // chain's length, but it's the one that the others are waiting for.
-pub spec fn has_its_head(tasks: [Task], work: [Work], chain: [TaskId]) -> Bool {
+spec fn has_its_head(tasks: [Task], work: [Work], chain: [TaskId]) -> Bool {
   if chain.is_empty() {
     every id in 0..work.size { not remains(work, id) }
   } else {
@@ -51,7 +51,7 @@ pub spec fn total_left(work: [Work], ids: [TaskId]) -> Int {
 }
 
 // A length stops where a Duration does.
-pub spec fn length_of(work: [Work], chain: [TaskId]) -> Int {
+spec fn length_of(work: [Work], chain: [TaskId]) -> Int {
   min(total_left(work, chain), longest_micros)
 }
 
@@ -79,7 +79,7 @@ pub spec fn no_chain_is_longer(tasks: [Task], work: [Work], limit: Duration) -> 
 
 // Whether no chain that's as long as this one begins with a more overdue task. Lengths that have
 // reached their limit can't be told apart.
-pub spec fn begins_most_overdue(tasks: [Task], work: [Work], chain: [TaskId]) -> Bool {
+spec fn begins_most_overdue(tasks: [Task], work: [Work], chain: [TaskId]) -> Bool {
   require is_chain(tasks, work, chain)
 
   chain.is_empty() or every other: List<TaskId> {
@@ -119,13 +119,20 @@ proof fn chain_fits(tasks: [Task], work: [Work], ends: [Duration], chain: [TaskI
 // Its tasks include any relays that it goes through.
 pub data Chain { tasks: List<TaskId>, length: Duration }
 
+// Whether it's a real chain with the right length, none is longer, and none as long begins with a
+// more overdue task.
+pub spec fn is_longest_chain(chain: Chain, tasks: [Task], work: [Work]) -> Bool {
+  is_chain(tasks, work, chain.tasks)
+    and has_its_head(tasks, work, chain.tasks)
+    and chain.length.micros() == length_of(work, chain.tasks)
+    and no_chain_is_longer(tasks, work, chain.length)
+    and begins_most_overdue(tasks, work, chain.tasks)
+}
+
 pub fn longest_chain(plan: Plan, work: [Work]) -> Chain {
   require work.size == plan.tasks.size
 
-  claim is_chain(plan.tasks, work, result.tasks), has_its_head(plan.tasks, work, result.tasks)
-  claim result.length.micros() == length_of(work, result.tasks)
-  claim no_chain_is_longer(plan.tasks, work, result.length)
-  claim begins_most_overdue(plan.tasks, work, result.tasks)
+  claim is_longest_chain(result, plan.tasks, work)
 
   (ends, lags) = earliest_ends(plan, work)
   all = List.filled_by(work.size, id => Size(id))

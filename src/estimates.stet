@@ -1,7 +1,7 @@
 // How long each task is expected to take.
 import ./history { History, last_of, other_runs }
 import ./journal { Journal, Report, Timing }
-import ./plan { Plan }
+import ./plan { Plan, Task }
 
 // This stands in until something has been timed.
 const first_guess = 30s
@@ -21,31 +21,48 @@ pub spec fn has_history(saved: [Timing], own: [Timing]) -> Bool {
 }
 
 // Whether this is the middle one of these times, or the longer of two in the middle.
-pub spec fn is_median(middle: Duration, times: [Duration]) -> Bool {
+spec fn is_median(middle: Duration, times: [Duration]) -> Bool {
   times.has(middle)
     and times.count(time => time < middle) <= times.size / 2
     and times.count(time => time <= middle) > times.size / 2
 }
 
-pub spec fn recent_times(saved: [Timing], own: [Timing]) -> [Duration] {
+spec fn recent_times(saved: [Timing], own: [Timing]) -> [Duration] {
   last_of(other_runs(saved, own), 5).map(timing => timing.took)
 }
 
-pub spec fn known_times(estimates: [Estimate]) -> [Duration] {
+spec fn known_times(estimates: [Estimate]) -> [Duration] {
   estimates.filter_map(estimate => if estimate.is_guess { none } else { some(estimate.time) })
 }
 
-pub spec fn done_times(reports: [Report]) -> [Duration] {
+spec fn done_times(reports: [Report]) -> [Duration] {
   reports.filter_map(report => if report is :done(some(timing)) { some(timing.took) } else { none })
 }
 
-pub spec fn is_right_guess(guess: Duration, estimates: [Estimate], reports: [Report]) -> Bool {
+spec fn is_right_guess(guess: Duration, estimates: [Estimate], reports: [Report]) -> Bool {
   if known_times(estimates).size > 0 {
     is_median(guess, known_times(estimates))
   } else if done_times(reports).size > 0 {
     is_median(guess, done_times(reports))
   } else {
     guess == 30s
+  }
+}
+
+// Whether each estimate is the median of its task's last five timings in other runs, or else is the
+// right guess.
+pub spec fn are_right_times(
+  estimates: [Estimate],
+  tasks: [Task],
+  history: History,
+  journal: Journal,
+) -> Bool {
+  estimates.size == tasks.size == journal.timings.size and every id, estimate in estimates {
+    if estimate.is_guess {
+      is_right_guess(estimate.time, estimates, journal.reports)
+    } else {
+      is_median(estimate.time, recent_times(history.of_task(tasks[id].name), journal.timings[id]))
+    }
   }
 }
 
@@ -59,15 +76,7 @@ pub fn estimates_of(plan: Plan, history: History, journal: Journal) -> List<Esti
     result[id].is_guess == not has_history(history.of_task(task.name), journal.timings[id])
   }
 
-  claim every id, task in plan.tasks {
-    if not result[id].is_guess {
-      is_median(result[id].time, recent_times(history.of_task(task.name), journal.timings[id]))
-    }
-  }
-
-  claim every estimate in result {
-    if estimate.is_guess { is_right_guess(estimate.time, result, journal.reports) }
-  }
+  claim are_right_times(result, plan.tasks, history, journal)
 
   known = List.filled_by(plan.tasks.size, id => {
     usual_time(history.of_task(plan.tasks[id].name), journal.timings[id])

@@ -1,8 +1,6 @@
 // The outlook for a build at one moment.
-import ./chains {
-  Chain, begins_most_overdue, has_its_head, is_chain, length_of, longest_chain, no_chain_is_longer,
-}
-import ./estimates { Estimate, estimates_of, has_history, is_median, is_right_guess, recent_times }
+import ./chains { Chain, is_longest_chain, longest_chain, no_chain_is_longer }
+import ./estimates { Estimate, are_right_times, estimates_of, has_history }
 import ./history { History }
 import ./journal { Journal }
 import ./pace { Pace, at_pace, is_right_pace, pace_of, scaled, usual_pace }
@@ -30,17 +28,28 @@ pub type Forecast {
   pub readonly slow_day: Playout?,
   pub readonly time_left: Duration,
 }
-  // **Counted once.**
+  // **Counted once,** in the state that its row says.
+  claim @states.size == @standings.size
+  claim every id, standing in @standings { @states[id] == standing.state }
   claim every state: State { @counts.get(state) == @states.count_of(state) }
   claim @counts.waiting + @counts.running + @counts.done + @counts.failed + @counts.blocked
     == @states.size
 
-  // The screen never promises a finish that's sooner than the chain that it shows beside it.
+  // The screen marks the chain from its first task, and never promises a sooner finish.
+  claim every id in @chain.tasks { id < @standings.size }
+  claim @marked == @chain.tasks.filter(id => @standings[id] is not :not_needed)
+  claim @marked.first() == @chain.tasks.first()
   claim @time_left >= @chain.length, @usual.time_left >= @chain.length
 
-  // **Unless the day is slow, the time left is scaled,** as far as the longest chain allows.
+  // **A slow day is played out at its pace.**
+  claim (@slow_day is not none) == (@pace > 100)
+  claim if @slow_day is some(day) { @time_left == day.time_left }
+
+  // **On any other, the time left is scaled,** as far as the longest chain allows. That never puts
+  // the finish back, or more than halves the wait.
   claim if @pace <= 100 {
     @time_left.micros() == max(scaled(@usual.time_left, @pace), @chain.length.micros())
+      and @usual.time_left / 2 <= @time_left <= @usual.time_left
   }
 
 pub fn Forecast.of(
@@ -52,10 +61,11 @@ pub fn Forecast.of(
 ) -> Forecast {
   require journal.reports.size == plan.tasks.size
 
-  claim result.now == now, result.states.size == plan.tasks.size
-  claim result.estimates.size == plan.tasks.size, result.usual.work.size == plan.tasks.size
-  claim are_right_standings(result.standings, result.blockers, plan.tasks, journal)
-  claim every id, standing in result.standings { result.states[id] == standing.state }
+  // **Never sooner than the longest chain,** nor on a slow day than any chain at that pace.
+  claim no_chain_is_longer(plan.tasks, result.usual.work, result.time_left)
+  claim if result.slow_day is some(day) {
+    no_chain_is_longer(plan.tasks, day.work, result.time_left)
+  }
 
   // **Once a run has ended, no task is waiting or running,** and no more time is promised.
   claim if journal.end is not none {
@@ -68,56 +78,20 @@ pub fn Forecast.of(
       == not has_history(history.of_task(task.name), journal.timings[id])
   }
 
-  // **An estimate is the median** of its task's last five timings in other runs, or else the guess.
-  claim every id, estimate in result.estimates {
-    saved = history.of_task(plan.tasks[id].name)
-    if estimate.is_guess {
-      is_right_guess(estimate.time, result.estimates, journal.reports)
-    } else {
-      is_median(estimate.time, recent_times(saved, journal.timings[id]))
-    }
-  }
-
+  // Each part keeps the rules of the module that makes it.
+  claim result.now == now
+  claim are_right_standings(result.standings, result.blockers, plan.tasks, journal)
+  claim are_right_times(result.estimates, plan.tasks, history, journal)
   claim is_usual_work(
     result.usual.work, plan.tasks, result.standings, result.estimates, journal.reports, now,
   )
-
-  // **Never sooner than the longest chain,** which is the one that's highlighted.
-  claim no_chain_is_longer(plan.tasks, result.usual.work, result.time_left)
-  claim no_chain_is_longer(plan.tasks, result.usual.work, result.chain.length)
-  claim is_chain(plan.tasks, result.usual.work, result.chain.tasks)
-  claim has_its_head(plan.tasks, result.usual.work, result.chain.tasks)
-  claim result.chain.length.micros() == length_of(result.usual.work, result.chain.tasks)
-  claim result.marked == result.chain.tasks.filter(id => result.standings[id] is not :not_needed)
-  claim result.marked.first() == result.chain.tasks.first()
-
-  // **On a slow day, never sooner than any chain at that pace.**
-  claim if result.slow_day is some(day) {
-    no_chain_is_longer(plan.tasks, day.work, result.time_left)
-  }
-
-  // **No chain as long begins with a more overdue task.**
-  claim begins_most_overdue(plan.tasks, result.usual.work, result.chain.tasks)
-
   claim is_played_out(result.usual, plan.tasks, workers)
-
+  claim is_longest_chain(result.chain, plan.tasks, result.usual.work)
   claim is_right_pace(result.pace, journal.reports, result.estimates)
-
-  // **A slow day's work is played out at its pace,** by the same rules.
-  claim (result.slow_day is not none) == (result.pace > 100)
   claim if result.slow_day is some(day) {
     is_slow_work(day.work, result.usual.work, result.estimates, journal.reports, result.pace, now)
       and is_played_out(day, plan.tasks, workers)
-      and result.time_left == day.time_left
   }
-
-  // A quick day never puts the finish back or more than halves the wait, and at 100% it's as it
-  // would be with no pace.
-  claim if result.pace <= 100 {
-    result.usual.time_left / 2 <= result.time_left <= result.usual.time_left
-  }
-
-  claim if result.pace == 100 { result.time_left == result.usual.time_left }
 
   (standings, blockers) = standings_of(plan, journal)
   states = standings.map(standing => standing.state)

@@ -65,6 +65,7 @@ pub fn at_pace(usual: Duration, pace: Pace) -> Duration {
   require usual >= 0s
 
   claim result.micros() == scaled(usual, pace)
+  claim if pace == 100 { result == usual }
 
   micros = usual.micros().mul_div(pace, 100, :ceiling) else panic("four Durations fit in an Int")
   1us * micros
