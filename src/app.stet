@@ -3,13 +3,14 @@ import zone { Zone }
 import ./follower { Follower }
 import ./forecast { Forecast }
 import ./history { History, Tally }
-import ./history_file { HistoryError, HistoryFile }
+import ./history_file { HistoryFile }
 import ./journal { Journal }
 import ./output { Output }
 import ./plan_file { PlanFile }
 import ./rows { Order, Rows }
 import ./schedule { Workers }
 import ./states { State }
+import ./trouble { Trouble }
 import ./wording
 
 pub data Setup { workers: Workers, zone: Zone, events_file: Path, logs_folder: Path }
@@ -112,7 +113,7 @@ fn App.save_run(edit self) -> Notice {
   ) catch e {
     return match e {
       NothingToSave(_) => :info("There's nothing to save until a task has run to its end")
-      HistoryError(error) => :failure("Not saved: {error.message}")
+      Trouble(trouble) => :failure("Not saved: {trouble.message}")
     }
   }
 

@@ -1,11 +1,10 @@
 // The file that holds the history. Several copies of this program may share it.
 import io
 import ./history { History, Tally }
+import ./trouble { Trouble }
 
 // The screen stands still during a save, so it doesn't wait long for another copy's.
 const turn_wait = 2s
-
-pub data HistoryError { message: Text }
 
 // What the file held when it was last read.
 pub type HistoryFile {
@@ -13,7 +12,7 @@ pub type HistoryFile {
   pub readonly history: History,
   stat: io.Stat?,
   // Why that wasn't a history, in which case `history` is from an earlier read.
-  damage: HistoryError? = none,
+  damage: Trouble? = none,
 }
 
 pub fn HistoryFile.open(take path: Path) -> HistoryFile {
@@ -24,6 +23,11 @@ pub fn HistoryFile.open(take path: Path) -> HistoryFile {
 }
 
 // Reads the file again if it has changed. If this fails, the history stays as it was.
+//
+// A Stat misses a write in place that keeps the file's size and time, and PlanFile takes more care,
+// since any tool may write the list. The history is written by saves, and each puts a new file in
+// place of the old, so its inode changes too. And a missed change only leaves the estimates stale,
+// since a save always reads the file afresh.
 pub fn HistoryFile.refresh(edit self) {
   stat = stat_of(@path)
   if stat != @stat {
@@ -36,7 +40,7 @@ pub fn HistoryFile.refresh(edit self) {
 }
 
 fn stat_of(path: Path) -> io.Stat? {
-  io.stat(path) catch e { fail HistoryError { message: e.unquoted() } }
+  io.stat(path) catch e { fail Trouble.of(e) }
 }
 
 pub fn load(path: Path) -> History { parse(path, read(path)) }
@@ -44,7 +48,7 @@ pub fn load(path: Path) -> History { parse(path, read(path)) }
 fn read(path: Path) -> List<u8>? {
   some(io.read(path)) catch e {
     if e.reason is :missing { return none }
-    fail HistoryError { message: e.unquoted() }
+    fail Trouble.of(e)
   }
 }
 
@@ -61,7 +65,7 @@ pub fn update<S, E>(
     tally = change(edit state, edit history)
     history.to_json().into_bytes()
   }) catch io.Error(e) {
-    fail HistoryError { message: e.unquoted() }
+    fail Trouble.of(e)
   }
 
   tally
@@ -70,6 +74,6 @@ pub fn update<S, E>(
 fn parse(path: Path, contents: [u8]?) -> History {
   bytes = contents else return History.new()
   History.parse(bytes) catch e {
-    fail HistoryError { message: "{path.display()} isn't a history: {e}" }
+    fail Trouble { message: "{path.display()} isn't a history: {e}" }
   }
 }

@@ -32,7 +32,7 @@ test "copies that save at once lose nothing, and count a run once" {
 test "a file that isn't a history is left alone" {
   run_as_written()
   Fs.write_file("history", "shopping list")
-  expect save_one(1) fails HistoryError { .. }
+  expect save_one(1) fails Trouble { .. }
   expect Fs.files["history"] == "shopping list"
 }
 
@@ -53,9 +53,9 @@ test "a file that isn't a history is reported for as long as it's there, but rea
   run_as_written()
   var file = HistoryFile.open("history")
   Fs.write_file("history", `{"timings":{`)
-  expect file.refresh() fails HistoryError { .. }
+  expect file.refresh() fails Trouble { .. }
   reads = reads_so_far()
-  expect file.refresh() fails HistoryError { .. }
+  expect file.refresh() fails Trouble { .. }
   expect reads > 0 and reads_so_far() == reads
 }
 

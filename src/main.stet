@@ -12,6 +12,7 @@ import ./app { App, Setup }
 import ./history_file { HistoryFile }
 import ./plan_file { PlanFile }
 import ./schedule { Workers }
+import ./trouble { Trouble }
 import ./view
 
 // Watches a parallel build, and predicts when it will finish. TASKS has a line for each task, such
@@ -33,21 +34,16 @@ Options is cli.Cli {
 // How long the program has to finish after a signal such as SIGTERM.
 const time_to_stop = 5s
 
-type Failure { message: Text }
-
 fn load(options: Options) -> App {
   setup = Setup {
     workers: options.workers,
-    zone: zone.local(system.time_zone()) catch e { fail Failure { message: "{e}" } },
+    zone: zone.local(system.time_zone()) catch e { fail Trouble { message: "{e}" } },
     events_file: options.events.path(),
     logs_folder: options.logs?.path() else "logs",
   }
 
-  list = PlanFile.open(options.tasks.path()) catch e { fail Failure { message: e.message } }
-  saved = HistoryFile.open(options.history?.path() else "forecast-history.json") catch e {
-    fail Failure { message: e.message }
-  }
-
+  list = PlanFile.open(options.tasks.path())
+  saved = HistoryFile.open(options.history?.path() else "forecast-history.json")
   App.new(setup, list, saved, Clock.now())
 }
 
@@ -67,8 +63,8 @@ fn watch(edit app: App) -> ui.Ending {
 
 fn main() -> u8 {
   options = cli.read<Options>("forecast") catch e { return cli.report(e) }
-  var app = load(options) catch failure {
-    return io.report(1, "forecast: {system.unquoted_line(failure.message)}")
+  var app = load(options) catch trouble {
+    return io.report(1, "forecast: {system.unquoted_line(trouble.message)}")
   }
 
   ending = watch(edit app) catch e { return io.report(1, "forecast: can't use the terminal: {e}") }

@@ -3,11 +3,10 @@ import file_details
 import io
 import system { FileTime }
 import ./plan { Plan }
+import ./trouble { Trouble }
 
 // Two writes within one tick of a disk's clock leave the same times. FAT's is the longest.
 const longest_tick = 2s
-
-pub data ListError { message: Text }
 
 // Unlike an `io.Stat`, this changes with the file's permissions, and after `cp -p`.
 data Stamp { device: Int, inode: Int, size: Int, changed: FileTime }
@@ -21,16 +20,14 @@ pub type PlanFile {
   // What the file held when it was last read.
   contents: List<u8>,
   // Why that wasn't a good list.
-  damage: ListError? = none,
+  damage: Trouble? = none,
   // The file holds `contents` for as long as it has this stamp. A recent one isn't kept, since the
   // next write could leave it as it is.
   stamp: Stamp? = none,
 }
 
 pub fn PlanFile.open(take path: Path) -> PlanFile {
-  (contents, stat) = (io.read(path), io.stat(path)) catch e {
-    fail ListError { message: e.unquoted() }
-  }
+  (contents, stat) = (io.read(path), io.stat(path)) catch e { fail Trouble.of(e) }
 
   is_pipe = stat is some(found) and found.kind is not :file
   PlanFile { plan: parse(path, contents), path, is_pipe, contents }
@@ -40,7 +37,7 @@ pub fn PlanFile.open(take path: Path) -> PlanFile {
 pub fn PlanFile.refresh(edit self) -> Bool {
   if @is_pipe { return false }
 
-  has_changed = @read_change() catch e { fail ListError { message: e.unquoted() } }
+  has_changed = @read_change() catch e { fail Trouble.of(e) }
   if has_changed {
     @damage = none
     { @plan = parse(@path, @contents) } catch e { @damage = e }
@@ -71,6 +68,6 @@ fn PlanFile.read_change(edit self) -> Bool {
 }
 
 fn parse(path: Path, contents: [u8]) -> Plan {
-  text = contents.utf8() else fail ListError { message: io.error(path, :not_utf8).unquoted() }
-  Plan.parse(text) catch e { fail ListError { message: "{path.display()}: {e}" } }
+  text = contents.utf8() else fail Trouble.of(io.error(path, :not_utf8))
+  Plan.parse(text) catch e { fail Trouble { message: "{path.display()}: {e}" } }
 }

@@ -63,7 +63,7 @@ test "a list that loses its permissions is reported" {
   _ = tasks.sleep(longest_tick)
   expect not file.refresh()
   file_details.chmod("tasks", 0)
-  expect file.refresh() fails ListError { message: "./tasks: access is denied" }
+  expect file.refresh() fails Trouble { message: "./tasks: access is denied" }
 }
 
 test "a list that becomes a pipe is reported, and isn't waited for" {
@@ -72,5 +72,5 @@ test "a list that becomes a pipe is reported, and isn't waited for" {
   var file = PlanFile.open("tasks")
   io.remove("tasks")
   file_details.make_pipe("tasks", 0o600)
-  expect file.refresh() fails ListError { .. }
+  expect file.refresh() fails Trouble { .. }
 }
