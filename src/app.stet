@@ -15,6 +15,9 @@ import ./wording
 
 pub data Setup { workers: Workers, zone: Zone, events_file: Path, logs_folder: Path }
 
+// The files that are followed, in the order in which their troubles are shown.
+pub type Input = events | list | history
+
 // How the last save went.
 pub type Notice = info(Text) | failure(Text)
 
@@ -26,11 +29,8 @@ pub type App {
   pub readonly rows: Rows,
   pub readonly output: Output? = none,
   pub readonly notice: Notice? = none,
-  // Why the events couldn't be read at the last try.
-  pub readonly trouble: Text? = none,
-  // The same for the history and the list.
-  pub readonly history_trouble: Text? = none,
-  pub readonly list_trouble: Text? = none,
+  // What was wrong with each Input at the last try.
+  pub readonly troubles: [Trouble?; 3] = [none, none, none],
   saved: HistoryFile,
   events: Follower,
 }
@@ -74,9 +74,9 @@ fn App.catch_up(edit self, selection: Selection, now: Moment) {
   if edit @output is some(open) { open.refresh() }
 
   // In this order, each of this run's timings that's in the history has been read from the events.
-  @read_history()
-  @read_events()
-  @read_list()
+  @read(:history)
+  @read(:events)
+  @read(:list)
   @forecast = Forecast.of(@list.plan, @saved.history, @journal, @setup.workers, now)
   @rows.update(@list.plan.find(selection.name), selection.state, @forecast, @journal)
   if @output is some(open) and @list.plan.find(open.name) is none {
@@ -127,9 +127,9 @@ fn App.save_run(edit self) -> Notice {
 // Another copy may have saved a later attempt while this one waited for its turn. That's known to
 // be this run's only once it has been read.
 fn App.add_run(edit self, edit past: History) -> Tally {
-  @read_list()
-  @read_events()
-  while @events.is_behind { @read_events() }
+  @read(:list)
+  @read(:events)
+  while @events.is_behind { @read(:events) }
 
   if not @journal.reports.any(report => report is :done(some(_))) { fail NothingToSave {} }
   past.add_run(@list.plan, @journal, is_whole: @events.is_in_reach)
@@ -137,16 +137,23 @@ fn App.add_run(edit self, edit past: History) -> Tally {
 
 pub fn App.clear_notice(edit self) { @notice = none }
 
+// A file's trouble lasts until it's next read. Meanwhile the forecast goes by what it said before.
+fn App.read(edit self, input: Input) {
+  @troubles[Int(input)] = none
+  match input {
+    :events => @read_events()
+    :list => @read_list()
+    :history => @read_history()
+  } catch trouble {
+    @troubles[Int(input)] = trouble
+  }
+}
+
 // What has been read is kept if the file goes away, as when a build cleans up after itself.
 fn App.read_events(edit self) {
-  @trouble = none
-  news = @events.poll() catch e {
-    @trouble = "Can't read the events: {e}"
-    return
-  }
-
+  news = @events.poll() catch e { fail Trouble { message: "Can't read the events: {e}" } }
   match news {
-    :missing => @trouble = "Waiting for {@events.path.display()} to appear"
+    :missing => fail Trouble { message: "Waiting for {@events.path.display()} to appear" }
     :added(bytes) => @journal.add(@list.plan, bytes)
     :replaced(bytes) => {
       @journal = Journal.new(@list.plan)
@@ -157,10 +164,8 @@ fn App.read_events(edit self) {
 
 // A new list isn't a new build, so all of this run's lines count against it.
 fn App.read_list(edit self) {
-  @list_trouble = none
   is_new = @list.refresh() catch e {
-    @list_trouble = "Keeping the last good list. {wording.cut_short(e.message)}"
-    return
+    fail Trouble { message: "Keeping the last good list. {wording.cut_short(e.message)}" }
   }
 
   if is_new { @journal = @journal.against(@list.plan) }
@@ -168,6 +173,7 @@ fn App.read_list(edit self) {
 
 // Another copy may save at any time, and the forecast mustn't depend on when this one began.
 fn App.read_history(edit self) {
-  @history_trouble = none
-  @saved.refresh() catch e { @history_trouble = "Can't read the history: {e.message}" }
+  @saved.refresh() catch e {
+    fail Trouble { message: "Can't read the history: {e.message}" }
+  }
 }

@@ -171,9 +171,10 @@ fn chain_line(app: App, columns: Size) {
 
 fn warnings(app: App) {
   style = Style { color: :yellow }
-  if app.trouble is some(trouble) { ui.text(trouble, style: style) }
-  if app.list_trouble is some(trouble) { ui.text(trouble, style: style) }
-  if app.history_trouble is some(trouble) { ui.text(trouble, style: style) }
+  for trouble in app.troubles {
+    if trouble?.message is some(message) { ui.text(message, style: style) }
+  }
+
   if app.journal.first_unlisted() is some(name) {
     count = app.journal.unlisted.size
     names = count.with_noun("name in begin isn't listed:", "names in begin aren't listed, such as")
