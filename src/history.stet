@@ -53,16 +53,12 @@ pub fn History.add_run(edit self, plan: Plan, journal: Journal, is_whole: Bool) 
   tally
 }
 
-type Outcome = added | already_saved | left_out
+// What became of a timing that was offered to a history.
+type Offer = added | already_saved | left_out
 
 // Without all the events, a timing that started no earlier than `latest` may be a retry in this
 // run, which another copy has read and saved.
-fn offer_timing(
-  edit saved: List<Timing>,
-  latest: Timing,
-  own: [Timing],
-  is_whole: Bool,
-) -> Outcome {
+fn offer_timing(edit saved: List<Timing>, latest: Timing, own: [Timing], is_whole: Bool) -> Offer {
   proved require own.has(latest)
 
   // **A run counts once, even with its events gone.** No save puts its timing beside one that could

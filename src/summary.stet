@@ -2,29 +2,21 @@
 import extra/term_ui as ui
 import extra/tui { Run, Style }
 import ./app { App }
+import ./outcome { Outcome, elapsed, ended_at, is_over, outcome_of }
 import ./pace { usual_pace }
 import ./states { State }
+import ./styles { chain_mark, chain_style, state_style }
 import ./wording
-
-pub const chain_mark = "◆"
-pub const chain_style = Style { color: :magenta, bold: true }
-
-pub table state_style(state: State) -> Style {
-  :waiting => Style {}
-  :running => Style { color: :cyan }
-  :done    => Style { color: :green }
-  :failed  => Style { color: :red, bold: true }
-  :blocked => Style { color: :yellow }
-}
 
 pub fn show(app: App) {
   forecast = app.forecast
-  color: tui.Color = if outcome(app) is :success { :green } else { :red }
-  ui.text(headline(app) + guess_note(app), style: Style { color, bold: true })
+  outcome = outcome_of(app.journal)
+  color: tui.Color = if outcome is :success { :green } else { :red }
+  ui.text(headline(app, outcome) + guess_note(app), style: Style { color, bold: true })
 
-  spent = time_spent(app)
+  spent = elapsed(app.journal, forecast)
   ui.row(gap: 1, () => {
-    (done, total) = if is_over(app) {
+    (done, total) = if is_over(forecast) {
       (1, 1)
     } else {
       (spent.ms(), (spent + forecast.time_left).ms())
@@ -34,56 +26,31 @@ pub fn show(app: App) {
     ui.label(wording.length(spent))
   })
 
-  if forecast.pace != usual_pace and not is_over(app) { ui.text(pace_line(app)) }
+  if forecast.pace != usual_pace and not is_over(forecast) { ui.text(pace_line(app)) }
 
   ui.with_size(height: :fit, (columns, _) => count_lines(app, columns))
   ui.with_size(height: :fixed(1), (columns, _) => chain_line(app, columns))
   warnings(app)
 }
 
-// How the build has gone so far. It's stopped only once it has an end.
-table Outcome | past_tense: Str {
-  success     | "Finished at"
-  stopped     | "Stopped at"
-  failure     | "Failed. It ended at"
+table past_tense(outcome: Outcome) -> Str {
+  :success => "Finished at"
+  :stopped => "Stopped at"
+  :failure => "Failed. It ended at"
 }
 
-fn outcome(app: App) -> Outcome {
-  // **A build that failed or was stopped never looks like a success,** and every other one does.
-  claim (result is :success)
-    == (app.journal.end?.status is none | some(0) and every report in app.journal.reports {
-      report is not :failed(_) and (app.journal.end is none or report is not :running(_))
-    })
-
-  reports = app.journal.reports
-  if reports.any(report => report is :failed(_)) { return :failure }
-  end = app.journal.end else return :success
-  if end.status != 0 or reports.any(report => report is :running(_)) { :stopped } else { :success }
-}
-
-fn is_over(app: App) -> Bool {
-  app.forecast.counts.waiting + app.forecast.counts.running == 0
-}
-
-fn time_spent(app: App) -> Duration {
-  span = app.journal.span else return 0s
-  from = app.journal.begin?.at else span.first
-  to = if is_over(app) { app.journal.end?.at else span.last } else { app.forecast.now }
-  max(to - from, 0s)
-}
-
-fn headline(app: App) -> Text {
+fn headline(app: App, outcome: Outcome) -> Text {
   forecast = app.forecast
   wait = wording.wait(forecast.time_left)
-  span = app.journal.span else return "Not started. It should take {wait}"
-  if is_over(app) {
-    end = wording.clock(app.journal.end?.at else span.last, forecast.now, app.setup.zone)
-    return "{outcome(app).past_tense} {end}{status_note(app)}"
+  if app.journal.span is none { return "Not started. It should take {wait}" }
+  if ended_at(app.journal, forecast) is some(ended) {
+    end = wording.clock(ended, forecast.now, app.setup.zone)
+    return "{past_tense(outcome)} {end}{status_note(app)}"
   }
 
   finish = wording.clock(forecast.finish(), forecast.now, app.setup.zone)
   when = if forecast.time_left == 0s { "at any moment" } else { "in {wait}, at {finish}" }
-  if outcome(app) is :failure { "Failed. The rest ends {when}" } else { "Finishes {when}" }
+  if outcome is :failure { "Failed. The rest ends {when}" } else { "Finishes {when}" }
 }
 
 fn status_note(app: App) -> Text {

@@ -4,7 +4,7 @@ import extra/tui { Run, Style }
 import ./app { App }
 import ./plan { TaskId }
 import ./rows { Order }
-import ./summary { chain_mark, chain_style, state_style }
+import ./styles { chain_mark, chain_style, state_style }
 import ./wording
 
 type Column = task | state | progress | time | estimate | overrun

@@ -47,7 +47,7 @@ test "on a slow day the finish and the starts are later, and the rest is in the 
   expect screen.shows("◆ Longest chain 3m40s (+4m40s waiting for workers): o5 → link → test")
 
   // The bar has 92 columns, and 100 seconds of 1,100 have gone.
-  expect screen.time_spent() == "1m40s" and screen.lines()[1].count("█") == 8
+  expect screen.elapsed() == "1m40s" and screen.lines()[1].count("█") == 8
 }
 
 test "on a slow day, a running task is expected to take its estimate at that pace" {

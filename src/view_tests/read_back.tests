@@ -113,7 +113,7 @@ fn Screen.expect_ending(edit self, build: Build, end: Moment) {
   expect is_green == (build.verdict() == "Finished at")
 
   from = build.began else build.lines.map(line => line.at).min() else end
-  expect is_rounded_down(read_length(@time_spent()), max(end - from, 0s))
+  expect is_rounded_down(read_length(@elapsed()), max(end - from, 0s))
 }
 
 // Reads the screen back, as a person would.

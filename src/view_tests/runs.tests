@@ -63,14 +63,14 @@ test "the time spent runs from the begin, and is never negative" {
     ("1900 begin\n1790 done a\n", "0s"),
   )
   var screen = Screen.of(Example { ..objects, list: "a:" }, events)
-  expect screen.time_spent() == spent
+  expect screen.elapsed() == spent
 }
 
 test "what's still waiting at a good end wasn't needed" {
   var screen = Screen.of(objects, partial_run)
   expect screen.lines()[0].starts_with("Finishes in 2m10s") and screen.shows("3 waiting")
   screen.add_events("1722 end 0\n")
-  expect screen.lines()[0] == "Finished at 00:28:42" and screen.time_spent() == "3m42s"
+  expect screen.lines()[0] == "Finished at 00:28:42" and screen.elapsed() == "3m42s"
   expect screen.shows("0 waiting  0 running  6 done")
   expect screen.names() == ["test", "link", "a", "b", "c", "objs"]
   expect ["b", "c", "objs"].map(name => screen.row_of(name))
@@ -82,7 +82,7 @@ test "what's still waiting at a good end wasn't needed" {
 test "a start after the end is a new run of every task" {
   var screen = Screen.of(objects, "{partial_run}1722 end 0\n")
   screen.add_events("1790 start b\n")
-  expect screen.lines()[0].starts_with("Finishes in 5m50s") and screen.time_spent() == "10s"
+  expect screen.lines()[0].starts_with("Finishes in 5m50s") and screen.elapsed() == "10s"
   expect screen.shows("5 waiting  1 running")
   expect screen.lines()[3]
     == "◆ Longest chain 5m10s (+40s waiting for workers): c → objs → link → test"
@@ -112,7 +112,7 @@ test "a task may outlive the build, but the end doesn't move" {
   expect screen.shows("Saved 1 timing") and saved_times("a") == [40s, 40s]
   screen.add_events("1746 done b\n1750 end 0\n")
   expect screen.lines()[0] == "Stopped at 00:29:05, with status 130"
-  expect screen.time_spent() == "45s" and screen.shows("2 done  0 failed  4 blocked")
+  expect screen.elapsed() == "45s" and screen.shows("2 done  0 failed  4 blocked")
   screen.press("s")
   expect screen.shows("Saved 1 timing") and saved_times("b") == [50s, 46s]
 
@@ -123,13 +123,13 @@ test "a task may outlive the build, but the end doesn't move" {
 test "a task that's cut off stops even a build whose status is 0" {
   var screen =
     Screen.of(Example { ..objects, list: "b:\na:\nc: b a" }, "1760 start a\n1750 end 0\n")
-  expect screen.lines()[0] == "Stopped at 00:29:10" and screen.time_spent() == "0s"
+  expect screen.lines()[0] == "Stopped at 00:29:10" and screen.elapsed() == "0s"
   expect screen.rows()[..3] == ["a cut off 40s", "c blocked needs a 1m10s", "b not needed 50s"]
 }
 
 test "only the tasks that a begin names are forecast" {
   var screen = Screen.of(objects, one_file_changed)
-  expect screen.lines()[0] == "Finishes in 3m30s, at 00:33:30" and screen.time_spent() == "15s"
+  expect screen.lines()[0] == "Finishes in 3m30s, at 00:33:30" and screen.elapsed() == "15s"
   expect screen.shows("2 waiting  1 running  3 done")
   expect screen.lines()[3] == "◆ Longest chain 3m30s: a → link → test"
   expect ["b", "c", "objs"].map(name => screen.row_of(name))

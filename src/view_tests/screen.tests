@@ -121,9 +121,7 @@ pub fn Screen.lines(edit self) -> List<Text> {
 
 pub fn Screen.shows(edit self, text: Str) -> Bool { @frame().text().contains(text) }
 
-pub fn Screen.time_spent(edit self) -> Text {
-  @lines()[1].words().last() else panic("there's a bar")
-}
+pub fn Screen.elapsed(edit self) -> Text { @lines()[1].words().last() else panic("there's a bar") }
 
 // What the screen says sets the finish, with the pace's number.
 pub type PaceLine = pace(Int) | chain(Int)
