@@ -1,6 +1,7 @@
 // What the build has reported of its latest run, in its file of events.
 import json { Json }
 import time
+import ./event { Action, Event, Kind, Problem, decode_line }
 import ./plan { Plan, TaskId }
 
 pub data Timing { start: Moment, took: time.Milliseconds } where took >= 0s
@@ -9,8 +10,6 @@ pub Timing is Json { took as "took_ms" }
 // The latest news of one task. A finish has no timing if its start wasn't seen. The run's end
 // leaves a report as it is, since a task that's cut off may yet finish.
 pub type Report = unreported | running(since: Moment) | done(Timing?) | failed(Timing?)
-
-type Action = start | done | failed
 
 fn Report.after(self, action: Action, at: Moment) -> Report {
   // If the clock was set back, there's no telling how long the task took.
@@ -25,13 +24,6 @@ fn Report.after(self, action: Action, at: Moment) -> Report {
     :done => if self is :done(_) { self } else { :done(timing) }
     :failed => if self is :failed(_) { self } else { :failed(timing) }
   }
-}
-
-pub table Problem | message: Str {
-  not_an_event    | "expected TIME start|done|failed NAME"
-  bad_time        | "the time isn't in Unix seconds or RFC 3339"
-  bad_status      | "expected TIME end STATUS, from 0 to 255"
-  unknown_task    | "that task isn't in the list"
 }
 
 pub data SkippedLine { number: Int, problem: Problem }
@@ -146,38 +138,33 @@ pub fn Journal.add(edit self, plan: Plan, bytes: [u8]) {
 }
 
 fn Journal.add_line(edit self, plan: Plan, line: [u8]) {
-  decoded = line.utf8_lossy()
-  text = decoded.trim_prefix("\u{feff}").trim()
-  words = text.words().list()
-  is_comment = text.starts_with("#")
-  match words {
-    // No name spoils this line, not even one that isn't UTF-8.
-    [time_word, "begin", ..] if not is_comment => {
-      at = parse_time(time_word) else fail Problem.bad_time
-      @begin_run(Begin { at, line: @line_count })
-      if words.size > 2 { @need_only(plan, words[2..]) }
-    }
-    _ if line.utf8() is none => fail Problem.not_an_event
-    _ if text.is_empty() or is_comment => {}
-    [time_word, "end", status_word] => {
-      at = parse_time(time_word) else fail Problem.bad_time
-      status = parse_status(status_word) else fail Problem.bad_status
-      if @end is not none { return }
-      @end = End { at, status }
-      @widen_span(at)
-    }
-    [_, "end", ..] => fail Problem.bad_status
-    [time_word, action_word, name] => {
-      action = Action.from_name(action_word) else fail Problem.not_an_event
-      at = parse_time(time_word) else fail Problem.bad_time
-      if action is :start and @end is not none { @begin_run(Begin { at, line: @line_count }) }
+  text = decode_line(line)
+  event = Event.parse(text) else return
+  if @is_new_run(event.kind) { @begin_run(Begin { at: event.at, line: @line_count }) }
+  @apply(plan, event)
+}
 
+// A `start` after the end begins a new run too, even if its task isn't listed.
+fn Journal.is_new_run(self, kind: Kind) -> Bool {
+  kind is :begin(_) or (kind is :report(:start, _) and @end is not none)
+}
+
+// Adds an event to the run that it belongs to.
+fn Journal.apply(edit self, plan: Plan, event: Event) {
+  claim @timings.size == old @timings.size, @begin == old @begin, @line_count == old @line_count
+  claim every id, timings in old @timings { timings.is_prefix_of(@timings[id]) }
+
+  match event.kind {
+    :begin(names) => if not names.is_empty() { @need_only(plan, names) }
+    :end(_) if @end is not none => return
+    :end(status) => @end = End { at: event.at, status }
+    :report(action, name) => {
       id = plan.find(name) else fail Problem.unknown_task
-      @record(id, @reports[id].after(action, at))
-      @widen_span(at)
+      @record(id, @reports[id].after(action, event.at))
     }
-    else => fail Problem.not_an_event
   }
+
+  @widen_span(event.at)
 }
 
 // Nothing is kept of the run before, apart from how many lines it had.
@@ -218,21 +205,4 @@ fn Journal.record(edit self, id: TaskId, report: Report) {
   if @reports[id] is :unreported { @reported.push(id) }
   if report is :done(some(timing)) and report != @reports[id] { @timings[id].push(timing) }
   @reports[id] = report
-}
-
-fn parse_status(word: Str) -> u8? { u8.of(try word.parse_digits(10)) }
-
-// Reads RFC 3339, or seconds since 1970 as `date +%s.%N` prints them, to the millisecond. Both end
-// with the year 9999, which also catches a count of milliseconds in place of seconds.
-fn parse_time(word: Str) -> Moment? {
-  if time.parse(word) is some(at) { return at.round_down(1ms) }
-
-  (whole, decimals) = word.cut('.')
-  fraction = decimals else "0"
-  if fraction.is_empty() or not fraction.bytes.all(byte => byte.is_digit()) { return none }
-
-  seconds = try whole.parse_digits(10)
-  if seconds > time.max_millis / 1000 { return none }
-  ms = try "{fraction}00".first_bytes(3).parse_digits(10)
-  Moment.from_seconds(seconds) + 1ms * ms
 }

@@ -62,13 +62,6 @@ test "a bad line is counted and skipped" {
   expect journal_of([0xff, '\n']).skipped_count == 1
 }
 
-test "times are in Unix seconds or RFC 3339" {
-  expect parse_time("1799215200.123456789") == at(1_799_215_200) + 123ms
-  expect parse_time("7.05") == at(7) + 50ms
-  expect parse_time("2027-01-06T07:00:00.1239+01:00") == at(1_799_215_200) + 123ms
-  expect parse_time(each("", "-1", "1.", ".5", "1.2.3", "1.N", "1e3", "1799215200123")) is none
-}
-
 test "it doesn't matter how the writes were split" (lines: List<(u8, Action?, Bool)>, step: u8) {
   var text = ""
   for (seconds, action, is_first) in lines {
