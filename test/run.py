@@ -1,9 +1,9 @@
 #!/usr/bin/env python3
 """Runs the built program, PROGRAM, on a terminal of its own, beside a file that really grows."""
-import json
 import os
 import shutil
 
+from history import write_history
 from watcher import Watcher
 
 
@@ -87,8 +87,7 @@ def large_partial_build():
     append("grouped", "".join(f"{name}:\n" for name in before))
     append("grouped", f"group: {' '.join(before)}\n")
     append("grouped", "".join(f"{name}: group\n" for name in after))
-    second = [{"start": "1970-01-01T00:00:00Z", "took_ms": 1000}]
-    append("seconds", json.dumps({"timings": {name: second for name in before + after}}))
+    write_history("seconds", dict.fromkeys(before + after, 1))
     append("grouped.log", f"1 begin {' '.join(before + after)}\n")
 
     with Watcher("grouped", "grouped.log", "-j", "2", "--history", "seconds") as watcher:
@@ -104,8 +103,7 @@ def large_slow_build():
     """Half of 100,000 tasks are done, each in twice its usual second."""
     names = [f"t{n}" for n in range(100_000)]
     append("slow", "".join(f"{name}:\n" for name in names))
-    second = [{"start": "1970-01-01T00:00:00Z", "took_ms": 1000}]
-    append("usual", json.dumps({"timings": {name: second for name in names}}))
+    write_history("usual", dict.fromkeys(names, 1))
     append("slow.log", "".join(f"1 start {name}\n3 done {name}\n" for name in names[:50_000]))
 
     with Watcher("slow", "slow.log", "-j", "100", "--history", "usual") as watcher:

@@ -1,6 +1,5 @@
 #!/usr/bin/env python3
 """Runs copies of demo/build.sh with a real make, and reads the events that they write."""
-import json
 import multiprocessing
 import os
 import random
@@ -12,6 +11,7 @@ import time
 from contextlib import contextmanager
 from pathlib import Path
 
+from history import read_history, write_history
 from watcher import Watcher
 
 DEMO = Path(__file__).resolve().parent.parent / "demo"
@@ -64,13 +64,6 @@ def paused_build(folder, *arguments):
 def watch(folder):
     files = folder / "tasks.txt", folder / "events.log"
     return Watcher(*files, "-j", "1", "--history", folder / "history")
-
-
-def give_history(folder, **hours):
-    """These are hours, so that the screen's figures hold still while it's read."""
-    timing = lambda took: {"start": "1970-01-01T00:00:00Z", "took_ms": took * 3_600_000}
-    timings = {name: [timing(took)] for name, took in hours.items()}
-    (folder / "history").write_text(json.dumps({"timings": timings}))
 
 
 def events(folder, time_pattern=r"[0-9]+\.[0-9]{3,}"):
@@ -128,7 +121,8 @@ def clean_rebuild():
         "clean:\n\trm -f a b c\n",
         tasks="a:\nb: a\nc: b\ntest: c\n",
     )
-    give_history(folder, a=5, b=5, c=5, test=1)
+    hour = 3600  # Times this long keep the screen's figures still while it's read.
+    write_history(folder / "history", {"a": 5 * hour, "b": 5 * hour, "c": 5 * hour, "test": hour})
     assert start(folder, "test").wait(60) == 0
     with paused_build(folder, "clean", "test"), watch(folder) as watcher:
         watcher.wait_for("3 waiting 1 running")
@@ -170,8 +164,7 @@ def saved_seconds(folder, count):
         watcher.wait_for("Finished at")
         watcher.type("s")
         watcher.wait_for(f"Saved {count} timing")
-    timings = json.loads((folder / "history").read_text())["timings"]
-    return {name: timing["took_ms"] / 1000 for name, [timing] in timings.items()}
+    return read_history(folder / "history")
 
 
 def forced_task(name, command):
