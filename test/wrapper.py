@@ -83,6 +83,27 @@ def shell_loop():
     project.expect_reason('"$"')
 
 
+def several_reasons():
+    """The dry run fails for want of gen.h, and gives a name with a "$" too."""
+    project = Project(
+        "reasons",
+        "all: loop gen.h\n"
+        "loop:\n\tfor t in a b; do sh step.sh $$t touch gen.h; done\n"
+        "clean:\n\t+echo x >> cleaned\n",
+    )
+    run = ["begin", *ran("a", "b"), "end 0"]
+    project.build()
+    project.expect_events(*run)
+    project.expect_reason("the dry run failed")
+
+    # A dry run would have added a line too.
+    (project.folder / "gen.h").unlink()
+    project.build("clean", "all")
+    project.expect_events(*run, *run)
+    project.expect_reason('an argument contains "clean"')
+    assert project.read("cleaned") == "x\n"
+
+
 def forced_task(name, command):
     project = Project(name, f"lib:\n\t+sh step.sh $@ {command}\n", tasks="lib:\n")
     project.write("inner.sh", "[ -e built ] || { sleep 1; touch built; }\n")
@@ -197,6 +218,7 @@ failing_demo()
 clean_rebuild()
 failing_dry_run()
 shell_loop()
+several_reasons()
 forced_task("forced", "sh inner.sh")
 forced_task("forced and touched", "sleep 1 && touch $@")
 forced_tasks_at_once()
