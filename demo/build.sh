@@ -5,6 +5,7 @@
 cd "$(dirname "$0")" || exit
 
 # Unix seconds, to the nanosecond if this system's date can do that, and otherwise whole.
+# step.sh has the same function, so change both. Sharing it would give a user a third file to copy.
 now() {
   date +%s.%N 2> /dev/null | grep -Ex '[0-9]+\.[0-9]{9}' || date +%s
 }

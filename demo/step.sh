@@ -6,6 +6,7 @@ name=$1
 shift
 
 # Unix seconds, to the nanosecond if this system's date can do that, and otherwise whole.
+# build.sh has the same function, so change both. This copy lets step.sh work by itself.
 now() {
   date +%s.%N 2> /dev/null | grep -Ex '[0-9]+\.[0-9]{9}' || date +%s
 }
