@@ -91,7 +91,7 @@ type Playback {
   running: Heap<TaskId>,
 }
 
-// A free worker takes the ready task that comes first in the plan, as make does.
+// A free worker takes the ready task that comes first in the plan, whatever order the build takes.
 pub fn play_out(plan: Plan, work: [Work], workers: Workers) -> Schedule {
   require work.size == plan.tasks.size
 
