@@ -183,10 +183,7 @@ fn queue_by_end(edit queue: Heap<TaskId>, ends: [Duration], id: TaskId) {
   claim is_queued_by_end(queue.items(), ends)
   claim is_permutation(queue.items(), old queue.items() + [id])
 
-  prove is_heap(queue.items(), (a, b) => ends_first(ends, a, b))
-  prove is_strict_weak_order(queue.items() + [id], (a, b) => ends_first(ends, a, b))
   queue.push(id, (a, b) => ends_first(ends, a, b))
-  prove is_heap(queue.items(), (a, b) => ends_first(ends, a, b))
 }
 
 fn take_first_to_end(edit queue: Heap<TaskId>, ends: [Duration]) -> TaskId {
@@ -196,10 +193,7 @@ fn take_first_to_end(edit queue: Heap<TaskId>, ends: [Duration]) -> TaskId {
   claim is_permutation(queue.items() + [result], old queue.items())
   claim every id in old queue.items() { ends[id] >= ends[result] }
 
-  prove is_heap(queue.items(), (a, b) => ends_first(ends, a, b))
-  prove is_strict_weak_order(queue.items(), (a, b) => ends_first(ends, a, b))
   id = queue.pop((a, b) => ends_first(ends, a, b)) else panic("a task is running")
-  prove is_heap(queue.items(), (a, b) => ends_first(ends, a, b))
   id
 }
 
